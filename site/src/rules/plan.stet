@@ -1,0 +1,66 @@
+// How the family will serve the cake. They carry it to the table and turn it. The first guest in
+// line gets the slice that's then at the top, and the knife works its way round from there.
+import ./family { Guest }
+import ./slices { Cutting }
+
+pub table Direction | step: Int {
+  clockwise         | 1
+  counterclockwise  | -1
+}
+
+// How many slices someone turns the cake by. Clockwise is positive.
+pub type Turn = Int where -7 <= it <= 7
+
+// One thing that the bean can learn about the plan.
+pub type Glimpse = line(List<Guest>) | knife(Direction) | turn(Turn)
+
+pub data Plan { cutting: Cutting, line: List<Guest>, direction: Direction, turns: List<Turn> = [] }
+  where line.size == cutting.count
+
+// The plan in full, in the order that it's revealed.
+pub fn Plan.glimpses(self) -> List<Glimpse> {
+  claim result.size == 2 + @turns.size
+  claim result[0] == :line(@line) and result[1] == :knife(@direction)
+  claim every i, turn in @turns { result[2 + i] == :turn(turn) }
+
+  opening: List<Glimpse> = [:line(@line), :knife(@direction)]
+  opening + @turns.map(turn => Glimpse.turn(turn))
+}
+
+pub fn Plan.total_turn(self) -> Int { @turns.sum(turn => Int(turn)) }
+
+// The slice that goes to the guest at this place in the line.
+pub fn Plan.slice_for(self, place: Int) -> Int {
+  require 0 <= place < @cutting.count
+  claim 0 <= result < @cutting.count
+
+  (place * @direction.step - @total_turn()).floor_mod(@cutting.count)
+}
+
+// The place in the line of the guest who gets this slice.
+pub fn Plan.place_for(self, slice: Int) -> Int {
+  require 0 <= slice < @cutting.count
+  claim 0 <= result < @cutting.count
+  claim @slice_for(result) == slice
+
+  ((slice + @total_turn()) * @direction.step).floor_mod(@cutting.count)
+}
+
+pub proof fn the_first_slice_is_the_one_turned_to_the_top(plan: Plan) {
+  claim (plan.slice_for(0) + plan.total_turn()).floor_mod(plan.cutting.count) == 0
+}
+
+pub proof fn the_knife_moves_on_by_one_slice(plan: Plan, place: Int) {
+  require 0 < place < plan.cutting.count
+
+  spec (earlier, later) = (plan.slice_for(place - 1), plan.slice_for(place))
+  claim match plan.direction {
+    :clockwise => later == (earlier + 1) % plan.cutting.count
+    :counterclockwise => earlier == (later + 1) % plan.cutting.count
+  }
+}
+
+pub proof fn no_two_guests_share_a_slice(plan: Plan, one: Int, other: Int) {
+  require 0 <= one < other < plan.cutting.count
+  claim plan.slice_for(one) != plan.slice_for(other)
+}
