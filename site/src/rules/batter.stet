@@ -1,0 +1,86 @@
+// Where the batter has set, and how things move through the rest. The cake is a grid of small
+// cells, each of which sets at a time that's fixed when the batter is poured.
+import ./spot { Coordinate, Spot, reach }
+
+pub const cell_size = 1000
+pub const cells_across = 128
+
+// Nothing moves by more than a cell at a time, so nothing can jump a wall.
+pub type Stride = Int where -cell_size <= it <= cell_size
+
+// When each cell sets, row by row, in milliseconds of baking. The tin, and everything outside it,
+// counts as set from the start.
+pub type Schedule = List<Int> where it.size == cells_across * cells_across
+
+pub type Batter { sets_at: Schedule, pub readonly done_at: Int, pub readonly now: Int }
+  claim 0 <= @now <= @done_at
+  claim every time in @sets_at { time <= @done_at }
+
+pub fn Batter.new(take sets_at: Schedule) -> Batter {
+  claim result.now == 0
+
+  var done_at = 0
+  for time in sets_at { done_at = max(done_at, time) }
+  Batter { sets_at, done_at, now: 0 }
+}
+
+pub fn cell_of(coordinate: Coordinate) -> Int { (coordinate + reach) / cell_size }
+
+pub fn Batter.cell_sets_at(self, column: Int, row: Int) -> Int {
+  require 0 <= column < cells_across and 0 <= row < cells_across
+
+  @sets_at[row * cells_across + column]
+}
+
+pub fn Batter.is_set(self, spot: Spot) -> Bool {
+  @cell_sets_at(cell_of(spot.x), cell_of(spot.y)) <= @now
+}
+
+pub fn Batter.is_done(self) -> Bool {
+  claim if result {
+    every spot: Spot { @is_set(spot) }
+  }
+
+  @now == @done_at
+}
+
+pub fn Batter.bake(edit self, milliseconds: u32) {
+  claim identical(self, Batter { ..old self, now: min(old @now + milliseconds, @done_at) })
+
+  // Batter that has set stays set.
+  claim every spot: Spot {
+    if (old self).is_set(spot) { @is_set(spot) }
+  }
+
+  @now += min(Int(milliseconds), @done_at - @now)
+}
+
+// Whether there's soft batter at every point of the way, which goes across and then up or down.
+pub spec fn Batter.is_open_between(self, from: Spot, to: Spot) -> Bool {
+  every spot: Spot {
+    is_across = spot.y == from.y and min(from.x, to.x) <= spot.x <= max(from.x, to.x)
+    is_along = spot.x == to.x and min(from.y, to.y) <= spot.y <= max(from.y, to.y)
+    if is_across or is_along { not @is_set(spot) }
+  }
+}
+
+// Where something ends up if it tries to move. It slides along set batter that's in its way.
+pub fn Batter.travel(self, from: Spot, dx: Stride, dy: Stride) -> Spot {
+  claim if @is_set(from) { result == from } else { @is_open_between(from, result) }
+  claim result.x == from.x or result.x == from.x + dx
+  claim result.y == from.y or result.y == from.y + dy
+
+  // Only set batter holds anything back.
+  claim every to: Spot {
+    if to.x == from.x + dx and to.y == from.y + dy and @is_open_between(from, to) { result == to }
+  }
+
+  if @is_set(from) { return from }
+  across = @soft_spot(from.x + dx, from.y) else from
+  @soft_spot(across.x, across.y + dy) else across
+}
+
+fn Batter.soft_spot(self, x: Int, y: Int) -> Spot? {
+  spot = Spot { x: try Coordinate.of(x), y: try Coordinate.of(y) }
+  if @is_set(spot) { none } else { spot }
+}
