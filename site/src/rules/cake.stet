@@ -1,0 +1,100 @@
+// A cake with a bean in it, from the pouring to the serving. Its fields can be changed only here,
+// so however the game pushes the bean about, it can't break these rules.
+import ./batter { Batter, Stride }
+import ./family { Guest }
+import ./plan { Glimpse, Plan }
+import ./spot { Spot }
+
+pub type Cake {
+  pub readonly plan: Plan,
+  pub readonly batter: Batter,
+  pub readonly bean: Spot,
+  peeks: Int,
+}
+  claim 0 <= @peeks <= @plan.glimpses().size
+
+pub data Serving { guest: Guest, slice: Int, has_bean: Bool }
+
+pub fn Cake.new(take plan: Plan, take batter: Batter, bean: Spot) -> Cake {
+  Cake { plan, batter, bean, peeks: 0 }
+}
+
+pub fn Cake.is_bean_set(self) -> Bool { @batter.is_set(@bean) }
+
+pub fn Cake.bean_slice(self) -> Int { @plan.cutting.slice_at(@bean) }
+
+pub fn Cake.bake(edit self, milliseconds: u32) {
+  claim identical(self, Cake { ..old self, batter: @batter })
+  claim every spot: Spot {
+    if (old @batter).is_set(spot) { @batter.is_set(spot) }
+  }
+
+  @batter.bake(milliseconds)
+}
+
+pub fn Cake.move_bean(edit self, dx: Stride, dy: Stride) {
+  claim identical(self, Cake { ..old self, bean: @bean })
+  claim if (old self).is_bean_set() {
+    @bean == old @bean
+  } else {
+    @batter.is_open_between(old @bean, @bean)
+  }
+
+  @bean = @batter.travel(@bean, dx, dy)
+}
+
+// Brings each glimpse that's still to come forward by one place.
+pub fn Cake.peek(edit self) {
+  claim identical(self, Cake { ..old self, peeks: @peeks })
+
+  if @peeks < @plan.glimpses().size { @peeks += 1 }
+}
+
+// The glimpses are spread evenly over the first half of the baking.
+pub fn Cake.glimpse_due_at(self, index: Int) -> Int {
+  @batter.done_at / (2 * @plan.glimpses().size) * (index + 1 - @peeks)
+}
+
+pub fn Cake.glimpses_seen(self) -> List<Glimpse> {
+  claim result == @plan.glimpses()[..result.size]
+  claim if 2 * @batter.now >= @batter.done_at { result == @plan.glimpses() }
+
+  glimpses = @plan.glimpses()
+  for index in 0..glimpses.size {
+    if @batter.now < @glimpse_due_at(index) { return glimpses[..index] }
+  }
+
+  glimpses
+}
+
+// The slices in the order that they're handed out, or none if the cake is still baking.
+pub fn Cake.serve(self) -> List<Serving>? {
+  claim (result is none) == not @batter.is_done()
+  claim if result is some(servings) {
+    // The bean has stopped, and the whole plan has been shown.
+    @is_bean_set() and @glimpses_seen() == @plan.glimpses() and servings.size == @plan.line.size
+  }
+
+  claim if result is some(servings) {
+    every place, serving in servings {
+      serving.guest == @plan.line[place]
+        and serving.slice == @plan.slice_for(place)
+        and serving.has_bean == @plan.cutting.holds(serving.slice, @bean)
+    }
+  }
+
+  // There's always a crown, and never two.
+  claim if result is some(servings) {
+    every place, serving in servings { serving.has_bean == (place == @lucky_place()) }
+      and 0 <= @lucky_place() < servings.size
+  }
+
+  if not @batter.is_done() { return none }
+  List.filled_by(@plan.line.size, place => {
+    slice = @plan.slice_for(place)
+    Serving { guest: @plan.line[place], slice, has_bean: slice == @bean_slice() }
+  })
+}
+
+// The place in the line of the guest whose slice the bean is in.
+pub fn Cake.lucky_place(self) -> Int { @plan.place_for(@bean_slice()) }
