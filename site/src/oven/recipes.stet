@@ -1,0 +1,31 @@
+// The cakes that can be baked, from the gentlest to the hardest.
+import random { Rng }
+import ../rules/family { Guest }
+import ../rules/plan { Direction, Plan, Turn }
+import ../rules/slices { Cutting }
+import ./tin { Tin }
+
+pub table Recipe | title: Str | tin: Tin | cutting: Cutting | favorite: Guest | seconds: Int
+    | veins: Int | current: F64 | turns: Int {
+  sponge    | "Plain Sponge" | :round  | :quarters | :pip     | 60 | 2 | 0.12 | 1
+  brioche   | "Brioche"      | :fluted | :fifths   | :nana    | 60 | 4 | 0.16 | 1
+  fruitcake | "Fruitcake"    | :nailed | :sixths   | :grandpa | 60 | 0 | 0.17 | 1
+  roscon    | "Roscón"       | :ring   | :sixths   | :odile   | 60 | 2 | 0.19 | 1
+  pandoro   | "Pandoro"      | :flower | :eighths  | :bruno   | 55 | 5 | 0.22 | 2
+  kugelhopf | "Kugelhopf"    | :crown  | :eighths  | :mama    | 55 | 4 | 0.24 | 2
+}
+
+// The family never serves a cake the same way twice.
+pub fn Recipe.random_plan(self, edit rng: Rng) -> Plan {
+  var line: List<Guest> = Guest.all[..@cutting.count]
+  rng.shuffle(edit line)
+  direction = if rng.chance(0.5) { Direction.clockwise } else { :counterclockwise }
+  turns = List.filled_by(@turns, _ => random_turn(@cutting, edit rng))
+  Plan { cutting: @cutting, line, direction, turns }
+}
+
+// Nobody turns a cake by nothing, or the long way round.
+fn random_turn(cutting: Cutting, edit rng: Rng) -> Turn {
+  slices = 1 + rng.below((cutting.count - 1) / 2)
+  if rng.chance(0.5) { slices } else { -slices }
+}
