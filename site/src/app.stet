@@ -1,31 +1,17 @@
-import browser
-import ./oven/bake { Bake }
-import ./paint/oven { Sheets, paint_oven }
-import ./paint/shapes { begin_picture }
+import ./controls
+import ./game
+import ./stage { Stage }
 
-var bake = Bake(:brioche, Random.below(1_000_000_000))
-
-fn animate(canvas: HTMLCanvasElement) {
-  pen = canvas.get_context("2d") else return
-  sheets = Sheets(@bake, canvas.width)
-  var last_frame = await Window.next_frame()
-  loop {
-    now = await Window.next_frame()
-    @bake.advance((now.floor() - last_frame.floor()).to_int_clamped(0, 250))
-    last_frame = now
-    begin_picture(pen)
-    paint_oven(pen, @bake, sheets)
+fn press_key(event: KeyEvent) {
+  if event.ctrl or event.meta or event.alt { return }
+  if controls.press_key(event.code) {
+    event.prevent_default()
+  } else if event.code == "Space" {
+    event.prevent_default()
+    game.wriggle()
   }
 }
 
 view Page() {
-  <main>
-    <canvas
-      width="800"
-      height="800"
-      role="img"
-      aria-label="The cake"
-      on.mount={await animate(element)}
-    ></canvas>
-  </main>
+  <main on.keydown={press_key(event)} on.keyup={controls.release_key(event.code)}><Stage/></main>
 }

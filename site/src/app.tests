@@ -11,3 +11,14 @@ test "the cake browns from the tin inward" {
   wait(25s)
   expect tab.color_at(cake, 400.0, 120.0).r < 220 and tab.color_at(cake, 400.0, 400.0).r > 240
 }
+
+test "the bean swims to a held pointer" {
+  tab = open_tab("/")
+  tab.set_frame_rate(10)
+  cake = role(:img, "The cake")
+  tab.point_at(cake, 400.0, 400.0)
+  tab.pointer_down()
+  wait(6s)
+  tab.pointer_up()
+  expect [-6.0, 0.0, 6.0].any(aside => tab.color_at(cake, 400.0 + aside, 400.0).r < 200)
+}

@@ -2,6 +2,7 @@
 import browser
 import ../oven/bake { Bake }
 import ../oven/vector { Vector }
+import ./bean { paint_swimmer }
 import ./crust { paint_baked, paint_batter, paint_crust }
 import ./shapes { Pen, circle, new_sheet, show_sheet, within }
 import ./tin { paint_tin }
@@ -23,4 +24,5 @@ pub fn paint_oven(pen: Pen, bake: Bake, sheets: Sheets) {
   })
 
   show_sheet(pen, sheets.tin)
+  paint_swimmer(pen, bake)
 }

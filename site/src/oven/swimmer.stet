@@ -1,0 +1,59 @@
+// How the bean tries to move. Where it really goes is up to the rules.
+import math { pi, tau }
+import ../rules/batter { Batter }
+import ./firmness { runniness }
+import ./vector { Vector, toward }
+
+pub const bean_radius = 0.045
+
+const swim_speed = 0.14
+const wriggle_speed = 0.5
+const seconds_between_wriggles = 1.3
+
+// How quickly the batter soaks up a change of speed, each second.
+const drag = 3.5
+
+// The bean's velocity is measured against the batter round it.
+pub type Swimmer {
+  pub readonly velocity: Vector = Vector {},
+  pub readonly facing: F64 = 0.0,
+  pub readonly distance_swum: F64 = 0.0,
+  rest_left: F64 = 0.0,
+}
+
+pub fn Swimmer.new(facing: F64) -> Swimmer { Swimmer { facing } }
+
+// From 0 just after a wriggle, to 1 when the bean is ready for another.
+pub fn Swimmer.readiness(self) -> F64 { 1.0 - @rest_left / seconds_between_wriggles }
+
+// A heading of length 1 asks for full speed.
+pub fn Swimmer.swim(edit self, heading: Vector, batter: Batter, position: Vector, seconds: F64) {
+  speed = swim_speed * (0.7 + 0.3 * runniness(batter, position))
+  @velocity += (heading.limited_to(1.0) * speed - @velocity) * (drag * seconds)
+  @distance_swum += @velocity.length() * seconds
+  @rest_left = max(0.0, @rest_left - seconds)
+  if heading.length() > 0.0 {
+    @facing += ((heading.angle() - @facing + pi).floor_mod(tau) - pi) * 10.0 * seconds
+  }
+}
+
+// Darts along the heading, or straight ahead if there's none. Returns false if it's too soon.
+pub fn Swimmer.wriggle(edit self, heading: Vector) -> Bool {
+  if @rest_left > 0.0 { return false }
+  if heading.length() > 0.0 { @facing = heading.angle() }
+  @velocity = toward(@facing) * wriggle_speed
+  @rest_left = seconds_between_wriggles
+  true
+}
+
+// The rising cake nudges the bean along ahead of it. That's weaker than a swim, so the bean can
+// settle where it likes by pressing into the crust.
+pub fn nudge_from_crust(batter: Batter, position: Vector) -> Vector {
+  var nudge = Vector {}
+  for feeler in 0..12 {
+    direction = toward(tau * F64(feeler) / 12.0)
+    if batter.is_set((position + direction * bean_radius).spot()) { nudge -= direction }
+  }
+
+  (nudge * 0.025).limited_to(0.06)
+}

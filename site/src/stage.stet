@@ -1,0 +1,40 @@
+// The canvas, and the loop that runs the game and paints it.
+import browser
+import ./controls
+import ./game
+import ./paint/oven { Sheets, paint_oven }
+import ./paint/shapes { begin_picture }
+
+// A longer gap between frames, as when the device stalls, counts as this many milliseconds.
+const longest_frame = 250
+
+fn animate(canvas: HTMLCanvasElement) {
+  pen = canvas.get_context("2d") else return
+  sheets = Sheets(game.bake, canvas.width)
+  var last_frame = await Window.next_frame()
+  loop {
+    now = await Window.next_frame()
+    game.pass_time((now.floor() - last_frame.floor()).to_int_clamped(0, longest_frame))
+    last_frame = now
+    begin_picture(pen)
+    paint_oven(pen, game.bake, sheets)
+  }
+}
+
+pub view Stage() {
+  <canvas
+    width="800"
+    height="800"
+    role="img"
+    aria-label="The cake"
+    on.mount={await animate(element)}
+    on.pointerdown={
+      if event.button != 0 { return }
+      controls.press_pointer(event)
+      game.wriggle()
+    }
+    on.pointermove={controls.move_pointer(event)}
+    on.pointerup={controls.release_pointer(event)}
+    on.pointercancel={controls.release_pointer(event)}
+  ></canvas>
+}
