@@ -9,7 +9,7 @@ test "the cake browns from the tin inward" {
   wait(1s)
   expect tab.color_at(cake, 400.0, 120.0).r > 240
   wait(25s)
-  expect tab.color_at(cake, 400.0, 120.0).r < 220 and tab.color_at(cake, 400.0, 400.0).r > 240
+  expect tab.color_at(cake, 400.0, 120.0).r < 220 and tab.color_at(cake, 400.0, 380.0).r > 240
 }
 
 test "the bean swims to a held pointer" {
@@ -20,5 +20,6 @@ test "the bean swims to a held pointer" {
   tab.pointer_down()
   wait(6s)
   tab.pointer_up()
-  expect [-6.0, 0.0, 6.0].any(aside => tab.color_at(cake, 400.0 + aside, 400.0).r < 200)
+  colors = [-6.0, 0.0, 6.0].map(aside => tab.color_at(cake, 400.0 + aside, 400.0))
+  expect colors.any(color => color.g > color.r + 20)
 }

@@ -17,7 +17,7 @@ fn animate(canvas: HTMLCanvasElement) {
     game.pass_time((now.floor() - last_frame.floor()).to_int_clamped(0, longest_frame))
     last_frame = now
     begin_picture(pen)
-    paint_oven(pen, game.bake, sheets)
+    paint_oven(pen, game.bake, game.marbling, sheets)
   }
 }
 

@@ -5,7 +5,7 @@ import random
 import ../oven/vector { Vector, toward }
 import ../rules/batter { Batter }
 import ./outline { shores }
-import ./shapes { Pen, add_loop, circle, fill, glow, picture_reach, show_sheet, stroke, within }
+import ./shapes { Pen, add_loop, circle, fill, glow, picture_reach, stroke, within }
 
 // Everything that has set by this time.
 pub fn set_area(batter: Batter, time: Int) -> Path2D {
@@ -23,10 +23,10 @@ pub fn paint_batter(pen: Pen) {
 
 // Paints the whole cake as it will look when it's done. What sets first browns the most.
 pub fn paint_baked(pen: Pen, batter: Batter) {
-  fill(pen, circle(Vector {}, 1.01), "#e0a04a")
+  fill(pen, circle(Vector {}, 1.01), "#e8ab4e")
   within(pen, circle(Vector {}, 1.01), () => {
     for layer in 1..24 {
-      fill(pen, set_area(batter, batter.done_at * layer * layer / 700), "#8a3c100e")
+      fill(pen, set_area(batter, batter.done_at * layer * layer / 700), "#93430f0b")
     }
 
     paint_pores(pen)
@@ -50,14 +50,14 @@ fn paint_pores(pen: Pen) {
 }
 
 // Shows as much of the baked cake as has set, with a darker band where the batter will set next.
-pub fn paint_crust(pen: Pen, batter: Batter, baked: Pen) {
+pub fn paint_crust(pen: Pen, batter: Batter, paint_cake: fn()) {
   for warning in [1800, 4000] {
     fill(pen, set_area(batter, batter.now + warning), "#ec9f3433")
   }
 
   crust = set_area(batter, batter.now)
   within(pen, crust, () => {
-    show_sheet(pen, baked)
+    paint_cake()
     stroke(pen, crust, "#f7c36c66", 0.03)
   })
 

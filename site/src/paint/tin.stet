@@ -1,4 +1,4 @@
-// Paints the copper tin.
+// Paints the enamel tin.
 import browser
 import math { tau }
 import ../oven/tin { Tin }
@@ -24,35 +24,43 @@ pub fn hollow(tin: Tin) -> Path2D {
   path
 }
 
-fn copper(pen: Pen) -> CanvasGradient {
-  gradient = pen.create_conic_gradient(0.4, 0, 0)
-  shades = ["#8c4424", "#d98a52", "#7a381c", "#b9663a", "#ffc896", "#a5552e", "#e09a62", "#8c4424"]
+table enamel(tin: Tin) -> Str {
+  :round  => "#2f7f86"
+  :fluted => "#3c5f9e"
+  :nailed => "#2f6b48"
+  :ring   => "#a5343a"
+  :flower => "#74508f"
+  :crown  => "#39465a"
+}
+
+fn glaze(pen: Pen, area: Path2D, tin: Tin) {
+  fill(pen, area, enamel(tin))
+  sheen = pen.create_conic_gradient(0.4, 0, 0)
+  shades = ["#0004", "#fff1", "#0005", "#0001", "#fff6", "#0002", "#fff2", "#0004"]
   for index, shade in shades {
-    gradient.add_color_stop(F64(index) / F64(shades.size - 1), shade)
+    sheen.add_color_stop(F64(index) / F64(shades.size - 1), shade)
   }
 
-  gradient
+  pen.fill_style = sheen
+  pen.fill(area, :evenodd)
 }
 
 // The tin has a hole where the batter goes, so it's painted over the cake.
 pub fn paint_tin(pen: Pen, tin: Tin) {
-  flange = circle(Vector {}, 1.13)
+  flange = circle(Vector {}, 1.17)
   flange.add_path(rim(tin, 0.0))
-  pen.fill_style = copper(pen)
-  pen.fill(flange, :evenodd)
-  stroke(pen, circle(Vector {}, 1.13), "#4d200e", 0.012)
-  stroke(pen, circle(Vector {}, 1.118), "#ffd9b066", 0.005)
-  stroke(pen, rim(tin, 0.016), "#ffd9b088", 0.008)
-  stroke(pen, rim(tin, 0.004), "#54240f", 0.012)
+  glaze(pen, flange, tin)
+  stroke(pen, circle(Vector {}, 1.17), "#f3dfb8", 0.014)
+  stroke(pen, rim(tin, 0.015), "#fff5", 0.007)
+  stroke(pen, rim(tin, 0.004), "#2b140b", 0.011)
   for post in tin.posts() {
-    at(pen, post.center, () => paint_post(pen), scale: post.radius)
+    at(pen, post.center, () => paint_post(pen, tin), scale: post.radius)
   }
 }
 
-fn paint_post(pen: Pen) {
-  disc(pen, Vector {}, 1.03, "#54240f")
-  pen.fill_style = copper(pen)
-  pen.fill(circle(Vector {}, 0.97))
-  disc(pen, Vector {}, 0.66, "#ffd9b088")
-  fill(pen, circle(Vector {}, 0.61), "#35140a")
+fn paint_post(pen: Pen, tin: Tin) {
+  disc(pen, Vector {}, 1.03, "#2b140b")
+  glaze(pen, circle(Vector {}, 0.97), tin)
+  disc(pen, Vector {}, 0.66, "#f3dfb8")
+  disc(pen, Vector {}, 0.6, "#2b140b")
 }
