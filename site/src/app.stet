@@ -1,17 +1,48 @@
+// The Bean in the Batter: a game in which a bean swims through a baking cake to one guest's slice.
 import ./controls
 import ./game
-import ./stage { Stage }
+import ./views/kitchen { Kitchen }
+import ./views/oven { Oven, PauseBar }
+import ./views/stage { Stage }
 
 fn press_key(event: KeyEvent) {
   if event.ctrl or event.meta or event.alt { return }
-  if controls.press_key(event.code) {
+  if event.code is "Escape" | "KeyP" and not event.repeat {
+    if game.scene == :paused { game.resume() } else { game.pause() }
+  }
+
+  if not game.is_swimming { return }
+  if event.code == "Space" {
+    if not event.repeat { game.wriggle() }
     event.prevent_default()
-  } else if event.code == "Space" {
+  } else if controls.press_key(event.code) {
     event.prevent_default()
-    game.wriggle()
+  }
+}
+
+// A key that's let go in another window is never reported, and nobody is watching the oven.
+task pause_when_away {
+  loop {
+    await Window.wait_for(["blur", "visibilitychange"])
+    game.pause()
   }
 }
 
 view Page() {
-  <main on.keydown={press_key(event)} on.keyup={controls.release_key(event.code)}><Stage/></main>
+  <main
+    class="game light at-{game.scene.name}"
+    on.keydown={press_key(event)}
+    on.keyup={controls.release_key(event.code)}
+  >
+    <div class="stage">
+      <Stage/>
+      if game.scene == :paused { <PauseBar/> }
+    </div>
+    <section class="panel">
+      match game.scene {
+        :kitchen => <Kitchen/>
+        :oven | :paused => <Oven/>
+      }
+    </section>
+  </main>
 }

@@ -1,25 +1,68 @@
-import test_tabs { open_tab, role, wait }
+import test_tabs { wait }
+import ./helpers { color_at, hold_pointer, open_game, start_baking, text_of }
+import ./oven/vector { Vector }
 
 with test_tabs
 
+test "nothing bakes until the cake goes into the oven" {
+  tab = open_game()
+  wait(5s)
+  tab.click("Pandoro")
+  expect tab.is_visible("Uncle Bruno is new to the family, and still knocks before he comes in.")
+  tab.click("Into the oven")
+  expect text_of(tab, ".favorite hgroup") == "Crown Uncle Bruno Pandoro, cut in 8"
+  expect text_of(tab, "[role=timer]") == "55 s"
+  wait(3500ms)
+  expect text_of(tab, "[role=timer]") == "52 s"
+}
+
 test "the cake browns from the tin inward" {
-  tab = open_tab("/")
-  tab.set_frame_rate(4)
-  cake = role(:img, "The cake")
+  tab = start_baking("Plain Sponge")
+  (edge, middle) = (Vector { y: -0.88 }, Vector { y: -0.06 })
   wait(1s)
-  expect tab.color_at(cake, 400.0, 120.0).r > 240
+  expect color_at(tab, edge).r > 235
   wait(25s)
-  expect tab.color_at(cake, 400.0, 120.0).r < 220 and tab.color_at(cake, 400.0, 380.0).r > 240
+  expect color_at(tab, edge).r < 220 and color_at(tab, middle).r > 235
 }
 
 test "the bean swims to a held pointer" {
-  tab = open_tab("/")
-  tab.set_frame_rate(10)
-  cake = role(:img, "The cake")
-  tab.point_at(cake, 400.0, 400.0)
-  tab.pointer_down()
-  wait(6s)
-  tab.pointer_up()
-  colors = [-6.0, 0.0, 6.0].map(aside => tab.color_at(cake, 400.0 + aside, 400.0))
+  tab = start_baking("Plain Sponge")
+  hold_pointer(tab, Vector { x: -0.3 })
+  wait(9s)
+  expect text_of(tab, ".whereabouts") == "You’re swimming in the Bell slice."
+  colors = [-0.02, 0.0, 0.02].map(aside => color_at(tab, Vector { x: aside - 0.3 }))
   expect colors.any(color => color.g > color.r + 20)
+}
+
+test "a held key swims the bean into the crust, where it's baked in" {
+  (key, emblem) = each(("up", "Star"), ("d", "Moon"), ("down", "Heart"), ("a", "Bell"))
+  tab = start_baking("Plain Sponge")
+  hold_pointer(tab, Vector {})
+  wait(5s)
+  tab.pointer_up()
+  tab.key_down(key)
+  tab.press("space")
+  wait(14s)
+  expect text_of(tab, ".whereabouts") == "You’re baked into the {emblem} slice."
+}
+
+test "pausing stops the oven until the player carries on" {
+  tab = start_baking("Brioche")
+  wait(2500ms)
+  tab.press("escape")
+  wait(10s)
+  expect text_of(tab, "[role=timer]") == "58 s" and tab.is_focused("Keep baking")
+  tab.press("enter")
+  wait(2s)
+  expect text_of(tab, "[role=timer]") == "56 s" and not tab.is_visible("Paused")
+}
+
+test "leaving the tab pauses the oven" {
+  tab = start_baking("Brioche")
+  tab.hide()
+  wait(5s)
+  tab.show()
+  expect tab.is_visible("Paused")
+  tab.click("Leave this cake")
+  expect tab.is_visible("Into the oven")
 }

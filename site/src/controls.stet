@@ -1,9 +1,7 @@
-// Turns held keys and a held pointer into a heading for the bean.
+// Turns held keys and a held pointer into steering for the bean.
+import ./oven/swimmer { Steering }
 import ./oven/vector { Vector }
 import ./paint/shapes { picture_reach }
-
-// The bean slows down when it's this close to the pointer, so that it doesn't jitter round it.
-const braking_distance = 0.04
 
 data Hold { pointer_id: Int, point: Vector }
 
@@ -21,14 +19,11 @@ fn direction_of(code: Str) -> Vector? {
   }
 }
 
-pub fn heading_from(bean: Vector) -> Vector {
-  if @hold is some(hold) {
-    return ((hold.point - bean) / braking_distance).limited_to(1.0)
-  }
-
-  var heading = Vector {}
-  for code in @held_keys { heading += direction_of(code) else Vector {} }
-  heading.with_length(1.0)
+pub fn steering() -> Steering {
+  if @hold is some(hold) { return :to(hold.point) }
+  var direction = Vector {}
+  for code in @held_keys { direction += direction_of(code) else Vector {} }
+  :along(direction)
 }
 
 // Returns false for a key that doesn't steer.

@@ -4,14 +4,53 @@ import ./oven/bake { Bake }
 import ./oven/marbling { Marbling }
 import ./oven/recipes { Recipe }
 
+// Once the bean is baked in there's nothing left to do, so the rest goes by this much faster.
+const hurry = 10
+
+pub type Scene = kitchen | oven | paused
+
+pub var scene = Scene.kitchen
 pub var bake = new_bake(:sponge)
 pub var marbling = Marbling(@bake)
 
+pub live is_swimming = @scene == :oven and not @bake.cake.is_bean_set()
+
 fn new_bake(recipe: Recipe) -> Bake { Bake(recipe, Random.below(1_000_000_000)) }
 
-pub fn wriggle() { @bake.wriggle(controls.heading_from(@bake.bean())) }
+// Pours a fresh cake, and waits in the kitchen.
+pub fn choose(recipe: Recipe) {
+  @bake = new_bake(recipe)
+  @marbling = Marbling(@bake)
+  @scene = :kitchen
+}
+
+pub fn start() {
+  @scene = :oven
+  Window.focus("cake")
+}
+
+pub fn pause() {
+  controls.release_all()
+  if @is_swimming { @scene = :paused }
+}
+
+pub fn resume() {
+  if @scene == :paused { start() }
+}
+
+pub fn wriggle() {
+  if @is_swimming { @bake.wriggle(controls.steering()) }
+}
 
 pub fn pass_time(milliseconds: Int) {
-  @bake.advance(milliseconds, controls.heading_from(@bake.bean()))
+  match @scene {
+    :kitchen => @marbling.advance(@bake, F64(milliseconds) / 1000.0)
+    :oven => bake_for(if @is_swimming { milliseconds } else { hurry * milliseconds })
+    :paused => return
+  }
+}
+
+fn bake_for(milliseconds: Int) {
+  @bake.advance(milliseconds, controls.steering())
   @marbling.advance(@bake, F64(milliseconds) / 1000.0)
 }

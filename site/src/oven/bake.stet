@@ -6,7 +6,7 @@ import ./currents { Currents }
 import ./firmness { stride }
 import ./heat { pour }
 import ./recipes { Recipe }
-import ./swimmer { Swimmer, nudge_from_crust }
+import ./swimmer { Steering, Swimmer, nudge_from_crust }
 import ./vector { Vector, position_of, toward }
 
 // In a step this short, even the fastest thing moves less than a cell.
@@ -14,6 +14,7 @@ const longest_step = 20
 
 pub type Bake {
   pub readonly recipe: Recipe,
+  pub readonly seed: Int,
   pub readonly cake: Cake,
   pub readonly currents: Currents,
   pub readonly swimmer: Swimmer,
@@ -29,32 +30,36 @@ pub fn Bake.new(recipe: Recipe, seed: Int) -> Bake {
 
   // No tin has metal this far from its middle.
   cake = Cake(plan, batter, (toward(angle) * 0.36).spot())
-  Bake { recipe, cake, currents, swimmer: Swimmer(angle + tau / 4.0), rng }
+  Bake { recipe, seed, cake, currents, swimmer: Swimmer(angle + tau / 4.0), rng }
 }
 
 pub fn Bake.bean(self) -> Vector { position_of(@cake.bean) }
 
-pub fn Bake.wriggle(edit self, heading: Vector) {
-  if not @cake.is_bean_set() { _ = @swimmer.wriggle(heading) }
+pub fn Bake.wriggle(edit self, steering: Steering) {
+  if not @cake.is_bean_set() { _ = @swimmer.wriggle(steering.heading_from(@bean())) }
 }
 
-pub fn Bake.advance(edit self, milliseconds: Int, heading: Vector) {
+pub fn Bake.advance(edit self, milliseconds: Int, steering: Steering) {
   for done in 0..milliseconds by longest_step {
-    @step(min(longest_step, milliseconds - done), heading)
+    @step(min(longest_step, milliseconds - done), steering)
   }
 }
 
-fn Bake.step(edit self, milliseconds: Int, heading: Vector) {
+fn Bake.step(edit self, milliseconds: Int, steering: Steering) {
   seconds = F64(milliseconds) / 1000.0
   @currents.advance(seconds)
-  if not @cake.is_bean_set() { @move_bean(heading, seconds) }
+  if not @cake.is_bean_set() { @move_bean(steering, seconds) }
   @cake.bake(u32(milliseconds))
 }
 
-fn Bake.move_bean(edit self, heading: Vector, seconds: F64) {
-  position = @bean()
+fn Bake.move_bean(edit self, steering: Steering, seconds: F64) {
+  (position, heading) = (@bean(), steering.heading_from(@bean()))
   @swimmer.swim(heading, @cake.batter, position, seconds)
-  drift = @currents.flow_at(@cake.batter, position) + nudge_from_crust(@cake.batter, position)
-  distance = (@swimmer.velocity + drift) * seconds
+  nudge = nudge_from_crust(@cake.batter, position)
+
+  // A bean that's pressing into the crust holds on against the current.
+  is_clinging = nudge.x * heading.x + nudge.y * heading.y < -0.5 * nudge.length()
+  flow = @currents.flow_at(@cake.batter, position) * (if is_clinging { 0.2 } else { 1.0 })
+  distance = (@swimmer.velocity + flow + nudge) * seconds
   @cake.move_bean(stride(distance.x), stride(distance.y))
 }

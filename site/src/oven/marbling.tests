@@ -4,7 +4,7 @@ test "streaks that the crust catches never move again" {
   expect marbling.flowing.size > 150
   while not bake.cake.batter.is_done() {
     earlier = copy marbling.baked_in
-    bake.advance(200, Vector {})
+    bake.advance(200, :drift)
     marbling.advance(bake, 0.2)
     expect marbling.baked_in[..earlier.size] == earlier
   }

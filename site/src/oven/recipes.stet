@@ -7,8 +7,8 @@ import ./tin { Tin }
 
 pub table Recipe | title: Str | tin: Tin | cutting: Cutting | favorite: Guest | seconds: Int
     | veins: Int | current: F64 | turns: Int {
-  sponge    | "Plain Sponge" | :round  | :quarters | :pip     | 60 | 2 | 0.12 | 1
-  brioche   | "Brioche"      | :fluted | :fifths   | :nana    | 60 | 4 | 0.16 | 1
+  sponge    | "Plain Sponge" | :round  | :quarters | :pip     | 60 | 2 | 0.09 | 1
+  brioche   | "Brioche"      | :fluted | :fifths   | :nana    | 60 | 4 | 0.14 | 1
   fruitcake | "Fruitcake"    | :nailed | :sixths   | :grandpa | 60 | 0 | 0.17 | 1
   roscon    | "Roscón"       | :ring   | :sixths   | :odile   | 60 | 2 | 0.19 | 1
   pandoro   | "Pandoro"      | :flower | :eighths  | :bruno   | 55 | 5 | 0.22 | 2

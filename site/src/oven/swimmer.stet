@@ -6,12 +6,26 @@ import ./vector { Vector, toward }
 
 pub const bean_radius = 0.045
 
-const swim_speed = 0.14
+const swim_speed = 0.18
 const wriggle_speed = 0.5
 const seconds_between_wriggles = 1.3
 
 // How quickly the batter soaks up a change of speed, each second.
 const drag = 3.5
+
+// The bean slows down when it's this close to where it's going, so that it doesn't jitter there.
+const braking_distance = 0.04
+
+// What the player is asking for.
+pub type Steering = drift | along(Vector) | to(Vector)
+
+pub fn Steering.heading_from(self, position: Vector) -> Vector {
+  match self {
+    :drift => Vector {}
+    :along(direction) => direction.with_length(1.0)
+    :to(point) => ((point - position) / braking_distance).limited_to(1.0)
+  }
+}
 
 // The bean's velocity is measured against the batter round it.
 pub type Swimmer {
@@ -29,7 +43,7 @@ pub fn Swimmer.readiness(self) -> F64 { 1.0 - @rest_left / seconds_between_wrigg
 // A heading of length 1 asks for full speed.
 pub fn Swimmer.swim(edit self, heading: Vector, batter: Batter, position: Vector, seconds: F64) {
   speed = swim_speed * (0.7 + 0.3 * runniness(batter, position))
-  @velocity += (heading.limited_to(1.0) * speed - @velocity) * (drag * seconds)
+  @velocity += (heading * speed - @velocity) * (drag * seconds)
   @distance_swum += @velocity.length() * seconds
   @rest_left = max(0.0, @rest_left - seconds)
   if heading.length() > 0.0 {
@@ -55,5 +69,5 @@ pub fn nudge_from_crust(batter: Batter, position: Vector) -> Vector {
     if batter.is_set((position + direction * bean_radius).spot()) { nudge -= direction }
   }
 
-  (nudge * 0.025).limited_to(0.06)
+  (nudge * 0.035).limited_to(0.085)
 }

@@ -38,7 +38,7 @@ fn paint_face(pen: Pen, mood: Mood) {
 pub fn paint_swimmer(pen: Pen, bake: Bake) {
   swimmer = bake.swimmer
   is_set = bake.cake.is_bean_set()
-  effort = if is_set { 0.0 } else { min(1.0, swimmer.velocity.length() / 0.14) }
+  effort = if is_set { 0.0 } else { min(1.0, swimmer.velocity.length() / 0.18) }
   sway = (swimmer.distance_swum * 90.0).sin() * effort
   if not is_set { paint_readiness(pen, bake.bean(), swimmer.readiness()) }
   at(

@@ -5,32 +5,38 @@ import random
 import ../oven/vector { Vector, toward }
 import ../rules/batter { Batter }
 import ./outline { shores }
-import ./shapes { Pen, add_loop, circle, fill, glow, picture_reach, stroke, within }
+import ./shapes { Pen, add_loop, circle, fill, glow, show_sheet, stroke, within }
 
-// Everything that has set by this time.
-pub fn set_area(batter: Batter, time: Int) -> Path2D {
+fn soft_area(batter: Batter, time: Int) -> Path2D {
   path = Path2D()
-  path.rect(-picture_reach, -picture_reach, 2.0 * picture_reach, 2.0 * picture_reach)
   for shore in shores(batter, time) { add_loop(path, shore) }
   path
 }
 
+// What's in one area and not in the other, since paths are filled by the even-odd rule.
+fn between(one: Path2D, other: Path2D) -> Path2D {
+  path = Path2D(one)
+  path.add_path(other)
+  path
+}
+
+fn whole_cake() -> Path2D { circle(Vector {}, 1.02) }
+
 pub fn paint_batter(pen: Pen) {
   pen.fill_style =
     glow(pen, Vector { x: -0.15, y: -0.2 }, 1.25, [(0.0, "#fff6d6"), (1.0, "#ffe29a")])
-  pen.fill(circle(Vector {}, 1.01))
+  pen.fill(whole_cake())
 }
 
 // Paints the whole cake as it will look when it's done. What sets first browns the most.
 pub fn paint_baked(pen: Pen, batter: Batter) {
-  fill(pen, circle(Vector {}, 1.01), "#e8ab4e")
-  within(pen, circle(Vector {}, 1.01), () => {
-    for layer in 1..24 {
-      fill(pen, set_area(batter, batter.done_at * layer * layer / 700), "#93430f0b")
-    }
+  fill(pen, whole_cake(), "#e8ab4e")
+  for layer in 1..24 {
+    still_soft = soft_area(batter, batter.done_at * layer * layer / 700)
+    fill(pen, between(whole_cake(), still_soft), "#93430f0b")
+  }
 
-    paint_pores(pen)
-  })
+  paint_pores(pen)
 }
 
 fn paint_pores(pen: Pen) {
@@ -50,16 +56,12 @@ fn paint_pores(pen: Pen) {
 }
 
 // Shows as much of the baked cake as has set, with a darker band where the batter will set next.
-pub fn paint_crust(pen: Pen, batter: Batter, paint_cake: fn()) {
+pub fn paint_crust(pen: Pen, batter: Batter, baked: Pen) {
+  soft = soft_area(batter, batter.now)
   for warning in [1800, 4000] {
-    fill(pen, set_area(batter, batter.now + warning), "#ec9f3433")
+    fill(pen, between(soft, soft_area(batter, batter.now + warning)), "#ec9f3438")
   }
 
-  crust = set_area(batter, batter.now)
-  within(pen, crust, () => {
-    paint_cake()
-    stroke(pen, crust, "#f7c36c66", 0.03)
-  })
-
-  stroke(pen, crust, "#94481a", 0.006)
+  within(pen, between(whole_cake(), soft), () => show_sheet(pen, baked))
+  stroke(pen, soft, "#94481a", 0.007)
 }

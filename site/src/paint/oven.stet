@@ -2,37 +2,35 @@
 import browser
 import ../oven/bake { Bake }
 import ../oven/marbling { Marbling }
-import ../oven/vector { Vector }
 import ./bean { paint_swimmer }
 import ./crust { paint_baked, paint_batter, paint_crust }
-import ./shapes { Pen, circle, new_sheet, show_sheet, within }
+import ./shapes { Pen, new_sheet, show_sheet }
 import ./slices { paint_cuts, paint_emblems }
 import ./streaks { baked_shades, flowing_shades, paint_streaks }
 import ./tin { paint_tin }
 
-// The parts of the picture that stay the same for a whole bake.
-pub data Sheets { tin: Pen, baked: Pen }
+// The parts of the picture that needn't be painted again for every frame.
+pub type Sheets { seed: Int, tin: Pen, pub readonly baked: Pen, streaks_baked: Int = 0 }
 
 pub fn Sheets.new(bake: Bake, pixels: Int) -> Sheets {
   (tin, baked) = (new_sheet(pixels), new_sheet(pixels))
   paint_tin(tin, bake.recipe.tin)
   paint_baked(baked, bake.cake.batter)
-  Sheets { tin, baked }
+  Sheets { seed: bake.seed, tin, baked }
+}
+
+pub fn Sheets.catch_up(edit self, bake: Bake, marbling: Marbling, pixels: Int) {
+  if @seed != bake.seed or @tin.canvas.width != pixels { self = Sheets(bake, pixels) }
+  paint_streaks(@baked, marbling.baked_in[@streaks_baked..], baked_shades)
+  @streaks_baked = marbling.baked_in.size
 }
 
 pub fn paint_oven(pen: Pen, bake: Bake, marbling: Marbling, sheets: Sheets) {
   cake = bake.cake
-  within(pen, circle(Vector {}, 1.01), () => {
-    paint_batter(pen)
-    paint_streaks(pen, marbling.flowing, flowing_shades)
-    paint_crust(pen, cake.batter, () => {
-      show_sheet(pen, sheets.baked)
-      paint_streaks(pen, marbling.baked_in, baked_shades)
-    })
-
-    paint_cuts(pen, cake.plan.cutting)
-  })
-
+  paint_batter(pen)
+  paint_streaks(pen, marbling.flowing, flowing_shades)
+  paint_crust(pen, cake.batter, sheets.baked)
+  paint_cuts(pen, cake.plan.cutting)
   show_sheet(pen, sheets.tin)
   paint_emblems(pen, cake.plan.cutting, cake.bean_slice())
   paint_swimmer(pen, bake)

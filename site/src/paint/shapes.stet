@@ -70,11 +70,14 @@ pub fn circle(center: Vector, radius: F64) -> Path2D {
   path
 }
 
-pub fn add_loop(path: Path2D, points: [Vector]) {
+pub fn add_line(path: Path2D, points: [Vector]) {
   for index, point in points {
     if index == 0 { path.move_to(point.x, point.y) } else { path.line_to(point.x, point.y) }
   }
+}
 
+pub fn add_loop(path: Path2D, points: [Vector]) {
+  add_line(path, points)
   path.close_path()
 }
 

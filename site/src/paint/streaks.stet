@@ -3,7 +3,7 @@ import browser
 import math { pi }
 import ../oven/marbling { Streak }
 import ../oven/vector { Vector }
-import ./shapes { Pen, add_loop }
+import ./shapes { Pen, add_line }
 
 pub const flowing_shades = ["#f0a23c66", "#e2742f4d", "#ffffffb3"]
 pub const baked_shades = ["#6e2e0c55", "#7d300a44", "#ffd98a55"]
@@ -12,7 +12,7 @@ pub fn paint_streaks(pen: Pen, streaks: [Streak], colors: [Str]) {
   for shade, color in colors {
     path = Path2D()
     for streak in streaks {
-      if streak.shade == shade { add_loop(path, brush_stroke(streak)) }
+      if streak.shade == shade { add_line(path, brush_stroke(streak)) }
     }
 
     pen.fill_style = color

@@ -1,21 +1,37 @@
 // The canvas, and the loop that runs the game and paints it.
 import browser
-import ./controls
-import ./game
-import ./paint/oven { Sheets, paint_oven }
-import ./paint/shapes { begin_picture }
+import ../controls
+import ../game
+import ../paint/oven { Sheets, paint_oven }
+import ../paint/shapes { begin_picture }
 
 // A longer gap between frames, as when the device stalls, counts as this many milliseconds.
 const longest_frame = 250
 
+var pixels = sharp_size()
+
+// The canvas is never larger than the window's shorter side.
+fn sharp_size() -> Int {
+  (width, height) = Window.size()
+  (F64(min(width, height)) * window.device_pixel_ratio).to_int_clamped(300, 1500)
+}
+
+task follow_window {
+  loop {
+    await Window.wait_for(["resize"])
+    @pixels = sharp_size()
+  }
+}
+
 fn animate(canvas: HTMLCanvasElement) {
   pen = canvas.get_context("2d") else return
-  sheets = Sheets(game.bake, canvas.width)
+  var sheets = Sheets(game.bake, @pixels)
   var last_frame = await Window.next_frame()
   loop {
     now = await Window.next_frame()
     game.pass_time((now.floor() - last_frame.floor()).to_int_clamped(0, longest_frame))
     last_frame = now
+    sheets.catch_up(game.bake, game.marbling, @pixels)
     begin_picture(pen)
     paint_oven(pen, game.bake, game.marbling, sheets)
   }
@@ -23,8 +39,10 @@ fn animate(canvas: HTMLCanvasElement) {
 
 pub view Stage() {
   <canvas
-    width="800"
-    height="800"
+    id="cake"
+    width={@pixels}
+    height={@pixels}
+    tabindex="-1"
     role="img"
     aria-label="The cake"
     on.mount={await animate(element)}

@@ -1,0 +1,39 @@
+// Steps that the page tests share.
+import test_tabs { BrowserTab, TestColor, css, open_blank_tab }
+import ./oven/vector { Vector }
+
+pub const canvas = css("canvas")
+
+// A small window and few frames keep a whole bake quick, since the game moves by the clock.
+pub fn open_game() -> BrowserTab {
+  tab = open_blank_tab()
+  tab.resize(900, 420)
+  tab.visit("/")
+  tab.set_frame_rate(4)
+  tab
+}
+
+pub fn start_baking(cake: Str) -> BrowserTab {
+  tab = open_game()
+  tab.click(css(".recipes button", showing: cake))
+  tab.click("Into the oven")
+  tab
+}
+
+// The canvas is 2.4 radii wide.
+pub fn pixel_at(tab: BrowserTab, point: Vector) -> Vector {
+  (point / 2.4 + Vector { x: 0.5, y: 0.5 }) * tab.bounding_box(canvas).width
+}
+
+pub fn color_at(tab: BrowserTab, point: Vector) -> TestColor {
+  pixel = pixel_at(tab, point)
+  tab.color_at(canvas, pixel.x, pixel.y)
+}
+
+pub fn hold_pointer(tab: BrowserTab, point: Vector) {
+  pixel = pixel_at(tab, point)
+  tab.point_at(canvas, pixel.x, pixel.y)
+  tab.pointer_down()
+}
+
+pub fn text_of(tab: BrowserTab, selector: Str) -> Text { tab.texts(css(selector)).join("|") }

@@ -1,0 +1,54 @@
+// The panel beside the cake while it bakes.
+import icons { Icon }
+import ../emblems { emblem_of }
+import ../game
+import ./pictures { Face }
+
+pub view Oven() {
+  live favorite = game.bake.recipe.favorite
+
+  <header class="favorite">
+    <Face guest={@favorite}/>
+    <hgroup>
+      <h1>"Crown {@favorite.title}"</h1>
+      <p>"{game.bake.recipe.title}, cut in {game.bake.recipe.cutting.count}"</p>
+    </hgroup>
+    if game.is_swimming {
+      <button class="icon" aria-label="Pause" on.click={game.pause()}>
+        <Icon name={icons.pause}/>
+      </button>
+    }
+  </header>
+  <Timer/>
+  <Whereabouts/>
+}
+
+view Timer() {
+  live now = game.bake.cake.batter.now
+  live done_at = game.bake.cake.batter.done_at
+
+  <div class="timer">
+    <progress aria-label="Baking" value={@now / 100} max={@done_at / 100}></progress>
+    <span role="timer">"{(@done_at - @now).ceil_div(1000)} s"</span>
+  </div>
+}
+
+view Whereabouts() {
+  live emblem = emblem_of(game.bake.cake.bean_slice())
+  live is_set = game.bake.cake.is_bean_set()
+
+  <p class="whereabouts" role="status">
+    if @is_set { "You’re baked into the " } else { "You’re swimming in the " }
+    <strong>{@emblem.title}</strong>
+    " slice."
+  </p>
+}
+
+// This leaves the cake and the panel in view, so that the player can stop and think.
+pub view PauseBar() {
+  <div class="pause-bar">
+    <strong>"Paused"</strong>
+    <button class="primary" autofocus on.click={game.resume()}>"Keep baking"</button>
+    <button on.click={game.choose(game.bake.recipe)}>"Leave this cake"</button>
+  </div>
+}

@@ -1,0 +1,15 @@
+// The small pictures in the panels. Each stands beside words that say the same.
+import ../portraits { Expression, portrait }
+import ../rules/family { Guest }
+
+pub view Face(guest: Guest, expression: Expression = :hopeful) {
+  <svg class="face" viewBox="-48 -48 96 96" aria-hidden="true">
+    for index, shape in portrait(guest, expression) key index {
+      if shape.line_width > 0.0 {
+        <path d={shape.drawing} fill="none" stroke={shape.color} stroke-width={shape.line_width}/>
+      } else {
+        <path d={shape.drawing} fill={shape.color}/>
+      }
+    }
+  </svg>
+}
