@@ -131,6 +131,63 @@ body { margin: 0; background: #1c0d08 }
 .timer span { min-width: 2.3rem; text-align: end }
 .whereabouts { text-align: center }
 
+.glimpses { display: grid; gap: 0.5rem; padding: 0; list-style: none }
+
+.glimpses li {
+  display: flex;
+  align-items: center;
+  gap: 0.2rem 0.7rem;
+  box-sizing: border-box;
+  min-height: 4.2rem;
+  padding: 0.4rem 0.7rem;
+  border: 1px solid var(--rule);
+  border-radius: var(--radius);
+  font-size: 0.98rem;
+}
+
+.glimpses li:first-child { flex-direction: column; justify-content: center; min-height: 5.2rem }
+.glimpses .unseen { justify-content: center; border-style: dashed; color: var(--faded-ink) }
+.glimpses .seen { background: #fff; animation: glimpse 1.6s }
+@keyframes glimpse { from { background: #ffe07a } }
+
+.line { display: flex; align-items: center; gap: 0.2rem }
+.line .face { display: block; width: 2.05rem; height: 2.05rem; border-radius: 50% }
+.line .chosen .face { margin-inline: 3px; box-shadow: 0 0 0 3px var(--gold) }
+
+.dial { flex: none; width: 3.3rem }
+.dial circle { fill: #e8ab4e }
+.dial .cut { stroke: #fff; stroke-width: 1.2 }
+.dial .arrow { fill: none; stroke: var(--primary); stroke-width: 3; stroke-linecap: round }
+.dial .head { fill: var(--primary) }
+
+.answer { display: grid; place-content: center; justify-items: center; min-height: 3.8rem; text-align: center }
+.answer strong { font: 700 1.15rem/1.3 var(--font-heading) }
+.answer small { color: var(--faded-ink); font-size: 0.85rem; text-wrap: balance }
+
+.visitor {
+  position: absolute;
+  inset: 0 0 auto auto;
+  display: flex;
+  align-items: start;
+  gap: 0.4rem;
+  max-width: 80%;
+  pointer-events: none;
+  animation: visit 0.35s ease-out;
+}
+
+.visitor .face { width: min(7rem, 15vmin); height: auto; border: 3px solid var(--paper); border-radius: 50% }
+
+.visitor q {
+  padding: 0.4em 0.8em;
+  border-radius: 1em 0.2em 1em 1em;
+  background: var(--paper);
+  color: var(--ink);
+  font: italic 700 clamp(0.85rem, 2.6vmin, 1.25rem) / 1.2 var(--font-heading);
+  box-shadow: 0 0.2rem 0.8rem #0007;
+}
+
+@keyframes visit { from { opacity: 0; translate: 0 -1.5rem } }
+
 @media (orientation: portrait) {
   .game { grid-template-columns: minmax(0, 36rem); align-content: start; gap: 0.4rem; padding: 0.4rem }
   .stage { width: min(100%, 55dvh); margin: auto }

@@ -1,6 +1,7 @@
 // The Bean in the Batter: a game in which a bean swims through a baking cake to one guest's slice.
 import ./controls
 import ./game
+import ./views/glimpses { Visitor }
 import ./views/kitchen { Kitchen }
 import ./views/oven { Oven, PauseBar }
 import ./views/stage { Stage }
@@ -36,6 +37,7 @@ view Page() {
   >
     <div class="stage">
       <Stage/>
+      if game.scene is :oven | :paused { <Visitor/> }
       if game.scene == :paused { <PauseBar/> }
     </div>
     <section class="panel">

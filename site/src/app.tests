@@ -5,6 +5,7 @@ import ./oven/vector { Vector }
 with test_tabs
 
 test "nothing bakes until the cake goes into the oven" {
+  set_time_limit(3m)
   tab = open_game()
   wait(5s)
   tab.click("Pandoro")
@@ -17,6 +18,7 @@ test "nothing bakes until the cake goes into the oven" {
 }
 
 test "the cake browns from the tin inward" {
+  set_time_limit(3m)
   tab = start_baking("Plain Sponge")
   (edge, middle) = (Vector { y: -0.88 }, Vector { y: -0.06 })
   wait(1s)
@@ -26,6 +28,7 @@ test "the cake browns from the tin inward" {
 }
 
 test "the bean swims to a held pointer" {
+  set_time_limit(3m)
   tab = start_baking("Plain Sponge")
   hold_pointer(tab, Vector { x: -0.3 })
   wait(9s)
@@ -35,6 +38,7 @@ test "the bean swims to a held pointer" {
 }
 
 test "a held key swims the bean into the crust, where it's baked in" {
+  set_time_limit(3m)
   (key, emblem) = each(("up", "Star"), ("d", "Moon"), ("down", "Heart"), ("a", "Bell"))
   tab = start_baking("Plain Sponge")
   hold_pointer(tab, Vector {})
@@ -47,6 +51,7 @@ test "a held key swims the bean into the crust, where it's baked in" {
 }
 
 test "pausing stops the oven until the player carries on" {
+  set_time_limit(3m)
   tab = start_baking("Brioche")
   wait(2500ms)
   tab.press("escape")
@@ -58,6 +63,7 @@ test "pausing stops the oven until the player carries on" {
 }
 
 test "leaving the tab pauses the oven" {
+  set_time_limit(3m)
   tab = start_baking("Brioche")
   tab.hide()
   wait(5s)

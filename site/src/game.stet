@@ -13,7 +13,17 @@ pub var scene = Scene.kitchen
 pub var bake = new_bake(:sponge)
 pub var marbling = Marbling(@bake)
 
+var wants_help = false
+
 pub live is_swimming = @scene == :oven and not @bake.cake.is_bean_set()
+
+// The favorite's slice is marked only once the glimpses have given it away.
+pub live marked_slice = if @bake.cake.glimpses_seen() == @bake.cake.plan.glimpses()
+    and (@wants_help or @bake.recipe.is_guided()) {
+  some(@bake.favorite_slice())
+} else {
+  none
+}
 
 fn new_bake(recipe: Recipe) -> Bake { Bake(recipe, Random.below(1_000_000_000)) }
 
@@ -21,6 +31,7 @@ fn new_bake(recipe: Recipe) -> Bake { Bake(recipe, Random.below(1_000_000_000)) 
 pub fn choose(recipe: Recipe) {
   @bake = new_bake(recipe)
   @marbling = Marbling(@bake)
+  @wants_help = false
   @scene = :kitchen
 }
 
@@ -37,6 +48,8 @@ pub fn pause() {
 pub fn resume() {
   if @scene == :paused { start() }
 }
+
+pub fn ask_for_help() { @wants_help = true }
 
 pub fn wriggle() {
   if @is_swimming { @bake.wriggle(controls.steering()) }

@@ -37,3 +37,22 @@ pub fn hold_pointer(tab: BrowserTab, point: Vector) {
 }
 
 pub fn text_of(tab: BrowserTab, selector: Str) -> Text { tab.texts(css(selector)).join("|") }
+
+// Works out a guest's slice from what the panel says, as a player would, without the game's code.
+// The slices are numbered clockwise from the top.
+pub fn slice_from_notes(tab: BrowserTab, slices: Int) -> Int {
+  notes = tab.texts(css(".glimpses p"))
+  var slice = 0
+  for note in notes[2..] { slice -= number_in(note) * sense_of(note) }
+  (slice + (number_in(notes[0]) - 1) * sense_of(notes[1])).floor_mod(slices)
+}
+
+fn number_in(note: Str) -> Int {
+  Int((note.bytes.first_where(byte => byte.is_digit()) else panic("there's no number")) - '0')
+}
+
+fn sense_of(note: Str) -> Int {
+  if note.contains("counterclockwise") { -1 } else { 1 }
+}
+
+pub const emblems = ["Star", "Moon", "Heart", "Bell", "Tree", "Fish", "Diamond", "Clover"]

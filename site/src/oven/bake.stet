@@ -2,6 +2,7 @@
 import math { tau }
 import random { Rng }
 import ../rules/cake { Cake }
+import ../rules/plan { place_of }
 import ./currents { Currents }
 import ./firmness { stride }
 import ./heat { pour }
@@ -34,6 +35,10 @@ pub fn Bake.new(recipe: Recipe, seed: Int) -> Bake {
 }
 
 pub fn Bake.bean(self) -> Vector { position_of(@cake.bean) }
+
+pub fn Bake.favorite_slice(self) -> Int {
+  @cake.plan.slice_for(place_of(@recipe.favorite, @cake.plan.line))
+}
 
 pub fn Bake.wriggle(edit self, steering: Steering) {
   if not @cake.is_bean_set() { _ = @swimmer.wriggle(steering.heading_from(@bean())) }

@@ -6,7 +6,7 @@ import ./heat { cell_center, cell_width }
 import ./vector { Vector, ease }
 
 // Batter starts to thicken this many seconds before it sets.
-const thickening_seconds = 9.0
+const thickening_seconds = 16.0
 
 const first_cell = cell_center(0.0, 0.0)
 

@@ -25,11 +25,17 @@ pub type Marbling {
 // The batter has just been stirred, so it starts out streaked.
 pub fn Marbling.new(bake: Bake) -> Marbling {
   var marbling = Marbling { rng: random.new(1) }
-  for _ in 0..30 { marbling.advance(bake, seconds_between_points) }
+  marbling.advance(bake, mean_lifetime)
   marbling
 }
 
+// Longer steps would turn the curves into zigzags.
 pub fn Marbling.advance(edit self, bake: Bake, seconds: F64) {
+  steps = (seconds / 0.1).ceil()
+  for _ in 0..steps.to_int_clamped() { @step(bake, seconds / steps) }
+}
+
+fn Marbling.step(edit self, bake: Bake, seconds: F64) {
   @add_streaks(bake, seconds)
   for edit streak in @flowing {
     if bake.cake.batter.is_set(streak.head().spot()) {

@@ -15,6 +15,9 @@ pub table Recipe | title: Str | tin: Tin | cutting: Cutting | favorite: Guest | 
   kugelhopf | "Kugelhopf"    | :crown  | :eighths  | :mama    | 55 | 4 | 0.24 | 2
 }
 
+// The first two cakes show the player how to work out the favorite's slice.
+pub fn Recipe.is_guided(self) -> Bool { self is :sponge | :brioche }
+
 // The family never serves a cake the same way twice.
 pub fn Recipe.random_plan(self, edit rng: Rng) -> Plan {
   var line: List<Guest> = Guest.all[..@cutting.count]

@@ -5,7 +5,7 @@ import ../oven/marbling { Marbling }
 import ./bean { paint_swimmer }
 import ./crust { paint_baked, paint_batter, paint_crust }
 import ./shapes { Pen, new_sheet, show_sheet }
-import ./slices { paint_cuts, paint_emblems }
+import ./slices { paint_cuts, paint_emblems, paint_goal }
 import ./streaks { baked_shades, flowing_shades, paint_streaks }
 import ./tin { paint_tin }
 
@@ -25,13 +25,14 @@ pub fn Sheets.catch_up(edit self, bake: Bake, marbling: Marbling, pixels: Int) {
   @streaks_baked = marbling.baked_in.size
 }
 
-pub fn paint_oven(pen: Pen, bake: Bake, marbling: Marbling, sheets: Sheets) {
+pub fn paint_oven(pen: Pen, bake: Bake, marbling: Marbling, sheets: Sheets, marked_slice: Int?) {
   cake = bake.cake
   paint_batter(pen)
   paint_streaks(pen, marbling.flowing, flowing_shades)
   paint_crust(pen, cake.batter, sheets.baked)
   paint_cuts(pen, cake.plan.cutting)
   show_sheet(pen, sheets.tin)
+  if marked_slice is some(slice) { paint_goal(pen, bake.recipe, slice) }
   paint_emblems(pen, cake.plan.cutting, cake.bean_slice())
   paint_swimmer(pen, bake)
 }

@@ -27,6 +27,10 @@ pub fn Plan.glimpses(self) -> List<Glimpse> {
   opening + @turns.map(turn => Glimpse.turn(turn))
 }
 
+pub fn place_of(guest: Guest, line: [Guest]) -> Int {
+  line.find(guest) else panic("that guest wasn't invited")
+}
+
 pub fn Plan.total_turn(self) -> Int { @turns.sum(turn => Int(turn)) }
 
 // The slice that goes to the guest at this place in the line.

@@ -2,6 +2,7 @@
 import icons { Icon }
 import ../emblems { emblem_of }
 import ../game
+import ./glimpses { Glimpses }
 import ./pictures { Face }
 
 pub view Oven() {
@@ -20,6 +21,7 @@ pub view Oven() {
     }
   </header>
   <Timer/>
+  <Glimpses/>
   <Whereabouts/>
 }
 

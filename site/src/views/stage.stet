@@ -33,7 +33,7 @@ fn animate(canvas: HTMLCanvasElement) {
     last_frame = now
     sheets.catch_up(game.bake, game.marbling, @pixels)
     begin_picture(pen)
-    paint_oven(pen, game.bake, game.marbling, sheets)
+    paint_oven(pen, game.bake, game.marbling, sheets, game.marked_slice)
   }
 }
 

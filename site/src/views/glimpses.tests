@@ -1,0 +1,39 @@
+import math { tau }
+import test_tabs { css, wait }
+import ../helpers { color_at, emblems, slice_from_notes, start_baking, text_of }
+import ../oven/vector { toward }
+
+with test_tabs
+
+test "the glimpses arrive when the countdown says, and the line shows the favorite's place" {
+  set_time_limit(3m)
+  tab = start_baking("Plain Sponge")
+  wait(2500ms)
+  expect text_of(tab, ".unseen") == "A glimpse of the family in 8 s|Still a secret|Still a secret"
+  wait(8s)
+  note = text_of(tab, ".glimpses p")
+  place = ["1st", "2nd", "3rd", "4th"].find_where(word => note == "Pip is {word} in line.")
+    else panic("the note is {note}")
+  expect tab.name_of(css(".line > :nth-child({place + 1})")) == "Pip"
+  expect tab.name_of(css(".line .chosen")) == "Pip" and tab.count(css(".line > *")) == 4
+  expect tab.count(css(".answer strong")) == 0
+  expect text_of(tab, ".visitor") == "I’m {["1st", "2nd", "3rd", "4th"][place]} in line!"
+  wait(5s)
+  expect text_of(tab, ".visitor") == ""
+}
+
+test "a harder cake marks the slice only if it's asked to, and marks the one that the notes give" {
+  set_time_limit(3m)
+  tab = start_baking("Pandoro")
+  wait(28s)
+  expect text_of(tab, ".answer strong") == "So which slice is Uncle Bruno’s?"
+  slice = slice_from_notes(tab, 8)
+  rims = List.filled_by(8, index => toward(tau * (F64(index) - 0.25) / 8.0) * 1.09)
+  unmarked = rims.map(rim => color_at(tab, rim))
+  tab.click("Work it out for me")
+  wait(500ms)
+  expect text_of(tab, ".answer strong") == "Uncle Bruno gets the {emblems[slice]} slice."
+  for other, rim in rims {
+    expect (color_at(tab, rim) != unmarked[other]) == (other == slice)
+  }
+}
