@@ -188,6 +188,21 @@ body { margin: 0; background: #1c0d08 }
 
 @keyframes visit { from { opacity: 0; translate: 0 -1.5rem } }
 
+.servings { display: grid; gap: 2px; padding: 0; list-style: none }
+.servings li { display: flex; align-items: center; gap: 0.45rem; padding: 0.15rem 0.6rem; border-radius: 0.6rem }
+.servings .face { width: 1.9rem; height: 1.9rem; border-radius: 50% }
+.servings .chosen { font-weight: 700 }
+.servings .chosen .face { box-shadow: 0 0 0 2px var(--gold) }
+.servings .lucky { background: #ffe79c }
+.servings .guest { flex: 1 }
+.servings .slice { width: 4.2rem }
+.servings .find { width: 4.6rem; color: var(--faded-ink); font-weight: 400; text-align: end }
+.servings .lucky .find { color: #2c6a1c; font-weight: 700 }
+.emblem { width: 1.05rem; fill: currentColor }
+
+.choices { display: flex; gap: 0.5rem }
+.choices button { flex: 1; min-height: 3rem }
+
 @media (orientation: portrait) {
   .game { grid-template-columns: minmax(0, 36rem); align-content: start; gap: 0.4rem; padding: 0.4rem }
   .stage { width: min(100%, 55dvh); margin: auto }

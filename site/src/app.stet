@@ -1,6 +1,7 @@
 // The Bean in the Batter: a game in which a bean swims through a baking cake to one guest's slice.
 import ./controls
 import ./game
+import ./views/dining_room { DiningRoom }
 import ./views/glimpses { Visitor }
 import ./views/kitchen { Kitchen }
 import ./views/oven { Oven, PauseBar }
@@ -29,9 +30,15 @@ task pause_when_away {
   }
 }
 
+table backdrop(scene: game.Scene) -> Literal {
+  :kitchen => "at-kitchen"
+  :oven or :paused => "at-oven"
+  :serving(_) => "at-table"
+}
+
 view Page() {
   <main
-    class="game light at-{game.scene.name}"
+    class="game light {backdrop(game.scene)}"
     on.keydown={press_key(event)}
     on.keyup={controls.release_key(event.code)}
   >
@@ -44,6 +51,7 @@ view Page() {
       match game.scene {
         :kitchen => <Kitchen/>
         :oven | :paused => <Oven/>
+        :serving(feast) => <DiningRoom feast={feast}/>
       }
     </section>
   </main>

@@ -1,5 +1,6 @@
 // The state of the game, and what the player can do to it.
 import ./controls
+import ./feast { Feast }
 import ./oven/bake { Bake }
 import ./oven/marbling { Marbling }
 import ./oven/recipes { Recipe }
@@ -7,7 +8,7 @@ import ./oven/recipes { Recipe }
 // Once the bean is baked in there's nothing left to do, so the rest goes by this much faster.
 const hurry = 10
 
-pub type Scene = kitchen | oven | paused
+pub type Scene = kitchen | oven | paused | serving(Feast)
 
 pub var scene = Scene.kitchen
 pub var bake = new_bake(:sponge)
@@ -49,6 +50,19 @@ pub fn resume() {
   if @scene == :paused { start() }
 }
 
+pub fn bake_again() {
+  choose(@bake.recipe)
+  start()
+}
+
+pub fn serve() {
+  if Feast.of(@bake.cake) is some(feast) { @scene = :serving(feast) }
+}
+
+pub fn skip_serving() {
+  if edit @scene is :serving(feast) { feast.skip() }
+}
+
 pub fn ask_for_help() { @wants_help = true }
 
 pub fn wriggle() {
@@ -56,9 +70,10 @@ pub fn wriggle() {
 }
 
 pub fn pass_time(milliseconds: Int) {
-  match @scene {
+  match edit @scene {
     :kitchen => @marbling.advance(@bake, F64(milliseconds) / 1000.0)
     :oven => bake_for(if @is_swimming { milliseconds } else { hurry * milliseconds })
+    :serving(feast) => feast.advance(F64(milliseconds) / 1000.0)
     :paused => return
   }
 }

@@ -1,6 +1,7 @@
 // Steps that the page tests share.
-import test_tabs { BrowserTab, TestColor, css, open_blank_tab }
-import ./oven/vector { Vector }
+import math { tau }
+import test_tabs { BrowserTab, TestColor, becomes_true, css, open_blank_tab }
+import ./oven/vector { Vector, toward }
 
 pub const canvas = css("canvas")
 
@@ -56,3 +57,10 @@ fn sense_of(note: Str) -> Int {
 }
 
 pub const emblems = ["Star", "Moon", "Heart", "Bell", "Tree", "Fish", "Diamond", "Clover"]
+
+// Holds the pointer in a slice until the cake is done. The bean swims there and is baked in.
+pub fn settle_in(tab: BrowserTab, slice: Int, slices: Int) {
+  hold_pointer(tab, toward(tau * F64(slice) / F64(slices)) * 0.45)
+  expect becomes_true(40s, () => tab.is_visible("Serve the cake"))
+  tab.pointer_up()
+}

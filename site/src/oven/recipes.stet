@@ -15,6 +15,8 @@ pub table Recipe | title: Str | tin: Tin | cutting: Cutting | favorite: Guest | 
   kugelhopf | "Kugelhopf"    | :crown  | :eighths  | :mama    | 55 | 4 | 0.24 | 2
 }
 
+pub fn Recipe.next(self) -> Recipe? { Recipe.all.get(Int(self) + 1) }
+
 // The first two cakes show the player how to work out the favorite's slice.
 pub fn Recipe.is_guided(self) -> Bool { self is :sponge | :brioche }
 

@@ -23,6 +23,9 @@ pub view Oven() {
   <Timer/>
   <Glimpses/>
   <Whereabouts/>
+  if game.bake.cake.batter.is_done() {
+    <button class="primary big" autofocus on.click={game.serve()}>"Serve the cake"</button>
+  }
 }
 
 view Timer() {

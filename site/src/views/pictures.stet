@@ -1,4 +1,5 @@
 // The small pictures in the panels. Each stands beside words that say the same.
+import ../emblems { Emblem }
 import ../portraits { Expression, portrait }
 import ../rules/family { Guest }
 
@@ -12,4 +13,8 @@ pub view Face(guest: Guest, expression: Expression = :hopeful) {
       }
     }
   </svg>
+}
+
+pub view EmblemPicture(emblem: Emblem) {
+  <svg class="emblem" viewBox="-11 -11 22 22" aria-hidden="true"><path d={emblem.drawing}/></svg>
 }

@@ -1,0 +1,77 @@
+// The serving, as a show that unfolds in time: the cake is set down, turned, and cut open one slice
+// after another. Who gets what was settled by the rules before it begins.
+import ./oven/vector { ease }
+import ./rules/cake { Cake, Serving }
+import ./rules/plan { Turn }
+
+const arrival_seconds = 1.2
+const turn_seconds = 1.8
+const slice_seconds = 1.7
+const crowning_seconds = 2.0
+
+// There's no suspense once the bean has been found.
+const afterthought_seconds = 0.7
+
+pub type Feast {
+  pub readonly servings: List<Serving>,
+  pub readonly turns: List<Turn>,
+  pub readonly lucky_place: Int,
+  pub readonly seconds: F64 = 0.0,
+}
+
+// There's no feast until the cake is done.
+pub fn Feast.of(cake: Cake) -> Feast? {
+  Feast { servings: try cake.serve(), turns: cake.plan.turns, lucky_place: cake.lucky_place() }
+}
+
+pub fn Feast.advance(edit self, seconds: F64) { @seconds += seconds }
+
+pub fn Feast.skip(edit self) { @seconds = max(@seconds, @start_of(@servings.size)) }
+
+pub fn Feast.lucky_serving(self) -> Serving { @servings[@lucky_place] }
+
+fn Feast.part_of(self, start: F64, length: F64) -> F64 {
+  ((@seconds - start) / length).clamp(0.0, 1.0)
+}
+
+// This and the others that end in `progress` go from 0 to 1.
+pub fn Feast.arrival_progress(self) -> F64 { @part_of(0.0, arrival_seconds) }
+
+// How many slices the cake has been turned by so far.
+pub fn Feast.turned(self) -> F64 {
+  var turned = 0.0
+  for index, turn in @turns {
+    start = arrival_seconds + F64(index) * turn_seconds
+    turned += F64(turn) * ease(@part_of(start, 0.85 * turn_seconds))
+  }
+
+  turned
+}
+
+fn Feast.length_of(self, place: Int) -> F64 {
+  if place <= @lucky_place { slice_seconds } else { afterthought_seconds }
+}
+
+fn Feast.start_of(self, place: Int) -> F64 {
+  var start = arrival_seconds + F64(@turns.size) * turn_seconds
+  for earlier in 0..place { start += @length_of(earlier) }
+  if place > @lucky_place { start + crowning_seconds } else { start }
+}
+
+pub fn Feast.slice_progress(self, place: Int) -> F64 {
+  @part_of(@start_of(place), @length_of(place))
+}
+
+// It's negative until the bean is found.
+pub fn Feast.seconds_since_found(self) -> F64 { @seconds - @start_of(@lucky_place) - slice_seconds }
+
+pub fn Feast.is_bean_found(self) -> Bool { @opened_count() > @lucky_place }
+
+pub fn Feast.is_over(self) -> Bool { @seconds >= @start_of(@servings.size) }
+
+pub fn Feast.opened_count(self) -> Int {
+  if @is_over() { return @servings.size }
+  var count = 0
+  while count < @servings.size and @slice_progress(count) == 1.0 { count += 1 }
+  count
+}

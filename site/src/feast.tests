@@ -1,0 +1,29 @@
+import ./oven/bake { Bake }
+import ./oven/recipes { Recipe }
+
+fn feast_after(recipe: Recipe, seed: Int) -> Feast {
+  var bake = Bake(recipe, seed)
+  expect Feast.of(bake.cake) is none
+  bake.advance(60_000, :drift)
+  Feast.of(bake.cake) else panic("a minute bakes any cake")
+}
+
+test "the cake is turned before it's cut, and the slices are opened one at a time, in order" {
+  var feast = feast_after(each(Recipe.all), each(1, 2))
+  total_turn = F64(feast.turns.sum(turn => Int(turn)))
+  while not feast.is_over() {
+    feast.advance(0.05)
+    opened = feast.opened_count()
+    if feast.slice_progress(0) > 0.0 { expect feast.turned() == total_turn }
+    for place in opened + 1..feast.servings.size { expect feast.slice_progress(place) == 0.0 }
+    expect feast.is_bean_found() == feast.servings[..opened].any(serving => serving.has_bean)
+  }
+
+  expect feast.opened_count() == feast.servings.size and feast.seconds < 21.0
+}
+
+test "skipping opens every slice" {
+  var feast = feast_after(each(Recipe.all), 3)
+  feast.skip()
+  expect feast.is_over() and feast.is_bean_found() and feast.lucky_serving().has_bean
+}

@@ -1,0 +1,81 @@
+// The panel beside the table, while the cake is served and afterward.
+import ../emblems { emblem_of }
+import ../feast { Feast }
+import ../game
+import ../rules/cake { Serving }
+import ../words { reasoning }
+import ./pictures { EmblemPicture, Face }
+
+live favorite = game.bake.recipe.favorite
+
+pub view DiningRoom(feast: Feast) {
+  live opened = feast.opened_count()
+
+  <header class="favorite" role="status">
+    if feast.is_bean_found() {
+      <Crowning serving={feast.lucky_serving()}/>
+    } else {
+      <Face guest={@favorite}/>
+      <hgroup><h1>"Who has the bean?"</h1><p>"{@favorite.title} can hardly look."</p></hgroup>
+    }
+  </header>
+  <ol class="servings" aria-label="Slices">
+    for place, serving in feast.servings key place {
+      <Plate serving={serving} is_open={place < @opened}/>
+    }
+  </ol>
+  if feast.is_over() {
+    <Ending is_won={feast.lucky_serving().guest == @favorite}/>
+  } else {
+    <button on.click={game.skip_serving()}>"Skip to the end"</button>
+  }
+}
+
+view Crowning(serving: Serving) {
+  <Face guest={serving.guest} expression={:delighted}/>
+  <hgroup>
+    <h1>"{serving.guest.title} wears the crown!"</h1>
+    if serving.guest == @favorite {
+      <p>"What luck, everyone says. You know better."</p>
+    } else {
+      <p>"But you were hoping for {@favorite.title}."</p>
+    }
+  </hgroup>
+}
+
+view Plate(serving: Serving, is_open: Bool) {
+  <li class.chosen={serving.guest == @favorite} class.lucky={is_open and serving.has_bean}>
+    <Face guest={serving.guest}/>
+    <span class="guest">{serving.guest.title}</span>
+    if is_open {
+      <EmblemPicture emblem={emblem_of(serving.slice)}/>
+      <span class="slice">{emblem_of(serving.slice).title}</span>
+      <span class="find">
+        if serving.has_bean { "The bean!" } else { "Crumbs" }
+      </span>
+    }
+  </li>
+}
+
+view Ending(is_won: Bool) {
+  recipe = game.bake.recipe
+  next = if is_won { recipe.next() } else { none }
+
+  if not is_won {
+    <p class="answer">
+      <strong>
+        "{@favorite.title} got the {emblem_of(game.bake.favorite_slice()).title} slice."
+      </strong>
+      <small>{reasoning(game.bake.cake.plan, @favorite)}</small>
+    </p>
+  }
+  <footer class="choices">
+    if next is some(harder) {
+      <button class="primary big" autofocus on.click={game.choose(harder)}>"Next cake"</button>
+      <button on.click={game.bake_again()}>"Bake it again"</button>
+    } else {
+      <button class="primary big" autofocus on.click={game.bake_again()}>"Bake it again"</button>
+      <button on.click={game.choose(recipe)}>"Choose a cake"</button>
+    }
+  </footer>
+}

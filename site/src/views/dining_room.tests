@@ -1,0 +1,59 @@
+import test_tabs { BrowserTab, becomes_true, css, wait }
+import ../helpers { emblems, hold_pointer, settle_in, slice_from_notes, start_baking, text_of }
+import ../oven/vector { Vector }
+
+with test_tabs
+
+// Treads water in the middle of a Plain Sponge until all its glimpses have come.
+fn learn_the_plan() -> BrowserTab {
+  tab = start_baking("Plain Sponge")
+  hold_pointer(tab, Vector {})
+  expect becomes_true(31s, () => tab.count(css(".seen")) == 3)
+  tab.pointer_up()
+  tab
+}
+
+test "a bean that follows the glimpses crowns its favorite, and all are served as was shown" {
+  set_time_limit(3m)
+  tab = learn_the_plan()
+  line = List.filled_by(4, place => tab.name_of(css(".line > :nth-child({place + 1})")))
+  place = line.find("Pip") else panic("Pip isn't in line")
+  step = if tab.has_text(css(".glimpses li:nth-child(2)"), "counter") { -1 } else { 1 }
+  slice = slice_from_notes(tab, 4)
+  settle_in(tab, slice, 4)
+  tab.press("enter")
+
+  expect text_of(tab, "h1") == "Who has the bean?" and tab.texts(css(".guest")) == line
+  for opened in 1..=4 {
+    expect becomes_true(6s, () => tab.count(css(".find")) >= opened)
+  }
+
+  expect tab.texts(css(".slice"))
+    == List.filled_by(4, other => { Text(emblems[(slice + (other - place) * step).floor_mod(4)]) })
+  expect tab.texts(css(".find"))
+    == line.map(name => Text(if name == "Pip" { "The bean!" } else { "Crumbs" }))
+  expect text_of(tab, "h1") == "Pip wears the crown!"
+
+  expect becomes_true(3s, () => tab.is_visible("Next cake"))
+  tab.click("Next cake")
+  expect tab.attribute("Brioche", "aria-pressed") == "true"
+}
+
+test "a bean in the wrong slice crowns someone else, and the page says why" {
+  set_time_limit(3m)
+  tab = learn_the_plan()
+  line = List.filled_by(4, place => tab.name_of(css(".line > :nth-child({place + 1})")))
+  opposite = line[((line.find("Pip") else panic("Pip isn't in line")) + 2) % 4]
+  slice = slice_from_notes(tab, 4)
+  settle_in(tab, (slice + 2) % 4, 4)
+  tab.click("Serve the cake")
+  wait(1s)
+  tab.click("Skip to the end")
+  expect text_of(tab, ".favorite hgroup")
+    == "{opposite} wears the crown! But you were hoping for Pip."
+  expect text_of(tab, ".answer strong") == "Pip got the {emblems[slice]} slice."
+  expect not tab.is_visible("Next cake")
+
+  tab.click("Bake it again")
+  expect text_of(tab, "[role=timer]") == "60 s" and tab.count(css(".seen")) == 0
+}
