@@ -31,6 +31,14 @@ body { margin: 0; background: #1c0d08 }
     radial-gradient(ellipse at 35% 55%, #f0741f, #8d2a10 45%, #2a0f08 85%);
 }
 
+/* The dining room: floorboards by candlelight. */
+.game.at-table {
+  background:
+    radial-gradient(ellipse at 35% 50%, transparent 30%, #06110de6 95%),
+    repeating-linear-gradient(0deg, transparent 0 86px, #0003 86px 88px),
+    radial-gradient(ellipse at 35% 50%, #4c8160, #1f4634 55%, #0f261c);
+}
+
 .stage {
   position: relative;
   width: min(100dvh - 2rem, 100vw - var(--panel-width) - 5rem);
@@ -55,6 +63,7 @@ body { margin: 0; background: #1c0d08 }
   box-shadow: 0 1rem 3rem 0.5rem #0009;
 }
 
+.at-table .stage::before { inset: 7% }
 .stage canvas { position: relative }
 .at-oven canvas { touch-action: none; cursor: crosshair }
 

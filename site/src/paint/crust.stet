@@ -39,6 +39,12 @@ pub fn paint_baked(pen: Pen, batter: Batter) {
   paint_pores(pen)
 }
 
+// Paints the inside of the cake, as it looks with its top cut off.
+pub fn paint_crumb(pen: Pen) {
+  fill(pen, whole_cake(), "#fbdc8e")
+  paint_pores(pen)
+}
+
 fn paint_pores(pen: Pen) {
   var rng = random.new(7)
   for color in ["#6b2c0a30", "#6b2c0a1c", "#ffe2a038"] {

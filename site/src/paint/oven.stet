@@ -3,20 +3,21 @@ import browser
 import ../oven/bake { Bake }
 import ../oven/marbling { Marbling }
 import ./bean { paint_swimmer }
-import ./crust { paint_baked, paint_batter, paint_crust }
+import ./crust { paint_baked, paint_batter, paint_crumb, paint_crust }
 import ./shapes { Pen, new_sheet, show_sheet }
-import ./slices { paint_cuts, paint_emblems, paint_goal }
+import ./wedges { paint_cuts, paint_emblems, paint_goal }
 import ./streaks { baked_shades, flowing_shades, paint_streaks }
 import ./tin { paint_tin }
 
 // The parts of the picture that needn't be painted again for every frame.
-pub type Sheets { seed: Int, tin: Pen, pub readonly baked: Pen, streaks_baked: Int = 0 }
+pub type Sheets { seed: Int, tin: Pen, pub readonly baked: Pen, pub readonly crumb: Pen, streaks_baked: Int = 0 }
 
 pub fn Sheets.new(bake: Bake, pixels: Int) -> Sheets {
-  (tin, baked) = (new_sheet(pixels), new_sheet(pixels))
+  (tin, baked, crumb) = (new_sheet(pixels), new_sheet(pixels), new_sheet(pixels))
   paint_tin(tin, bake.recipe.tin)
   paint_baked(baked, bake.cake.batter)
-  Sheets { seed: bake.seed, tin, baked }
+  paint_crumb(crumb)
+  Sheets { seed: bake.seed, tin, baked, crumb }
 }
 
 pub fn Sheets.catch_up(edit self, bake: Bake, marbling: Marbling, pixels: Int) {

@@ -1,6 +1,9 @@
-import test_tabs { BrowserTab, becomes_true, css, wait }
-import ../helpers { emblems, hold_pointer, settle_in, slice_from_notes, start_baking, text_of }
-import ../oven/vector { Vector }
+import math { tau }
+import test_tabs { BrowserTab, TestColor, becomes_true, css, wait }
+import ../helpers {
+  color_at, emblems, hold_pointer, settle_in, slice_from_notes, start_baking, text_of,
+}
+import ../oven/vector { Vector, toward }
 
 with test_tabs
 
@@ -11,6 +14,15 @@ fn learn_the_plan() -> BrowserTab {
   expect becomes_true(31s, () => tab.count(css(".seen")) == 3)
   tab.pointer_up()
   tab
+}
+
+fn shows_bean_along(tab: BrowserTab, direction: Vector) -> Bool {
+  for step in 8..20 {
+    color = color_at(tab, direction * (0.03 * F64(step)))
+    if color.g > color.r + 20 and color.g > color.b + 20 { return true }
+  }
+
+  false
 }
 
 test "a bean that follows the glimpses crowns its favorite, and all are served as was shown" {
@@ -35,6 +47,16 @@ test "a bean that follows the glimpses crowns its favorite, and all are served a
   expect text_of(tab, "h1") == "Pip wears the crown!"
 
   expect becomes_true(3s, () => tab.is_visible("Next cake"))
+
+  // Once the confetti has gone, the picture has the crown on Pip, and the bean in the slice there.
+  wait(4s)
+  for other in 0..4 {
+    direction = toward(tau * F64(other * step) / 4.0)
+    crown = color_at(tab, direction * 1.02 + Vector { x: -0.02, y: -0.125 })
+    expect (crown == TestColor { r: 255, g: 207, b: 51, a: 255 }) == (other == place)
+    expect shows_bean_along(tab, direction) == (other == place)
+  }
+
   tab.click("Next cake")
   expect tab.attribute("Brioche", "aria-pressed") == "true"
 }

@@ -2,6 +2,7 @@
 import browser
 import ../controls
 import ../game
+import ../paint/dining_table { paint_table }
 import ../paint/oven { Sheets, paint_oven }
 import ../paint/shapes { begin_picture }
 
@@ -33,7 +34,11 @@ fn animate(canvas: HTMLCanvasElement) {
     last_frame = now
     sheets.catch_up(game.bake, game.marbling, @pixels)
     begin_picture(pen)
-    paint_oven(pen, game.bake, game.marbling, sheets, game.marked_slice)
+    if game.scene is :serving(feast) {
+      paint_table(pen, game.bake, feast, sheets)
+    } else {
+      paint_oven(pen, game.bake, game.marbling, sheets, game.marked_slice)
+    }
   }
 }
 

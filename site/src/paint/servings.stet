@@ -1,0 +1,104 @@
+// Paints the cake on the table, as its slices are cut, handed out and opened.
+import browser
+import math { pi }
+import ../feast { Feast }
+import ../oven/bake { Bake }
+import ../oven/swimmer { bean_radius }
+import ../oven/vector { Vector, ease, toward }
+import ../rules/slices { Cutting }
+import ./bean { paint_bean }
+import ./oven { Sheets }
+import ./shapes { Pen, at, circle, disc, fill, show_sheet, stroke, within }
+import ./wedges { cut_direction, paint_emblem, slice_angle, wedge }
+import ./tin { hollow }
+
+// A slice is cut, and then slides toward its guest, and then has its top taken off.
+const cut_ends = 0.25
+const slide_ends = 0.5
+
+const slide_distance = 0.36
+
+fn slid(progress: F64) -> F64 { ease((progress - cut_ends) / (slide_ends - cut_ends)) }
+
+// How far out from the tip the slice has been opened.
+fn opened(progress: F64) -> F64 { 1.05 * max(0.0, (progress - slide_ends) / (1.0 - slide_ends)) }
+
+fn offset(cutting: Cutting, slice: Int, progress: F64) -> Vector {
+  toward(slice_angle(cutting, slice)) * (slide_distance * slid(progress))
+}
+
+// The pen has been turned with the cake, so everything here is measured as it was in the oven.
+pub fn paint_servings(pen: Pen, bake: Bake, feast: Feast, sheets: Sheets) {
+  cutting = bake.recipe.cutting
+  for place, serving in feast.servings {
+    progress = feast.slice_progress(place)
+    at(pen, offset(cutting, serving.slice, progress), () => {
+      paint_slice(pen, bake, serving.slice, progress, sheets)
+    })
+  }
+
+  for place, serving in feast.servings {
+    progress = feast.slice_progress(place)
+    at(pen, offset(cutting, serving.slice, progress), () => {
+      if serving.has_bean { paint_find(pen, bake, feast, opened(progress)) }
+      if 0.0 < progress < 1.0 { paint_knife_work(pen, bake, serving.slice, progress) }
+    })
+  }
+}
+
+fn paint_slice(pen: Pen, bake: Bake, slice: Int, progress: F64, sheets: Sheets) {
+  (piece, outline) = (wedge(bake.recipe.cutting, slice, 1.05), hollow(bake.recipe.tin))
+  within(pen, piece, () => {
+    within(pen, outline, () => {
+      show_sheet(pen, sheets.baked)
+      if progress > slide_ends {
+        within(pen, circle(Vector {}, opened(progress)), () => show_sheet(pen, sheets.crumb))
+      }
+
+      stroke(pen, piece, "#7a3a1288", 0.014)
+    })
+
+    stroke(pen, outline, "#7a3a12", 0.02)
+  })
+
+  angle = slice_angle(bake.recipe.cutting, slice)
+  at(pen, toward(angle) * bake.recipe.tin.rim_at(angle), () => {
+    paint_emblem(pen, Vector {}, slice, false)
+  }, angle: angle, scale: 1.5)
+}
+
+// The bean lies where it stopped, and sits up once it's been found.
+fn paint_find(pen: Pen, bake: Bake, feast: Feast, opened_to: F64) {
+  if opened_to <= bake.bean().length() { return }
+  joy = ease(feast.seconds_since_found() / 0.5)
+  upright = -slice_angle(bake.recipe.cutting, 1) * feast.turned()
+  at(pen, bake.bean(), () => {
+    disc(pen, Vector {}, 24.0 * joy, "#ffd83a88")
+    paint_bean(pen, if joy > 0.0 { :awake } else { :snug })
+  }, angle: upright + 0.2 * joy * (5.0 * feast.seconds).sin(), scale: bean_radius / 11.0 * (1.3 + 1.5 * joy))
+}
+
+fn paint_knife_work(pen: Pen, bake: Bake, slice: Int, progress: F64) {
+  cutting = bake.recipe.cutting
+  if progress < cut_ends {
+    far_side = if bake.cake.plan.direction == :clockwise { slice + 1 } else { slice }
+    along = cut_direction(cutting, far_side)
+    at(pen, along * (0.3 * (1.0 - (pi * progress / cut_ends).sin())), () => paint_knife(pen), angle: along.angle())
+  } else if progress > slide_ends {
+    angle = slice_angle(cutting, slice)
+    tip = toward(angle) * opened(progress) - toward(angle + pi / 2.0) * 0.45
+    at(pen, tip, () => paint_knife(pen), angle: angle + pi / 2.0)
+  }
+}
+
+// The knife's tip is at the origin, and its handle points up.
+fn paint_knife(pen: Pen) {
+  pen.scale(0.01, 0.01)
+  blade = Path2D("M0 0Q12-14 12-40V-92H0Z")
+  at(pen, Vector { x: 3.0, y: 2.0 }, () => fill(pen, blade, "#0003"))
+  fill(pen, blade, "#d5dde3")
+  stroke(pen, Path2D("M1.5-6V-91"), "#fff", 2.4)
+  stroke(pen, blade, "#66727c", 0.9)
+  stroke(pen, Path2D("M7-96V-128"), "#4a2412", 11.0)
+  stroke(pen, Path2D("M7-102v.1M7-121v.1"), "#e9c468", 3.4)
+}
