@@ -31,9 +31,9 @@ task pause_when_away {
 }
 
 table backdrop(scene: game.Scene) -> Literal {
-  :kitchen => "at-kitchen"
+  :kitchen         => "at-kitchen"
   :oven or :paused => "at-oven"
-  :serving(_) => "at-table"
+  :serving(_)      => "at-table"
 }
 
 view Page() {

@@ -3,11 +3,12 @@ import math { tau }
 import random { Rng }
 import ../rules/cake { Cake }
 import ../rules/plan { place_of }
+import ./bubbles { Bubble, maybe_bubble, rising_speed }
 import ./currents { Currents }
-import ./firmness { stride }
+import ./firmness { inward, stride }
 import ./heat { pour }
 import ./recipes { Recipe }
-import ./swimmer { Steering, Swimmer, nudge_from_crust }
+import ./swimmer { Steering, Swimmer, bean_radius, nudge_from_crust }
 import ./vector { Vector, position_of, toward }
 
 // In a step this short, even the fastest thing moves less than a cell.
@@ -19,6 +20,7 @@ pub type Bake {
   pub readonly cake: Cake,
   pub readonly currents: Currents,
   pub readonly swimmer: Swimmer,
+  pub readonly bubbles: List<Bubble> = [],
   rng: Rng,
 }
 
@@ -53,18 +55,51 @@ pub fn Bake.advance(edit self, milliseconds: Int, steering: Steering) {
 fn Bake.step(edit self, milliseconds: Int, steering: Steering) {
   seconds = F64(milliseconds) / 1000.0
   @currents.advance(seconds)
-  if not @cake.is_bean_set() { @move_bean(steering, seconds) }
+  @move_bubbles(seconds)
+  if not @cake.is_bean_set() {
+    @move_bean(steering, seconds)
+    @hitch_a_lift()
+  }
+
   @cake.bake(u32(milliseconds))
 }
 
 fn Bake.move_bean(edit self, steering: Steering, seconds: F64) {
-  (position, heading) = (@bean(), steering.heading_from(@bean()))
-  @swimmer.swim(heading, @cake.batter, position, seconds)
-  nudge = nudge_from_crust(@cake.batter, position)
+  heading = steering.heading_from(@bean())
+  was_riding = @swimmer.is_riding()
+  @swimmer.swim(heading, @cake.batter, @bean(), seconds)
+  distance = (@swimmer.velocity + @drift(heading)) * seconds
+  @cake.move_bean(stride(distance.x), stride(distance.y))
+
+  // The bubble has reached the surface, where the bean can see out of the oven.
+  if was_riding and not @swimmer.is_riding() { @cake.peek() }
+}
+
+// How the bean would move if it didn't swim.
+fn Bake.drift(self, heading: Vector) -> Vector {
+  nudge = nudge_from_crust(@cake.batter, @bean())
+  if @swimmer.is_riding() { return nudge + inward(@cake.batter, @bean()) * rising_speed }
 
   // A bean that's pressing into the crust holds on against the current.
   is_clinging = nudge.x * heading.x + nudge.y * heading.y < -0.5 * nudge.length()
-  flow = @currents.flow_at(@cake.batter, position) * (if is_clinging { 0.2 } else { 1.0 })
-  distance = (@swimmer.velocity + flow + nudge) * seconds
-  @cake.move_bean(stride(distance.x), stride(distance.y))
+  nudge + @currents.flow_at(@cake.batter, @bean()) * (if is_clinging { 0.2 } else { 1.0 })
+}
+
+fn Bake.move_bubbles(edit self, seconds: F64) {
+  for edit bubble in @bubbles { bubble.rise(@cake.batter, @currents, seconds) }
+  @bubbles.retain(bubble => not bubble.is_spent(@cake.batter))
+  if maybe_bubble(@cake.batter, seconds, edit @rng) is some(bubble) { @bubbles.push(bubble) }
+}
+
+fn Bake.hitch_a_lift(edit self) {
+  if @swimmer.is_riding() { return }
+  caught = @bubbles.find_where(
+    bubble => bubble.age > 0.5 and @touches(bubble.position(), bubble.radius())
+  ) else return
+  _ = @bubbles.remove(caught)
+  @swimmer.catch_bubble()
+}
+
+fn Bake.touches(self, center: Vector, radius: F64) -> Bool {
+  @bean().distance_to(center) < bean_radius + radius
 }

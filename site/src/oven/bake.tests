@@ -35,3 +35,33 @@ test "a wriggle is a dart ahead, and needs a rest before the next" {
   expect darting.bean().x > swimming.bean().x + 0.08
   expect frantic.bean() == darting.bean()
 }
+
+// A current could help a swimmer as much as a bubble does, so this cake has none.
+fn still_bake() -> Bake {
+  var bake = Bake(:sponge, 1)
+  bake.currents = Currents(0.0, edit bake.rng)
+  bake
+}
+
+test "a bubble gives a quicker ride, and a glimpse at the end of it" {
+  var swimming = still_bake(), riding = still_bake()
+  riding.bubbles.push(Bubble { spot: riding.cake.bean, age: 2.0 })
+  course = Steering.along(-riding.bean())
+  start = riding.bean()
+  swimming.advance(1900, course)
+  riding.advance(1900, course)
+  expect riding.swimmer.is_riding() and riding.cake.glimpses_seen().is_empty()
+  expect riding.bean().distance_to(start) > swimming.bean().distance_to(start) + 0.05
+  riding.advance(200, course)
+  expect riding.cake.glimpses_seen().size == 1
+}
+
+test "every cake has bubbles to catch before its last glimpse is due" {
+  var bake = Bake(each(Recipe.all), each(1, 2, 3)), seconds_with_bubbles = 0
+  for _ in 0..25 {
+    bake.advance(1000, :drift)
+    if not bake.bubbles.is_empty() { seconds_with_bubbles += 1 }
+  }
+
+  expect seconds_with_bubbles >= 15
+}

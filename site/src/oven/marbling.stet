@@ -1,8 +1,7 @@
 // Streaks of spice that show the currents. They have no effect on the bean.
-import math { tau }
 import random { Rng }
 import ./bake { Bake }
-import ./vector { Vector, toward }
+import ./vector { Vector, random_point }
 
 // How many streaks there'd be if the whole tin were runny.
 const streaks_in_tin = 400.0
@@ -53,7 +52,7 @@ fn Marbling.add_streaks(edit self, bake: Bake, seconds: F64) {
   @owed += streaks_in_tin / mean_lifetime * seconds
   while @owed >= 1.0 {
     @owed -= 1.0
-    point = toward(@rng.float() * tau) * @rng.float().sqrt()
+    point = random_point(edit @rng)
     if bake.cake.batter.is_set(point.spot()) { continue }
     lifetime = mean_lifetime * (0.7 + 0.6 * @rng.float())
     @flowing.push(Streak { trail: [point, point], lifetime, shade: @rng.below(3) })

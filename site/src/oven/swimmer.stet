@@ -10,6 +10,9 @@ const swim_speed = 0.18
 const wriggle_speed = 0.5
 const seconds_between_wriggles = 1.3
 
+const ride_seconds = 2.0
+const ride_speed = 0.3
+
 // How quickly the batter soaks up a change of speed, each second.
 const drag = 3.5
 
@@ -33,6 +36,7 @@ pub type Swimmer {
   pub readonly facing: F64 = 0.0,
   pub readonly distance_swum: F64 = 0.0,
   rest_left: F64 = 0.0,
+  ride_left: F64 = 0.0,
 }
 
 pub fn Swimmer.new(facing: F64) -> Swimmer { Swimmer { facing } }
@@ -40,12 +44,25 @@ pub fn Swimmer.new(facing: F64) -> Swimmer { Swimmer { facing } }
 // From 0 just after a wriggle, to 1 when the bean is ready for another.
 pub fn Swimmer.readiness(self) -> F64 { 1.0 - @rest_left / seconds_between_wriggles }
 
+pub fn Swimmer.is_riding(self) -> Bool { @ride_left > 0.0 }
+
+// From 0 when the bean catches a bubble, to 1 when that reaches the surface.
+pub fn Swimmer.ride_progress(self) -> F64 { 1.0 - @ride_left / ride_seconds }
+
+pub fn Swimmer.catch_bubble(edit self) { @ride_left = ride_seconds }
+
 // A heading of length 1 asks for full speed.
 pub fn Swimmer.swim(edit self, heading: Vector, batter: Batter, position: Vector, seconds: F64) {
-  speed = swim_speed * (0.7 + 0.3 * runniness(batter, position))
+  speed = if @is_riding() {
+    ride_speed
+  } else {
+    swim_speed * (0.7 + 0.3 * runniness(batter, position))
+  }
+
   @velocity += (heading * speed - @velocity) * (drag * seconds)
   @distance_swum += @velocity.length() * seconds
   @rest_left = max(0.0, @rest_left - seconds)
+  @ride_left = max(0.0, @ride_left - seconds)
   if heading.length() > 0.0 {
     @facing += ((heading.angle() - @facing + pi).floor_mod(tau) - pi) * 10.0 * seconds
   }

@@ -1,3 +1,5 @@
+import math { tau }
+import random { Rng }
 import ../rules/spot { Spot, cake_radius, reach }
 
 // A position or a velocity, in radii of the cake, with y pointing down.
@@ -19,6 +21,9 @@ pub fn Vector.with_length(self, length: F64) -> Vector {
 }
 
 pub fn Vector.limited_to(self, length: F64) -> Vector { @with_length(min(@length(), length)) }
+
+// Anywhere within the widest part of the tin, with no place likelier than another.
+pub fn random_point(edit rng: Rng) -> Vector { toward(rng.float() * tau) * rng.float().sqrt() }
 
 pub fn position_of(spot: Spot) -> Vector {
   Vector { x: F64(spot.x), y: F64(spot.y) } / F64(cake_radius)

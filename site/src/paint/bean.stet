@@ -4,6 +4,7 @@ import math { pi, tau }
 import ../oven/bake { Bake }
 import ../oven/swimmer { bean_radius }
 import ../oven/vector { Vector }
+import ./bubbles { paint_bubble }
 import ./shapes { Pen, at, circle, disc, fill, glow, stroke }
 
 pub type Mood = awake | snug
@@ -37,20 +38,21 @@ fn paint_face(pen: Pen, mood: Mood) {
 
 pub fn paint_swimmer(pen: Pen, bake: Bake) {
   swimmer = bake.swimmer
-  is_set = bake.cake.is_bean_set()
-  effort = if is_set { 0.0 } else { min(1.0, swimmer.velocity.length() / 0.18) }
-  sway = (swimmer.distance_swum * 90.0).sin() * effort
-  if not is_set { paint_readiness(pen, bake.bean(), swimmer.readiness()) }
-  at(
-    pen,
-    bake.bean(),
-    () => {
-      pen.scale(1.0 - 0.08 * effort, 1.0 + 0.08 * effort)
-      paint_bean(pen, if is_set { :snug } else { :awake })
-    },
-    angle: swimmer.facing + 0.25 * sway,
-    scale: bean_radius / 11.0,
-  )
+  size = bean_radius / 11.0
+  if bake.cake.is_bean_set() {
+    at(pen, bake.bean(), () => paint_bean(pen, :snug), angle: swimmer.facing, scale: size)
+    return
+  }
+
+  // The bean looks larger as a bubble lifts it toward the surface.
+  nearness = if swimmer.is_riding() { 1.0 + 0.45 * swimmer.ride_progress() } else { 1.0 }
+  effort = min(1.0, swimmer.velocity.length() / 0.18)
+  angle = swimmer.facing + 0.25 * effort * (swimmer.distance_swum * 80.0).sin()
+  paint_readiness(pen, bake.bean(), swimmer.readiness())
+  at(pen, bake.bean(), () => paint_bean(pen, :awake), angle: angle, scale: size * nearness)
+  if swimmer.is_riding() {
+    paint_bubble(pen, bake.bean(), 1.75 * bean_radius * nearness)
+  }
 }
 
 // A ring round the bean fills up while it gets its breath back.

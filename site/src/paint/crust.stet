@@ -2,7 +2,7 @@
 import browser
 import math { tau }
 import random
-import ../oven/vector { Vector, toward }
+import ../oven/vector { Vector, random_point }
 import ../rules/batter { Batter }
 import ./outline { shores }
 import ./shapes { Pen, add_loop, circle, fill, glow, show_sheet, stroke, within }
@@ -50,7 +50,7 @@ fn paint_pores(pen: Pen) {
   for color in ["#6b2c0a30", "#6b2c0a1c", "#ffe2a038"] {
     pores = Path2D()
     for _ in 0..1300 {
-      center = toward(rng.float() * tau) * rng.float().sqrt()
+      center = random_point(edit rng)
       size = 0.002 + 0.006 * rng.float() * rng.float()
       pores.move_to(center.x + 1.4 * size, center.y)
       pores.ellipse(center.x, center.y, 1.4 * size, size, 0, 0, tau)

@@ -4,7 +4,7 @@ import math { tau }
 import random
 import ../feast { Feast }
 import ../oven/bake { Bake }
-import ../oven/vector { Vector, ease, toward }
+import ../oven/vector { Vector, ease, random_point, toward }
 import ../portraits { Expression }
 import ../rules/plan { Plan }
 import ./faces { paint_face }
@@ -23,9 +23,13 @@ pub fn paint_table(pen: Pen, bake: Bake, feast: Feast, sheets: Sheets) {
   paint_cloth(pen)
   paint_platter(pen)
   for place in 0..feast.servings.size { paint_guest(pen, bake, feast, place) }
-  at(pen, Vector {}, () => paint_servings(pen, bake, feast, sheets),
+  at(
+    pen,
+    Vector {},
+    () => paint_servings(pen, bake, feast, sheets),
     angle: slice_angle(bake.recipe.cutting, 1) * feast.turned(),
-    scale: 1.0 + (cake_scale - 1.0) * arrival)
+    scale: 1.0 + (cake_scale - 1.0) * arrival,
+  )
 
   if not feast.is_bean_found() { return }
   winner = seat(bake.cake.plan, feast.lucky_place)
@@ -74,7 +78,14 @@ fn paint_guest(pen: Pen, bake: Bake, feast: Feast, place: Int) {
   is_let_down = is_favorite and feast.is_bean_found() and not serving.has_bean
   expression = if is_let_down { Expression.wistful } else { expression_of(feast, place) }
   center = seat(bake.cake.plan, place)
-  paint_face(pen, serving.guest, expression, center, face_radius, if is_favorite { "#ffd83a" } else { "#fff7e6" })
+  paint_face(
+    pen,
+    serving.guest,
+    expression,
+    center,
+    face_radius,
+    if is_favorite { "#ffd83a" } else { "#fff7e6" },
+  )
   at(pen, center + Vector { x: 0.105, y: 0.095 }, () => {
     disc(pen, Vector {}, 14.0, "#3c2214")
     pen.fill_style = "#fff7e6"
@@ -105,11 +116,17 @@ fn paint_confetti(pen: Pen, from: Vector, seconds: F64) {
   var rng = random.new(3)
   spread = 1.0 - (-2.5 * seconds).exp()
   for index in 0..140 {
-    target = toward(rng.float() * tau) * (1.1 * rng.float().sqrt())
+    target = random_point(edit rng) * 1.1
     spin = 12.0 * (rng.float() - 0.5)
-    at(pen, from + (target - from) * spread + Vector { y: 0.03 * seconds }, () => {
-      pen.fill_style = confetti_colors[index % confetti_colors.size]
-      pen.fill_rect(-0.02, -0.01, 0.04, 0.02)
-    }, angle: spin * seconds, scale: min(1.0, confetti_seconds - seconds))
+    at(
+      pen,
+      from + (target - from) * spread + Vector { y: 0.03 * seconds },
+      () => {
+        pen.fill_style = confetti_colors[index % confetti_colors.size]
+        pen.fill_rect(-0.02, -0.01, 0.04, 0.02)
+      },
+      angle: spin * seconds,
+      scale: min(1.0, confetti_seconds - seconds),
+    )
   }
 }

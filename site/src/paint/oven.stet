@@ -3,6 +3,7 @@ import browser
 import ../oven/bake { Bake }
 import ../oven/marbling { Marbling }
 import ./bean { paint_swimmer }
+import ./bubbles { paint_bubble }
 import ./crust { paint_baked, paint_batter, paint_crumb, paint_crust }
 import ./shapes { Pen, new_sheet, show_sheet }
 import ./wedges { paint_cuts, paint_emblems, paint_goal }
@@ -10,7 +11,13 @@ import ./streaks { baked_shades, flowing_shades, paint_streaks }
 import ./tin { paint_tin }
 
 // The parts of the picture that needn't be painted again for every frame.
-pub type Sheets { seed: Int, tin: Pen, pub readonly baked: Pen, pub readonly crumb: Pen, streaks_baked: Int = 0 }
+pub type Sheets {
+  seed: Int,
+  tin: Pen,
+  pub readonly baked: Pen,
+  pub readonly crumb: Pen,
+  streaks_baked: Int = 0,
+}
 
 pub fn Sheets.new(bake: Bake, pixels: Int) -> Sheets {
   (tin, baked, crumb) = (new_sheet(pixels), new_sheet(pixels), new_sheet(pixels))
@@ -35,5 +42,6 @@ pub fn paint_oven(pen: Pen, bake: Bake, marbling: Marbling, sheets: Sheets, mark
   show_sheet(pen, sheets.tin)
   if marked_slice is some(slice) { paint_goal(pen, bake.recipe, slice) }
   paint_emblems(pen, cake.plan.cutting, cake.bean_slice())
+  for bubble in bake.bubbles { paint_bubble(pen, bubble.position(), bubble.radius()) }
   paint_swimmer(pen, bake)
 }

@@ -21,7 +21,9 @@ const slide_distance = 0.36
 fn slid(progress: F64) -> F64 { ease((progress - cut_ends) / (slide_ends - cut_ends)) }
 
 // How far out from the tip the slice has been opened.
-fn opened(progress: F64) -> F64 { 1.05 * max(0.0, (progress - slide_ends) / (1.0 - slide_ends)) }
+fn opened(progress: F64) -> F64 {
+  1.05 * max(0.0, (progress - slide_ends) / (1.0 - slide_ends))
+}
 
 fn offset(cutting: Cutting, slice: Int, progress: F64) -> Vector {
   toward(slice_angle(cutting, slice)) * (slide_distance * slid(progress))
@@ -72,10 +74,16 @@ fn paint_find(pen: Pen, bake: Bake, feast: Feast, opened_to: F64) {
   if opened_to <= bake.bean().length() { return }
   joy = ease(feast.seconds_since_found() / 0.5)
   upright = -slice_angle(bake.recipe.cutting, 1) * feast.turned()
-  at(pen, bake.bean(), () => {
-    disc(pen, Vector {}, 24.0 * joy, "#ffd83a88")
-    paint_bean(pen, if joy > 0.0 { :awake } else { :snug })
-  }, angle: upright + 0.2 * joy * (5.0 * feast.seconds).sin(), scale: bean_radius / 11.0 * (1.3 + 1.5 * joy))
+  at(
+    pen,
+    bake.bean(),
+    () => {
+      disc(pen, Vector {}, 24.0 * joy, "#ffd83a88")
+      paint_bean(pen, if joy > 0.0 { :awake } else { :snug })
+    },
+    angle: upright + 0.2 * joy * (5.0 * feast.seconds).sin(),
+    scale: bean_radius / 11.0 * (1.3 + 1.5 * joy),
+  )
 }
 
 fn paint_knife_work(pen: Pen, bake: Bake, slice: Int, progress: F64) {
@@ -83,7 +91,12 @@ fn paint_knife_work(pen: Pen, bake: Bake, slice: Int, progress: F64) {
   if progress < cut_ends {
     far_side = if bake.cake.plan.direction == :clockwise { slice + 1 } else { slice }
     along = cut_direction(cutting, far_side)
-    at(pen, along * (0.3 * (1.0 - (pi * progress / cut_ends).sin())), () => paint_knife(pen), angle: along.angle())
+    at(
+      pen,
+      along * (0.3 * (1.0 - (pi * progress / cut_ends).sin())),
+      () => paint_knife(pen),
+      angle: along.angle(),
+    )
   } else if progress > slide_ends {
     angle = slice_angle(cutting, slice)
     tip = toward(angle) * opened(progress) - toward(angle + pi / 2.0) * 0.45

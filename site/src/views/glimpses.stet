@@ -30,7 +30,7 @@ pub view Glimpses() {
 view Countdown() {
   live wait = game.bake.cake.glimpse_due_at(@seen.size) - game.bake.cake.batter.now
 
-  <span>"A glimpse of the family in {@wait.ceil_div(1000)} s"</span>
+  <span>"A glimpse in {@wait.ceil_div(1000)} s, or ride a bubble to peek"</span>
 }
 
 view Note(glimpse: Glimpse, index: Int) {

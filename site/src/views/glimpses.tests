@@ -9,7 +9,8 @@ test "the glimpses arrive when the countdown says, and the line shows the favori
   set_time_limit(3m)
   tab = start_baking("Plain Sponge")
   wait(2500ms)
-  expect text_of(tab, ".unseen") == "A glimpse of the family in 8 s|Still a secret|Still a secret"
+  expect text_of(tab, ".unseen")
+    == "A glimpse in 8 s, or ride a bubble to peek|Still a secret|Still a secret"
   wait(8s)
   note = text_of(tab, ".glimpses p")
   place = ["1st", "2nd", "3rd", "4th"].find_where(word => note == "Pip is {word} in line.")
@@ -18,6 +19,9 @@ test "the glimpses arrive when the countdown says, and the line shows the favori
   expect tab.name_of(css(".line .chosen")) == "Pip" and tab.count(css(".line > *")) == 4
   expect tab.count(css(".answer strong")) == 0
   expect text_of(tab, ".visitor") == "I’m {["1st", "2nd", "3rd", "4th"][place]} in line!"
+
+  // The oven is paused, or a passing bubble could bring the next visitor.
+  tab.click("Pause")
   wait(5s)
   expect text_of(tab, ".visitor") == ""
 }
