@@ -179,7 +179,7 @@ body { margin: 0; background: #1c0d08 }
   display: flex;
   align-items: start;
   gap: 0.4rem;
-  max-width: 80%;
+  max-width: max(46%, 13rem);
   pointer-events: none;
   animation: visit 0.35s ease-out;
 }

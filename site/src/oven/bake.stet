@@ -5,7 +5,8 @@ import ../rules/cake { Cake }
 import ../rules/plan { place_of }
 import ./bubbles { Bubble, maybe_bubble, rising_speed }
 import ./currents { Currents }
-import ./firmness { inward, stride }
+import ./firmness { inward, runniness, stride }
+import ./fruit { Fruit, maybe_fruit, vanishes_at }
 import ./heat { pour }
 import ./recipes { Recipe }
 import ./swimmer { Steering, Swimmer, bean_radius, nudge_from_crust }
@@ -21,6 +22,7 @@ pub type Bake {
   pub readonly currents: Currents,
   pub readonly swimmer: Swimmer,
   pub readonly bubbles: List<Bubble> = [],
+  pub readonly fruit: List<Fruit> = [],
   rng: Rng,
 }
 
@@ -56,9 +58,11 @@ fn Bake.step(edit self, milliseconds: Int, steering: Steering) {
   seconds = F64(milliseconds) / 1000.0
   @currents.advance(seconds)
   @move_bubbles(seconds)
+  @move_fruit(seconds)
   if not @cake.is_bean_set() {
     @move_bean(steering, seconds)
     @hitch_a_lift()
+    @bump_into_fruit()
   }
 
   @cake.bake(u32(milliseconds))
@@ -67,7 +71,7 @@ fn Bake.step(edit self, milliseconds: Int, steering: Steering) {
 fn Bake.move_bean(edit self, steering: Steering, seconds: F64) {
   heading = steering.heading_from(@bean())
   was_riding = @swimmer.is_riding()
-  @swimmer.swim(heading, @cake.batter, @bean(), seconds)
+  @swimmer.swim(heading, runniness(@cake.batter, @bean()), seconds)
   distance = (@swimmer.velocity + @drift(heading)) * seconds
   @cake.move_bean(stride(distance.x), stride(distance.y))
 
@@ -88,7 +92,17 @@ fn Bake.drift(self, heading: Vector) -> Vector {
 fn Bake.move_bubbles(edit self, seconds: F64) {
   for edit bubble in @bubbles { bubble.rise(@cake.batter, @currents, seconds) }
   @bubbles.retain(bubble => not bubble.is_spent(@cake.batter))
-  if maybe_bubble(@cake.batter, seconds, edit @rng) is some(bubble) { @bubbles.push(bubble) }
+  if maybe_bubble(@cake.batter, @bubbles.size, seconds, edit @rng) is some(bubble) {
+    @bubbles.push(bubble)
+  }
+}
+
+fn Bake.move_fruit(edit self, seconds: F64) {
+  for edit piece in @fruit { piece.sink(@cake.batter, @currents, seconds) }
+  @fruit.retain(piece => piece.age < vanishes_at)
+  if maybe_fruit(@cake.batter, @recipe.fruit, seconds, edit @rng) is some(piece) {
+    @fruit.push(piece)
+  }
 }
 
 fn Bake.hitch_a_lift(edit self) {
@@ -98,6 +112,16 @@ fn Bake.hitch_a_lift(edit self) {
   ) else return
   _ = @bubbles.remove(caught)
   @swimmer.catch_bubble()
+}
+
+// A bean in a bubble floats over the fruit. A graze is forgiven.
+fn Bake.bump_into_fruit(edit self) {
+  if @swimmer.is_riding() or @swimmer.is_dazed() { return }
+  hit = @fruit.first_where(piece => {
+    piece.is_in_the_way(@cake.batter) and @touches(piece.position(), 0.7 * piece.kind.radius)
+  }) else return
+
+  @swimmer.bounce(@bean() - hit.position())
 }
 
 fn Bake.touches(self, center: Vector, radius: F64) -> Bool {

@@ -65,3 +65,27 @@ test "every cake has bubbles to catch before its last glimpse is due" {
 
   expect seconds_with_bubbles >= 15
 }
+
+// The bean swims toward the middle, where a cherry of this age is in its path.
+fn swim_at_cherry(age: F64, is_riding: Bool) -> Bake {
+  var bake = still_bake()
+  bake.fruit.push(Fruit { kind: :cherry, spot: (bake.bean() * 0.65).spot(), age })
+  if is_riding { bake.swimmer.catch_bubble() }
+  bake.advance(700, :to(Vector {}))
+  bake
+}
+
+test "fruit dazes the bean, unless it's above or below, or the bean is in a bubble" {
+  expect swim_at_cherry(3.0, false).swimmer.is_dazed()
+  expect not swim_at_cherry(0.0, false).swimmer.is_dazed()
+  expect not swim_at_cherry(12.0, false).swimmer.is_dazed()
+  expect not swim_at_cherry(3.0, true).swimmer.is_dazed()
+}
+
+test "fruit that the crust catches stays there" {
+  var bake = Bake(:fruitcake, 1)
+  bake.advance(30_000, :drift)
+  caught = bake.fruit.filter(piece => bake.cake.batter.is_set(piece.spot))
+  bake.advance(30_000, :drift)
+  expect caught.size > 3 and caught.all(piece => bake.fruit.has(piece))
+}

@@ -6,8 +6,7 @@ import ./currents { Currents }
 import ./firmness { carry, inward, seconds_left }
 import ./vector { Vector, ease, position_of, random_point }
 
-// How often a bubble tries to form. It needs to land in batter that's warm but not yet setting.
-const tries_a_second = 1.1
+const most_bubbles = 4
 const lifetime = 9.0
 
 // How fast a bubble climbs toward the softest batter, with or without a bean in it.
@@ -28,8 +27,10 @@ pub fn Bubble.rise(edit self, batter: Batter, currents: Currents, seconds: F64) 
   @age += seconds
 }
 
-pub fn maybe_bubble(batter: Batter, seconds: F64, edit rng: Rng) -> Bubble? {
-  if not rng.chance(tries_a_second * seconds) { return none }
+// The fewer bubbles there are, the likelier a new one is, so the player seldom waits long. It forms
+// in batter that's warm but not yet setting.
+pub fn maybe_bubble(batter: Batter, count: Int, seconds: F64, edit rng: Rng) -> Bubble? {
+  if not rng.chance(0.7 * F64(most_bubbles - count) * seconds) { return none }
   point = random_point(edit rng)
   if 4.0 < seconds_left(batter, point) < 24.0 { Bubble { spot: point.spot() } } else { none }
 }

@@ -5,14 +5,16 @@ import ../rules/plan { Direction, Plan, Turn }
 import ../rules/slices { Cutting }
 import ./tin { Tin }
 
+// `veins` is how many fingers of crust grow in from the rim, `current` is the batter's speed in
+// radii a second, `turns` is how often the cake is turned, and `fruit` is pieces a second.
 pub table Recipe | title: Str | tin: Tin | cutting: Cutting | favorite: Guest | seconds: Int
-    | veins: Int | current: F64 | turns: Int {
-  sponge    | "Plain Sponge" | :round  | :quarters | :pip     | 60 | 2 | 0.09 | 1
-  brioche   | "Brioche"      | :fluted | :fifths   | :nana    | 60 | 4 | 0.14 | 1
-  fruitcake | "Fruitcake"    | :nailed | :sixths   | :grandpa | 60 | 0 | 0.17 | 1
-  roscon    | "Roscón"       | :ring   | :sixths   | :odile   | 60 | 2 | 0.19 | 1
-  pandoro   | "Pandoro"      | :flower | :eighths  | :bruno   | 55 | 5 | 0.22 | 2
-  kugelhopf | "Kugelhopf"    | :crown  | :eighths  | :mama    | 55 | 4 | 0.24 | 2
+    | veins: Int | current: F64 | turns: Int | fruit: F64 {
+  sponge    | "Plain Sponge" | :round  | :quarters | :pip     | 60 | 2 | 0.09 | 1 | 0.4
+  brioche   | "Brioche"      | :fluted | :fifths   | :nana    | 60 | 4 | 0.14 | 1 | 0.7
+  fruitcake | "Fruitcake"    | :nailed | :sixths   | :grandpa | 60 | 0 | 0.17 | 1 | 1.8
+  roscon    | "Roscón"       | :ring   | :sixths   | :odile   | 60 | 2 | 0.19 | 1 | 1.0
+  pandoro   | "Pandoro"      | :flower | :eighths  | :bruno   | 55 | 5 | 0.22 | 2 | 1.3
+  kugelhopf | "Kugelhopf"    | :crown  | :eighths  | :mama    | 55 | 4 | 0.24 | 2 | 1.3
 }
 
 pub fn Recipe.next(self) -> Recipe? { Recipe.all.get(Int(self) + 1) }

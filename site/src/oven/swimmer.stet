@@ -1,7 +1,6 @@
 // How the bean tries to move. Where it really goes is up to the rules.
 import math { pi, tau }
 import ../rules/batter { Batter }
-import ./firmness { runniness }
 import ./vector { Vector, toward }
 
 pub const bean_radius = 0.045
@@ -12,6 +11,9 @@ const seconds_between_wriggles = 1.3
 
 const ride_seconds = 2.0
 const ride_speed = 0.3
+
+const daze_seconds = 0.9
+const rebound_speed = 0.3
 
 // How quickly the batter soaks up a change of speed, each second.
 const drag = 3.5
@@ -37,6 +39,7 @@ pub type Swimmer {
   pub readonly distance_swum: F64 = 0.0,
   rest_left: F64 = 0.0,
   ride_left: F64 = 0.0,
+  daze_left: F64 = 0.0,
 }
 
 pub fn Swimmer.new(facing: F64) -> Swimmer { Swimmer { facing } }
@@ -51,26 +54,36 @@ pub fn Swimmer.ride_progress(self) -> F64 { 1.0 - @ride_left / ride_seconds }
 
 pub fn Swimmer.catch_bubble(edit self) { @ride_left = ride_seconds }
 
-// A heading of length 1 asks for full speed.
-pub fn Swimmer.swim(edit self, heading: Vector, batter: Batter, position: Vector, seconds: F64) {
-  speed = if @is_riding() {
-    ride_speed
-  } else {
-    swim_speed * (0.7 + 0.3 * runniness(batter, position))
-  }
+pub fn Swimmer.is_dazed(self) -> Bool { @daze_left > 0.0 }
 
-  @velocity += (heading * speed - @velocity) * (drag * seconds)
+pub fn Swimmer.bounce(edit self, direction: Vector) {
+  @velocity = direction.with_length(rebound_speed)
+  @daze_left = daze_seconds
+}
+
+// A heading of length 1 asks for full speed.
+pub fn Swimmer.swim(edit self, heading: Vector, runniness: F64, seconds: F64) {
+  @velocity += (heading * @top_speed(runniness) - @velocity) * (drag * seconds)
   @distance_swum += @velocity.length() * seconds
-  @rest_left = max(0.0, @rest_left - seconds)
-  @ride_left = max(0.0, @ride_left - seconds)
-  if heading.length() > 0.0 {
+  if @is_dazed() {
+    @facing += tau * seconds / daze_seconds
+  } else if heading.length() > 0.0 {
     @facing += ((heading.angle() - @facing + pi).floor_mod(tau) - pi) * 10.0 * seconds
   }
+
+  @rest_left = max(0.0, @rest_left - seconds)
+  @ride_left = max(0.0, @ride_left - seconds)
+  @daze_left = max(0.0, @daze_left - seconds)
+}
+
+fn Swimmer.top_speed(self, runniness: F64) -> F64 {
+  if @is_riding() { return ride_speed }
+  if @is_dazed() { 0.0 } else { swim_speed * (0.7 + 0.3 * runniness) }
 }
 
 // Darts along the heading, or straight ahead if there's none. Returns false if it's too soon.
 pub fn Swimmer.wriggle(edit self, heading: Vector) -> Bool {
-  if @rest_left > 0.0 { return false }
+  if @rest_left > 0.0 or @is_dazed() { return false }
   if heading.length() > 0.0 { @facing = heading.angle() }
   @velocity = toward(@facing) * wriggle_speed
   @rest_left = seconds_between_wriggles

@@ -7,7 +7,7 @@ import ../oven/vector { Vector }
 import ./bubbles { paint_bubble }
 import ./shapes { Pen, at, circle, disc, fill, glow, stroke }
 
-pub type Mood = awake | snug
+pub type Mood = awake | dazed | snug
 
 const body =
   "M0-14C7-14 10-8 10 0S7 14 0 14C-6 14-9 11-9 7C-9 4-7 2-7.5 0S-9-4-9-7C-9-11-6-14 0-14Z"
@@ -32,6 +32,7 @@ fn paint_face(pen: Pen, mood: Mood) {
       disc(pen, Vector { x, y: -6.0 }, 3.0, "#fff")
       disc(pen, Vector { x, y: -6.7 }, 1.7, "#1d3317")
     }
+    :dazed => stroke(pen, Path2D("M-5-8l4 4m0-4l-4 4M2-8l4 4m0-4l-4 4"), "#1d3317", 1.3)
     :snug => stroke(pen, Path2D("M-5.5-6q2.5 2.5 5 0M1.5-6q2.5 2.5 5 0"), "#1d3317", 1.2)
   }
 }
@@ -48,8 +49,9 @@ pub fn paint_swimmer(pen: Pen, bake: Bake) {
   nearness = if swimmer.is_riding() { 1.0 + 0.45 * swimmer.ride_progress() } else { 1.0 }
   effort = min(1.0, swimmer.velocity.length() / 0.18)
   angle = swimmer.facing + 0.25 * effort * (swimmer.distance_swum * 80.0).sin()
+  mood = if swimmer.is_dazed() { Mood.dazed } else { :awake }
   paint_readiness(pen, bake.bean(), swimmer.readiness())
-  at(pen, bake.bean(), () => paint_bean(pen, :awake), angle: angle, scale: size * nearness)
+  at(pen, bake.bean(), () => paint_bean(pen, mood), angle: angle, scale: size * nearness)
   if swimmer.is_riding() {
     paint_bubble(pen, bake.bean(), 1.75 * bean_radius * nearness)
   }

@@ -7,6 +7,7 @@ import ../oven/swimmer { bean_radius }
 import ../oven/vector { Vector, ease, toward }
 import ../rules/slices { Cutting }
 import ./bean { paint_bean }
+import ./fruit { paint_fruit }
 import ./oven { Sheets }
 import ./shapes { Pen, at, circle, disc, fill, show_sheet, stroke, within }
 import ./wedges { cut_direction, paint_emblem, slice_angle, wedge }
@@ -55,6 +56,10 @@ fn paint_slice(pen: Pen, bake: Bake, slice: Int, progress: F64, sheets: Sheets) 
       show_sheet(pen, sheets.baked)
       if progress > slide_ends {
         within(pen, circle(Vector {}, opened(progress)), () => show_sheet(pen, sheets.crumb))
+      }
+
+      for baked_in in bake.fruit {
+        if bake.recipe.cutting.holds(slice, baked_in.spot) { paint_fruit(pen, baked_in) }
       }
 
       stroke(pen, piece, "#7a3a1288", 0.014)
