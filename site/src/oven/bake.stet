@@ -7,8 +7,9 @@ import ./bubbles { Bubble, maybe_bubble, rising_speed }
 import ./currents { Currents }
 import ./firmness { inward, runniness, stride }
 import ./fruit { Fruit, maybe_fruit, vanishes_at }
-import ./heat { pour }
+import ./pearls { pearl_count, pearl_radius, scatter_pearls }
 import ./recipes { Recipe }
+import ./routes { pour_fairly }
 import ./swimmer { Steering, Swimmer, bean_radius, nudge_from_crust }
 import ./vector { Vector, position_of, toward }
 
@@ -23,19 +24,22 @@ pub type Bake {
   pub readonly swimmer: Swimmer,
   pub readonly bubbles: List<Bubble> = [],
   pub readonly fruit: List<Fruit> = [],
+  // Those that haven't been gathered, including any that the crust has taken.
+  pub readonly pearls: List<Vector>,
   rng: Rng,
 }
 
 pub fn Bake.new(recipe: Recipe, seed: Int) -> Bake {
   var rng = random.new(seed)
   plan = recipe.random_plan(edit rng)
-  batter = pour(recipe.tin, recipe.veins, recipe.seconds, edit rng)
+  batter = pour_fairly(recipe, edit rng)
   currents = Currents(recipe.current, edit rng)
   angle = rng.float() * tau
 
   // No tin has metal this far from its middle.
   cake = Cake(plan, batter, (toward(angle) * 0.36).spot())
-  Bake { recipe, seed, cake, currents, swimmer: Swimmer(angle + tau / 4.0), rng }
+  pearls = scatter_pearls(cake.batter, position_of(cake.bean), edit rng)
+  Bake { recipe, seed, cake, currents, pearls, swimmer: Swimmer(angle + tau / 4.0), rng }
 }
 
 pub fn Bake.bean(self) -> Vector { position_of(@cake.bean) }
@@ -43,6 +47,8 @@ pub fn Bake.bean(self) -> Vector { position_of(@cake.bean) }
 pub fn Bake.favorite_slice(self) -> Int {
   @cake.plan.slice_for(place_of(@recipe.favorite, @cake.plan.line))
 }
+
+pub fn Bake.pearls_gathered(self) -> Int { pearl_count - @pearls.size }
 
 pub fn Bake.wriggle(edit self, steering: Steering) {
   if not @cake.is_bean_set() { _ = @swimmer.wriggle(steering.heading_from(@bean())) }
@@ -61,6 +67,7 @@ fn Bake.step(edit self, milliseconds: Int, steering: Steering) {
   @move_fruit(seconds)
   if not @cake.is_bean_set() {
     @move_bean(steering, seconds)
+    @gather_pearl()
     @hitch_a_lift()
     @bump_into_fruit()
   }
@@ -103,6 +110,13 @@ fn Bake.move_fruit(edit self, seconds: F64) {
   if maybe_fruit(@cake.batter, @recipe.fruit, seconds, edit @rng) is some(piece) {
     @fruit.push(piece)
   }
+}
+
+fn Bake.gather_pearl(edit self) {
+  found = @pearls.find_where(
+    pearl => @touches(pearl, pearl_radius) and not @cake.batter.is_set(pearl.spot())
+  ) else return
+  _ = @pearls.remove(found)
 }
 
 fn Bake.hitch_a_lift(edit self) {

@@ -89,3 +89,18 @@ test "fruit that the crust catches stays there" {
   bake.advance(30_000, :drift)
   expect caught.size > 3 and caught.all(piece => bake.fruit.has(piece))
 }
+
+test "a pearl is gathered once, and only from soft batter" {
+  var bake = still_bake()
+  expect bake.pearls.size == 5
+    and bake.pearls.all(pearl => not bake.cake.batter.is_set(pearl.spot()))
+  bake.pearls[0] = bake.bean() * 0.7
+  bake.pearls[1] = Vector { y: -1.01 }
+  bake.advance(2000, :to(Vector {}))
+  expect bake.pearls_gathered() == 1
+
+  // The bean is put right beside the pearl that's past the edge of the batter.
+  bake.cake = Cake(bake.cake.plan, bake.cake.batter, Vector { y: -0.95 }.spot())
+  bake.advance(20, :drift)
+  expect not bake.cake.is_bean_set() and bake.pearls_gathered() == 1
+}

@@ -10,11 +10,11 @@ import ./tin { Tin }
 pub table Recipe | title: Str | tin: Tin | cutting: Cutting | favorite: Guest | seconds: Int
     | veins: Int | current: F64 | turns: Int | fruit: F64 {
   sponge    | "Plain Sponge" | :round  | :quarters | :pip     | 60 | 2 | 0.09 | 1 | 0.4
-  brioche   | "Brioche"      | :fluted | :fifths   | :nana    | 60 | 4 | 0.14 | 1 | 0.7
-  fruitcake | "Fruitcake"    | :nailed | :sixths   | :grandpa | 60 | 0 | 0.17 | 1 | 1.8
-  roscon    | "Roscón"       | :ring   | :sixths   | :odile   | 60 | 2 | 0.19 | 1 | 1.0
-  pandoro   | "Pandoro"      | :flower | :eighths  | :bruno   | 55 | 5 | 0.22 | 2 | 1.3
-  kugelhopf | "Kugelhopf"    | :crown  | :eighths  | :mama    | 55 | 4 | 0.24 | 2 | 1.3
+  brioche   | "Brioche"      | :fluted | :fifths   | :nana    | 60 | 4 | 0.12 | 1 | 0.7
+  fruitcake | "Fruitcake"    | :nailed | :sixths   | :grandpa | 60 | 0 | 0.14 | 1 | 1.8
+  roscon    | "Roscón"       | :ring   | :sixths   | :odile   | 60 | 2 | 0.15 | 1 | 1.0
+  pandoro   | "Pandoro"      | :flower | :eighths  | :bruno   | 55 | 5 | 0.18 | 2 | 1.3
+  kugelhopf | "Kugelhopf"    | :crown  | :eighths  | :mama    | 55 | 4 | 0.2  | 2 | 1.3
 }
 
 pub fn Recipe.next(self) -> Recipe? { Recipe.all.get(Int(self) + 1) }

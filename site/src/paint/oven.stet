@@ -6,6 +6,7 @@ import ./bean { paint_swimmer }
 import ./bubbles { paint_bubble }
 import ./crust { paint_baked, paint_batter, paint_crumb, paint_crust }
 import ./fruit { paint_fruit }
+import ./pearls { paint_pearl }
 import ./shapes { Pen, new_sheet, show_sheet }
 import ./wedges { paint_cuts, paint_emblems, paint_goal }
 import ./streaks { baked_shades, flowing_shades, paint_streaks }
@@ -40,6 +41,7 @@ pub fn paint_oven(pen: Pen, bake: Bake, marbling: Marbling, sheets: Sheets, mark
   paint_streaks(pen, marbling.flowing, flowing_shades)
   paint_crust(pen, cake.batter, sheets.baked)
   for piece in bake.fruit { paint_fruit(pen, piece) }
+  for pearl in bake.pearls { paint_pearl(pen, pearl, cake.batter) }
   paint_cuts(pen, cake.plan.cutting)
   show_sheet(pen, sheets.tin)
   if marked_slice is some(slice) { paint_goal(pen, bake.recipe, slice) }
