@@ -138,6 +138,9 @@ body { margin: 0; background: #1c0d08 }
 .timer { display: flex; align-items: center; gap: 0.7rem; font-variant-numeric: tabular-nums }
 .timer progress { flex: 1 }
 .timer span { min-width: 2.3rem; text-align: end }
+.pearls { display: flex; gap: 3px }
+.pearls i { box-sizing: border-box; width: 0.95rem; height: 0.95rem; border: 1px dashed #c9a47c; border-radius: 50% }
+.pearls .gathered { border: 1px solid #b4437f; background: radial-gradient(circle at 35% 35%, #fff 20%, #f79acb) }
 .whereabouts { text-align: center }
 
 .glimpses { display: grid; gap: 0.5rem; padding: 0; list-style: none }
@@ -208,6 +211,17 @@ body { margin: 0; background: #1c0d08 }
 .servings .find { width: 4.6rem; color: var(--faded-ink); font-weight: 400; text-align: end }
 .servings .lucky .find { color: #2c6a1c; font-weight: 700 }
 .emblem { width: 1.05rem; fill: currentColor }
+
+.star { width: 0.95rem; fill: #eadcbd; stroke-linejoin: round }
+.star.won { fill: #ffc72b; stroke: #a86a00; stroke-width: 1.2 }
+.recipes .star { display: inline-block }
+
+.stars { display: grid; grid-template-columns: repeat(3, 1fr); gap: 0.8rem; padding: 0; list-style: none }
+.stars li { display: grid; justify-items: center; color: var(--faded-ink); font-size: 0.85rem; line-height: 1.2; text-align: center }
+.stars li.won { color: var(--ink); font-weight: 600 }
+.stars .star { width: 2.6rem; margin-bottom: 0.2rem }
+.stars .star.won { animation: shine 0.6s ease-out }
+@keyframes shine { from { scale: 0; rotate: -120deg } }
 
 .choices { display: flex; gap: 0.5rem }
 .choices button { flex: 1; min-height: 3rem }

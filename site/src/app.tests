@@ -8,7 +8,7 @@ test "nothing bakes until the cake goes into the oven" {
   set_time_limit(3m)
   tab = open_game()
   wait(5s)
-  tab.click("Pandoro")
+  tab.click("Pandoro, 0 stars")
   expect tab.is_visible("Uncle Bruno is new to the family, and still knocks before he comes in.")
   tab.click("Into the oven")
   expect text_of(tab, ".favorite hgroup") == "Crown Uncle Bruno Pandoro, cut in 8"
@@ -71,4 +71,14 @@ test "leaving the tab pauses the oven" {
   expect tab.is_visible("Paused")
   tab.click("Leave this cake")
   expect tab.is_visible("Into the oven")
+}
+
+test "saved stars that make no sense are ignored" {
+  set_time_limit(3m)
+  tab = open_game()
+  tab.store(:local, "bean-in-the-batter", `{"best":{"roscon":3}}`)
+  expect tab.is_visible("Roscón, 3 stars")
+  tab.store(:local, "bean-in-the-batter", `{"best":{"roscon":99}}`)
+  tab.reload()
+  expect tab.is_visible("Roscón, 0 stars")
 }

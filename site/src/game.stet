@@ -4,6 +4,8 @@ import ./feast { Feast }
 import ./oven/bake { Bake }
 import ./oven/marbling { Marbling }
 import ./oven/recipes { Recipe }
+import ./progress
+import ./stars { stars_for }
 
 // Once the bean is baked in there's nothing left to do, so the rest goes by this much faster.
 const hurry = 10
@@ -56,7 +58,9 @@ pub fn bake_again() {
 }
 
 pub fn serve() {
-  if Feast.of(@bake.cake) is some(feast) { @scene = :serving(feast) }
+  feast = Feast.of(@bake.cake) else return
+  progress.record(@bake.recipe, stars_for(@bake).size)
+  @scene = :serving(feast)
 }
 
 pub fn skip_serving() {

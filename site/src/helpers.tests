@@ -16,7 +16,7 @@ pub fn open_game() -> BrowserTab {
 
 pub fn start_baking(cake: Str) -> BrowserTab {
   tab = open_game()
-  tab.click(css(".recipes button", showing: cake))
+  tab.click("{cake}, 0 stars")
   tab.click("Into the oven")
   tab
 }

@@ -3,8 +3,9 @@ import ../emblems { emblem_of }
 import ../feast { Feast }
 import ../game
 import ../rules/cake { Serving }
+import ../stars { Star, stars_for }
 import ../words { reasoning }
-import ./pictures { EmblemPicture, Face }
+import ./pictures { EmblemPicture, Face, StarPicture }
 
 live favorite = game.bake.recipe.favorite
 
@@ -61,7 +62,9 @@ view Ending(is_won: Bool) {
   recipe = game.bake.recipe
   next = if is_won { recipe.next() } else { none }
 
-  if not is_won {
+  if is_won {
+    <Stars/>
+  } else {
     <p class="answer">
       <strong>
         "{@favorite.title} got the {emblem_of(game.bake.favorite_slice()).title} slice."
@@ -78,4 +81,18 @@ view Ending(is_won: Bool) {
       <button on.click={game.choose(recipe)}>"Choose a cake"</button>
     }
   </footer>
+}
+
+view Stars() {
+  live won = stars_for(game.bake)
+
+  <ul class="stars" aria-label="Stars">
+    for star in Star.all {
+      is_won = @won.has(star)
+      <li class.won={is_won} aria-label="{star.title}: {if is_won { "won" } else { "missed" }}">
+        <StarPicture is_won={is_won}/>
+        {star.title}
+      </li>
+    }
+  </ul>
 }

@@ -57,13 +57,19 @@ test "a bean that follows the glimpses crowns its favorite, and all are served a
     expect shows_bean_along(tab, direction) == (other == place)
   }
 
+  // The bean trod water, so it left some pearls behind.
+  expect tab.texts(css(".stars .won:has(svg)"))
+    == ["Crown your favorite", "Stay clear of the knife"]
   tab.click("Next cake")
-  expect tab.attribute("Brioche", "aria-pressed") == "true"
+  expect tab.attribute("Brioche, 0 stars", "aria-pressed") == "true"
+  tab.reload()
+  expect tab.is_visible("Plain Sponge, 2 stars") and tab.count(css(".star.won")) == 2
 }
 
 test "a bean in the wrong slice crowns someone else, and the page says why" {
   set_time_limit(3m)
   tab = learn_the_plan()
+  tab.store(:local, "bean-in-the-batter", `{"best":{"sponge":1}}`)
   line = List.filled_by(4, place => tab.name_of(css(".line > :nth-child({place + 1})")))
   opposite = line[((line.find("Pip") else panic("Pip isn't in line")) + 2) % 4]
   slice = slice_from_notes(tab, 4)
@@ -78,4 +84,6 @@ test "a bean in the wrong slice crowns someone else, and the page says why" {
 
   tab.click("Bake it again")
   expect text_of(tab, "[role=timer]") == "60 s" and tab.count(css(".seen")) == 0
+  tab.reload()
+  expect tab.is_visible("Plain Sponge, 1 star")
 }

@@ -1,7 +1,9 @@
 // The first screen, where the player picks a cake.
 import ../game
 import ../oven/recipes { Recipe }
-import ./pictures { Face }
+import ../progress
+import ../stars { Star }
+import ./pictures { Face, StarPicture }
 
 table story(recipe: Recipe) -> Str {
   :sponge    => "Pip is five, and has never once found the bean."
@@ -21,12 +23,26 @@ pub view Kitchen() {
   </hgroup>
   <div class="recipes" role="group" aria-label="Cakes">
     for recipe in Recipe.all {
-      <button class="plain" aria-pressed={recipe == @chosen} on.click={game.choose(recipe)}>
-        <Face guest={recipe.favorite}/>
-        {recipe.title}
-      </button>
+      <Choice recipe={recipe} is_chosen={recipe == @chosen}/>
     }
   </div>
   <p class="story">{story(@chosen)}</p>
   <button class="primary big" autofocus on.click={game.start()}>"Into the oven"</button>
+}
+
+view Choice(recipe: Recipe, is_chosen: Bool) {
+  live stars = progress.best_stars(recipe)
+
+  <button
+    class="plain"
+    aria-label="{recipe.title}, {@stars.with_noun("star", "stars")}"
+    aria-pressed={is_chosen}
+    on.click={game.choose(recipe)}
+  >
+    <Face guest={recipe.favorite} expression={if @stars > 0 { :delighted } else { :hopeful }}/>
+    {recipe.title}
+    <span>
+      for star in 0..Star.all.size { <StarPicture is_won={star < @stars}/> }
+    </span>
+  </button>
 }

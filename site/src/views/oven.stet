@@ -2,6 +2,8 @@
 import icons { Icon }
 import ../emblems { emblem_of }
 import ../game
+import ../oven/pearls { pearl_count }
+import ../stars { is_near_a_cut }
 import ./glimpses { Glimpses }
 import ./pictures { Face }
 
@@ -35,17 +37,27 @@ view Timer() {
   <div class="timer">
     <progress aria-label="Baking" value={@now / 100} max={@done_at / 100}></progress>
     <span role="timer">"{(@done_at - @now).ceil_div(1000)} s"</span>
+    <Pearls/>
   </div>
+}
+
+view Pearls() {
+  live gathered = game.bake.pearls_gathered()
+
+  <span class="pearls" role="img" aria-label="{@gathered} of {pearl_count} pearls">
+    for pearl in 0..pearl_count { <i class.gathered={pearl < @gathered}></i> }
+  </span>
 }
 
 view Whereabouts() {
   live emblem = emblem_of(game.bake.cake.bean_slice())
+  live is_risky = is_near_a_cut(game.bake.cake)
   live is_set = game.bake.cake.is_bean_set()
 
   <p class="whereabouts" role="status">
     if @is_set { "You’re baked into the " } else { "You’re swimming in the " }
     <strong>{@emblem.title}</strong>
-    " slice."
+    if @is_risky { " slice, close to a cut." } else { " slice." }
   </p>
 }
 

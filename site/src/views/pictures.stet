@@ -18,3 +18,9 @@ pub view Face(guest: Guest, expression: Expression = :hopeful) {
 pub view EmblemPicture(emblem: Emblem) {
   <svg class="emblem" viewBox="-11 -11 22 22" aria-hidden="true"><path d={emblem.drawing}/></svg>
 }
+
+pub view StarPicture(is_won: Bool) {
+  <svg class="star" class.won={is_won} viewBox="-11 -11 22 22" aria-hidden="true">
+    <path d={Emblem.star.drawing}/>
+  </svg>
+}
