@@ -67,6 +67,8 @@ body { margin: 0; background: #1c0d08 }
 .stage canvas { position: relative }
 .at-oven canvas { touch-action: none; cursor: crosshair }
 
+.stage .sound { position: absolute; inset: 0 auto auto 0; border-radius: 50%; background: #0006; color: var(--paper) }
+
 .pause-bar {
   position: absolute;
   inset: auto 0 12%;

@@ -5,6 +5,7 @@ import ./views/dining_room { DiningRoom }
 import ./views/glimpses { Visitor }
 import ./views/kitchen { Kitchen }
 import ./views/oven { Oven, PauseBar }
+import ./views/soundtrack { Soundtrack }
 import ./views/stage { Stage }
 
 fn press_key(event: KeyEvent) {
@@ -44,6 +45,7 @@ view Page() {
   >
     <div class="stage">
       <Stage/>
+      <Soundtrack/>
       if game.scene is :oven | :paused { <Visitor/> }
       if game.scene == :paused { <PauseBar/> }
     </div>

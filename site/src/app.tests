@@ -82,3 +82,12 @@ test "saved stars that make no sense are ignored" {
   tab.reload()
   expect tab.is_visible("Roscón, 0 stars")
 }
+
+test "the sound can be turned off, and stays off" {
+  set_time_limit(3m)
+  tab = open_game()
+  expect tab.attribute("Sound", "aria-pressed") == "true"
+  tab.click("Sound")
+  tab.reload()
+  expect tab.attribute("Sound", "aria-pressed") == "false"
+}

@@ -16,6 +16,11 @@ import ./vector { Vector, position_of, toward }
 // In a step this short, even the fastest thing moves less than a cell.
 const longest_step = 20
 
+pub type Event = wriggled | caught_bubble | surfaced | bumped | gathered | baked_in
+
+// Something that happened to the bean, for the ripples and the sounds.
+pub data Happening { event: Event, position: Vector, time: Int }
+
 pub type Bake {
   pub readonly recipe: Recipe,
   pub readonly seed: Int,
@@ -26,6 +31,7 @@ pub type Bake {
   pub readonly fruit: List<Fruit> = [],
   // Those that haven't been gathered, including any that the crust has taken.
   pub readonly pearls: List<Vector>,
+  pub readonly history: List<Happening> = [],
   rng: Rng,
 }
 
@@ -51,7 +57,8 @@ pub fn Bake.favorite_slice(self) -> Int {
 pub fn Bake.pearls_gathered(self) -> Int { pearl_count - @pearls.size }
 
 pub fn Bake.wriggle(edit self, steering: Steering) {
-  if not @cake.is_bean_set() { _ = @swimmer.wriggle(steering.heading_from(@bean())) }
+  if @cake.is_bean_set() { return }
+  if @swimmer.wriggle(steering.heading_from(@bean())) { @note(:wriggled) }
 }
 
 pub fn Bake.advance(edit self, milliseconds: Int, steering: Steering) {
@@ -65,7 +72,8 @@ fn Bake.step(edit self, milliseconds: Int, steering: Steering) {
   @currents.advance(seconds)
   @move_bubbles(seconds)
   @move_fruit(seconds)
-  if not @cake.is_bean_set() {
+  is_free = not @cake.is_bean_set()
+  if is_free {
     @move_bean(steering, seconds)
     @gather_pearl()
     @hitch_a_lift()
@@ -73,6 +81,11 @@ fn Bake.step(edit self, milliseconds: Int, steering: Steering) {
   }
 
   @cake.bake(u32(milliseconds))
+  if is_free and @cake.is_bean_set() { @note(:baked_in) }
+}
+
+fn Bake.note(edit self, event: Event) {
+  @history.push(Happening { event, position: @bean(), time: @cake.batter.now })
 }
 
 fn Bake.move_bean(edit self, steering: Steering, seconds: F64) {
@@ -83,7 +96,10 @@ fn Bake.move_bean(edit self, steering: Steering, seconds: F64) {
   @cake.move_bean(stride(distance.x), stride(distance.y))
 
   // The bubble has reached the surface, where the bean can see out of the oven.
-  if was_riding and not @swimmer.is_riding() { @cake.peek() }
+  if was_riding and not @swimmer.is_riding() {
+    @cake.peek()
+    @note(:surfaced)
+  }
 }
 
 // How the bean would move if it didn't swim.
@@ -117,6 +133,7 @@ fn Bake.gather_pearl(edit self) {
     pearl => @touches(pearl, pearl_radius) and not @cake.batter.is_set(pearl.spot())
   ) else return
   _ = @pearls.remove(found)
+  @note(:gathered)
 }
 
 fn Bake.hitch_a_lift(edit self) {
@@ -126,6 +143,7 @@ fn Bake.hitch_a_lift(edit self) {
   ) else return
   _ = @bubbles.remove(caught)
   @swimmer.catch_bubble()
+  @note(:caught_bubble)
 }
 
 // A bean in a bubble floats over the fruit. A graze is forgiven.
@@ -136,6 +154,7 @@ fn Bake.bump_into_fruit(edit self) {
   }) else return
 
   @swimmer.bounce(@bean() - hit.position())
+  @note(:bumped)
 }
 
 fn Bake.touches(self, center: Vector, radius: F64) -> Bool {

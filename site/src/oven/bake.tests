@@ -19,6 +19,7 @@ test "a bean that presses into the crust is baked in early, and stays there" {
   resting_place = bake.cake.bean
   bake.wriggle(:to(Vector {}))
   bake.advance(40_000, :to(Vector {}))
+  expect bake.history.count(happening => happening.event == :baked_in) == 1
   expect bake.cake.bean == resting_place and bake.cake.batter.is_done()
 }
 
@@ -54,6 +55,7 @@ test "a bubble gives a quicker ride, and a glimpse at the end of it" {
   expect riding.bean().distance_to(start) > swimming.bean().distance_to(start) + 0.05
   riding.advance(200, course)
   expect riding.cake.glimpses_seen().size == 1
+  expect riding.history.map(happening => happening.event) == [:caught_bubble, :surfaced]
 }
 
 test "every cake has bubbles to catch before its last glimpse is due" {

@@ -7,6 +7,7 @@ import ./bubbles { paint_bubble }
 import ./crust { paint_baked, paint_batter, paint_crumb, paint_crust }
 import ./fruit { paint_fruit }
 import ./pearls { paint_pearl }
+import ./ripples { paint_ripples }
 import ./shapes { Pen, new_sheet, show_sheet }
 import ./wedges { paint_cuts, paint_emblems, paint_goal }
 import ./streaks { baked_shades, flowing_shades, paint_streaks }
@@ -47,5 +48,6 @@ pub fn paint_oven(pen: Pen, bake: Bake, marbling: Marbling, sheets: Sheets, mark
   if marked_slice is some(slice) { paint_goal(pen, bake.recipe, slice) }
   paint_emblems(pen, cake.plan.cutting, cake.bean_slice())
   for bubble in bake.bubbles { paint_bubble(pen, bubble.position(), bubble.radius()) }
+  paint_ripples(pen, bake)
   paint_swimmer(pen, bake)
 }

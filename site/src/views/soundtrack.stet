@@ -1,0 +1,66 @@
+// Follows the game, and cues a sound for whatever has just happened in it.
+import icons { Icon }
+import ../game
+import ../oven/bake { Event }
+import ../sound { Cue }
+
+live opened_count = if game.scene is :serving(feast) { feast.opened_count() } else { 0 }
+live is_bean_found = game.scene is :serving(feast) and feast.is_bean_found()
+
+table cue_for(event: Event, pearls: Int) -> Cue {
+  :wriggled      | _ => :wriggle
+  :caught_bubble | _ => :lift
+  :surfaced      | _ => :pop
+  :bumped        | _ => :bump
+  :gathered      | _ => :pearl(pearls)
+  :baked_in      | _ => :snug
+}
+
+pub view Soundtrack() {
+  task carol {
+    run while game.is_swimming
+
+    await sound.play_carol()
+  }
+
+  task events {
+    restart on game.bake.history.size
+
+    latest = game.bake.history.last() else return
+    sound.play(cue_for(latest.event, game.bake.pearls_gathered()))
+  }
+
+  task glimpses {
+    restart on game.bake.cake.glimpses_seen().size
+
+    if not game.bake.cake.glimpses_seen().is_empty() { sound.play(:glimpse) }
+  }
+
+  task oven_timer {
+    run while game.bake.cake.batter.is_done()
+
+    sound.play(:ding)
+  }
+
+  task slices {
+    restart on @opened_count
+
+    if @opened_count > 0 { sound.play(:crumbs) }
+  }
+
+  task crowning {
+    run while @is_bean_found
+
+    is_won = game.bake.cake.bean_slice() == game.bake.favorite_slice()
+    sound.play(if is_won { :crown } else { :near_miss })
+  }
+
+  <button
+    class="icon sound"
+    aria-label="Sound"
+    aria-pressed={sound.is_on}
+    on.click={sound.toggle()}
+  >
+    <Icon name={if sound.is_on { icons.volume_2 } else { icons.volume_x }}/>
+  </button>
+}
