@@ -10,6 +10,7 @@
   --faded-ink: #77573f;
   --rule: #e8d3ab;
   --gold: #e9a820;
+  --pearl: radial-gradient(circle at 35% 35%, #fff 20%, #f79acb);
   --panel-width: 25rem;
 }
 
@@ -67,27 +68,27 @@ body { margin: 0; background: #1c0d08 }
 .stage canvas { position: relative }
 .at-oven canvas { touch-action: none; cursor: crosshair }
 
-.stage .sound { position: absolute; inset: 0 auto auto 0; border-radius: 50%; background: #0006; color: var(--paper) }
-
-.pause-bar {
+.stage .sound {
   position: absolute;
-  inset: auto 0 12%;
-  display: flex;
-  flex-wrap: wrap;
-  align-items: center;
-  justify-content: center;
-  gap: 0.6rem;
-  width: fit-content;
-  margin: auto;
-  padding: 0.6rem 0.9rem;
-  border-radius: 1rem;
-  background: var(--paper);
-  color: var(--ink);
-  box-shadow: 0 0.4rem 1.5rem #0008;
+  inset: 0 auto auto 0;
+  border-radius: 50%;
+  background: #0006;
+  color: var(--paper);
+}
+
+.paused canvas { filter: saturate(0.6) brightness(0.9) }
+
+.paused-sign {
+  position: absolute;
+  inset: auto auto 0 0;
+  margin: 0;
+  color: var(--paper);
+  font: italic 700 clamp(1rem, 4vmin, 2rem) var(--font-heading);
 }
 
 /* The panel is a recipe card. */
 .panel {
+  position: relative;
   display: flex;
   flex-direction: column;
   gap: 0.9rem;
@@ -104,8 +105,11 @@ body { margin: 0; background: #1c0d08 }
 .panel hgroup p { color: var(--faded-ink) }
 .panel h1 { font-size: 1.55rem; line-height: 1.1 }
 .face { flex: none; width: 3.2rem; height: 3.2rem; stroke-linecap: round; stroke-linejoin: round }
+.panel button:not(.primary, .plain, .link) { background: #f3e3c0; color: var(--ink) }
+.panel button:not(.primary, .plain, .link):hover { background: #ecd6a6 }
 .panel button.big { min-height: 3rem; font-size: 1.1rem }
 
+/* The kitchen's panel. */
 .at-kitchen hgroup { text-align: center }
 .at-kitchen h1 { margin-bottom: 0.5rem; font-size: 2.1rem; color: var(--primary-text) }
 .at-kitchen h1 small { font-size: 0.6em; font-style: italic; font-weight: 400; color: inherit }
@@ -135,14 +139,58 @@ body { margin: 0; background: #1c0d08 }
   text-wrap: balance;
 }
 
+.how-to {
+  display: grid;
+  gap: 0.5rem;
+  padding: 0.2rem 0 0;
+  font-size: 0.86rem;
+  line-height: 1.35;
+  list-style: none;
+}
+
+.how-to li { display: flex; align-items: center; gap: 0.7rem }
+
+.how-to li::before {
+  content: "";
+  flex: none;
+  box-sizing: border-box;
+  width: 1.5rem;
+  height: 1.5rem;
+  border: 1.5px solid;
+  border-radius: 50%;
+}
+
+.how-to .bean::before {
+  border-color: #27501f;
+  background: radial-gradient(circle at 40% 30%, #b5e06c, #4f9a36);
+  transform: rotate(25deg) scaleX(0.72);
+}
+
+.how-to .bubble::before { border-color: #4f9fc4; background: radial-gradient(#fff 30%, #a5dcf5) }
+.how-to .pearl::before { border-color: #b4437f; background: var(--pearl); scale: 0.75 }
+
+.how-to .crust::before {
+  border-color: #94481a;
+  background: radial-gradient(#ffeebb 35%, #c98438 42%);
+}
+
+/* The oven's panel. */
 .favorite { display: flex; align-items: center; gap: 0.8rem }
 .favorite hgroup { flex: 1 }
 .timer { display: flex; align-items: center; gap: 0.7rem; font-variant-numeric: tabular-nums }
 .timer progress { flex: 1 }
 .timer span { min-width: 2.3rem; text-align: end }
 .pearls { display: flex; gap: 3px }
-.pearls i { box-sizing: border-box; width: 0.95rem; height: 0.95rem; border: 1px dashed #c9a47c; border-radius: 50% }
-.pearls .gathered { border: 1px solid #b4437f; background: radial-gradient(circle at 35% 35%, #fff 20%, #f79acb) }
+
+.pearls i {
+  box-sizing: border-box;
+  width: 0.95rem;
+  height: 0.95rem;
+  border: 1px dashed #c9a47c;
+  border-radius: 50%;
+}
+
+.pearls .gathered { border: 1px solid #b4437f; background: var(--pearl) }
 .whereabouts { text-align: center }
 
 .glimpses { display: grid; gap: 0.5rem; padding: 0; list-style: none }
@@ -174,7 +222,14 @@ body { margin: 0; background: #1c0d08 }
 .dial .arrow { fill: none; stroke: var(--primary); stroke-width: 3; stroke-linecap: round }
 .dial .head { fill: var(--primary) }
 
-.answer { display: grid; place-content: center; justify-items: center; min-height: 3.8rem; text-align: center }
+.answer {
+  display: grid;
+  place-content: center;
+  justify-items: center;
+  min-height: 3.8rem;
+  text-align: center;
+}
+
 .answer strong { font: 700 1.15rem/1.3 var(--font-heading) }
 .answer small { color: var(--faded-ink); font-size: 0.85rem; text-wrap: balance }
 
@@ -189,7 +244,12 @@ body { margin: 0; background: #1c0d08 }
   animation: visit 0.35s ease-out;
 }
 
-.visitor .face { width: min(7rem, 15vmin); height: auto; border: 3px solid var(--paper); border-radius: 50% }
+.visitor .face {
+  width: min(7rem, 15vmin);
+  height: auto;
+  border: 3px solid var(--paper);
+  border-radius: 50%;
+}
 
 .visitor q {
   padding: 0.4em 0.8em;
@@ -202,8 +262,17 @@ body { margin: 0; background: #1c0d08 }
 
 @keyframes visit { from { opacity: 0; translate: 0 -1.5rem } }
 
+/* The dining room's panel. */
 .servings { display: grid; gap: 2px; padding: 0; list-style: none }
-.servings li { display: flex; align-items: center; gap: 0.45rem; padding: 0.15rem 0.6rem; border-radius: 0.6rem }
+
+.servings li {
+  display: flex;
+  align-items: center;
+  gap: 0.45rem;
+  padding: 0.15rem 0.6rem;
+  border-radius: 0.6rem;
+}
+
 .servings .face { width: 1.9rem; height: 1.9rem; border-radius: 50% }
 .servings .chosen { font-weight: 700 }
 .servings .chosen .face { box-shadow: 0 0 0 2px var(--gold) }
@@ -218,8 +287,23 @@ body { margin: 0; background: #1c0d08 }
 .star.won { fill: #ffc72b; stroke: #a86a00; stroke-width: 1.2 }
 .recipes .star { display: inline-block }
 
-.stars { display: grid; grid-template-columns: repeat(3, 1fr); gap: 0.8rem; padding: 0; list-style: none }
-.stars li { display: grid; justify-items: center; color: var(--faded-ink); font-size: 0.85rem; line-height: 1.2; text-align: center }
+.stars {
+  display: grid;
+  grid-template-columns: repeat(3, 1fr);
+  gap: 0.8rem;
+  padding: 0;
+  list-style: none;
+}
+
+.stars li {
+  display: grid;
+  justify-items: center;
+  color: var(--faded-ink);
+  font-size: 0.85rem;
+  line-height: 1.2;
+  text-align: center;
+}
+
 .stars li.won { color: var(--ink); font-weight: 600 }
 .stars .star { width: 2.6rem; margin-bottom: 0.2rem }
 .stars .star.won { animation: shine 0.6s ease-out }
@@ -228,8 +312,38 @@ body { margin: 0; background: #1c0d08 }
 .choices { display: flex; gap: 0.5rem }
 .choices button { flex: 1; min-height: 3rem }
 
-@media (orientation: portrait) {
-  .game { grid-template-columns: minmax(0, 36rem); align-content: start; gap: 0.4rem; padding: 0.4rem }
-  .stage { width: min(100%, 55dvh); margin: auto }
-  .panel { gap: 0.55rem; padding: 1rem }
+/* Where room is short, the panel closes up, so that every glimpse stays in sight of the cake. */
+@media (orientation: portrait) and (max-width: 700px), (max-height: 740px) {
+  .panel { gap: 0.45rem; padding: 0.9rem 1rem; outline-offset: -0.3rem }
+  .panel h1 { font-size: 1.25rem }
+  .at-kitchen .panel h1 { margin-bottom: 0.2rem; font-size: 1.7rem }
+  .face { width: 2.4rem; height: 2.4rem }
+  .glimpses { gap: 0.25rem }
+  .glimpses li { min-height: 2.6rem; padding: 0.1rem 0.6rem; font-size: 0.86rem; line-height: 1.2 }
+  .glimpses li:first-child { min-height: 3.7rem }
+  .line .face, .servings .face { width: 1.7rem; height: 1.7rem }
+  .dial { width: 2.2rem }
+  .answer { min-height: 3rem }
+  .answer strong { font-size: 1rem }
 }
+
+@media (orientation: landscape) {
+  .panel { box-sizing: border-box; max-height: calc(100dvh - 2rem); overflow-y: auto }
+  .panel > * { flex: none }
+}
+
+@media (orientation: portrait) {
+
+  .game {
+    grid-template-columns: minmax(0, 40rem);
+    align-content: start;
+    gap: 0.3rem;
+    padding: 0.4rem;
+  }
+
+  .stage { width: min(100%, 50dvh); margin: auto }
+  .at-kitchen .stage { width: min(100%, 36dvh) }
+}
+
+/* What to press next stays in reach, however far the panel runs on. */
+.panel > :is(.big, .choices) { position: sticky; bottom: 0.4rem }

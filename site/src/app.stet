@@ -4,7 +4,7 @@ import ./game
 import ./views/dining_room { DiningRoom }
 import ./views/glimpses { Visitor }
 import ./views/kitchen { Kitchen }
-import ./views/oven { Oven, PauseBar }
+import ./views/oven { Oven }
 import ./views/soundtrack { Soundtrack }
 import ./views/stage { Stage }
 
@@ -14,7 +14,8 @@ fn press_key(event: KeyEvent) {
     if game.scene == :paused { game.resume() } else { game.pause() }
   }
 
-  if not game.is_swimming { return }
+  // These keys would scroll the page, even if the bean has just been baked in.
+  if game.scene != :oven or game.bake.cake.batter.is_done() { return }
   if event.code == "Space" {
     if not event.repeat { game.wriggle() }
     event.prevent_default()
@@ -43,11 +44,11 @@ view Page() {
     on.keydown={press_key(event)}
     on.keyup={controls.release_key(event.code)}
   >
-    <div class="stage">
+    <div class="stage" class.paused={game.scene == :paused}>
       <Stage/>
       <Soundtrack/>
+      if game.scene == :paused { <p class="paused-sign">"Paused"</p> }
       if game.scene is :oven | :paused { <Visitor/> }
-      if game.scene == :paused { <PauseBar/> }
     </div>
     <section class="panel">
       match game.scene {

@@ -1,5 +1,5 @@
-import test_tabs { wait }
-import ./helpers { color_at, hold_pointer, open_game, start_baking, text_of }
+import test_tabs { css, wait }
+import ./helpers { canvas, color_at, hold_pointer, open_game, start_baking, text_of }
 import ./oven/vector { Vector }
 
 with test_tabs
@@ -59,7 +59,7 @@ test "pausing stops the oven until the player carries on" {
   expect text_of(tab, "[role=timer]") == "58 s" and tab.is_focused("Keep baking")
   tab.press("enter")
   wait(2s)
-  expect text_of(tab, "[role=timer]") == "56 s" and not tab.is_visible("Paused")
+  expect text_of(tab, "[role=timer]") == "56 s" and not tab.is_visible("Keep baking")
 }
 
 test "leaving the tab pauses the oven" {
@@ -68,7 +68,7 @@ test "leaving the tab pauses the oven" {
   tab.hide()
   wait(5s)
   tab.show()
-  expect tab.is_visible("Paused")
+  expect tab.is_visible("Keep baking")
   tab.click("Leave this cake")
   expect tab.is_visible("Into the oven")
 }
@@ -90,4 +90,17 @@ test "the sound can be turned off, and stays off" {
   tab.click("Sound")
   tab.reload()
   expect tab.attribute("Sound", "aria-pressed") == "false"
+}
+
+test "the glimpses and the cake are both in sight on a phone" {
+  set_time_limit(3m)
+  tab = open_game()
+  tab.resize(390, 800)
+  tab.click("Kugelhopf, 0 stars")
+  expect not tab.overflows_horizontally(css("html"))
+  tab.click("Into the oven")
+  wait(28s)
+  (cake, glimpses) = (tab.bounding_box(canvas), tab.bounding_box(css(".glimpses")))
+  expect tab.count(css(".seen")) == 4 and not tab.overflows_horizontally(css("html"))
+  expect cake.y >= 0.0 and cake.width > 360.0 and glimpses.y + glimpses.height <= 800.0
 }

@@ -25,6 +25,7 @@ const refrain =
 const opening = tune([(71, 2), (69, 1), (67, 2), (64, 1), (66, 1), (67, 1), (66, 1), (64, 3)])
 const rise = tune([(67, 2), (67, 1), (69, 2), (69, 1), (71, 2), (71, 1), (74, 1), (72, 1), (71, 1)])
 const fall = tune([(69, 1), (71, 1), (69, 1), (67, 2), (66, 1), (64, 9)])
+const verse = opening + opening + rise + fall
 
 fn tune(notes: [(Int, Int)]) -> List<Note> { notes.map(((pitch, beats)) => Note { pitch, beats }) }
 
@@ -64,7 +65,7 @@ pub fn play(cue: Cue) {
 // Plays quietly until the caller's task stops.
 pub fn play_carol() {
   loop {
-    for note in opening + opening + rise + fall {
+    for note in verse {
       ring(note.pitch, 0.0, 0.035)
       await sleep(380ms * note.beats)
     }

@@ -60,7 +60,7 @@ fn paint_cloth(pen: Pen) {
 fn paint_platter(pen: Pen) {
   disc(pen, Vector { y: 0.02 }, platter_radius + 0.015, "#0004")
   disc(pen, Vector {}, platter_radius, "#f4f7f8")
-  disc(pen, Vector {}, platter_radius - 0.16, "#dfe8ee")
+  disc(pen, Vector {}, platter_radius - 0.16, "#cfdfea")
   stroke(pen, circle(Vector {}, platter_radius - 0.02), "#3c5f9e", 0.008)
   for dot in 0..48 {
     disc(pen, toward(tau * F64(dot) / 48.0) * (platter_radius - 0.06), 0.009, "#3c5f9e")

@@ -6,14 +6,14 @@ import ../oven/vector { Vector, ease, toward }
 import ./shapes { Pen, at, circle, disc, fill, stroke }
 
 // A piece is large and faint while it's above the bean, and small and faint once it's below.
-pub fn paint_fruit(pen: Pen, piece: Fruit) {
+pub fn paint_fruit(pen: Pen, piece: Fruit, opacity: F64 = 1.0) {
   above = 1.0 - ease(piece.age / arrives_at)
   below = ease((piece.age - leaves_at) / (vanishes_at - leaves_at))
   at(
     pen,
     piece.position(),
     () => {
-      pen.global_alpha = (1.0 - above) * (1.0 - below)
+      pen.global_alpha = opacity * (1.0 - above) * (1.0 - below)
       disc(pen, Vector {}, 12.0, "#b8701e38")
       paint_kind(pen, piece.kind)
     },

@@ -41,7 +41,12 @@ pub fn paint_oven(pen: Pen, bake: Bake, marbling: Marbling, sheets: Sheets, mark
   paint_batter(pen)
   paint_streaks(pen, marbling.flowing, flowing_shades)
   paint_crust(pen, cake.batter, sheets.baked)
-  for piece in bake.fruit { paint_fruit(pen, piece) }
+
+  // Fruit that's baked in is dimmed, since it's no longer in the way.
+  for piece in bake.fruit {
+    paint_fruit(pen, piece, opacity: if cake.batter.is_set(piece.spot) { 0.55 } else { 1.0 })
+  }
+
   for pearl in bake.pearls { paint_pearl(pen, pearl, cake.batter) }
   paint_cuts(pen, cake.plan.cutting)
   show_sheet(pen, sheets.tin)

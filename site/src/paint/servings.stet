@@ -62,7 +62,7 @@ fn paint_slice(pen: Pen, bake: Bake, slice: Int, progress: F64, sheets: Sheets) 
         if bake.recipe.cutting.holds(slice, baked_in.spot) { paint_fruit(pen, baked_in) }
       }
 
-      stroke(pen, piece, "#7a3a1288", 0.014)
+      stroke(pen, piece, if progress > cut_ends { "#a2601f" } else { "#7a3a1266" }, 0.02)
     })
 
     stroke(pen, outline, "#7a3a12", 0.02)

@@ -28,6 +28,31 @@ pub view Kitchen() {
   </div>
   <p class="story">{story(@chosen)}</p>
   <button class="primary big" autofocus on.click={game.start()}>"Into the oven"</button>
+  <HowToPlay/>
+}
+
+view HowToPlay() {
+  <ul class="how-to" aria-label="How to play">
+    <li class="bean">
+      <p>
+        <b>"Swim"</b>
+        " with the arrow keys, or hold the pointer on the cake. Space or a tap is a quick wriggle. Strong currents are best ridden."
+      </p>
+    </li>
+    <li class="bubble">
+      <p>
+        <b>"Ride bubbles"</b>
+        " over the fruit, for an early glimpse of how the cake will be served."
+      </p>
+    </li>
+    <li class="pearl"><p><b>"Gather pearls"</b> " before the crust takes them."</p></li>
+    <li class="crust">
+      <p>
+        <b>"Settle"</b>
+        " in your favorite’s slice, by pressing into the crust until it sets around you."
+      </p>
+    </li>
+  </ul>
 }
 
 view Choice(recipe: Recipe, is_chosen: Bool) {

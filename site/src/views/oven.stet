@@ -24,7 +24,7 @@ pub view Oven() {
   </header>
   <Timer/>
   <Glimpses/>
-  <Whereabouts/>
+  if game.scene == :paused { <PauseBar/> } else { <Whereabouts/> }
   if game.bake.cake.batter.is_done() {
     <button class="primary big" autofocus on.click={game.serve()}>"Serve the cake"</button>
   }
@@ -61,11 +61,11 @@ view Whereabouts() {
   </p>
 }
 
-// This leaves the cake and the panel in view, so that the player can stop and think.
-pub view PauseBar() {
-  <div class="pause-bar">
-    <strong>"Paused"</strong>
-    <button class="primary" autofocus on.click={game.resume()}>"Keep baking"</button>
+// This isn't a dialog, since it leaves the cake and the glimpses in view, so that the player can
+// stop and think.
+view PauseBar() {
+  <div class="choices" role="group" aria-label="Paused">
+    <button class="primary big" autofocus on.click={game.resume()}>"Keep baking"</button>
     <button on.click={game.choose(game.bake.recipe)}>"Leave this cake"</button>
   </div>
 }

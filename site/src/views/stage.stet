@@ -11,10 +11,11 @@ const longest_frame = 250
 
 var pixels = sharp_size()
 
-// The canvas is never larger than the window's shorter side.
+// The canvas is never larger than the window's shorter side. Its size is rounded up, so that it
+// isn't made afresh at every moment of a resize.
 fn sharp_size() -> Int {
   (width, height) = Window.size()
-  (F64(min(width, height)) * window.device_pixel_ratio).to_int_clamped(300, 1500)
+  (F64(min(width, height)) * window.device_pixel_ratio).to_int_clamped(300, 1500).ceil_div(50) * 50
 }
 
 task follow_window {
@@ -54,8 +55,9 @@ pub view Stage() {
     on.pointerdown={
       if event.button != 0 { return }
       controls.press_pointer(event)
-      game.wriggle()
+      if game.scene == :paused { game.resume() } else { game.wriggle() }
     }
+    on.contextmenu={if game.is_swimming { event.prevent_default() }}
     on.pointermove={controls.move_pointer(event)}
     on.pointerup={controls.release_pointer(event)}
     on.pointercancel={controls.release_pointer(event)}
