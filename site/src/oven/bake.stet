@@ -3,6 +3,7 @@ import math { tau }
 import random { Rng }
 import ../rules/cake { Cake }
 import ../rules/plan { place_of }
+import ../rules/spot { Spot }
 import ./bubbles { Bubble, maybe_bubble, rising_speed }
 import ./currents { Currents }
 import ./firmness { inward, runniness, stride }
@@ -62,6 +63,14 @@ pub fn Bake.wriggle(edit self, steering: Steering) {
 }
 
 pub fn Bake.advance(edit self, milliseconds: Int, steering: Steering) {
+  // Whatever the player does, the plan stands, set batter stays set, and so does a bean in it.
+  claim @cake.plan == old @cake.plan
+  claim every spot: Spot {
+    if (old @cake.batter).is_set(spot) { @cake.batter.is_set(spot) }
+  }
+
+  claim if (old @cake).is_bean_set() { @cake.bean == old @cake.bean }
+
   for done in 0..milliseconds by longest_step {
     @step(min(longest_step, milliseconds - done), steering)
   }

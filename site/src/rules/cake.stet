@@ -34,6 +34,7 @@ pub fn Cake.bake(edit self, milliseconds: u32) {
 
 pub fn Cake.move_bean(edit self, dx: Stride, dy: Stride) {
   claim identical(self, Cake { ..old self, bean: @bean })
+  claim @bean == @batter.travel(old @bean, dx, dy)
   claim if (old self).is_bean_set() {
     @bean == old @bean
   } else {
