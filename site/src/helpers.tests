@@ -48,11 +48,11 @@ pub fn slice_from_notes(tab: BrowserTab, slices: Int) -> Int {
   (slice + (number_in(notes[0]) - 1) * sense_of(notes[1])).floor_mod(slices)
 }
 
-fn number_in(note: Str) -> Int {
+pub fn number_in(note: Str) -> Int {
   Int((note.bytes.first_where(byte => byte.is_digit()) else panic("there's no number")) - '0')
 }
 
-fn sense_of(note: Str) -> Int {
+pub fn sense_of(note: Str) -> Int {
   if note.contains("counterclockwise") { -1 } else { 1 }
 }
 

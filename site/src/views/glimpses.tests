@@ -1,7 +1,9 @@
 import math { tau }
-import test_tabs { css, wait }
-import ../helpers { color_at, emblems, slice_from_notes, start_baking, text_of }
-import ../oven/vector { toward }
+import test_tabs { BrowserTab, css, wait }
+import ../helpers {
+  color_at, emblems, number_in, sense_of, slice_from_notes, start_baking, text_of,
+}
+import ../oven/vector { Vector, toward }
 
 with test_tabs
 
@@ -26,11 +28,23 @@ test "the glimpses arrive when the countdown says, and the line shows the favori
   expect text_of(tab, ".visitor") == ""
 }
 
+// The arrow is an SVG arc, whose last three numbers are 1 for clockwise, and where it ends.
+fn expect_arrow_to_match_note(tab: BrowserTab, row: Int) {
+  note = text_of(tab, ".glimpses li:nth-child({row})")
+  arc = tab.attribute(css(".glimpses li:nth-child({row}) .arrow"), "d") else panic("there's no arc")
+  numbers = arc.split(' ').list().filter_map(word => word.to_float()).reversed()
+  expect (numbers[2] == 1.0) == not note.contains("counterclockwise")
+  if row == 2 { return }
+  end = toward(tau * F64(number_in(note) * sense_of(note)) / 8.0) * 20.0
+  expect end.distance_to(Vector { x: numbers[1], y: numbers[0] }) < 0.01
+}
+
 test "a harder cake marks the slice only if it's asked to, and marks the one that the notes give" {
   set_time_limit(3m)
   tab = start_baking("Pandoro")
   wait(28s)
   expect text_of(tab, ".answer strong") == "So which slice is Uncle Bruno’s?"
+  for row in 2..=4 { expect_arrow_to_match_note(tab, row) }
   slice = slice_from_notes(tab, 8)
   rims = List.filled_by(8, index => toward(tau * (F64(index) - 0.25) / 8.0) * 1.09)
   unmarked = rims.map(rim => color_at(tab, rim))

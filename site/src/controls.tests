@@ -1,0 +1,69 @@
+import math { tau }
+import test_tabs { BrowserTab, becomes_true, css, wait }
+import ./helpers { canvas, color_at, hold_pointer, open_game, pixel_at, start_baking, text_of }
+import ./oven/vector { toward }
+
+with test_tabs
+
+fn is_swimming(tab: BrowserTab) -> Bool {
+  text_of(tab, ".whereabouts").starts_with("You’re swimming")
+}
+
+test "a key that's let go in another window doesn't swim the bean into the crust" {
+  set_time_limit(3m)
+  tab = start_baking("Plain Sponge")
+  tab.key_down("left")
+  tab.hide()
+  tab.show()
+  tab.click("Keep baking")
+  wait(12s)
+  expect is_swimming(tab)
+  tab.key_repeat("left")
+  expect becomes_true(15s, () => not is_swimming(tab))
+}
+
+test "an interrupted touch stops steering, and a second finger doesn't take over from the first" {
+  set_time_limit(3m)
+  tab = start_baking("Plain Sponge")
+  (left, right) = (pixel_at(tab, Vector { x: -1.0 }), pixel_at(tab, Vector { x: 1.0 }))
+  tab.finger_down(canvas, left.x, left.y)
+  tab.cancel_touch()
+  wait(10s)
+  expect is_swimming(tab)
+
+  tab.finger_down(canvas, right.x, right.y)
+  tab.finger_down(canvas, left.x, left.y, finger: 2)
+  tab.finger_up(finger: 2)
+  expect becomes_true(20s, () => not is_swimming(tab))
+  expect text_of(tab, ".whereabouts strong") == "Moon"
+}
+
+// Nothing else in fresh batter has more blue in it than green.
+fn find_pearl(tab: BrowserTab) -> Vector {
+  for radius in [0.5, 0.55, 0.6, 0.45, 0.65, 0.4] {
+    for step in 0..70 {
+      point = toward(tau * F64(step) / 70.0) * radius
+      color = color_at(tab, point)
+      if color.b > color.g + 5 { return point }
+    }
+  }
+
+  panic("no pearl is showing")
+}
+
+test "swimming to a pearl in the picture gathers it" {
+  set_time_limit(3m)
+  tab = open_game()
+  wait(500ms)
+  pearl = find_pearl(tab)
+  tab.click("Into the oven")
+  expect tab.name_of(css(".pearls")) == "0 of 5 pearls"
+  hold_pointer(tab, pearl)
+  expect becomes_true(15s, () => tab.count(css(".gathered")) == 1)
+  expect tab.name_of(css(".pearls")) == "1 of 5 pearls"
+}
+
+test "random clicks and keys never break the page" {
+  set_time_limit(3m)
+  open_game().run_random_steps(25)
+}
