@@ -1,5 +1,5 @@
 import test_tabs { css, wait }
-import ./helpers { canvas, color_at, hold_pointer, open_game, start_baking, text_of }
+import ./helpers { canvas, color_at, hold_pointer, open_game, shows_bean_at, start_baking, text_of }
 import ./oven/vector { Vector }
 
 with test_tabs
@@ -33,8 +33,7 @@ test "the bean swims to a held pointer" {
   hold_pointer(tab, Vector { x: -0.3 })
   wait(9s)
   expect text_of(tab, ".whereabouts") == "You’re swimming in the Bell slice."
-  colors = [-0.02, 0.0, 0.02].map(aside => color_at(tab, Vector { x: aside - 0.3 }))
-  expect colors.any(color => color.g > color.r + 20)
+  expect [-0.02, 0.0, 0.02].any(aside => shows_bean_at(tab, Vector { x: aside - 0.3 }))
 }
 
 test "a held key swims the bean into the crust, where it's baked in" {

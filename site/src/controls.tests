@@ -1,6 +1,8 @@
 import math { tau }
 import test_tabs { BrowserTab, becomes_true, css, wait }
-import ./helpers { canvas, color_at, hold_pointer, open_game, pixel_at, start_baking, text_of }
+import ./helpers {
+  canvas, color_at, hold_pointer, open_game, pixel_at, shows_bean_at, start_baking, text_of,
+}
 import ./oven/vector { toward }
 
 with test_tabs
@@ -36,6 +38,23 @@ test "an interrupted touch stops steering, and a second finger doesn't take over
   tab.finger_up(finger: 2)
   expect becomes_true(20s, () => not is_swimming(tab))
   expect text_of(tab, ".whereabouts strong") == "Moon"
+}
+
+test "Space takes the bean further than it can swim in the time" {
+  set_time_limit(3m)
+  is_wriggling = each(false, true)
+  tab = start_baking("Plain Sponge")
+  hold_pointer(tab, Vector {})
+  wait(4s)
+  tab.pointer_up()
+  tab.key_down("up")
+  if is_wriggling { tab.press("space") }
+  wait(750ms)
+  far_ahead = List.filled_by(60, probe => {
+    Vector { x: 0.02 * F64(probe % 15 - 7), y: -0.2 - 0.03 * F64(probe / 15) }
+  })
+
+  expect far_ahead.any(point => shows_bean_at(tab, point)) == is_wriggling
 }
 
 // Nothing else in fresh batter has more blue in it than green.

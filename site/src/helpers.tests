@@ -64,3 +64,8 @@ pub fn settle_in(tab: BrowserTab, slice: Int, slices: Int) {
   expect becomes_true(40s, () => tab.is_visible("Serve the cake"))
   tab.pointer_up()
 }
+
+pub fn shows_bean_at(tab: BrowserTab, point: Vector) -> Bool {
+  color = color_at(tab, point)
+  color.g > color.r + 20 and color.g > color.b + 20
+}
