@@ -34,6 +34,10 @@ test "the bean swims to a held pointer" {
   wait(9s)
   expect text_of(tab, ".whereabouts") == "You’re swimming in the Bell slice."
   expect [-0.02, 0.0, 0.02].any(aside => shows_bean_at(tab, Vector { x: aside - 0.3 }))
+
+  // The Bell's badge is on the left, and is the only one that's lit.
+  badges = [Vector { y: -1.135 }, Vector { x: 1.135 }, Vector { y: 1.135 }, Vector { x: -1.135 }]
+  expect badges.map(badge => shows_bean_at(tab, badge)) == [false, false, false, true]
 }
 
 test "a held key swims the bean into the crust, where it's baked in" {

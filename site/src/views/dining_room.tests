@@ -35,6 +35,7 @@ test "a bean that follows the glimpses crowns its favorite, and all are served a
   place = line.find("Pip") else panic("Pip isn't in line")
   step = if tab.has_text(css(".glimpses li:nth-child(2)"), "counter") { -1 } else { 1 }
   slice = slice_from_notes(tab, 4)
+  expect text_of(tab, ".answer strong") == "Pip gets the {emblems[slice]} slice."
   settle_in(tab, slice, 4)
   tab.press("enter")
 
@@ -74,18 +75,21 @@ test "a bean in the wrong slice crowns someone else, and the page says why" {
   expect tab.has_text(css(".glimpses li:nth-child(2)"), "counter")
   tab.store(:local, "bean-in-the-batter", `{"best":{"sponge":1}}`)
   line = List.filled_by(4, place => tab.name_of(css(".line > :nth-child({place + 1})")))
-  next_place = ((line.find("Pip") else panic("Pip isn't in line")) + 1) % 4
+  place = line.find("Pip") else panic("Pip isn't in line")
+
+  // The guests at the sides of the table are the ones whose seats depend on the direction.
+  lucky_place = if place == 1 { 3 } else { 1 }
   slice = slice_from_notes(tab, 4)
-  settle_in(tab, (slice + 3) % 4, 4)
+  settle_in(tab, (slice + place - lucky_place).floor_mod(4), 4)
   tab.click("Serve the cake")
   wait(1s)
   tab.click("Skip to the end")
   expect text_of(tab, ".favorite hgroup")
-    == "{line[next_place]} wears the crown! But you were hoping for Pip."
+    == "{line[lucky_place]} wears the crown! But you were hoping for Pip."
   expect text_of(tab, ".answer strong") == "Pip got the {emblems[slice]} slice."
   expect not tab.is_visible("Next cake")
   wait(500ms)
-  expect_crown_at(tab, next_place, -1)
+  expect_crown_at(tab, lucky_place, -1)
 
   tab.click("Bake it again")
   expect text_of(tab, "[role=timer]") == "60 s" and tab.count(css(".seen")) == 0

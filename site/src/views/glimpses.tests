@@ -54,4 +54,11 @@ test "a harder cake marks the slice only if it's asked to, and marks the one tha
   for other, rim in rims {
     expect (color_at(tab, rim) != unmarked[other]) == (other == slice)
   }
+
+  // The help was for that cake alone.
+  tab.click("Pause")
+  tab.click("Leave this cake")
+  tab.click("Into the oven")
+  wait(28s)
+  expect tab.is_visible("Work it out for me")
 }
