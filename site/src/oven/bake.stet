@@ -155,9 +155,9 @@ fn Bake.hitch_a_lift(edit self) {
   @note(:caught_bubble)
 }
 
-// A bean in a bubble floats over the fruit. A graze is forgiven.
+// A graze is forgiven.
 fn Bake.bump_into_fruit(edit self) {
-  if @swimmer.is_riding() or @swimmer.is_dazed() { return }
+  if not @swimmer.can_be_bumped() { return }
   hit = @fruit.first_where(piece => {
     piece.is_in_the_way(@cake.batter) and @touches(piece.position(), 0.7 * piece.kind.radius)
   }) else return

@@ -84,6 +84,17 @@ test "fruit dazes the bean, unless it's above or below, or the bean is in a bubb
   expect not swim_at_cherry(3.0, true).swimmer.is_dazed()
 }
 
+test "a bean that's surrounded by fruit still gets to swim for half the time" {
+  var bake = still_bake(), steps_dazed = 0
+  for _ in 0..100 {
+    bake.fruit = [Fruit { kind: :orange, spot: (bake.bean() * 1.1).spot(), age: 3.0 }]
+    bake.advance(100, :to(Vector {}))
+    if bake.swimmer.is_dazed() { steps_dazed += 1 }
+  }
+
+  expect 20 < steps_dazed < 50
+}
+
 test "fruit that the crust catches stays there" {
   var bake = Bake(:fruitcake, 1)
   bake.advance(30_000, :drift)

@@ -15,6 +15,9 @@ const ride_speed = 0.3
 const daze_seconds = 0.9
 const rebound_speed = 0.3
 
+// A current can pin the bean against fruit, so after a daze it gets this long to swim clear.
+const grace_seconds = 1.2
+
 // How quickly the batter soaks up a change of speed, each second.
 const drag = 3.5
 
@@ -40,6 +43,7 @@ pub type Swimmer {
   rest_left: F64 = 0.0,
   ride_left: F64 = 0.0,
   daze_left: F64 = 0.0,
+  grace_left: F64 = 0.0,
 }
 
 pub fn Swimmer.new(facing: F64) -> Swimmer { Swimmer { facing } }
@@ -56,9 +60,13 @@ pub fn Swimmer.catch_bubble(edit self) { @ride_left = ride_seconds }
 
 pub fn Swimmer.is_dazed(self) -> Bool { @daze_left > 0.0 }
 
+// A bean in a bubble floats over the fruit.
+pub fn Swimmer.can_be_bumped(self) -> Bool { @grace_left == 0.0 and not @is_riding() }
+
 pub fn Swimmer.bounce(edit self, direction: Vector) {
   @velocity = direction.with_length(rebound_speed)
   @daze_left = daze_seconds
+  @grace_left = daze_seconds + grace_seconds
 }
 
 // A heading of length 1 asks for full speed.
@@ -74,6 +82,7 @@ pub fn Swimmer.swim(edit self, heading: Vector, runniness: F64, seconds: F64) {
   @rest_left = max(0.0, @rest_left - seconds)
   @ride_left = max(0.0, @ride_left - seconds)
   @daze_left = max(0.0, @daze_left - seconds)
+  @grace_left = max(0.0, @grace_left - seconds)
 }
 
 fn Swimmer.top_speed(self, runniness: F64) -> F64 {
