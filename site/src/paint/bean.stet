@@ -9,6 +9,9 @@ import ./shapes { Pen, at, circle, disc, fill, glow, stroke }
 
 pub type Mood = awake | dazed | snug
 
+// What to scale the drawing by, for the bean to be its size in the batter.
+pub const bean_scale = bean_radius / 11.0
+
 const body =
   "M0-14C7-14 10-8 10 0S7 14 0 14C-6 14-9 11-9 7C-9 4-7 2-7.5 0S-9-4-9-7C-9-11-6-14 0-14Z"
 
@@ -39,9 +42,8 @@ fn paint_face(pen: Pen, mood: Mood) {
 
 pub fn paint_swimmer(pen: Pen, bake: Bake) {
   swimmer = bake.swimmer
-  size = bean_radius / 11.0
   if bake.cake.is_bean_set() {
-    at(pen, bake.bean(), () => paint_bean(pen, :snug), angle: swimmer.facing, scale: size)
+    at(pen, bake.bean(), angle: swimmer.facing, scale: bean_scale, () => paint_bean(pen, :snug))
     return
   }
 
@@ -51,7 +53,7 @@ pub fn paint_swimmer(pen: Pen, bake: Bake) {
   angle = swimmer.facing + 0.25 * effort * (swimmer.distance_swum * 80.0).sin()
   mood = if swimmer.is_dazed() { Mood.dazed } else { :awake }
   paint_readiness(pen, bake.bean(), swimmer.readiness())
-  at(pen, bake.bean(), () => paint_bean(pen, mood), angle: angle, scale: size * nearness)
+  at(pen, bake.bean(), angle: angle, scale: bean_scale * nearness, () => paint_bean(pen, mood))
   if swimmer.is_riding() {
     paint_bubble(pen, bake.bean(), 1.75 * bean_radius * nearness)
   }

@@ -23,13 +23,9 @@ pub fn paint_table(pen: Pen, bake: Bake, feast: Feast, sheets: Sheets) {
   paint_cloth(pen)
   paint_platter(pen)
   for place in 0..feast.servings.size { paint_guest(pen, bake, feast, place) }
-  at(
-    pen,
-    Vector {},
-    () => paint_servings(pen, bake, feast, sheets),
-    angle: slice_angle(bake.recipe.cutting, 1) * feast.turned(),
-    scale: 1.0 + (cake_scale - 1.0) * arrival,
-  )
+  angle = slice_angle(bake.recipe.cutting, 1) * feast.turned()
+  scale = 1.0 + (cake_scale - 1.0) * arrival
+  at(pen, Vector {}, angle: angle, scale: scale, () => paint_servings(pen, bake, feast, sheets))
 
   if not feast.is_bean_found() { return }
   winner = seat(bake.cake.plan, feast.lucky_place)
@@ -77,35 +73,29 @@ fn paint_guest(pen: Pen, bake: Bake, feast: Feast, place: Int) {
   is_favorite = serving.guest == bake.recipe.favorite
   is_let_down = is_favorite and feast.is_bean_found() and not serving.has_bean
   expression = if is_let_down { Expression.wistful } else { expression_of(feast, place) }
+  ring = if is_favorite { "#ffd83a" } else { "#fff7e6" }
   center = seat(bake.cake.plan, place)
-  paint_face(
-    pen,
-    serving.guest,
-    expression,
-    center,
-    face_radius,
-    if is_favorite { "#ffd83a" } else { "#fff7e6" },
-  )
-  at(pen, center + Vector { x: 0.105, y: 0.095 }, () => {
+  paint_face(pen, serving.guest, expression, center, face_radius, ring)
+  at(pen, center + Vector { x: 0.105, y: 0.095 }, scale: 0.003, () => {
     disc(pen, Vector {}, 14.0, "#3c2214")
     pen.fill_style = "#fff7e6"
     pen.font = "bold 19px sans-serif"
     pen.text_align = :center
     pen.fill_text("{place + 1}", 0, 7)
-  }, scale: 0.003)
+  })
 }
 
 // The crown flies from the middle of the table, and lands at a jaunty angle.
 fn paint_crown(pen: Pen, winner: Vector, seconds: F64) {
   flight = ease(seconds / 0.9)
   size = 0.0036 * (flight + 2.0 * (flight * tau / 2.0).sin())
-  at(pen, (winner + Vector { x: -0.015, y: -0.075 }) * flight, () => {
+  at(pen, (winner + Vector { x: -0.015, y: -0.075 }) * flight, angle: -0.15, scale: size, () => {
     crown = Path2D("M-24 4L-30-22-14-10 0-26 14-10 30-22 24 4Q0 9-24 4Z")
     fill(pen, crown, "#ffcf33")
     stroke(pen, crown, "#96600a", 2.4)
     disc(pen, Vector { y: -4.0 }, 4.0, "#d2323c")
     for x in [-15.0, 15.0] { disc(pen, Vector { x, y: -2.0 }, 2.8, "#2f7fc1") }
-  }, angle: -0.15, scale: size)
+  })
 }
 
 const confetti_colors = ["#ffd83a", "#4fb4e8", "#7ccb52", "#ff7fa3", "#fff"]
@@ -118,15 +108,10 @@ fn paint_confetti(pen: Pen, from: Vector, seconds: F64) {
   for index in 0..140 {
     target = random_point(edit rng) * 1.1
     spin = 12.0 * (rng.float() - 0.5)
-    at(
-      pen,
-      from + (target - from) * spread + Vector { y: 0.03 * seconds },
-      () => {
-        pen.fill_style = confetti_colors[index % confetti_colors.size]
-        pen.fill_rect(-0.02, -0.01, 0.04, 0.02)
-      },
-      angle: spin * seconds,
-      scale: min(1.0, confetti_seconds - seconds),
-    )
+    position = from + (target - from) * spread + Vector { y: 0.03 * seconds }
+    at(pen, position, angle: spin * seconds, scale: min(1.0, confetti_seconds - seconds), () => {
+      pen.fill_style = confetti_colors[index % confetti_colors.size]
+      pen.fill_rect(-0.02, -0.01, 0.04, 0.02)
+    })
   }
 }

@@ -13,7 +13,7 @@ pub fn paint_face(
   radius: F64,
   ring: Str,
 ) {
-  at(pen, center, () => {
+  at(pen, center, scale: radius / 48.0, () => {
     for shape in portrait(guest, expression) {
       if shape.line_width > 0.0 {
         stroke(pen, Path2D(shape.drawing), shape.color, shape.line_width)
@@ -24,5 +24,5 @@ pub fn paint_face(
     }
 
     stroke(pen, circle(Vector {}, 49.0), ring, 6.0)
-  }, scale: radius / 48.0)
+  })
 }

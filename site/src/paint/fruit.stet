@@ -9,17 +9,12 @@ import ./shapes { Pen, at, circle, disc, fill, stroke }
 pub fn paint_fruit(pen: Pen, piece: Fruit, opacity: F64 = 1.0) {
   above = 1.0 - ease(piece.age / arrives_at)
   below = ease((piece.age - leaves_at) / (vanishes_at - leaves_at))
-  at(
-    pen,
-    piece.position(),
-    () => {
-      pen.global_alpha = opacity * (1.0 - above) * (1.0 - below)
-      disc(pen, Vector {}, 12.0, "#b8701e38")
-      paint_kind(pen, piece.kind)
-    },
-    angle: piece.angle,
-    scale: piece.kind.radius / 10.0 * (1.0 + above - 0.5 * below),
-  )
+  size = piece.kind.radius / 10.0 * (1.0 + above - 0.5 * below)
+  at(pen, piece.position(), angle: piece.angle, scale: size, () => {
+    pen.global_alpha = opacity * (1.0 - above) * (1.0 - below)
+    disc(pen, Vector {}, 12.0, "#b8701e38")
+    paint_kind(pen, piece.kind)
+  })
 }
 
 fn paint_kind(pen: Pen, kind: Kind) {

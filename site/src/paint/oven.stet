@@ -9,9 +9,9 @@ import ./fruit { paint_fruit }
 import ./pearls { paint_pearl }
 import ./ripples { paint_ripples }
 import ./shapes { Pen, new_sheet, show_sheet }
-import ./wedges { paint_cuts, paint_emblems, paint_goal }
 import ./streaks { baked_shades, flowing_shades, paint_streaks }
 import ./tin { paint_tin }
+import ./wedges { paint_cuts, paint_emblems, paint_goal }
 
 // The parts of the picture that needn't be painted again for every frame.
 pub type Sheets {

@@ -3,15 +3,14 @@ import browser
 import math { pi }
 import ../feast { Feast }
 import ../oven/bake { Bake }
-import ../oven/swimmer { bean_radius }
 import ../oven/vector { Vector, ease, toward }
 import ../rules/slices { Cutting }
-import ./bean { paint_bean }
+import ./bean { bean_scale, paint_bean }
 import ./fruit { paint_fruit }
 import ./oven { Sheets }
 import ./shapes { Pen, at, circle, disc, fill, show_sheet, stroke, within }
-import ./wedges { cut_direction, paint_emblem, slice_angle, wedge }
 import ./tin { hollow }
+import ./wedges { cut_direction, paint_emblem, slice_angle, wedge }
 
 // A slice is cut, and then slides toward its guest, and then has its top taken off.
 const cut_ends = 0.25
@@ -69,9 +68,9 @@ fn paint_slice(pen: Pen, bake: Bake, slice: Int, progress: F64, sheets: Sheets) 
   })
 
   angle = slice_angle(bake.recipe.cutting, slice)
-  at(pen, toward(angle) * bake.recipe.tin.rim_at(angle), () => {
+  at(pen, toward(angle) * bake.recipe.tin.rim_at(angle), angle: angle, scale: 1.5, () => {
     paint_emblem(pen, Vector {}, slice, false)
-  }, angle: angle, scale: 1.5)
+  })
 }
 
 // The bean lies where it stopped, and sits up once it's been found.
@@ -79,16 +78,11 @@ fn paint_find(pen: Pen, bake: Bake, feast: Feast, opened_to: F64) {
   if opened_to <= bake.bean().length() { return }
   joy = ease(feast.seconds_since_found() / 0.5)
   upright = -slice_angle(bake.recipe.cutting, 1) * feast.turned()
-  at(
-    pen,
-    bake.bean(),
-    () => {
-      disc(pen, Vector {}, 24.0 * joy, "#ffd83a88")
-      paint_bean(pen, if joy > 0.0 { :awake } else { :snug })
-    },
-    angle: upright + 0.2 * joy * (5.0 * feast.seconds).sin(),
-    scale: bean_radius / 11.0 * (1.3 + 1.5 * joy),
-  )
+  sway = 0.2 * joy * (5.0 * feast.seconds).sin()
+  at(pen, bake.bean(), angle: upright + sway, scale: bean_scale * (1.3 + 1.5 * joy), () => {
+    disc(pen, Vector {}, 24.0 * joy, "#ffd83a88")
+    paint_bean(pen, if joy > 0.0 { :awake } else { :snug })
+  })
 }
 
 fn paint_knife_work(pen: Pen, bake: Bake, slice: Int, progress: F64) {
@@ -96,16 +90,12 @@ fn paint_knife_work(pen: Pen, bake: Bake, slice: Int, progress: F64) {
   if progress < cut_ends {
     far_side = if bake.cake.plan.direction == :clockwise { slice + 1 } else { slice }
     along = cut_direction(cutting, far_side)
-    at(
-      pen,
-      along * (0.3 * (1.0 - (pi * progress / cut_ends).sin())),
-      () => paint_knife(pen),
-      angle: along.angle(),
-    )
+    pull = 0.3 * (1.0 - (pi * progress / cut_ends).sin())
+    at(pen, along * pull, angle: along.angle(), () => paint_knife(pen))
   } else if progress > slide_ends {
     angle = slice_angle(cutting, slice)
     tip = toward(angle) * opened(progress) - toward(angle + pi / 2.0) * 0.45
-    at(pen, tip, () => paint_knife(pen), angle: angle + pi / 2.0)
+    at(pen, tip, angle: angle + pi / 2.0, () => paint_knife(pen))
   }
 }
 

@@ -33,7 +33,7 @@ pub fn show_sheet(pen: Pen, sheet: Pen) {
 }
 
 // Draws with the origin moved to `center`, and leaves the pen as it was.
-pub fn at(pen: Pen, center: Vector, draw: fn(), angle: F64 = 0.0, scale: F64 = 1.0) {
+pub fn at(pen: Pen, center: Vector, angle: F64 = 0.0, scale: F64 = 1.0, draw: fn()) {
   pen.save()
   pen.translate(center.x, center.y)
   pen.rotate(angle)

@@ -54,7 +54,7 @@ pub fn paint_tin(pen: Pen, tin: Tin) {
   stroke(pen, rim(tin, 0.015), "#fff5", 0.007)
   stroke(pen, rim(tin, 0.004), "#2b140b", 0.011)
   for post in tin.posts() {
-    at(pen, post.center, () => paint_post(pen, tin), scale: post.radius)
+    at(pen, post.center, scale: post.radius, () => paint_post(pen, tin))
   }
 }
 

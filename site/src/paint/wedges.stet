@@ -57,16 +57,11 @@ pub fn emblem_center(cutting: Cutting, slice: Int) -> Vector {
 }
 
 pub fn paint_emblem(pen: Pen, center: Vector, slice: Int, is_lit: Bool) {
-  at(
-    pen,
-    center,
-    () => {
-      disc(pen, Vector {}, 14.0, if is_lit { "#4f9a36" } else { "#fff6e0" })
-      stroke(pen, circle(Vector {}, 14.0), if is_lit { "#fff6e0" } else { "#00000055" }, 1.6)
-      fill(pen, Path2D(emblem_of(slice).drawing), if is_lit { "#fff6e0" } else { "#5a2c16" })
-    },
-    scale: emblem_radius / (if is_lit { 12.5 } else { 14.0 }),
-  )
+  at(pen, center, scale: emblem_radius / (if is_lit { 12.5 } else { 14.0 }), () => {
+    disc(pen, Vector {}, 14.0, if is_lit { "#4f9a36" } else { "#fff6e0" })
+    stroke(pen, circle(Vector {}, 14.0), if is_lit { "#fff6e0" } else { "#00000055" }, 1.6)
+    fill(pen, Path2D(emblem_of(slice).drawing), if is_lit { "#fff6e0" } else { "#5a2c16" })
+  })
 }
 
 // The emblem of the slice that the bean is in is lit.
