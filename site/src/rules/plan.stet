@@ -31,7 +31,7 @@ pub fn place_of(guest: Guest, line: [Guest]) -> Int {
   line.find(guest) else panic("that guest wasn't invited")
 }
 
-pub fn Plan.total_turn(self) -> Int { @turns.sum(turn => Int(turn)) }
+fn Plan.total_turn(self) -> Int { @turns.sum(turn => Int(turn)) }
 
 // The slice that goes to the guest at this place in the line.
 pub fn Plan.slice_for(self, place: Int) -> Int {
@@ -51,7 +51,7 @@ pub fn Plan.place_for(self, slice: Int) -> Int {
 }
 
 pub proof fn the_first_slice_is_the_one_turned_to_the_top(plan: Plan) {
-  claim (plan.slice_for(0) + plan.total_turn()).floor_mod(plan.cutting.count) == 0
+  claim (plan.slice_for(0) + plan.turns.sum(turn => Int(turn))).floor_mod(plan.cutting.count) == 0
 }
 
 pub proof fn the_knife_moves_on_by_one_slice(plan: Plan, place: Int) {
