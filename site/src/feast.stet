@@ -18,9 +18,19 @@ pub type Feast {
   pub readonly lucky_place: Int,
   pub readonly seconds: F64 = 0.0,
 }
+  // The crown goes to the one guest who has the bean.
+  claim 0 <= @lucky_place < @servings.size
+  claim every place, serving in @servings { serving.has_bean == (place == @lucky_place) }
+  // Once the show has begun, only its clock moves.
+  claim every method { identical(self, Feast { ..old self, seconds: @seconds }) }
 
 // There's no feast until the cake is done.
 pub fn Feast.of(cake: Cake) -> Feast? {
+  claim (result is none) == not cake.batter.is_done()
+  claim if result is some(feast) {
+    cake.serve() == feast.servings and feast.turns == cake.plan.turns and feast.seconds == 0.0
+  }
+
   Feast { servings: try cake.serve(), turns: cake.plan.turns, lucky_place: cake.lucky_place() }
 }
 
@@ -28,7 +38,11 @@ pub fn Feast.advance(edit self, seconds: F64) { @seconds += seconds }
 
 pub fn Feast.skip(edit self) { @seconds = max(@seconds, @start_of(@servings.size)) }
 
-pub fn Feast.lucky_serving(self) -> Serving { @servings[@lucky_place] }
+pub fn Feast.lucky_serving(self) -> Serving {
+  claim result.has_bean and @servings.has(result)
+
+  @servings[@lucky_place]
+}
 
 fn Feast.part_of(self, start: F64, length: F64) -> F64 {
   ((@seconds - start) / length).clamp(0.0, 1.0)

@@ -24,6 +24,11 @@ pub fn Recipe.is_guided(self) -> Bool { self is :sponge | :brioche }
 
 // The family never serves a cake the same way twice.
 pub fn Recipe.random_plan(self, edit rng: Rng) -> Plan {
+  claim result.cutting == @cutting and result.line.has(@favorite)
+
+  // So the line always meets Plan's `where`: one guest for each slice, and nobody twice.
+  claim never panics
+
   var line: List<Guest> = Guest.all[..@cutting.count]
   rng.shuffle(edit line)
   direction = if rng.chance(0.5) { Direction.clockwise } else { :counterclockwise }

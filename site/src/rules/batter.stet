@@ -19,6 +19,15 @@ pub type Batter { sets_at: Schedule, pub readonly done_at: Int, pub readonly now
 pub fn Batter.new(take sets_at: Schedule) -> Batter {
   claim result.now == 0
 
+  // Each cell sets when it was meant to, and the baking ends with the last of them.
+  claim every row in 0..cells_across {
+    every column in 0..cells_across {
+      result.cell_sets_at(column, row) == sets_at[row * cells_across + column]
+    }
+  }
+
+  claim result.done_at == 0 or sets_at.has(result.done_at)
+
   var done_at = 0
   for time in sets_at { done_at = max(done_at, time) }
   Batter { sets_at, done_at, now: 0 }
@@ -33,6 +42,16 @@ pub fn Batter.cell_sets_at(self, column: Int, row: Int) -> Int {
 }
 
 pub fn Batter.is_set(self, spot: Spot) -> Bool {
+  // A spot sets with the cell that covers it.
+  claim every row in 0..cells_across {
+    every column in 0..cells_across {
+      (left, top) = (column * cell_size - reach, row * cell_size - reach)
+      if left <= spot.x < left + cell_size and top <= spot.y < top + cell_size {
+        result == (@now >= @cell_sets_at(column, row))
+      }
+    }
+  }
+
   @cell_sets_at(cell_of(spot.x), cell_of(spot.y)) <= @now
 }
 

@@ -16,6 +16,9 @@ pub type Cake {
 pub data Serving { guest: Guest, slice: Int, has_bean: Bool }
 
 pub fn Cake.new(take plan: Plan, take batter: Batter, bean: Spot) -> Cake {
+  claim result.plan == plan and result.batter == batter and result.bean == bean
+  claim result.peeks == 0
+
   Cake { plan, batter, bean, peeks: 0 }
 }
 
@@ -88,6 +91,15 @@ pub fn Cake.serve(self) -> List<Serving>? {
   claim if result is some(servings) {
     every place, serving in servings { serving.has_bean == (place == @lucky_place()) }
       and 0 <= @lucky_place() < servings.size
+  }
+
+  // Nobody is served twice, and nobody gets a slice that has already gone.
+  claim if result is some(servings) {
+    every later, serving in servings {
+      every earlier in servings[..later] {
+        earlier.guest != serving.guest and earlier.slice != serving.slice
+      }
+    }
   }
 
   if not @batter.is_done() { return none }

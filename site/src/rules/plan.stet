@@ -15,7 +15,13 @@ pub type Turn = Int where -7 <= it <= 7
 pub type Glimpse = line(List<Guest>) | knife(Direction) | turn(Turn)
 
 pub data Plan { cutting: Cutting, line: List<Guest>, direction: Direction, turns: List<Turn> = [] }
-  where line.size == cutting.count
+  where line.size == cutting.count and has_nobody_twice(line)
+
+fn has_nobody_twice(line: [Guest]) -> Bool {
+  every later in 0..line.size {
+    every earlier in 0..later { line[earlier] != line[later] }
+  }
+}
 
 // The plan in full, in the order that it's revealed.
 pub fn Plan.glimpses(self) -> List<Glimpse> {
@@ -28,6 +34,9 @@ pub fn Plan.glimpses(self) -> List<Glimpse> {
 }
 
 pub fn place_of(guest: Guest, line: [Guest]) -> Int {
+  require line.has(guest)
+  claim 0 <= result < line.size and line[result] == guest
+
   line.find(guest) else panic("that guest wasn't invited")
 }
 

@@ -38,3 +38,9 @@ test "serving matches a cake that's turned one slice at a time" (
   expect slices_served(plan) == on_table
   for place, slice in on_table { expect plan.place_for(slice) == place }
 }
+
+test "a guest who's in line twice is noticed, wherever they stand" {
+  expect has_nobody_twice([:pip, :nana, :papa, :mama])
+  expect not has_nobody_twice([:pip, :nana, :papa, :pip])
+  expect not has_nobody_twice([:pip, :nana, :nana, :mama])
+}
