@@ -1,12 +1,17 @@
 // The Bean in the Batter: a game in which a bean swims through a baking cake to one guest's slice.
 import ./controls
 import ./game
+import ./oven/bake { Bake }
+import ./rules/cake { Cake }
 import ./views/dining_room { DiningRoom }
 import ./views/glimpses { Visitor }
 import ./views/kitchen { Kitchen }
 import ./views/oven { Oven }
 import ./views/soundtrack { Soundtrack }
 import ./views/stage { Stage }
+
+// A new cake could have its bean anywhere, so one is made only when the batter is poured.
+claim never uses Cake.new except [Bake.new]
 
 fn press_key(event: KeyEvent) {
   if event.ctrl or event.meta or event.alt { return }

@@ -35,6 +35,8 @@ pub type Bake {
   pub readonly history: List<Happening> = [],
   rng: Rng,
 }
+  // Whatever the player does, and whatever is added here, the cake changes only by fair play.
+  claim every method { @cake.follows(old @cake) }
 
 pub fn Bake.new(recipe: Recipe, seed: Int) -> Bake {
   var rng = random.new(seed)
@@ -58,6 +60,9 @@ pub fn Bake.favorite_slice(self) -> Int {
 pub fn Bake.pearls_gathered(self) -> Int { pearl_count - @pearls.size }
 
 pub fn Bake.wriggle(edit self, steering: Steering) {
+  // A wriggle only changes the bean's speed. It still has to swim there.
+  claim identical(@cake, old @cake)
+
   if @cake.is_bean_set() { return }
   if @swimmer.wriggle(steering.heading_from(@bean())) { @note(:wriggled) }
 }
@@ -70,6 +75,9 @@ pub fn Bake.advance(edit self, milliseconds: Int, steering: Steering) {
   }
 
   claim if (old @cake).is_bean_set() { @cake.bean == old @cake.bean }
+
+  // The oven's clock keeps time until the cake is done.
+  claim @cake.batter.now == min(old @cake.batter.now + max(milliseconds, 0), @cake.batter.done_at)
 
   for done in 0..milliseconds by longest_step {
     @step(min(longest_step, milliseconds - done), steering)

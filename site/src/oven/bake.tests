@@ -1,3 +1,5 @@
+import ../rules/batter { walled_batter }
+
 test "the bean starts in soft batter, clear of the metal" (recipe: Recipe, seed: Int) {
   bake = Bake(recipe, seed)
   expect not bake.cake.is_bean_set() and recipe.tin.depth_at(bake.bean()) > 0.1
@@ -116,4 +118,28 @@ test "a pearl is gathered once, and only from soft batter" {
   bake.cake = Cake(bake.cake.plan, bake.cake.batter, Vector { y: -0.95 }.spot())
   bake.advance(20, :drift)
   expect not bake.cake.is_bean_set() and bake.pearls_gathered() == 1
+}
+
+type Push = swim | wriggle | ride | rebound
+
+test "nothing that pushes the bean gets it through a wall, early or late in the baking" {
+  (push, start) = (each(Push.all), each(1000, 5000))
+  var bake = still_bake()
+  bake.cake = Cake(bake.cake.plan, walled_batter(), Spot { x: -2000 })
+  bake.cake.bake(u32(start))
+  var furthest = bake.cake.bean.x
+  for _ in 0..150 {
+    match push {
+      :swim => {}
+      :wriggle => bake.wriggle(:along(Vector { x: 1.0 }))
+      :ride => bake.swimmer.catch_bubble()
+      :rebound => bake.swimmer.bounce(Vector { x: 1.0 })
+    }
+
+    bake.advance(20, :along(Vector { x: 1.0 }))
+    furthest = max(furthest, bake.cake.bean.x)
+  }
+
+  // The wall begins at 1000, and the bean has to have come up against it.
+  expect 500 < furthest < 1000
 }

@@ -15,6 +15,7 @@ pub type Schedule = List<Int> where it.size == cells_across * cells_across
 pub type Batter { sets_at: Schedule, pub readonly done_at: Int, pub readonly now: Int }
   claim 0 <= @now <= @done_at
   claim every time in @sets_at { time <= @done_at }
+  claim every method { @follows(old self) }
 
 pub fn Batter.new(take sets_at: Schedule) -> Batter {
   claim result.now == 0
@@ -61,6 +62,11 @@ pub fn Batter.is_done(self) -> Bool {
   }
 
   @now == @done_at
+}
+
+// Whether this is the same pour as `earlier`, and has baked for at least as long.
+pub spec fn Batter.follows(self, earlier: Batter) -> Bool {
+  @sets_at == earlier.sets_at and @done_at == earlier.done_at and @now >= earlier.now
 }
 
 pub fn Batter.bake(edit self, milliseconds: u32) {

@@ -10,8 +10,25 @@ pub type Cake {
   pub readonly batter: Batter,
   pub readonly bean: Spot,
   peeks: Int,
+  // Every spot where the bean has been. It's there only for the proofs, and is never stored.
+  pub readonly trail: ProofOnly<List<Spot>>,
 }
   claim 0 <= @peeks <= @plan.glimpses().size
+  claim @trail.size > 0 and @trail[@trail.size - 1] == @bean
+  claim every method { @follows(old self) }
+
+// Whether fair play can have led here from `earlier`. The plan stands, the batter has only baked
+// on, and the bean has got here by moves through batter that hadn't set.
+pub spec fn Cake.follows(self, earlier: Cake) -> Bool {
+  @plan == earlier.plan
+    and @batter.follows(earlier.batter)
+    and @peeks >= earlier.peeks
+    and @trail.size >= earlier.trail.size
+    and @trail[..earlier.trail.size] == earlier.trail
+    and every move in earlier.trail.size..@trail.size {
+      earlier.batter.is_open_between(@trail[move - 1], @trail[move])
+    }
+}
 
 pub data Serving { guest: Guest, slice: Int, has_bean: Bool }
 
@@ -19,7 +36,7 @@ pub fn Cake.new(take plan: Plan, take batter: Batter, bean: Spot) -> Cake {
   claim result.plan == plan and result.batter == batter and result.bean == bean
   claim result.peeks == 0
 
-  Cake { plan, batter, bean, peeks: 0 }
+  Cake { plan, batter, bean, peeks: 0, trail: proof_only([bean]) }
 }
 
 pub fn Cake.is_bean_set(self) -> Bool { @batter.is_set(@bean) }
@@ -36,7 +53,7 @@ pub fn Cake.bake(edit self, milliseconds: u32) {
 }
 
 pub fn Cake.move_bean(edit self, dx: Stride, dy: Stride) {
-  claim identical(self, Cake { ..old self, bean: @bean })
+  claim identical(self, Cake { ..old self, bean: @bean, trail: @trail })
   claim @bean == @batter.travel(old @bean, dx, dy)
   claim if (old self).is_bean_set() {
     @bean == old @bean
@@ -44,7 +61,9 @@ pub fn Cake.move_bean(edit self, dx: Stride, dy: Stride) {
     @batter.is_open_between(old @bean, @bean)
   }
 
+  if @is_bean_set() { return }
   @bean = @batter.travel(@bean, dx, dy)
+  @trail = proof_only(@trail + [@bean])
 }
 
 // Brings each glimpse that's still to come forward by one place.
@@ -60,8 +79,12 @@ pub fn Cake.glimpse_due_at(self, index: Int) -> Int {
 }
 
 pub fn Cake.glimpses_seen(self) -> List<Glimpse> {
-  claim result == @plan.glimpses()[..result.size]
+  claim result.size <= @plan.glimpses().size and result == @plan.glimpses()[..result.size]
   claim if 2 * @batter.now >= @batter.done_at { result == @plan.glimpses() }
+
+  // Each comes just when it's due.
+  claim every index in 0..result.size { @glimpse_due_at(index) <= @batter.now }
+  claim if result.size < @plan.glimpses().size { @batter.now < @glimpse_due_at(result.size) }
 
   glimpses = @plan.glimpses()
   for index in 0..glimpses.size {

@@ -1,0 +1,69 @@
+// What a player can count on, however long the game goes on. Every method of Cake and of Bake is
+// proved to leave a cake that `follows` the one before, and these say what that's worth.
+import ./batter { Batter, cell_of }
+import ./cake { Cake }
+import ./spot { Spot }
+
+// So the rest hold across any number of steps.
+pub proof fn fair_play_adds_up(first: Cake, second: Cake, third: Cake) {
+  require second.follows(first) and third.follows(second)
+  claim third.follows(first)
+}
+
+pub proof fn set_batter_stays_set(earlier: Cake, later: Cake, spot: Spot) {
+  require later.follows(earlier) and earlier.batter.is_set(spot)
+  claim later.batter.is_set(spot)
+}
+
+pub proof fn a_set_bean_never_moves(earlier: Cake, later: Cake) {
+  require later.follows(earlier) and earlier.is_bean_set()
+  claim later.bean == earlier.bean
+}
+
+pub proof fn no_glimpse_is_taken_back(earlier: Cake, later: Cake) {
+  require later.follows(earlier)
+  require earlier.glimpses_seen() returns _ and later.glimpses_seen() returns _
+  require later.plan.glimpses() returns _
+  claim later.glimpses_seen().size >= earlier.glimpses_seen().size
+}
+
+// Any cells at all, each given by its column and row.
+type Pool = Set<(Int, Int)>
+
+spec fn is_in(pool: Pool, spot: Spot) -> Bool { pool.has((cell_of(spot.x), cell_of(spot.y))) }
+
+// Whether a pool has only set batter round it.
+spec fn is_walled_in(pool: Pool, batter: Batter) -> Bool {
+  every inside: Spot {
+    every beside: Spot {
+      is_touching = (inside.x - beside.x).abs() + (inside.y - beside.y).abs() == 1
+      if is_in(pool, inside) and is_touching { is_in(pool, beside) or batter.is_set(beside) }
+    }
+  }
+}
+
+pub proof fn the_bean_never_gets_past_a_wall(earlier: Cake, later: Cake, pool: Pool) {
+  require later.follows(earlier)
+  require is_walled_in(pool, earlier.batter) and is_in(pool, earlier.bean)
+  claim is_in(pool, later.bean)
+
+  spec trail = later.trail
+  prove every move in earlier.trail.size..trail.size {
+    if is_in(pool, trail[move - 1]) { is_in(pool, trail[move]) }
+  } by {
+    an_open_way_stays_in(pool, earlier.batter, trail[move - 1], trail[move])
+  }
+}
+
+// This walks the way one unit at a time.
+proof fn an_open_way_stays_in(pool: Pool, batter: Batter, from: Spot, to: Spot) {
+  require is_walled_in(pool, batter) and is_in(pool, from) and batter.is_open_between(from, to)
+  claim is_in(pool, to)
+  decreases (to.x - from.x).abs() + (to.y - from.y).abs()
+
+  if from.x != to.x {
+    an_open_way_stays_in(pool, batter, Spot { ..from, x: from.x + (to.x - from.x).sign() }, to)
+  } else if from.y != to.y {
+    an_open_way_stays_in(pool, batter, Spot { ..from, y: from.y + (to.y - from.y).sign() }, to)
+  }
+}
