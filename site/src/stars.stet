@@ -13,6 +13,17 @@ pub table Star | title: Str {
 pub fn is_near_a_cut(cake: Cake) -> Bool { cake.plan.cutting.clearance(cake.bean) < knife_margin }
 
 pub fn stars_for(bake: Bake) -> List<Star> {
+  claim if bake.cake.serve() is some(servings) {
+    every serving in servings {
+      if serving.has_bean {
+        if serving.guest == bake.recipe.favorite { result.has(:crown) } else { result.is_empty() }
+      }
+    }
+  }
+
+  claim result.has(:pearls) == (result.has(:crown) and bake.pearls.is_empty())
+  claim result.has(:clean_cut) == (result.has(:crown) and not is_near_a_cut(bake.cake))
+
   if bake.cake.bean_slice() != bake.favorite_slice() { return [] }
   Star.all.filter(star => match star {
     :crown => true

@@ -35,10 +35,14 @@ pub type Bake {
   pub readonly history: List<Happening> = [],
   rng: Rng,
 }
+  // The cuts that are painted from the recipe are the plan's, and the favorite gets a slice.
+  claim @cake.plan.cutting == @recipe.cutting and @cake.plan.line.has(@recipe.favorite)
   // Whatever the player does, and whatever is added here, the cake changes only by fair play.
   claim every method { @cake.follows(old @cake) }
 
 pub fn Bake.new(recipe: Recipe, seed: Int) -> Bake {
+  claim result.recipe == recipe
+
   var rng = random.new(seed)
   plan = recipe.random_plan(edit rng)
   batter = pour_fairly(recipe, edit rng)
@@ -54,6 +58,13 @@ pub fn Bake.new(recipe: Recipe, seed: Int) -> Bake {
 pub fn Bake.bean(self) -> Vector { position_of(@cake.bean) }
 
 pub fn Bake.favorite_slice(self) -> Int {
+  // The slice that the player is told to aim for is the one that the favorite will be handed.
+  claim if @cake.serve() is some(servings) {
+    every serving in servings {
+      (serving.guest == @recipe.favorite) == (serving.slice == result)
+    }
+  }
+
   @cake.plan.slice_for(place_of(@recipe.favorite, @cake.plan.line))
 }
 

@@ -47,6 +47,8 @@ fn Currents.height_at(self, batter: Batter, point: Vector) -> F64 {
 
 // The batter's velocity, in radii a second.
 pub fn Currents.flow_at(self, batter: Batter, point: Vector) -> Vector {
+  claim if batter.is_set(point.spot()) { identical(result, Vector {}) }
+
   if batter.is_set(point.spot()) { return Vector {} }
   (right, down) = (Vector { x: 0.02 }, Vector { y: 0.02 })
   slope_x = (@height_at(batter, point + right) - @height_at(batter, point - right)) / 0.04

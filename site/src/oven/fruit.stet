@@ -32,6 +32,12 @@ pub fn Fruit.is_in_the_way(self, batter: Batter) -> Bool {
 
 // A piece that the crust has caught stays in the cake, just as it was.
 pub fn Fruit.sink(edit self, batter: Batter, currents: Currents, seconds: F64) {
+  claim if batter.is_set(old @spot) {
+    identical(self, old self)
+  } else {
+    batter.is_open_between(old @spot, @spot)
+  }
+
   if batter.is_set(@spot) { return }
   flow = currents.flow_at(batter, @position())
   @spot = carry(batter, @spot, (flow * 0.6 - inward(batter, @position()) * sliding_speed) * seconds)

@@ -1,3 +1,6 @@
+import random
+import ./bake { Bake }
+
 // A round cake with a wall down its middle, which sets after a second.
 fn halved_batter() -> Batter {
   Batter(List.filled_by(cells_across * cells_across, cell => {
@@ -9,4 +12,18 @@ fn halved_batter() -> Batter {
 test "a cake that's split in two is unfair, even though every slice is still soft" {
   expect reaches_every_slice(halved_batter(), :quarters, 999)
   expect not reaches_every_slice(halved_batter(), :quarters, 1000)
+}
+
+fn is_fair(batter: Batter, recipe: Recipe) -> Bool {
+  reaches_every_slice(batter, recipe.cutting, 600 * recipe.seconds)
+}
+
+test "an unfair pour never goes into the oven" {
+  (recipe, seed) = each((Recipe.roscon, 0), (Recipe.pandoro, 1), (Recipe.pandoro, 10))
+
+  // With these seeds, the first pour is unfair.
+  var rng = random.new(seed)
+  _ = recipe.random_plan(edit rng)
+  expect not is_fair(pour(recipe.tin, recipe.veins, recipe.seconds, edit rng), recipe)
+  expect is_fair(Bake(recipe, seed).cake.batter, recipe)
 }
