@@ -1,6 +1,8 @@
 // Steps that the page tests share.
 import math { tau }
-import test_tabs { BrowserTab, TestColor, becomes_true, css, open_blank_tab }
+import test_tabs { BrowserTab, TestColor, becomes_true, css, open_blank_tab, wait }
+import ./oven/bake { Bake }
+import ./oven/recipes { Recipe }
 import ./oven/vector { Vector, toward }
 
 pub const canvas = css("canvas")
@@ -21,6 +23,21 @@ pub fn start_baking(cake: Str) -> BrowserTab {
   tab
 }
 
+// A copy of the page's cake, as it was poured.
+pub fn poured_cake(tab: BrowserTab, recipe: Recipe) -> Bake {
+  seed = tab.attribute(canvas, "data-seed") else panic("the canvas has no seed")
+  Bake(recipe, seed.to_int() else panic("the seed is {seed}"))
+}
+
+// Enlarges the picture until its fine lines can be read, which makes each frame slow.
+pub fn look_closely(tab: BrowserTab) {
+  tab.resize(1280, 800, pixel_ratio: 1.5)
+  wait(500ms)
+}
+
+// The direction from the middle that's this many slices clockwise of the top.
+pub fn bearing(position: F64, slices: Int) -> Vector { toward(tau * position / F64(slices)) }
+
 // The canvas is 2.4 radii wide.
 pub fn pixel_at(tab: BrowserTab, point: Vector) -> Vector {
   (point / 2.4 + Vector { x: 0.5, y: 0.5 }) * tab.bounding_box(canvas).width
@@ -29,6 +46,11 @@ pub fn pixel_at(tab: BrowserTab, point: Vector) -> Vector {
 pub fn color_at(tab: BrowserTab, point: Vector) -> TestColor {
   pixel = pixel_at(tab, point)
   tab.color_at(canvas, pixel.x, pixel.y)
+}
+
+pub fn colors_at(tab: BrowserTab, points: [Vector]) -> List<TestColor> {
+  width = tab.bounding_box(canvas).width
+  points.map(point => tab.color_at(canvas, (point.x / 2.4 + 0.5) * width, (point.y / 2.4 + 0.5) * width))
 }
 
 pub fn hold_pointer(tab: BrowserTab, point: Vector) {
@@ -65,7 +87,15 @@ pub fn settle_in(tab: BrowserTab, slice: Int, slices: Int) {
   tab.pointer_up()
 }
 
-pub fn shows_bean_at(tab: BrowserTab, point: Vector) -> Bool {
-  color = color_at(tab, point)
-  color.g > color.r + 20 and color.g > color.b + 20
+// Presses the bean into the crust, after which the rest of the baking goes by quickly.
+pub fn hurry_through(tab: BrowserTab) {
+  hold_pointer(tab, Vector { x: 0.3, y: 0.9 })
+  expect becomes_true(61s, () => tab.is_visible("Serve the cake"))
+  tab.pointer_up()
 }
+
+pub fn shows_bean_at(tab: BrowserTab, point: Vector) -> Bool {
+  is_green(color_at(tab, point))
+}
+
+pub fn is_green(color: TestColor) -> Bool { color.g > color.r + 20 and color.g > color.b + 20 }

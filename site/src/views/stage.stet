@@ -43,6 +43,7 @@ fn animate(canvas: HTMLCanvasElement) {
   }
 }
 
+// The seed lets a test pour the same cake, and hold the picture up against it.
 pub view Stage() {
   <canvas
     id="cake"
@@ -51,6 +52,7 @@ pub view Stage() {
     tabindex="-1"
     role="img"
     aria-label="The cake"
+    data-seed={game.bake.seed}
     on.mount={await animate(element)}
     on.pointerdown={
       if event.button != 0 { return }
