@@ -4,6 +4,7 @@ import test_tabs { BrowserTab, TestColor, becomes_true, css, open_blank_tab, wai
 import ./oven/bake { Bake }
 import ./oven/recipes { Recipe }
 import ./oven/vector { Vector, toward }
+import ./rules/plan { Direction, Plan }
 
 pub const canvas = css("canvas")
 
@@ -27,6 +28,20 @@ pub fn start_baking(cake: Str) -> BrowserTab {
 pub fn poured_cake(tab: BrowserTab, recipe: Recipe) -> Bake {
   seed = tab.attribute(canvas, "data-seed") else panic("the canvas has no seed")
   Bake(recipe, seed.to_int() else panic("the seed is {seed}"))
+}
+
+// Pours cakes until one will be served this way, puts that in the oven, and returns its plan. Its
+// turns differ, and don't add up to nothing or to half a circle, where either way looks the same.
+pub fn bake_one_served(tab: BrowserTab, recipe: Recipe, direction: Direction) -> Plan {
+  loop {
+    tab.click("{recipe.title}, 0 stars")
+    plan = poured_cake(tab, recipe).cake.plan
+    is_lopsided = 2 * plan.turns.sum(turn => Int(turn)) % plan.cutting.count != 0
+    if plan.direction == direction and is_lopsided and Set.of(plan.turns).size == plan.turns.size {
+      tab.click("Into the oven")
+      return plan
+    }
+  }
 }
 
 // Enlarges the picture until its fine lines can be read, which makes each frame slow.
@@ -78,6 +93,7 @@ pub fn sense_of(note: Str) -> Int {
   if note.contains("counterclockwise") { -1 } else { 1 }
 }
 
+pub const ordinals = ["1st", "2nd", "3rd", "4th", "5th", "6th", "7th", "8th"]
 pub const emblems = ["Star", "Moon", "Heart", "Bell", "Tree", "Fish", "Diamond", "Clover"]
 
 // Holds the pointer in a slice until the cake is done. The bean swims there and is baked in.

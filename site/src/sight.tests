@@ -1,5 +1,5 @@
-// Reads the canvas as a player would, without the game's drawing code.
-import test_tabs { BrowserTab }
+// Reads the pictures as a player would, without the game's drawing code.
+import test_tabs { BrowserTab, css }
 import ./helpers { colors_at, emblems, is_green }
 import ./oven/vector { Vector, toward }
 
@@ -56,4 +56,22 @@ pub fn find_bean(tab: BrowserTab, near: Vector, reach: F64, spacing: F64) -> Vec
 
   if count == 0 { panic("no bean is showing") }
   total / F64(count)
+}
+
+// Everyone wears a shirt of their own color.
+table wearer(shirt: Str) -> Str {
+  "#2f7fc1" => "Pip"
+  "#8b5aa8" => "Nana"
+  "#55703f" => "Grandpa"
+  "#c73f45" => "Mama"
+  "#2c6f73" => "Papa"
+  "#e59a1f" => "Aunt Odile"
+  "#44568f" => "Uncle Bruno"
+  "#3d3a44" => "Juno"
+  _ => "nobody"
+}
+
+// Whose face is in the element that a selector picks.
+pub fn face_in(tab: BrowserTab, selector: Str) -> Text {
+  wearer(tab.attribute(css("{selector} .face path[d^='M-30 37']"), "fill") else "")
 }

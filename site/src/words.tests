@@ -1,4 +1,4 @@
-import ./helpers { emblems }
+import ./helpers { emblems, ordinals }
 import ./rules/plan { Direction }
 import ./rules/slices { Cutting }
 
@@ -18,8 +18,6 @@ test "each glimpse is told as it is" {
     "Then Juno spins it 1 slice clockwise.",
   ]
 }
-
-const ordinals = ["1st", "2nd", "3rd", "4th", "5th", "6th", "7th", "8th"]
 
 test "the favorite says their own place, wherever they are in line" {
   line = Guest.all.reversed()

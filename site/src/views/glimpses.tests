@@ -1,9 +1,13 @@
 import math { tau }
-import test_tabs { BrowserTab, css, wait }
+import test_tabs { BrowserTab, becomes_true, css, wait }
 import ../helpers {
-  color_at, emblems, number_in, sense_of, slice_from_notes, start_baking, text_of,
+  bake_one_served, color_at, emblems, hold_pointer, number_in, open_game, ordinals, sense_of,
+  slice_from_notes, start_baking, text_of,
 }
+import ../oven/recipes { Recipe }
 import ../oven/vector { Vector, toward }
+import ../rules/plan { Direction }
+import ../sight { face_in }
 
 with test_tabs
 
@@ -29,14 +33,23 @@ test "the glimpses arrive when the countdown says, and the line shows the favori
 }
 
 // The arrow is an SVG arc, whose last three numbers are 1 for clockwise, and where it ends.
-fn expect_arrow_to_match_note(tab: BrowserTab, row: Int) {
+fn expect_arrow_to_match_note(tab: BrowserTab, row: Int, slices: Int) {
   note = text_of(tab, ".glimpses li:nth-child({row})")
   arc = tab.attribute(css(".glimpses li:nth-child({row}) .arrow"), "d") else panic("there's no arc")
   numbers = arc.split(' ').list().filter_map(word => word.to_float()).reversed()
   expect (numbers[2] == 1.0) == not note.contains("counterclockwise")
+  tip = Vector { x: numbers[1], y: numbers[0] }
+
+  // The head is drawn at the top, pointing right. It's mirrored if need be, and turned into place.
+  head = tab.attribute(css(".glimpses li:nth-child({row}) .arrow + .head"), "transform") else ""
+  moves =
+    head.replace("(", " ").replace(")", " ").split(' ').list().filter_map(word => word.to_float())
+  expect tip.distance_to(toward(tau * moves[0] / 360.0) * 20.0) < 0.01
+  expect moves[1] == F64(sense_of(note))
+  expect tab.count(css(".glimpses li:nth-child({row}) .cut")) == slices
   if row == 2 { return }
-  end = toward(tau * F64(number_in(note) * sense_of(note)) / 8.0) * 20.0
-  expect end.distance_to(Vector { x: numbers[1], y: numbers[0] }) < 0.01
+  end = toward(tau * F64(number_in(note) * sense_of(note)) / F64(slices)) * 20.0
+  expect end.distance_to(tip) < 0.01
 }
 
 test "a harder cake marks the slice only if it's asked to, and marks the one that the notes give" {
@@ -44,7 +57,7 @@ test "a harder cake marks the slice only if it's asked to, and marks the one tha
   tab = start_baking("Pandoro")
   wait(28s)
   expect text_of(tab, ".answer strong") == "So which slice is Uncle Bruno’s?"
-  for row in 2..=4 { expect_arrow_to_match_note(tab, row) }
+  for row in 2..=4 { expect_arrow_to_match_note(tab, row, 8) }
   slice = slice_from_notes(tab, 8)
   rims = List.filled_by(8, index => toward(tau * (F64(index) - 0.25) / 8.0) * 1.09)
   unmarked = rims.map(rim => color_at(tab, rim))
@@ -61,4 +74,51 @@ test "a harder cake marks the slice only if it's asked to, and marks the one tha
   tab.click("Into the oven")
   wait(28s)
   expect tab.is_visible("Work it out for me")
+}
+
+// Waits for a glimpse, and returns who leans in with it and what they say.
+fn overhear(tab: BrowserTab, row: Int) -> Text {
+  expect becomes_true(11s, () => tab.count(css(".seen")) == row)
+  "{face_in(tab, ".visitor")}: {text_of(tab, ".visitor q")}"
+}
+
+fn turn_in_words(turn: Int) -> Text {
+  slices = ["1 slice", "2 slices", "3 slices"][turn.abs() - 1]
+  if turn > 0 { "{slices} clockwise" } else { "{slices} counterclockwise" }
+}
+
+test "what's said at the oven door, and what's noted and drawn, is the cake's own plan" {
+  set_time_limit(3m)
+  (recipe, direction) = each(
+    (Recipe.brioche, Direction.counterclockwise),
+    (Recipe.roscon, Direction.clockwise),
+    (Recipe.pandoro, Direction.clockwise),
+    (Recipe.kugelhopf, Direction.counterclockwise),
+  )
+
+  tab = open_game()
+  plan = bake_one_served(tab, recipe, direction)
+
+  // The bean is soon baked in, and the glimpses still have to come one at a time.
+  hold_pointer(tab, Vector { x: 0.3, y: 0.9 })
+  place = plan.line.find(recipe.favorite) else panic("the favorite isn't in line")
+  expect overhear(tab, 1) == "{recipe.favorite.title}: I’m {ordinals[place]} in line!"
+  expect overhear(tab, 2) == "Mama: I’ll serve {direction.name}."
+  expect overhear(tab, 3) == "Nana: I’ll turn it {turn_in_words(plan.turns[0])}."
+  if plan.turns.get(1) is some(spin) {
+    expect overhear(tab, 4) == "Juno: And I’ll spin it {turn_in_words(spin)}!"
+  }
+
+  notes = tab.texts(css(".glimpses p"))
+  expect notes.size == 2 + plan.turns.size and number_in(notes[0]) == place + 1
+  expect sense_of(notes[1]) == (if direction == :clockwise { 1 } else { -1 })
+  for index, turn in plan.turns { expect notes[2 + index].ends_with(" {turn_in_words(turn)}.") }
+  for row in 2..=notes.size { expect_arrow_to_match_note(tab, row, plan.line.size) }
+  for index, guest in plan.line {
+    portrait = ".line > :nth-child({index + 1})"
+    expect tab.name_of(css(portrait)) == guest.title and face_in(tab, portrait) == guest.title
+  }
+
+  lefts = tab.bounding_boxes(css(".line > *")).map(box => box.x)
+  expect lefts.size == plan.line.size and lefts == lefts.sorted()
 }
