@@ -22,6 +22,26 @@ test "the cake is turned before it's cut, and the slices are opened one at a tim
   expect feast.opened_count() == feast.servings.size and feast.seconds < 21.0
 }
 
+test "the cake is seen to make each of its turns, one after the other, the way that was shown" {
+  var feast = feast_after(each(Recipe.all), each(1, 2)), turns_seen = List<F64>()
+  var was_still = true
+  while feast.slice_progress(0) == 0.0 {
+    before = feast.turned()
+    feast.advance(0.05)
+    moved = feast.turned() - before
+    if moved != 0.0 {
+      if was_still { turns_seen.push(0.0) }
+      expect moved * F64(feast.turns[turns_seen.size - 1]) > 0.0
+      turns_seen[turns_seen.size - 1] += moved
+    }
+
+    was_still = moved == 0.0
+  }
+
+  expect turns_seen.size == feast.turns.size
+  for index, turn in feast.turns { expect turns_seen[index].is_near(F64(turn), 0.001) }
+}
+
 test "skipping opens every slice" {
   var feast = feast_after(each(Recipe.all), 3)
   feast.skip()

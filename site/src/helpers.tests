@@ -65,7 +65,9 @@ pub fn color_at(tab: BrowserTab, point: Vector) -> TestColor {
 
 pub fn colors_at(tab: BrowserTab, points: [Vector]) -> List<TestColor> {
   width = tab.bounding_box(canvas).width
-  points.map(point => tab.color_at(canvas, (point.x / 2.4 + 0.5) * width, (point.y / 2.4 + 0.5) * width))
+  points.map(
+    point => tab.color_at(canvas, (point.x / 2.4 + 0.5) * width, (point.y / 2.4 + 0.5) * width)
+  )
 }
 
 pub fn hold_pointer(tab: BrowserTab, point: Vector) {
@@ -110,8 +112,6 @@ pub fn hurry_through(tab: BrowserTab) {
   tab.pointer_up()
 }
 
-pub fn shows_bean_at(tab: BrowserTab, point: Vector) -> Bool {
-  is_green(color_at(tab, point))
-}
+pub fn shows_bean_at(tab: BrowserTab, point: Vector) -> Bool { is_green(color_at(tab, point)) }
 
 pub fn is_green(color: TestColor) -> Bool { color.g > color.r + 20 and color.g > color.b + 20 }

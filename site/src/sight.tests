@@ -1,22 +1,23 @@
 // Reads the pictures as a player would, without the game's drawing code.
 import test_tabs { BrowserTab, css }
-import ./helpers { colors_at, emblems, is_green }
+import ./helpers { color_at, colors_at, emblems, is_green }
 import ./oven/vector { Vector, toward }
 
-// Star, Moon, Heart, Bell, Tree, Fish, Diamond and Clover. A badge's radius is seven dots.
+// Star, Moon, Heart, Bell, Tree, Fish, Diamond and Clover. A badge's radius is seven dots. A + is
+// on the emblem's edge, and may go either way.
 const sketches = """
-  ....#....  ...##....  .........  ...###...  ....#....  .........  ....#....  ...###...
-  ....#....  .####....  .###.###.  ..#####..  ...###...  .........  ...###...  ..#####..
-  ...###...  .###.....  #########  ..#####..  ..#####..  .####...#  ..#####..  ..#####..
-  #########  ####.....  #########  ..#####..  ...###...  #########  .#######.  .#######.
-  .#######.  #####....  .#######.  .#######.  ..#####..  #########  .#######.  #########
-  ..#####..  ######...  .#######.  .#######.  ..#####..  #########  .#######.  #########
-  ..#####..  .########  ..#####..  .#######.  .#######.  .#####..#  ..#####..  #########
-  ..#...#..  ..######.  ...###...  ...###...  ....#....  .........  ...###...  ....#....
-  .........  ...###...  ....#....  ....#....  ....#....  .........  ....#....  ...###...
+  ....#....  ..+##....  .........  ...##++..  ...+#+...  .........  ...+#+...  ..++#+...
+  ...+#+...  .+##+....  .##+.+#+.  ..####+..  ...###...  .........  ...###...  ..+###+..
+  ..++#++..  +###.....  +#######+  ..#####+.  ..+###+..  .+###+..#  ..+###+..  ..+###+..
+  +#######+  ####.....  +#######+  .+#####+.  ...###...  +########  .+#####+.  .++###++.
+  .+#####+.  ####+....  +#######.  .######+.  ..#####..  #########  .#######.  +#######+
+  ..#####..  #####+...  .######+.  .#######.  .+#####+.  +######+#  .+#####+.  #########
+  ..#####..  +######++  .+#####+.  +#######+  .#######.  .+###++.+  ..+###+..  +#######+
+  ..#+.+#..  .+#####+.  ..+###+..  ...+#+...  .+++#+++.  ..+++....  ...###...  .++.#+++.
+  ..+...+..  ..+###+..  ...+#+...  ...++....  ....#....  .........  ...+#+...  ...+#+...
   """
 
-// `tilt` is how far the badge is turned clockwise. Returns "nothing" if no sketch is close.
+// `tilt` is how far the badge is turned clockwise. Returns "nothing" unless one sketch fits best.
 pub fn read_badge(tab: BrowserTab, center: Vector, radius: F64, tilt: F64 = 0.0) -> Str {
   up = toward(tilt) * (radius / 7.0)
   right = Vector { x: -up.y, y: up.x }
@@ -25,14 +26,16 @@ pub fn read_badge(tab: BrowserTab, center: Vector, radius: F64, tilt: F64 = 0.0)
   }))
 
   // No emblem reaches the corner, so that has the badge's own color.
-  is_inked = colors.map(color => (color.r - colors[0].r).abs() > 80)
+  seen = colors.map(color => if (color.r - colors[0].r).abs() > 80 { u8('#') } else { '.' })
   rows = sketches.lines()
-  misses = List.filled_by(emblems.size, emblem => {
-    List.filled_by(81, dot => (rows[dot / 9][11 * emblem + dot % 9] == '#') != is_inked[dot]).count(is_miss => is_miss)
+  misses = List.filled_by(emblems.size, index => {
+    sketch = rows.map(row => Text(row[11 * index..11 * index + 9])).join("")
+    List.filled_by(81, dot => dot).count(dot => sketch[dot] != '+' and sketch[dot] != seen[dot])
   })
 
+  // Rounding to whole pixels can spoil a dot or two.
   fewest = misses.min() else panic("there are sketches")
-  if fewest > 9 { return "nothing" }
+  if fewest > 2 or misses.count(count => count == fewest) > 1 { return "nothing" }
   emblems[misses.find(fewest) else panic("one has the fewest")]
 }
 
@@ -68,10 +71,16 @@ table wearer(shirt: Str) -> Str {
   "#e59a1f" => "Aunt Odile"
   "#44568f" => "Uncle Bruno"
   "#3d3a44" => "Juno"
-  _ => "nobody"
+  _         => "nobody"
 }
 
 // Whose face is in the element that a selector picks.
 pub fn face_in(tab: BrowserTab, selector: Str) -> Text {
   wearer(tab.attribute(css("{selector} .face path[d^='M-30 37']"), "fill") else "")
+}
+
+// Whose face is painted in this circle.
+pub fn face_at(tab: BrowserTab, center: Vector, radius: F64) -> Text {
+  shirt = color_at(tab, center + Vector { y: 0.85 * radius })
+  wearer("#{shirt.r.hex(2)}{shirt.g.hex(2)}{shirt.b.hex(2)}")
 }
