@@ -1,0 +1,49 @@
+import test_tabs { TestColor, css, wait }
+import ../helpers { colors_at, poured_cake, start_baking }
+import ../oven/heat { cell_center }
+import ../oven/recipes { Recipe }
+import ../oven/vector { Vector }
+import ../rules/batter { Batter, cells_across }
+
+with test_tabs
+
+// The middles of the cells that are two away from the crust's edge, on its set or its soft side.
+fn beside_the_edge(batter: Batter, is_set: Bool) -> List<Vector> {
+  var points = List<Vector>()
+  for row in 2..cells_across - 2 {
+    for column in 2..cells_across - 2 {
+      if is_all(batter, column, row, 1, is_set) and not is_all(batter, column, row, 2, is_set) {
+        points.push(cell_center(F64(column), F64(row)))
+      }
+    }
+  }
+
+  points
+}
+
+fn is_all(batter: Batter, column: Int, row: Int, reach: Int, is_set: Bool) -> Bool {
+  every y in row - reach..=row + reach {
+    every x in column - reach..=column + reach {
+      (batter.cell_sets_at(x, y) <= batter.now) == is_set
+    }
+  }
+}
+
+fn is_browned(color: TestColor) -> Bool { color.r < 228 }
+
+test "the painted crust ends where the rules' crust does" {
+  set_time_limit(3m)
+  recipe = each(Recipe.brioche, Recipe.roscon)
+  tab = start_baking(recipe.title)
+  var batter = copy poured_cake(tab, recipe).cake.batter
+  wait(20s)
+  tab.click("Pause")
+  tenths = (tab.attribute(css("progress"), "value") else "").to_int() else panic("there's no clock")
+  batter.bake(u32(100 * tenths))
+  (set, soft) = (beside_the_edge(batter, true), beside_the_edge(batter, false))
+  expect set.size > 300 and soft.size > 300
+
+  // Fruit, streaks and the cuts hide a few of the points.
+  expect colors_at(tab, set).count(is_browned) > set.size * 9 / 10
+  expect colors_at(tab, soft).count(is_browned) < soft.size / 10
+}
