@@ -7,12 +7,13 @@ import ../rules/batter { Batter, cells_across }
 
 with test_tabs
 
-// The middles of the cells that are two away from the crust's edge, on its set or its soft side.
-fn beside_the_edge(batter: Batter, is_set: Bool) -> List<Vector> {
+// The middles of the cells that are `depth` away from the crust's edge, on its set or soft side.
+fn beside_the_edge(batter: Batter, is_set: Bool, depth: Int) -> List<Vector> {
   var points = List<Vector>()
   for row in 2..cells_across - 2 {
     for column in 2..cells_across - 2 {
-      if is_all(batter, column, row, 1, is_set) and not is_all(batter, column, row, 2, is_set) {
+      if is_all(batter, column, row, depth - 1, is_set)
+          and not is_all(batter, column, row, depth, is_set) {
         points.push(cell_center(F64(column), F64(row)))
       }
     }
@@ -40,7 +41,9 @@ test "the painted crust ends where the rules' crust does" {
   tab.click("Pause")
   tenths = (tab.attribute(css("progress"), "value") else "").to_int() else panic("there's no clock")
   batter.bake(u32(100 * tenths))
-  (set, soft) = (beside_the_edge(batter, true), beside_the_edge(batter, false))
+
+  // The crust has a dark outline, which would spill onto the first soft cells.
+  (set, soft) = (beside_the_edge(batter, true, 1), beside_the_edge(batter, false, 2))
   expect set.size > 300 and soft.size > 300
 
   // Fruit, streaks and the cuts hide a few of the points.
