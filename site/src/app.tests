@@ -56,6 +56,7 @@ test "a held key swims the bean into the crust, where it's baked in" {
 test "pausing stops the oven until the player carries on" {
   set_time_limit(3m)
   tab = start_baking("Brioche")
+  seed = tab.attribute(canvas, "data-seed")
   wait(2500ms)
   tab.press("escape")
   wait(10s)
@@ -63,6 +64,7 @@ test "pausing stops the oven until the player carries on" {
   tab.press("enter")
   wait(2s)
   expect text_of(tab, "[role=timer]") == "56 s" and not tab.is_visible("Keep baking")
+  expect seed is not none and tab.attribute(canvas, "data-seed") == seed
 }
 
 test "leaving the tab pauses the oven" {
