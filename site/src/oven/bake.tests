@@ -143,3 +143,12 @@ test "nothing that pushes the bean gets it through a wall, early or late in the 
   // The wall begins at 1000, and the bean has to have come up against it.
   expect 500 < furthest < 1000
 }
+
+test "a pearl isn't gathered through a wall" {
+  var bake = still_bake()
+  bake.cake = Cake(bake.cake.plan, walled_batter(), Spot { x: 500 })
+  bake.cake.bake(1000)
+  bake.pearls = [position_of(Spot { x: 3000 })]
+  bake.advance(20, :drift)
+  expect bake.pearls.size == 1
+}
