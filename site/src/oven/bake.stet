@@ -2,6 +2,7 @@
 import math { tau }
 import random { Rng }
 import ../rules/cake { Cake }
+import ../rules/fair_play { share_a_pool }
 import ../rules/plan { place_of }
 import ../rules/spot { Spot }
 import ./bubbles { Bubble, maybe_bubble, rising_speed }
@@ -186,5 +187,8 @@ fn Bake.bump_into_fruit(edit self) {
 }
 
 fn Bake.touches(self, center: Vector, radius: F64) -> Bool {
+  // The bean's body may overlap a thin wall, but it touches nothing on the other side.
+  claim if result { share_a_pool(@cake.batter, @cake.bean, center.spot()) }
+
   @bean().distance_to(center) < bean_radius + radius
 }

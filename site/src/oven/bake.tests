@@ -1,4 +1,4 @@
-import ../rules/batter { walled_batter }
+import ../rules/batter { Batter, cell_of, cells_across, walled_batter }
 
 test "the bean starts in soft batter, clear of the metal" (recipe: Recipe, seed: Int) {
   bake = Bake(recipe, seed)
@@ -151,4 +151,52 @@ test "a pearl isn't gathered through a wall" {
   bake.pearls = [position_of(Spot { x: 3000 })]
   bake.advance(20, :drift)
   expect bake.pearls.size == 1
+}
+
+// Each is one cell thick, and runs through the middle of the cake.
+table Wall | across: Int | down: Int {
+  upright  | 1           | 0
+  level    | 0           | 1
+  rising   | 1           | 1
+  falling  | 1           | -1
+}
+
+// It's 0 for a cell that's in the wall, and otherwise 1 or -1.
+fn Wall.side_of(self, column: Int, row: Int) -> Int {
+  (@across * (column - 64) + @down * (row - 64)).sign()
+}
+
+type Thing = pearl | bubble | fruit
+
+// Any two spots that are made of these are close enough to touch.
+type Nearby = Int where -1300 <= it <= 1300
+
+test "the bean touches whatever is close to it, unless there's set batter between" (
+  wall: Wall,
+  bean: (Nearby, Nearby),
+  other: (Nearby, Nearby),
+) {
+  set_time_limit(2m)
+  (from, to) =
+    (Spot { x: 500 + bean.0, y: 500 + bean.1 }, Spot { x: 500 + other.0, y: 500 + other.1 })
+  batter = Batter(List.filled_by(cells_across * cells_across, cell => {
+    if wall.side_of(cell % cells_across, cell / cells_across) == 0 { 0 } else { 9000 }
+  }))
+
+  side = wall.side_of(cell_of(from.x), cell_of(from.y))
+  is_together = side != 0 and side == wall.side_of(cell_of(to.x), cell_of(to.y))
+  var empty = still_bake()
+  empty.cake = Cake(empty.cake.plan, batter, from)
+  empty.pearls = []
+  for thing in Thing.all {
+    var bake = copy empty
+    match thing {
+      :pearl => bake.pearls.push(position_of(to))
+      :bubble => bake.bubbles.push(Bubble { spot: to, age: 2.0 })
+      :fruit => bake.fruit.push(Fruit { kind: :raisin, spot: to, age: 3.0 })
+    }
+
+    bake.advance(1, :drift)
+    expect bake.history.size == (if is_together { 1 } else { 0 })
+  }
 }

@@ -42,6 +42,13 @@ spec fn is_walled_in(pool: Pool, batter: Batter) -> Bool {
   }
 }
 
+// Whether every walled-in pool that has the one spot has the other too.
+pub spec fn share_a_pool(batter: Batter, one: Spot, other: Spot) -> Bool {
+  every pool: Pool {
+    if is_walled_in(pool, batter) and is_in(pool, one) { is_in(pool, other) }
+  }
+}
+
 pub proof fn the_bean_never_gets_past_a_wall(earlier: Cake, later: Cake, pool: Pool) {
   require later.follows(earlier)
   require is_walled_in(pool, earlier.batter) and is_in(pool, earlier.bean)
