@@ -2,7 +2,7 @@
 import math { tau }
 import random { Rng }
 import ../rules/cake { Cake }
-import ../rules/fair_play { share_a_pool }
+import ../rules/fair_play { can_reach, share_a_pool }
 import ../rules/plan { place_of }
 import ../rules/spot { Spot }
 import ./bubbles { Bubble, maybe_bubble, rising_speed }
@@ -158,9 +158,7 @@ fn Bake.move_fruit(edit self, seconds: F64) {
 }
 
 fn Bake.gather_pearl(edit self) {
-  found = @pearls.find_where(
-    pearl => @touches(pearl, pearl_radius) and not @cake.batter.is_set(pearl.spot())
-  ) else return
+  found = @pearls.find_where(pearl => @touches(pearl, pearl_radius)) else return
   _ = @pearls.remove(found)
   @note(:gathered)
 }
@@ -191,4 +189,5 @@ fn Bake.touches(self, center: Vector, radius: F64) -> Bool {
   claim if result { share_a_pool(@cake.batter, @cake.bean, center.spot()) }
 
   @bean().distance_to(center) < bean_radius + radius
+    and can_reach(@cake.batter, @cake.bean, center.spot())
 }

@@ -1,6 +1,6 @@
 // What a player can count on, however long the game goes on. Every method of Cake and of Bake is
 // proved to leave a cake that `follows` the one before, and these say what that's worth.
-import ./batter { Batter, cell_of }
+import ./batter { Batter, Stride, cell_of, cell_size }
 import ./cake { Cake }
 import ./spot { Spot }
 
@@ -61,6 +61,29 @@ pub proof fn the_bean_never_gets_past_a_wall(earlier: Cake, later: Cake, pool: P
     an_open_way_stays_in(pool, earlier.batter, trail[move - 1], trail[move])
   }
 }
+
+// Whether something could slide from one spot to the other, without ever heading away from it.
+pub fn can_reach(batter: Batter, from: Spot, to: Spot) -> Bool {
+  claim if result { share_a_pool(batter, from, to) }
+
+  var spot = from
+  loop {
+    invariant share_a_pool(batter, from, spot)
+
+    if spot == to { return true }
+    next = batter.travel(spot, stride_toward(spot.x, to.x), stride_toward(spot.y, to.y))
+    if next == spot { return false }
+    prove every pool: Pool {
+      if is_walled_in(pool, batter) and is_in(pool, spot) { is_in(pool, next) }
+    } by {
+      an_open_way_stays_in(pool, batter, spot, next)
+    }
+
+    spot = next
+  }
+}
+
+fn stride_toward(from: Int, to: Int) -> Stride { (to - from).clamp(-cell_size, cell_size) }
 
 // This walks the way one unit at a time.
 proof fn an_open_way_stays_in(pool: Pool, batter: Batter, from: Spot, to: Spot) {
