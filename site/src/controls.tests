@@ -40,6 +40,16 @@ test "an interrupted touch stops steering, and a second finger doesn't take over
   expect text_of(tab, ".whereabouts strong") == "Moon"
 }
 
+test "a key that's pressed during a pause steers as soon as the baking goes on" {
+  set_time_limit(3m)
+  tab = start_baking("Plain Sponge")
+  tab.press("escape")
+  tab.key_down("left")
+  tab.press("escape")
+  expect becomes_true(20s, () => not is_swimming(tab))
+  expect text_of(tab, ".whereabouts strong") == "Bell"
+}
+
 test "Space takes the bean further than it can swim in the time" {
   set_time_limit(3m)
   is_wriggling = each(false, true)
