@@ -50,6 +50,71 @@ test "a key that's pressed during a pause steers as soon as the baking goes on" 
   expect text_of(tab, ".whereabouts strong") == "Bell"
 }
 
+type Hand = key | mouse | finger
+
+fn hold_left(tab: BrowserTab, hand: Hand) {
+  left = pixel_at(tab, Vector { x: -1.0 })
+  match hand {
+    :key => tab.key_down("left")
+    :mouse => hold_pointer(tab, Vector { x: -1.0 })
+    :finger => tab.finger_down(canvas, left.x, left.y)
+  }
+}
+
+type Timing = in_kitchen | before_pause | in_pause | after_another
+
+test "whatever is held down steers, whenever it was pressed" {
+  set_time_limit(3m)
+  (hand, timing) = (each(Hand.all), each(Timing.all))
+  tab = open_game()
+  if timing == :in_kitchen { hold_left(tab, hand) }
+  tab.press_in("Into the oven", "enter")
+  if timing == :before_pause { hold_left(tab, hand) }
+  tab.press("escape")
+  if timing == :in_pause { hold_left(tab, hand) }
+
+  // A press on the cake ends the pause by itself.
+  if tab.is_visible("Keep baking") { tab.press("escape") }
+  if timing == :after_another {
+    right = pixel_at(tab, Vector { x: 1.0 })
+    tab.finger_down(canvas, right.x, right.y, finger: 2)
+    hold_left(tab, hand)
+    tab.finger_up(finger: 2)
+  }
+
+  expect becomes_true(20s, () => not is_swimming(tab))
+  expect text_of(tab, ".whereabouts strong") == "Bell"
+}
+
+test "whatever is let go during a pause stops steering" {
+  set_time_limit(3m)
+  hand = each(Hand.all)
+  tab = start_baking("Plain Sponge")
+  hold_left(tab, hand)
+  tab.press("escape")
+  match hand {
+    :key => tab.key_up("left")
+    :mouse => tab.pointer_up()
+    :finger => tab.finger_up()
+  }
+
+  tab.press("escape")
+  wait(20s)
+  expect is_swimming(tab)
+}
+
+// The browser's menu swallows the release, as after Ctrl and a click on a Mac.
+test "a press that opens the browser's menu doesn't take the steering from the keys" {
+  set_time_limit(3m)
+  tab = open_game()
+  hold_pointer(tab, Vector { x: 1.0 })
+  tab.fire_event(canvas, "contextmenu")
+  tab.press_in("Into the oven", "enter")
+  tab.key_down("left")
+  expect becomes_true(20s, () => not is_swimming(tab))
+  expect text_of(tab, ".whereabouts strong") == "Bell"
+}
+
 test "Space takes the bean further than it can swim in the time" {
   set_time_limit(3m)
   is_wriggling = each(false, true)
