@@ -19,12 +19,15 @@ fn press_key(event: KeyEvent) {
     if game.scene == :paused { game.resume() } else { game.pause() }
   }
 
+  // A key that goes down in the kitchen or in a pause may still be held when the oven starts.
+  is_steering = controls.press_key(event.code)
+
   // These keys would scroll the page, even if the bean has just been baked in.
   if game.scene != :oven or game.bake.cake.batter.is_done() { return }
   if event.code == "Space" {
     if not event.repeat { game.wriggle() }
     event.prevent_default()
-  } else if controls.press_key(event.code) {
+  } else if is_steering {
     event.prevent_default()
   }
 }
@@ -33,6 +36,7 @@ fn press_key(event: KeyEvent) {
 task pause_when_away {
   loop {
     await Window.wait_for(["blur", "visibilitychange"])
+    controls.release_all()
     game.pause()
   }
 }

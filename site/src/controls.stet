@@ -6,7 +6,9 @@ import ./paint/shapes { picture_reach }
 data Hold { pointer_id: Int, point: Vector }
 
 var held_keys = Set<Text>()
-var hold: Hold? = none
+
+// In the order that they were pressed.
+var holds = List<Hold>()
 
 // Keys are known by their place on the keyboard, so WASD works in any layout.
 fn direction_of(code: Str) -> Vector? {
@@ -20,7 +22,7 @@ fn direction_of(code: Str) -> Vector? {
 }
 
 pub fn steering() -> Steering {
-  if @hold is some(hold) { return :to(hold.point) }
+  if @holds.first() is some(hold) { return :to(hold.point) }
   var direction = Vector {}
   for code in @held_keys { direction += direction_of(code) else Vector {} }
   :along(direction)
@@ -37,24 +39,21 @@ pub fn release_key(code: Str) { @held_keys.swap_remove(code) }
 
 // The first finger steers until it's lifted, which leaves a second one free to tap.
 pub fn press_pointer(event: PointerEvent) {
-  if @hold is none {
-    @hold = Hold { pointer_id: event.id, point: point_of(event) }
-  }
+  @holds.push(Hold { pointer_id: event.id, point: point_of(event) })
 }
 
 pub fn move_pointer(event: PointerEvent) {
-  if @hold?.pointer_id == event.id {
-    @hold = Hold { pointer_id: event.id, point: point_of(event) }
+  for edit hold in @holds {
+    if hold.pointer_id == event.id { hold.point = point_of(event) }
   }
 }
 
-pub fn release_pointer(event: PointerEvent) {
-  if @hold?.pointer_id == event.id { @hold = none }
-}
+pub fn release_pointer(event: PointerEvent) { @holds.retain(hold => hold.pointer_id != event.id) }
 
+// For when the page won't hear what's let go.
 pub fn release_all() {
   @held_keys = Set<Text>()
-  @hold = none
+  @holds.clear()
 }
 
 fn point_of(event: PointerEvent) -> Vector {

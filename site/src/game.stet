@@ -44,7 +44,6 @@ pub fn start() {
 }
 
 pub fn pause() {
-  controls.release_all()
   if @is_swimming { @scene = :paused }
 }
 

@@ -59,7 +59,7 @@ pub view Stage() {
       controls.press_pointer(event)
       if game.scene == :paused { game.resume() } else { game.wriggle() }
     }
-    on.contextmenu={if game.is_swimming { event.prevent_default() }}
+    on.contextmenu={if game.is_swimming { event.prevent_default() } else { controls.release_all() }}
     on.pointermove={controls.move_pointer(event)}
     on.pointerup={controls.release_pointer(event)}
     on.pointercancel={controls.release_pointer(event)}
