@@ -109,3 +109,10 @@ test "the glimpses and the cake are both in sight on a phone" {
   expect tab.count(css(".seen")) == 4 and not tab.overflows_horizontally(css("html"))
   expect cake.y >= 0.0 and cake.width > 360.0 and glimpses.y + glimpses.height <= 800.0
 }
+
+test "the cake is large enough to play on a small phone that's on its side" {
+  set_time_limit(3m)
+  tab = start_baking("Plain Sponge")
+  tab.resize(568, 320)
+  expect tab.bounding_box(canvas).width > 200.0
+}
