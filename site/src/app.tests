@@ -1,5 +1,7 @@
-import test_tabs { css, wait }
-import ./helpers { canvas, color_at, hold_pointer, open_game, shows_bean_at, start_baking, text_of }
+import test_tabs { BoundingBox, BrowserTab, css, wait }
+import ./helpers {
+  bake_one_served, canvas, color_at, hold_pointer, open_game, shows_bean_at, start_baking, text_of,
+}
 import ./oven/vector { Vector }
 
 with test_tabs
@@ -115,4 +117,54 @@ test "the cake is large enough to play on a small phone that's on its side" {
   tab = start_baking("Plain Sponge")
   tab.resize(568, 320)
   expect tab.bounding_box(canvas).width > 200.0
+}
+
+fn is_within(inner: BoundingBox, outer: BoundingBox) -> Bool {
+  outer.x <= inner.x
+    and inner.x + inner.width <= outer.x + outer.width
+    and outer.y <= inner.y
+    and inner.y + inner.height <= outer.y + outer.height
+}
+
+const window_sides = [320, 375, 460, 568, 667, 720, 790, 880, 1024, 1440]
+
+// Tries windows of every shape, and returns those in which the page doesn't fit.
+fn misfits(tab: BrowserTab, fits: fn(BoundingBox) -> Bool) -> List<Text> {
+  var found = List<Text>()
+  for width in window_sides {
+    for height in window_sides {
+      tab.resize(width, height)
+      if not fits(BoundingBox { x: 0.0, y: 0.0, width: F64(width), height: F64(height) }) {
+        found.push("{width}x{height}")
+      }
+    }
+  }
+
+  found
+}
+
+// The Kugelhopf has the longest line and the most glimpses.
+fn show_every_glimpse() -> BrowserTab {
+  tab = open_game()
+  _ = bake_one_served(tab, :kugelhopf, :counterclockwise)
+  wait(28s)
+  expect tab.count(css(".seen")) == 4
+  tab
+}
+
+test "in a window of any shape, the cake has room, and every glimpse is in sight beside it" {
+  set_time_limit(3m)
+  tab = show_every_glimpse()
+  bad_windows = misfits(tab, window => {
+    (cake, glimpses) = (tab.bounding_box(canvas), tab.bounding_box(css(".glimpses")))
+    has_room = is_within(cake, window) and cake.width >= 0.4 * min(window.width, window.height)
+    is_in_sight =
+      is_within(glimpses, window) and is_within(glimpses, tab.bounding_box(css(".panel")))
+
+    // A window that's smaller than any phone's has to be scrolled.
+    is_tiny = max(window.width, window.height) < 568.0
+    has_room and (is_in_sight or is_tiny) and not tab.overflows_horizontally(css("html"))
+  })
+
+  expect bad_windows == []
 }
