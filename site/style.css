@@ -11,7 +11,8 @@
   --rule: #e8d3ab;
   --gold: #e9a820;
   --pearl: radial-gradient(circle at 35% 35%, #fff 20%, #f79acb);
-  --panel-width: 25rem;
+  --panel-width: clamp(19rem, 50vw, 25rem);
+  --gutter: 1rem;
 }
 
 body { margin: 0; background: #1c0d08 }
@@ -22,10 +23,10 @@ body { margin: 0; background: #1c0d08 }
   grid-template-columns: auto var(--panel-width);
   place-content: center;
   align-items: center;
-  gap: 2rem;
+  gap: calc(2 * var(--gutter));
   box-sizing: border-box;
   min-height: 100dvh;
-  padding: 1rem 1.5rem;
+  padding: var(--gutter) calc(1.5 * var(--gutter));
   background:
     radial-gradient(ellipse at 35% 50%, transparent 30%, #120604e6 95%),
     repeating-linear-gradient(90deg, transparent 0 58px, #1a0a06b3 58px 63px, #ffb46b30 63px 65px),
@@ -42,7 +43,7 @@ body { margin: 0; background: #1c0d08 }
 
 .stage {
   position: relative;
-  width: min(100dvh - 2rem, 100vw - var(--panel-width) - 5rem);
+  width: min(100dvh - 2 * var(--gutter), 100vw - var(--panel-width) - 5 * var(--gutter));
 }
 
 .stage canvas {
@@ -125,6 +126,7 @@ body { margin: 0; background: #1c0d08 }
   border-radius: var(--radius);
   font-size: 0.85rem;
   font-weight: 600;
+  text-align: center;
 }
 
 .recipes button:hover { background: #fbeccb }
@@ -313,7 +315,7 @@ body { margin: 0; background: #1c0d08 }
 .choices button { flex: 1; min-height: 3rem }
 
 /* Where room is short, the panel closes up, so that every glimpse stays in sight of the cake. */
-@media (orientation: portrait) and (max-width: 700px), (max-height: 740px) {
+@media (orientation: portrait) and (max-height: 1100px), (max-width: 700px), (max-height: 740px) {
   .panel { gap: 0.45rem; padding: 0.9rem 1rem; outline-offset: -0.3rem }
   .panel h1 { font-size: 1.25rem }
   .at-kitchen .panel h1 { margin-bottom: 0.2rem; font-size: 1.7rem }
@@ -327,13 +329,17 @@ body { margin: 0; background: #1c0d08 }
   .answer strong { font-size: 1rem }
 }
 
-@media (orientation: landscape) {
-  .panel { box-sizing: border-box; max-height: calc(100dvh - 2rem); overflow-y: auto }
+@media (max-width: 860px), (max-height: 400px) {
+  :root { --gutter: 0.25rem }
+}
+
+@media (orientation: landscape) and (width >= 560px) {
+  .panel { box-sizing: border-box; max-height: calc(100dvh - 2 * var(--gutter)); overflow-y: auto }
   .panel > * { flex: none }
 }
 
-@media (orientation: portrait) {
-
+/* Where there's no room beside the cake, the panel goes under it. */
+@media (orientation: portrait), (width < 560px) {
   .game {
     grid-template-columns: minmax(0, 40rem);
     align-content: start;
@@ -341,7 +347,7 @@ body { margin: 0; background: #1c0d08 }
     padding: 0.4rem;
   }
 
-  .stage { width: min(100%, 50dvh); margin: auto }
+  .stage { width: min(100%, 50dvh, max(42dvh, 100dvh - 20rem)); margin: auto }
   .at-kitchen .stage { width: min(100%, 36dvh) }
 }
 
