@@ -168,3 +168,16 @@ test "in a window of any shape, the cake has room, and every glimpse is in sight
 
   expect bad_windows == []
 }
+
+test "on a phone, the pause's buttons leave the last glimpse to be read" {
+  set_time_limit(3m)
+  tab = show_every_glimpse()
+  tab.resize(390, 664)
+  tab.click("Pause")
+  expect not overlap(tab.bounding_box("Keep baking"), tab.bounding_box(css(".seen:last-child")))
+}
+
+fn overlap(one: BoundingBox, other: BoundingBox) -> Bool {
+  max(one.x, other.x) < min(one.x + one.width, other.x + other.width)
+    and max(one.y, other.y) < min(one.y + one.height, other.y + other.height)
+}
