@@ -181,3 +181,16 @@ fn overlap(one: BoundingBox, other: BoundingBox) -> Bool {
   max(one.x, other.x) < min(one.x + one.width, other.x + other.width)
     and max(one.y, other.y) < min(one.y + one.height, other.y + other.height)
 }
+
+test "in a window of any shape, a pause's buttons are in sight, and cover nothing" {
+  set_time_limit(3m)
+  tab = show_every_glimpse()
+  tab.click("Pause")
+  bad_windows = misfits(tab, window => {
+    buttons = tab.bounding_box(css(".choices"))
+    others = tab.bounding_boxes(css("canvas, .panel > :not(.choices)"))
+    is_within(buttons, window) and not others.any(other => overlap(buttons, other))
+  })
+
+  expect bad_windows == []
+}
