@@ -194,3 +194,12 @@ test "in a window of any shape, a pause's buttons are in sight, and cover nothin
 
   expect bad_windows == []
 }
+
+test "a second click where Pause was doesn't throw the cake away" {
+  set_time_limit(3m)
+  tab = start_baking("Plain Sponge")
+  pause = tab.bounding_box("Pause")
+  tab.click("Pause")
+  expect overlap(pause, tab.bounding_box("Keep baking"))
+  expect not overlap(pause, tab.bounding_box("Leave this cake"))
+}

@@ -8,6 +8,16 @@ import ./glimpses { Glimpses }
 import ./pictures { Face }
 
 pub view Oven() {
+  if game.scene == :paused { <PauseBar/> } else { <Heading/> }
+  <Timer/>
+  <Glimpses/>
+  <Whereabouts/>
+  if game.bake.cake.batter.is_done() {
+    <button class="primary big" autofocus on.click={game.serve()}>"Serve the cake"</button>
+  }
+}
+
+view Heading() {
   live favorite = game.bake.recipe.favorite
 
   <header class="favorite">
@@ -22,12 +32,6 @@ pub view Oven() {
       </button>
     }
   </header>
-  <Timer/>
-  <Glimpses/>
-  if game.scene == :paused { <PauseBar/> } else { <Whereabouts/> }
-  if game.bake.cake.batter.is_done() {
-    <button class="primary big" autofocus on.click={game.serve()}>"Serve the cake"</button>
-  }
 }
 
 view Timer() {
@@ -62,10 +66,10 @@ view Whereabouts() {
 }
 
 // This isn't a dialog, since it leaves the cake and the glimpses in view, so that the player can
-// stop and think.
+// stop and think. "Keep baking" is where Pause was, so a double click can't throw the cake away.
 view PauseBar() {
   <div class="choices" role="group" aria-label="Paused">
-    <button class="primary big" autofocus on.click={game.resume()}>"Keep baking"</button>
     <button on.click={game.choose(game.bake.recipe)}>"Leave this cake"</button>
+    <button class="primary big" autofocus on.click={game.resume()}>"Keep baking"</button>
   </div>
 }
