@@ -1,5 +1,5 @@
 import math { tau }
-import test_tabs { BrowserTab, becomes_true, css, wait }
+import test_tabs { BrowserTab, becomes_true, css, role, wait }
 import ../helpers {
   bake_one_served, color_at, emblems, hold_pointer, number_in, open_game, ordinals, sense_of,
   slice_from_notes, start_baking, text_of,
@@ -121,4 +121,22 @@ test "what's said at the oven door, and what's noted and drawn, is the cake's ow
 
   lefts = tab.bounding_boxes(css(".line > *")).map(box => box.x)
   expect lefts.size == plan.line.size and lefts == lefts.sorted()
+}
+
+test "the guests in line can be named with the keyboard alone" {
+  set_time_limit(3m)
+  tab = open_game()
+  plan = bake_one_served(tab, :brioche, :clockwise)
+  wait(11s)
+  tab.press("escape")
+  tab.press("tab")
+  wait(1s)
+  expect tab.texts(role(:tooltip)) == [plan.line.map(guest => Text(guest.title)).join(", ")]
+
+  // Only a mouse can read a title.
+  expect tab.count(css("[title]")) == 0
+
+  // The names are no obstacle to carrying on.
+  tab.press("escape")
+  expect not tab.is_visible("Keep baking") and tab.count(role(:tooltip)) == 0
 }
