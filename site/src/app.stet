@@ -1,4 +1,5 @@
 // The Bean in the Batter: a game in which a bean swims through a baking cake to one guest's slice.
+import widgets/tooltips { Tooltips }
 import ./controls
 import ./game
 import ./oven/bake { Bake }
@@ -66,5 +67,6 @@ view Page() {
         :serving(feast) => <DiningRoom feast={feast}/>
       }
     </section>
+    <Tooltips/>
   </main>
 }

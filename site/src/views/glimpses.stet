@@ -44,15 +44,20 @@ view Note(glimpse: Glimpse, index: Int) {
   <p>{tell(glimpse, index, @favorite).note}</p>
 }
 
+// The whole line has one tooltip, so that it's one stop for Tab while the oven runs.
 view Line(guests: [Guest]) {
-  <div class="line">
+  names = guests.map(guest => Text(guest.title)).join(", ")
+
+  <div
+    class="line"
+    role="group"
+    aria-label="The line"
+    tabindex="0"
+    data-tip={names}
+    data-tip-side="top"
+  >
     for place, guest in guests key place {
-      <span
-        role="img"
-        aria-label={guest.title}
-        title={guest.title}
-        class.chosen={guest == @favorite}
-      >
+      <span role="img" aria-label={guest.title} class.chosen={guest == @favorite}>
         <Face guest={guest}/>
       </span>
     }

@@ -136,7 +136,9 @@ test "the guests in line can be named with the keyboard alone" {
   // Only a mouse can read a title.
   expect tab.count(css("[title]")) == 0
 
-  // The names are no obstacle to carrying on.
-  tab.press("escape")
+  // The names cover no note, and are no obstacle to carrying on.
+  tip = tab.bounding_box(role(:tooltip))
+  expect tip.y + tip.height <= tab.bounding_box(css(".line")).y
+  tab.press("p")
   expect not tab.is_visible("Keep baking") and tab.count(role(:tooltip)) == 0
 }
