@@ -4,15 +4,19 @@ import ./controls
 import ./game
 import ./oven/bake { Bake }
 import ./rules/cake { Cake }
-import ./views/dining_room { DiningRoom }
+import ./views/dining_room { DiningRoom, Ending }
 import ./views/glimpses { Visitor }
 import ./views/kitchen { Kitchen }
-import ./views/oven { Oven }
+import ./views/oven { Oven, PauseBar }
 import ./views/soundtrack { Soundtrack }
 import ./views/stage { Stage }
 
 // A new cake could have its bean anywhere, so one is made only when the batter is poured.
 claim never uses Cake.new except [Bake.new]
+
+// A new bake has a new plan, so one is poured only from the views where the player asks for it.
+claim never uses Bake.new except [game.first_bake, game.choose]
+claim never uses game.choose except [Kitchen, PauseBar, Ending]
 
 fn press_key(event: KeyEvent) {
   if event.ctrl or event.meta or event.alt { return }

@@ -13,7 +13,7 @@ const hurry = 10
 pub type Scene = kitchen | oven | paused | serving(Feast)
 
 pub var scene = Scene.kitchen
-pub var bake = new_bake(:sponge)
+pub var bake = first_bake()
 pub var marbling = Marbling(@bake)
 
 var wants_help = false
@@ -29,6 +29,9 @@ pub live marked_slice = if @bake.cake.glimpses_seen() == @bake.cake.plan.glimpse
 }
 
 fn new_bake(recipe: Recipe) -> Bake { Bake(recipe, Random.below(1_000_000_000)) }
+
+// This has a name so that the claims in app.stet can tell it from a cake that's poured later.
+pub fn first_bake() -> Bake { new_bake(:sponge) }
 
 // Pours a fresh cake, and waits in the kitchen.
 pub fn choose(recipe: Recipe) {

@@ -58,7 +58,7 @@ view Plate(serving: Serving, is_open: Bool) {
   </li>
 }
 
-view Ending(is_won: Bool) {
+pub view Ending(is_won: Bool) {
   recipe = game.bake.recipe
   next = if is_won { recipe.next() } else { none }
 

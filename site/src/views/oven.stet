@@ -67,7 +67,7 @@ view Whereabouts() {
 
 // This isn't a dialog, since it leaves the cake and the glimpses in view, so that the player can
 // stop and think. "Keep baking" is where Pause was, so a double click can't throw the cake away.
-view PauseBar() {
+pub view PauseBar() {
   <div class="choices" role="group" aria-label="Paused">
     <button on.click={game.choose(game.bake.recipe)}>"Leave this cake"</button>
     <button class="primary big" autofocus on.click={game.resume()}>"Keep baking"</button>
