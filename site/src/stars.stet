@@ -24,6 +24,9 @@ pub fn stars_for(bake: Bake) -> List<Star> {
   claim result.has(:pearls) == (result.has(:crown) and bake.pearls.is_empty())
   claim result.has(:clean_cut) == (result.has(:crown) and not is_near_a_cut(bake.cake))
 
+  // The stars are counted for the saved score, so none may be there twice.
+  claim every star: Star { result.count(won => won == star) <= 1 }
+
   if bake.cake.bean_slice() != bake.favorite_slice() { return [] }
   Star.all.filter(star => match star {
     :crown => true

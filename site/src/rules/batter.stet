@@ -61,6 +61,9 @@ pub fn Batter.is_done(self) -> Bool {
     every spot: Spot { @is_set(spot) }
   }
 
+  // Nobody waits for a cake whose time is up.
+  claim if @now >= @done_at { result }
+
   @now == @done_at
 }
 
