@@ -22,7 +22,7 @@ pub fn Recipe.next(self) -> Recipe? { Recipe.all.get(Int(self) + 1) }
 // The first two cakes show the player how to work out the favorite's slice.
 pub fn Recipe.is_guided(self) -> Bool { self is :sponge | :brioche }
 
-// The family never serves a cake the same way twice.
+// The family decides afresh how to serve each cake.
 pub fn Recipe.random_plan(self, edit rng: Rng) -> Plan {
   claim result.cutting == @cutting and result.line.has(@favorite)
 
