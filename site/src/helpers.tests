@@ -30,18 +30,26 @@ pub fn poured_cake(tab: BrowserTab, recipe: Recipe) -> Bake {
   Bake(recipe, seed.to_int() else panic("the seed is {seed}"))
 }
 
-// Pours cakes until one will be served this way, puts that in the oven, and returns its plan. Its
-// turns differ, and don't add up to nothing or to half a circle, where either way looks the same.
-pub fn bake_one_served(tab: BrowserTab, recipe: Recipe, direction: Direction) -> Plan {
+// Pours cakes until one suits, puts that in the oven, and returns its plan.
+pub fn bake_one(tab: BrowserTab, recipe: Recipe, suits: fn(Bake) -> Bool) -> Plan {
   loop {
     tab.click("{recipe.title}, 0 stars")
-    plan = poured_cake(tab, recipe).cake.plan
-    is_lopsided = 2 * plan.turns.sum(turn => Int(turn)) % plan.cutting.count != 0
-    if plan.direction == direction and is_lopsided and Set.of(plan.turns).size == plan.turns.size {
+    bake = poured_cake(tab, recipe)
+    if suits(bake) {
       tab.click("Into the oven")
-      return plan
+      return bake.cake.plan
     }
   }
+}
+
+// The cake's turns differ, and don't add up to nothing or to half a circle, where either way looks
+// the same.
+pub fn bake_one_served(tab: BrowserTab, recipe: Recipe, direction: Direction) -> Plan {
+  bake_one(tab, recipe, bake => {
+    plan = bake.cake.plan
+    is_lopsided = 2 * plan.turns.sum(turn => Int(turn)) % plan.cutting.count != 0
+    plan.direction == direction and is_lopsided and Set.of(plan.turns).size == plan.turns.size
+  })
 }
 
 // Enlarges the picture until its fine lines can be read, which makes each frame slow.

@@ -1,0 +1,77 @@
+// Watches the knife and the slices on the canvas.
+import test_tabs { BrowserTab, TestColor, wait }
+import ../helpers { bake_one, bearing, colors_at, hurry_through, open_game }
+import ../oven/recipes { Recipe }
+import ../rules/plan { Direction, Turn }
+
+with test_tabs
+
+const platter = TestColor { r: 207, g: 223, b: 234, a: 255 }
+const steel = TestColor { r: 213, g: 221, b: 227, a: 255 }
+
+// At the table, the cake is this much of its size in the oven.
+const shrunk = 0.56
+
+// Returns once the cake has been set down and turned, just before the knife comes.
+fn serve_one(recipe: Recipe, turn: Turn, direction: Direction) -> BrowserTab {
+  tab = open_game()
+  _ = bake_one(
+    tab,
+    recipe,
+    bake => bake.cake.plan.turns == [turn] and bake.cake.plan.direction == direction,
+  )
+
+  hurry_through(tab)
+  tab.click("Serve the cake")
+  tab.set_frame_rate(20)
+  wait(2700ms)
+  tab
+}
+
+// The blade's straight edge lies along the cut, and the rest of it is clockwise of that.
+fn is_knife_along(tab: BrowserTab, cut: Vector) -> Bool {
+  aside = Vector { x: -cut.y, y: cut.x } * 0.07
+  colors_at(tab, [0.5, 0.85].map(along => (cut * along + aside) * shrunk)) == [steel, steel]
+}
+
+// Lists each stroke of the knife and each slice that leaves, until the ending. `on_table` names the
+// slices clockwise from the top.
+fn watch_serving(tab: BrowserTab, on_table: [Str]) -> List<Text> {
+  count = on_table.size
+  var events = List<Text>(), was_cutting = List.filled(count, false)
+  while tab.is_visible("Skip to the end") {
+    wait(50ms)
+    tips = colors_at(tab, List.filled_by(count, index => bearing(F64(index), count) * 0.04))
+    for index, name in on_table {
+      if tips[index] == platter and not events.has("{name} goes") { events.push("{name} goes") }
+      is_cutting = is_knife_along(tab, bearing(F64(index) + 0.5, count))
+      if is_cutting and not was_cutting[index] {
+        events.push("cut {name}|{on_table[(index + 1) % count]}")
+      }
+
+      was_cutting[index] = is_cutting
+    }
+  }
+
+  events
+}
+
+test "served clockwise, the first slice is cut on both sides, and the last needs no cut" {
+  set_time_limit(3m)
+  tab = serve_one(:sponge, 1, :clockwise)
+  events = watch_serving(tab, ["Bell", "Star", "Moon", "Heart"])
+  expect events[..2].sorted() == ["cut Bell|Star", "cut Heart|Bell"]
+  expect events[2..]
+    == ["Bell goes", "cut Star|Moon", "Star goes", "cut Moon|Heart", "Moon goes", "Heart goes"]
+}
+
+test "served counterclockwise, the knife works its way round to the left" {
+  set_time_limit(3m)
+  tab = serve_one(:brioche, -2, :counterclockwise)
+  events = watch_serving(tab, ["Heart", "Bell", "Tree", "Star", "Moon"])
+  expect events[..2].sorted() == ["cut Heart|Bell", "cut Moon|Heart"]
+  expect events[2..] == [
+    "Heart goes", "cut Star|Moon", "Moon goes", "cut Tree|Star", "Star goes", "cut Bell|Tree",
+    "Tree goes", "Bell goes",
+  ]
+}
