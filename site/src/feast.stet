@@ -6,15 +6,21 @@ import ./rules/plan { Turn }
 
 const arrival_seconds = 1.2
 const turn_seconds = 1.8
-const slice_seconds = 1.7
 const crowning_seconds = 2.0
 
+// Each of a slice's cuts takes a beat. Then it slides toward its guest, and has its top taken off.
+const beat_seconds = 0.425
+const slide_beats = 1
+const opening_beats = 2
+
 // There's no suspense once the bean has been found.
-const afterthought_seconds = 0.7
+const afterthought_beat_seconds = 0.175
 
 pub type Feast {
   pub readonly servings: List<Serving>,
   pub readonly turns: List<Turn>,
+  // For each serving, the cuts that free its slice.
+  pub readonly cuts: List<List<Int>>,
   pub readonly lucky_place: Int,
   pub readonly seconds: F64 = 0.0,
 }
@@ -31,7 +37,14 @@ pub fn Feast.of(cake: Cake) -> Feast? {
     cake.serve() == feast.servings and feast.turns == cake.plan.turns and feast.seconds == 0.0
   }
 
-  Feast { servings: try cake.serve(), turns: cake.plan.turns, lucky_place: cake.lucky_place() }
+  claim if result is some(feast) {
+    feast.cuts.size == feast.servings.size
+      and every place, cuts in feast.cuts { cuts == cake.plan.cuts_for(place) }
+  }
+
+  servings = try cake.serve()
+  cuts = List.filled_by(servings.size, place => cake.plan.cuts_for(place))
+  Feast { servings, turns: cake.plan.turns, cuts, lucky_place: cake.lucky_place() }
 }
 
 pub fn Feast.advance(edit self, seconds: F64) { @seconds += seconds }
@@ -62,8 +75,12 @@ pub fn Feast.turned(self) -> F64 {
   turned
 }
 
+fn Feast.seconds_for(self, place: Int, beats: Int) -> F64 {
+  F64(beats) * (if place <= @lucky_place { beat_seconds } else { afterthought_beat_seconds })
+}
+
 fn Feast.length_of(self, place: Int) -> F64 {
-  if place <= @lucky_place { slice_seconds } else { afterthought_seconds }
+  @seconds_for(place, @cuts[place].size + slide_beats + opening_beats)
 }
 
 fn Feast.start_of(self, place: Int) -> F64 {
@@ -76,8 +93,25 @@ pub fn Feast.slice_progress(self, place: Int) -> F64 {
   @part_of(@start_of(place), @length_of(place))
 }
 
+fn Feast.part_of_serving(self, place: Int, first_beat: Int, beats: Int) -> F64 {
+  @part_of(@start_of(place) + @seconds_for(place, first_beat), @seconds_for(place, beats))
+}
+
+// The index is the cut's among those for this place.
+pub fn Feast.cut_progress(self, place: Int, index: Int) -> F64 { @part_of_serving(place, index, 1) }
+
+pub fn Feast.slide_progress(self, place: Int) -> F64 {
+  @part_of_serving(place, @cuts[place].size, slide_beats)
+}
+
+pub fn Feast.opening_progress(self, place: Int) -> F64 {
+  @part_of_serving(place, @cuts[place].size + slide_beats, opening_beats)
+}
+
 // It's negative until the bean is found.
-pub fn Feast.seconds_since_found(self) -> F64 { @seconds - @start_of(@lucky_place) - slice_seconds }
+pub fn Feast.seconds_since_found(self) -> F64 {
+  @seconds - @start_of(@lucky_place) - @length_of(@lucky_place)
+}
 
 pub fn Feast.is_bean_found(self) -> Bool { @opened_count() > @lucky_place }
 

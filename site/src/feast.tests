@@ -42,6 +42,26 @@ test "the cake is seen to make each of its turns, one after the other, the way t
   for index, turn in feast.turns { expect turns_seen[index].is_near(F64(turn), 0.001) }
 }
 
+test "no slice moves until the knife has been all the way along both of its sides" {
+  var feast = feast_after(each(Recipe.all), each(1..=4))
+  while not feast.is_over() {
+    feast.advance(0.03)
+    var made = List<Int>(), under_way = 0
+    for place, cuts in feast.cuts {
+      for index, cut in cuts {
+        progress = feast.cut_progress(place, index)
+        if progress > 0.999 { made.push(cut) } else if progress > 0.0 { under_way += 1 }
+      }
+    }
+
+    expect under_way <= 1
+    for place, serving in feast.servings {
+      if feast.slide_progress(place) == 0.0 { continue }
+      expect made.has(serving.slice) and made.has((serving.slice + 1) % feast.servings.size)
+    }
+  }
+}
+
 test "skipping opens every slice" {
   var feast = feast_after(each(Recipe.all), 3)
   feast.skip()

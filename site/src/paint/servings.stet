@@ -12,56 +12,46 @@ import ./shapes { Pen, at, circle, disc, fill, show_sheet, stroke, within }
 import ./tin { hollow }
 import ./wedges { cut_direction, paint_emblem, slice_angle, wedge }
 
-// A slice is cut, and then slides toward its guest, and then has its top taken off.
-const cut_ends = 0.25
-const slide_ends = 0.5
-
 const slide_distance = 0.36
 
-fn slid(progress: F64) -> F64 { ease((progress - cut_ends) / (slide_ends - cut_ends)) }
-
 // How far out from the tip the slice has been opened.
-fn opened(progress: F64) -> F64 {
-  1.05 * max(0.0, (progress - slide_ends) / (1.0 - slide_ends))
-}
+fn opened(feast: Feast, place: Int) -> F64 { 1.05 * feast.opening_progress(place) }
 
-fn offset(cutting: Cutting, slice: Int, progress: F64) -> Vector {
-  toward(slice_angle(cutting, slice)) * (slide_distance * slid(progress))
+fn offset(cutting: Cutting, feast: Feast, place: Int) -> Vector {
+  slid = ease(feast.slide_progress(place))
+  toward(slice_angle(cutting, feast.servings[place].slice)) * (slide_distance * slid)
 }
 
 // The pen has been turned with the cake, so everything here is measured as it was in the oven.
 pub fn paint_servings(pen: Pen, bake: Bake, feast: Feast, sheets: Sheets) {
   cutting = bake.recipe.cutting
-  for place, serving in feast.servings {
-    progress = feast.slice_progress(place)
-    at(pen, offset(cutting, serving.slice, progress), () => {
-      paint_slice(pen, bake, serving.slice, progress, sheets)
-    })
+  for place in 0..feast.servings.size {
+    at(pen, offset(cutting, feast, place), () => paint_slice(pen, bake, feast, place, sheets))
   }
 
   for place, serving in feast.servings {
-    progress = feast.slice_progress(place)
-    at(pen, offset(cutting, serving.slice, progress), () => {
-      if serving.has_bean { paint_find(pen, bake, feast, opened(progress)) }
-      if 0.0 < progress < 1.0 { paint_knife_work(pen, bake, serving.slice, progress) }
+    at(pen, offset(cutting, feast, place), () => {
+      if serving.has_bean { paint_find(pen, bake, feast, opened(feast, place)) }
+      paint_knife_work(pen, cutting, feast, place)
     })
   }
 }
 
-fn paint_slice(pen: Pen, bake: Bake, slice: Int, progress: F64, sheets: Sheets) {
+fn paint_slice(pen: Pen, bake: Bake, feast: Feast, place: Int, sheets: Sheets) {
+  (slice, opened_to) = (feast.servings[place].slice, opened(feast, place))
   (piece, outline) = (wedge(bake.recipe.cutting, slice, 1.05), hollow(bake.recipe.tin))
   within(pen, piece, () => {
     within(pen, outline, () => {
       show_sheet(pen, sheets.baked)
-      if progress > slide_ends {
-        within(pen, circle(Vector {}, opened(progress)), () => show_sheet(pen, sheets.crumb))
+      if opened_to > 0.0 {
+        within(pen, circle(Vector {}, opened_to), () => show_sheet(pen, sheets.crumb))
       }
 
       for baked_in in bake.fruit {
         if bake.recipe.cutting.holds(slice, baked_in.spot) { paint_fruit(pen, baked_in) }
       }
 
-      stroke(pen, piece, if progress > cut_ends { "#a2601f" } else { "#7a3a1266" }, 0.02)
+      stroke(pen, piece, if feast.slide_progress(place) > 0.0 { "#a2601f" } else { "#7a3a1266" }, 0.02)
     })
 
     stroke(pen, outline, "#7a3a12", 0.02)
@@ -85,16 +75,19 @@ fn paint_find(pen: Pen, bake: Bake, feast: Feast, opened_to: F64) {
   })
 }
 
-fn paint_knife_work(pen: Pen, bake: Bake, slice: Int, progress: F64) {
-  cutting = bake.recipe.cutting
-  if progress < cut_ends {
-    far_side = if bake.cake.plan.direction == :clockwise { slice + 1 } else { slice }
-    along = cut_direction(cutting, far_side)
-    pull = 0.3 * (1.0 - (pi * progress / cut_ends).sin())
-    at(pen, along * pull, angle: along.angle(), () => paint_knife(pen))
-  } else if progress > slide_ends {
-    angle = slice_angle(cutting, slice)
-    tip = toward(angle) * opened(progress) - toward(angle + pi / 2.0) * 0.45
+fn paint_knife_work(pen: Pen, cutting: Cutting, feast: Feast, place: Int) {
+  for index, cut in feast.cuts[place] {
+    progress = feast.cut_progress(place, index)
+    if 0.0 < progress < 1.0 {
+      along = cut_direction(cutting, cut)
+      pull = 0.3 * (1.0 - (pi * progress).sin())
+      at(pen, along * pull, angle: along.angle(), () => paint_knife(pen))
+    }
+  }
+
+  if 0.0 < feast.opening_progress(place) < 1.0 {
+    angle = slice_angle(cutting, feast.servings[place].slice)
+    tip = toward(angle) * opened(feast, place) - toward(angle + pi / 2.0) * 0.45
     at(pen, tip, angle: angle + pi / 2.0, () => paint_knife(pen))
   }
 }

@@ -59,6 +59,32 @@ pub fn Plan.place_for(self, slice: Int) -> Int {
   ((slice + @total_turn()) * @direction.step).floor_mod(@cutting.count)
 }
 
+// The cuts that are made, in order, just before the slice for this place in the line is handed out.
+// A cut has the number of the slice that's clockwise of it.
+pub fn Plan.cuts_for(self, place: Int) -> List<Int> {
+  require 0 <= place < @cutting.count
+  claim every cut in result { is_side_of(@cutting, @slice_for(place), cut) }
+
+  slice = @slice_for(place)
+  [if @direction == :clockwise { @cutting.after(slice) } else { slice }]
+}
+
+spec fn is_side_of(cutting: Cutting, slice: Int, cut: Int) -> Bool {
+  cut == slice or cut == (slice + 1) % cutting.count
+}
+
+pub proof fn no_slice_leaves_with_a_side_uncut(plan: Plan, place: Int, side: Int) {
+  require 0 <= place < plan.cutting.count and is_side_of(plan.cutting, plan.slice_for(place), side)
+  claim any so_far in 0..=place { plan.cuts_for(so_far).has(side) }
+}
+
+pub proof fn no_cut_is_made_twice(plan: Plan, one: Int, other: Int) {
+  require 0 <= one <= other < plan.cutting.count
+  claim every i, cut in plan.cuts_for(one) {
+    every j, again in plan.cuts_for(other) { cut != again or (one == other and i == j) }
+  }
+}
+
 pub proof fn the_first_slice_is_the_one_turned_to_the_top(plan: Plan) {
   claim (plan.slice_for(0) + plan.turns.sum(turn => Int(turn))).floor_mod(plan.cutting.count) == 0
 }

@@ -42,7 +42,7 @@ fn past_cut(cutting: Cutting, slice: Int, spot: Spot) -> Int {
   x * spot.y - y * spot.x
 }
 
-fn Cutting.after(self, slice: Int) -> Int {
+pub fn Cutting.after(self, slice: Int) -> Int {
   if slice == @count - 1 { 0 } else { slice + 1 }
 }
 
