@@ -31,9 +31,10 @@ fn emblems_due(plan: Plan) -> List<Text> {
 }
 
 // A slice that slides to its guest uncovers the platter. The next may already be on its way.
-fn watch_slices_go(tab: BrowserTab, seats: [Vector]) {
+fn watch_slices_go(tab: BrowserTab, seats: [Vector], lucky_place: Int) {
   for place in 0..seats.size {
     expect becomes_true(8s, () => tab.count(css(".find")) == place + 1)
+    if place == lucky_place { wait(1s) }  // The crown flies over the platter.
     for other, color in colors_at(tab, seats.map(seat => seat * 0.17)) {
       if other == place { expect color == platter }
       if other > place + 1 { expect color != platter }
@@ -65,7 +66,7 @@ test "on every cake, each guest is handed the slice that the plan gives them, in
   tab.pointer_up()
   lucky_place = due.find(text_of(tab, ".whereabouts strong")) else panic("the bean has no slice")
   tab.click("Serve the cake")
-  watch_slices_go(tab, seats)
+  watch_slices_go(tab, seats, lucky_place)
 
   expect tab.texts(css(".guest")) == plan.line.map(guest => Text(guest.title))
   expect tab.texts(css(".slice")) == due

@@ -51,7 +51,12 @@ fn paint_slice(pen: Pen, bake: Bake, feast: Feast, place: Int, sheets: Sheets) {
         if bake.recipe.cutting.holds(slice, baked_in.spot) { paint_fruit(pen, baked_in) }
       }
 
-      stroke(pen, piece, if feast.slide_progress(place) > 0.0 { "#a2601f" } else { "#7a3a1266" }, 0.02)
+      stroke(
+        pen,
+        piece,
+        if feast.slide_progress(place) > 0.0 { "#a2601f" } else { "#7a3a1266" },
+        0.02,
+      )
     })
 
     stroke(pen, outline, "#7a3a12", 0.02)

@@ -66,7 +66,13 @@ pub fn Plan.cuts_for(self, place: Int) -> List<Int> {
   claim every cut in result { is_side_of(@cutting, @slice_for(place), cut) }
 
   slice = @slice_for(place)
-  [if @direction == :clockwise { @cutting.after(slice) } else { slice }]
+  (near, far) = match @direction {
+    :clockwise => (slice, @cutting.after(slice))
+    :counterclockwise => (@cutting.after(slice), slice)
+  }
+
+  // A later slice's near side was cut for the one before it, and the last's far side for the first.
+  if place == 0 { [near, far] } else if place < @cutting.count - 1 { [far] } else { [] }
 }
 
 spec fn is_side_of(cutting: Cutting, slice: Int, cut: Int) -> Bool {
@@ -76,6 +82,11 @@ spec fn is_side_of(cutting: Cutting, slice: Int, cut: Int) -> Bool {
 pub proof fn no_slice_leaves_with_a_side_uncut(plan: Plan, place: Int, side: Int) {
   require 0 <= place < plan.cutting.count and is_side_of(plan.cutting, plan.slice_for(place), side)
   claim any so_far in 0..=place { plan.cuts_for(so_far).has(side) }
+
+  // It was cut for this slice, for the one before it, or for the first.
+  prove plan.cuts_for(place).has(side)
+    or plan.cuts_for(max(place - 1, 0)).has(side)
+    or plan.cuts_for(0).has(side)
 }
 
 pub proof fn no_cut_is_made_twice(plan: Plan, one: Int, other: Int) {
