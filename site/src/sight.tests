@@ -1,5 +1,5 @@
 // Reads the pictures as a player would, without the game's drawing code.
-import test_tabs { BrowserTab, css }
+import test_tabs { BrowserTab, TestColor, css }
 import ./helpers { color_at, colors_at, emblems, is_green }
 import ./oven/vector { Vector, toward }
 
@@ -83,4 +83,60 @@ pub fn face_in(tab: BrowserTab, selector: Str) -> Text {
 pub fn face_at(tab: BrowserTab, center: Vector, radius: F64) -> Text {
   shirt = color_at(tab, center + Vector { y: 0.85 * radius })
   wearer("#{shirt.r.hex(2)}{shirt.g.hex(2)}{shirt.b.hex(2)}")
+}
+
+// Whether the face in this circle is "delighted", "hopeful" or "wistful", going by its mouth.
+pub fn expression_at(tab: BrowserTab, center: Vector, radius: F64) -> Str {
+  // The bottom of a laugh, the corner of a smile, and the middle of a mouth that's shut.
+  points = [Vector { y: 20.0 }, Vector { x: 5.7, y: 15.1 }, Vector { y: 17.0 }]
+  colors = colors_at(tab, points.map(point => center + point * (radius / 48.0)))
+  match colors.map(color => color.g < 80) {
+    [true, true, true] => "delighted"
+    [false, true, true] => "hopeful"
+    [false, false, true] => "wistful"
+    else => "nothing"
+  }
+}
+
+// The digits from 1 to 8, each stretched to fill its box, since fonts differ.
+const digit_sketches = """
+  .##..  .###.  .###.  ..##.  #####  .###.  #####  .###.
+  #.#..  ##.##  #..##  ..##.  ##...  ##.##  ...##  ##.##
+  ..#..  ...##  ...##  .#.#.  ####.  #....  ...#.  ##.##
+  ..#..  ..##.  ..##.  .#.#.  ##.##  #####  ..#..  .###.
+  ..#..  .##..  ...##  #..#.  ...##  #...#  ..#..  #...#
+  ..#..  ##...  ##.##  #####  ##.##  ##.##  .##..  #...#
+  #####  #####  .###.  ...#.  ####.  .###.  .##..  .###.
+  """
+
+fn is_pale(color: TestColor) -> Bool { color.g > 140 }
+
+// The pale digit on the dark disc at a seat's lower right, or 0 if there's none.
+pub fn seat_number(tab: BrowserTab, seat: Vector) -> Int {
+  dots = List.filled_by(13 * 17, dot => {
+    seat + Vector { x: 0.105, y: 0.095 } + Vector { x: F64(dot % 13 - 6), y: F64(dot / 13 - 8) } * 0.0032
+  })
+
+  var xs = List<F64>(), ys = List<F64>()
+  for index, color in colors_at(tab, dots) {
+    if not is_pale(color) { continue }
+    xs.push(dots[index].x)
+    ys.push(dots[index].y)
+  }
+
+  ([left, .., right], [top, .., bottom]) = (xs.sorted(), ys.sorted()) else return 0
+  colors = colors_at(tab, List.filled_by(35, dot => Vector {
+    x: left + (right - left) * (F64(dot % 5) + 0.4) / 4.8,
+    y: top + (bottom - top) * (F64(dot / 5) + 0.4) / 6.8,
+  }))
+
+  rows = digit_sketches.lines()
+  misses = List.filled_by(8, index => {
+    sketch = rows.map(row => Text(row[7 * index..7 * index + 5])).join("")
+    List.filled_by(35, dot => dot).count(dot => (sketch[dot] == '#') != is_pale(colors[dot]))
+  })
+
+  fewest = misses.min() else panic("there are sketches")
+  if fewest > 8 or misses.count(count => count == fewest) > 1 { return 0 }
+  1 + (misses.find(fewest) else panic("one has the fewest"))
 }

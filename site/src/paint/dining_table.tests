@@ -6,7 +6,7 @@ import ../helpers {
 import ../oven/recipes { Recipe }
 import ../oven/vector { Vector }
 import ../rules/plan { Direction, Plan }
-import ../sight { face_at, find_bean, read_badge }
+import ../sight { expression_at, face_at, find_bean, read_badge, seat_number }
 
 with test_tabs
 
@@ -79,6 +79,10 @@ test "on every cake, each guest is handed the slice that the plan gives them, in
   expect seats.min_by(seat => seat.distance_to(bean)) == seats[lucky_place]
   for place, seat in seats {
     expect face_at(tab, seat * 1.02, 0.135) == plan.line[place].title
+    expect seat_number(tab, seat * 1.02) == place + 1
+    is_let_down = plan.line[place] == recipe.favorite and place != lucky_place
+    expect expression_at(tab, seat * 1.02, 0.135)
+      == (if is_let_down { "wistful" } else { "delighted" })
     crown = color_at(tab, seat * 1.02 + Vector { x: -0.02, y: -0.125 })
     expect (crown == gold) == (place == lucky_place)
 

@@ -1,8 +1,9 @@
 // Watches the knife and the slices on the canvas.
 import test_tabs { BrowserTab, TestColor, wait }
-import ../helpers { bake_one, bearing, colors_at, hurry_through, open_game }
+import ../helpers { bake_one, bearing, colors_at, hurry_through, look_closely, open_game }
 import ../oven/recipes { Recipe }
 import ../rules/plan { Direction, Turn }
+import ../sight { read_badge, seat_number }
 
 with test_tabs
 
@@ -53,6 +54,7 @@ fn watch_serving(tab: BrowserTab, on_table: [Str]) -> List<Text> {
     }
   }
 
+  tab.set_frame_rate(4)
   events
 }
 
@@ -65,7 +67,7 @@ test "served clockwise, the first slice is cut on both sides, and the last needs
     == ["Bell goes", "cut Star|Moon", "Star goes", "cut Moon|Heart", "Moon goes", "Heart goes"]
 }
 
-test "served counterclockwise, the knife works its way round to the left" {
+test "served counterclockwise, the knife and the seats' numbers go round to the left" {
   set_time_limit(3m)
   tab = serve_one(:brioche, -2, :counterclockwise)
   events = watch_serving(tab, ["Heart", "Bell", "Tree", "Star", "Moon"])
@@ -74,4 +76,11 @@ test "served counterclockwise, the knife works its way round to the left" {
     "Heart goes", "cut Star|Moon", "Moon goes", "cut Tree|Star", "Star goes", "cut Bell|Tree",
     "Tree goes", "Bell goes",
   ]
+
+  wait(4s)  // Any confetti has to clear.
+  look_closely(tab)
+  seats = List.filled_by(5, place => bearing(-F64(place), 5))
+  expect seats.map(seat => seat_number(tab, seat * 1.02)) == [1, 2, 3, 4, 5]
+  expect seats.map(seat => read_badge(tab, seat * (shrunk * 1.36), 0.052, tilt: seat.angle()))
+    == ["Heart", "Moon", "Star", "Tree", "Bell"]
 }

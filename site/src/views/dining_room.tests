@@ -1,10 +1,11 @@
 import math { tau }
 import test_tabs { BrowserTab, TestColor, becomes_true, css, wait }
 import ../helpers {
-  color_at, emblems, hold_pointer, open_game, settle_in, shows_bean_at, slice_from_notes,
-  start_baking, text_of,
+  color_at, emblems, hold_pointer, look_closely, open_game, settle_in, shows_bean_at,
+  slice_from_notes, start_baking, text_of,
 }
 import ../oven/vector { Vector, toward }
+import ../sight { expression_at }
 
 with test_tabs
 
@@ -25,6 +26,15 @@ fn expect_crown_at(tab: BrowserTab, place: Int, step: Int) {
     along = List.filled_by(12, probe => direction * (0.24 + 0.03 * F64(probe)))
     expect along.any(point => shows_bean_at(tab, point)) == (other == place)
   }
+}
+
+// How the four guests look, in the order of the line.
+fn expressions(tab: BrowserTab, step: Int) -> List<Str> {
+  look_closely(tab)
+  List.filled_by(
+    4,
+    place => expression_at(tab, toward(tau * F64(place * step) / 4.0) * 1.02, 0.135),
+  )
 }
 
 test "a bean that follows the glimpses crowns its favorite, and all are served as was shown" {
@@ -54,6 +64,7 @@ test "a bean that follows the glimpses crowns its favorite, and all are served a
 
   wait(4s)  // The confetti has to clear.
   expect_crown_at(tab, place, step)
+  expect expressions(tab, step) == ["delighted", "delighted", "delighted", "delighted"]
 
   // The bean trod water, so it left some pearls behind.
   expect tab.texts(css(".stars .won:has(svg)"))
@@ -90,6 +101,8 @@ test "a bean in the wrong slice crowns someone else, and the page says why" {
   expect not tab.is_visible("Next cake")
   wait(500ms)
   expect_crown_at(tab, lucky_place, -1)
+  expect expressions(tab, -1)
+    == line.map(name => if name == "Pip" { "wistful" } else { "delighted" })
 
   tab.click("Bake it again")
   expect text_of(tab, "[role=timer]") == "60 s" and tab.count(css(".seen")) == 0
