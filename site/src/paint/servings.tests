@@ -1,9 +1,13 @@
 // Watches the knife and the slices on the canvas.
-import test_tabs { BrowserTab, TestColor, wait }
-import ../helpers { bake_one, bearing, colors_at, hurry_through, look_closely, open_game }
+import test_tabs { BrowserTab, TestColor, becomes_true, wait }
+import ../helpers {
+  bake_one, bearing, colors_at, hold_pointer, hurry_through, is_green, look_closely, open_game,
+  text_of,
+}
+import ../oven/bake { Bake }
 import ../oven/recipes { Recipe }
 import ../rules/plan { Direction, Turn }
-import ../sight { read_badge, seat_number }
+import ../sight { face_at, find_bean, read_badge, seat_number }
 
 with test_tabs
 
@@ -83,4 +87,62 @@ test "served counterclockwise, the knife and the seats' numbers go round to the 
   expect seats.map(seat => seat_number(tab, seat * 1.02)) == [1, 2, 3, 4, 5]
   expect seats.map(seat => read_badge(tab, seat * (shrunk * 1.36), 0.052, tilt: seat.angle()))
     == ["Heart", "Moon", "Star", "Tree", "Bell"]
+}
+
+// Whether a bean that's steered for a point all through this bake stops there.
+fn stops_at(poured: Bake, point: Vector) -> Bool {
+  var bake = copy poured
+  while not bake.cake.is_bean_set() { bake.advance(250, :to(point)) }
+  bake.bean().distance_to(point) < 0.01
+}
+
+// Points on the platter along both sides of an eighth of the cake that has slid to this seat.
+fn beside_slice(position: F64) -> List<Vector> {
+  var points = List<Vector>()
+  for side in [-0.5, 0.5] {
+    outward = bearing(position + 5.0 * side, 8) * 0.03
+    for step in 0..15 {
+      edge = bearing(position, 8) * 0.36 + bearing(position + side, 8) * (0.05 * F64(step))
+      points.push((edge + outward) * shrunk)
+    }
+  }
+
+  points
+}
+
+test "a bean at the very tip is uncovered there, and then lies on its own slice alone" {
+  set_time_limit(3m)
+  tab = open_game()
+  stop = bearing(7.0, 8) * 0.05
+  plan = bake_one(tab, :pandoro, bake => stops_at(bake, stop))
+  hold_pointer(tab, stop)
+  expect becomes_true(56s, () => tab.is_visible("Serve the cake"))
+  tab.pointer_up()
+  expect text_of(tab, ".whereabouts") == "You’re baked into the Clover slice, close to a cut."
+  tab.click("Serve the cake")
+
+  // The Clover was the eighth slice from the top, before the cake was turned.
+  position = (7 + plan.turns.sum(turn => Int(turn))).floor_mod(8)
+  seat = bearing(F64(position), 8)
+  tip = seat * ((0.36 + 0.05) * shrunk)
+  round_tip = List.filled_by(8, probe => tip + bearing(F64(probe), 8) * 0.015)
+  while not colors_at(tab, round_tip).any(is_green) and tab.is_visible("Who has the bean?") {
+    wait(250ms)
+  }
+
+  expect text_of(tab, "h1") == "Who has the bean?"
+  expect find_bean(tab, tip, 0.08, 0.01).distance_to(tip) < 0.02
+
+  expect becomes_true(9s, () => tab.is_visible("Bake it again"))
+  wait(4s)  // Any confetti has to clear.
+  look_closely(tab)
+  winner = face_at(tab, seat * 1.02, 0.135)
+  expect text_of(tab, "h1") == "{winner} wears the crown!"
+    and text_of(tab, ".lucky .slice") == "Clover"
+  expect read_badge(tab, seat * (shrunk * 1.36), 0.052, tilt: seat.angle()) == "Clover"
+  expect find_bean(tab, Vector {}, 0.75, 0.06).with_length(1.0).distance_to(seat) < 0.1
+  expect not colors_at(tab, beside_slice(F64(position))).any(is_green)
+  for other in 1..8 {
+    expect colors_at(tab, beside_slice(F64(position + other))).all(color => color == platter)
+  }
 }
