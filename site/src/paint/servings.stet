@@ -8,11 +8,12 @@ import ../rules/slices { Cutting }
 import ./bean { bean_scale, paint_bean }
 import ./fruit { paint_fruit }
 import ./oven { Sheets }
+import ./resting { glow_reach, resting_place, resting_scale }
 import ./shapes { Pen, at, circle, disc, fill, show_sheet, stroke, within }
 import ./tin { hollow }
 import ./wedges { cut_direction, paint_emblem, slice_angle, wedge }
 
-const slide_distance = 0.36
+pub const slide_distance = 0.36
 
 // How far out from the tip the slice has been opened.
 fn opened(feast: Feast, place: Int) -> F64 { 1.05 * feast.opening_progress(place) }
@@ -68,14 +69,16 @@ fn paint_slice(pen: Pen, bake: Bake, feast: Feast, place: Int, sheets: Sheets) {
   })
 }
 
-// The bean lies where it stopped, and sits up once it's been found.
+// The bean is uncovered where it stopped, and sits up where it has room.
 fn paint_find(pen: Pen, bake: Bake, feast: Feast, opened_to: F64) {
   if opened_to <= bake.bean().length() { return }
   joy = ease(feast.seconds_since_found() / 0.5)
   upright = -slice_angle(bake.recipe.cutting, 1) * feast.turned()
   sway = 0.2 * joy * (5.0 * feast.seconds).sin()
-  at(pen, bake.bean(), angle: upright + sway, scale: bean_scale * (1.3 + 1.5 * joy), () => {
-    disc(pen, Vector {}, 24.0 * joy, "#ffd83a88")
+  center = bake.bean() + (resting_place(bake.recipe, bake.cake.bean) - bake.bean()) * joy
+  scale = 1.3 * bean_scale * (1.0 - joy) + resting_scale * joy
+  at(pen, center, angle: upright + sway, scale: scale, () => {
+    disc(pen, Vector {}, glow_reach / resting_scale * joy, "#ffd83a88")
     paint_bean(pen, if joy > 0.0 { :awake } else { :snug })
   })
 }
