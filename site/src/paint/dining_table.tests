@@ -60,7 +60,6 @@ test "on every cake, each guest is handed the slice that the plan gives them, in
   step = if direction == :clockwise { 1 } else { -1 }
   seats = List.filled_by(due.size, place => bearing(F64(place * step), due.size))
 
-  // The bean stops well short of the rim, where it would hide a badge.
   hold_pointer(tab, Vector { x: -0.02, y: -0.55 })
   expect becomes_true(61s, () => tab.is_visible("Serve the cake"))
   tab.pointer_up()
