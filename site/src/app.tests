@@ -1,8 +1,9 @@
-import test_tabs { BoundingBox, BrowserTab, css, wait }
+import test_tabs { BrowserTab, css, wait }
 import ./helpers {
   bake_one_served, canvas, color_at, hold_pointer, open_game, shows_bean_at, start_baking, text_of,
 }
 import ./oven/vector { Vector }
+import ./windows { is_within, misfits, overlap }
 
 with test_tabs
 
@@ -119,30 +120,6 @@ test "the cake is large enough to play on a small phone that's on its side" {
   expect tab.bounding_box(canvas).width > 200.0
 }
 
-fn is_within(inner: BoundingBox, outer: BoundingBox) -> Bool {
-  outer.x <= inner.x
-    and inner.x + inner.width <= outer.x + outer.width
-    and outer.y <= inner.y
-    and inner.y + inner.height <= outer.y + outer.height
-}
-
-const window_sides = [320, 375, 460, 568, 667, 720, 790, 880, 1024, 1440]
-
-// Tries windows of every shape, and returns those in which the page doesn't fit.
-fn misfits(tab: BrowserTab, fits: fn(BoundingBox) -> Bool) -> List<Text> {
-  var found = List<Text>()
-  for width in window_sides {
-    for height in window_sides {
-      tab.resize(width, height)
-      if not fits(BoundingBox { x: 0.0, y: 0.0, width: F64(width), height: F64(height) }) {
-        found.push("{width}x{height}")
-      }
-    }
-  }
-
-  found
-}
-
 // The Kugelhopf has the longest line and the most glimpses.
 fn show_every_glimpse() -> BrowserTab {
   tab = open_game()
@@ -175,11 +152,6 @@ test "on a phone, the pause's buttons leave the last glimpse to be read" {
   tab.resize(390, 664)
   tab.click("Pause")
   expect not overlap(tab.bounding_box("Keep baking"), tab.bounding_box(css(".seen:last-child")))
-}
-
-fn overlap(one: BoundingBox, other: BoundingBox) -> Bool {
-  max(one.x, other.x) < min(one.x + one.width, other.x + other.width)
-    and max(one.y, other.y) < min(one.y + one.height, other.y + other.height)
 }
 
 test "in a window of any shape, a pause's buttons are in sight, and cover nothing" {

@@ -2,9 +2,8 @@
 import test_tabs { BrowserTab, TestColor, becomes_true, wait }
 import ../helpers {
   bake_one, bearing, colors_at, hold_pointer, hurry_through, is_green, look_closely, open_game,
-  text_of,
+  rehearse, text_of,
 }
-import ../oven/bake { Bake }
 import ../oven/recipes { Recipe }
 import ../rules/plan { Direction, Turn }
 import ../sight { face_at, find_bean, read_badge, seat_number }
@@ -89,13 +88,6 @@ test "served counterclockwise, the knife and the seats' numbers go round to the 
     == ["Heart", "Moon", "Star", "Tree", "Bell"]
 }
 
-// Whether a bean that's steered for a point all through this bake stops there.
-fn stops_at(poured: Bake, point: Vector) -> Bool {
-  var bake = copy poured
-  while not bake.cake.is_bean_set() { bake.advance(250, :to(point)) }
-  bake.bean().distance_to(point) < 0.01
-}
-
 // Points on the platter along both sides of an eighth of the cake that has slid to this seat.
 fn beside_slice(position: F64) -> List<Vector> {
   var points = List<Vector>()
@@ -114,7 +106,7 @@ test "a bean at the very tip is uncovered there, and then lies on its own slice 
   set_time_limit(3m)
   tab = open_game()
   stop = bearing(7.0, 8) * 0.05
-  plan = bake_one(tab, :pandoro, bake => stops_at(bake, stop))
+  plan = bake_one(tab, :pandoro, bake => rehearse(bake, stop).bean().distance_to(stop) < 0.01)
   hold_pointer(tab, stop)
   expect becomes_true(56s, () => tab.is_visible("Serve the cake"))
   tab.pointer_up()

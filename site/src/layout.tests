@@ -1,0 +1,60 @@
+// What's in sight, and what covers what, in each scene.
+import test_tabs { BoundingBox, BrowserTab, css, wait }
+import ./helpers { bake_one, hurry_through, in_the_crust, open_game, rehearse, text_of }
+import ./windows { buttons_cover_nothing, is_within, overlap, shows, window_of }
+
+with test_tabs
+
+// The Pandoro has eight guests, and the favorite with the longest name. The reasoning is longest
+// when it counts counterclockwise.
+fn finish_baking_pandoro(is_won: Bool) -> BrowserTab {
+  tab = open_game()
+  _ = bake_one(tab, :pandoro, bake => {
+    bake.cake.plan.direction == :counterclockwise
+      and bake.cake.plan.line[0] != :bruno
+      and (rehearse(bake, in_the_crust).cake.bean_slice() == bake.favorite_slice()) == is_won
+  })
+
+  hurry_through(tab)
+  tab
+}
+
+fn end_pandoro(is_won: Bool) -> BrowserTab {
+  tab = finish_baking_pandoro(is_won)
+  tab.click("Serve the cake")
+  tab.click("Skip to the end")
+  expect (text_of(tab, "h1") == "Uncle Bruno wears the crown!") == is_won
+  expect tab.count(css(".stars li")) == (if is_won { 3 } else { 0 })
+  tab
+}
+
+fn shows_ending(tab: BrowserTab, window: BoundingBox, is_won: Bool) -> Bool {
+  shows(tab, window, [
+    "hgroup",
+    if is_won { ".stars li" } else { ".answer > *" },
+    ".choices button",
+  ])
+}
+
+test "a phone shows the whole ending, and scrolls to the last guest" {
+  set_time_limit(3m)
+  is_won = each(false, true)
+  tab = end_pandoro(is_won)
+  for (width, height) in [(390, 700), (800, 380)] {
+    window = window_of(tab, width, height)
+    expect shows_ending(tab, window, is_won) and buttons_cover_nothing(tab)
+    tab.scroll_by(css("h1"), 0.0, 1000.0)
+    wait(500ms)
+    rows = tab.bounding_boxes(css(".servings li"))
+    expect rows.size == 8 and rows.all(row => is_within(row, window)) and buttons_cover_nothing(tab)
+    tab.scroll_by(css(".servings li:last-child"), 0.0, -1000.0)
+    wait(500ms)
+  }
+}
+
+test "on a phone, the button that serves the cake leaves the offer of help to be pressed" {
+  set_time_limit(3m)
+  tab = finish_baking_pandoro(false)
+  tab.resize(390, 700)
+  expect not overlap(tab.bounding_box("Serve the cake"), tab.bounding_box("Work it out for me"))
+}

@@ -1,0 +1,51 @@
+// Measures the page in windows of many shapes.
+import test_tabs { BoundingBox, BrowserTab, css }
+
+pub fn is_within(inner: BoundingBox, outer: BoundingBox) -> Bool {
+  outer.x <= inner.x
+    and inner.x + inner.width <= outer.x + outer.width
+    and outer.y <= inner.y
+    and inner.y + inner.height <= outer.y + outer.height
+}
+
+pub fn overlap(one: BoundingBox, other: BoundingBox) -> Bool {
+  max(one.x, other.x) < min(one.x + one.width, other.x + other.width)
+    and max(one.y, other.y) < min(one.y + one.height, other.y + other.height)
+}
+
+// Resizes the window, and returns its box. The game's clock doesn't move.
+pub fn window_of(tab: BrowserTab, width: Int, height: Int) -> BoundingBox {
+  tab.resize(width, height)
+  BoundingBox { x: 0.0, y: 0.0, width: F64(width), height: F64(height) }
+}
+
+const window_sides = [320, 375, 460, 568, 667, 720, 790, 880, 1024, 1440]
+
+// Tries windows of every shape, and returns those in which the page doesn't fit.
+pub fn misfits(tab: BrowserTab, fits: fn(BoundingBox) -> Bool) -> List<Text> {
+  var found = List<Text>()
+  for width in window_sides {
+    for height in window_sides {
+      if not fits(window_of(tab, width, height)) { found.push("{width}x{height}") }
+    }
+  }
+
+  found
+}
+
+// Whether the cake shows, and all that each selector picks in the panel, which may have scrolled.
+// The test fails if a selector picks nothing.
+pub fn shows(tab: BrowserTab, window: BoundingBox, selectors: [Str]) -> Bool {
+  panel = tab.bounding_box(css(".panel"))
+  is_within(tab.bounding_box(css("canvas")), window)
+    and selectors.all(selector => {
+      tab.bounding_boxes(css(selector)).all(box => is_within(box, window) and is_within(box, panel))
+    })
+}
+
+// Whether no button lies over words or another button.
+pub fn buttons_cover_nothing(tab: BrowserTab) -> Bool {
+  buttons = tab.bounding_boxes(css("button"))
+  words = tab.bounding_boxes(css(":is(h1, p, li, q, strong, small, span):not(button *)"))
+  buttons.all(button => (buttons + words).count(other => overlap(button, other)) == 1)
+}
