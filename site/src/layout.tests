@@ -1,7 +1,9 @@
 // What's in sight, and what covers what, in each scene.
 import test_tabs { BoundingBox, BrowserTab, css, wait }
 import ./helpers { bake_one, hurry_through, in_the_crust, open_game, rehearse, text_of }
-import ./windows { buttons_cover_nothing, is_within, overlap, shows, window_of }
+import ./windows {
+  buttons_cover_nothing, is_phone_or_larger, is_within, misfits, overlap, shows, window_of,
+}
 
 with test_tabs
 
@@ -29,11 +31,8 @@ fn end_pandoro(is_won: Bool) -> BrowserTab {
 }
 
 fn shows_ending(tab: BrowserTab, window: BoundingBox, is_won: Bool) -> Bool {
-  shows(tab, window, [
-    "hgroup",
-    if is_won { ".stars li" } else { ".answer > *" },
-    ".choices button",
-  ])
+  result = css(if is_won { ".stars li" } else { ".answer > *" })
+  shows(tab, window, [css("hgroup"), result, css(".choices button")])
 }
 
 test "a phone shows the whole ending, and scrolls to the last guest" {
@@ -57,4 +56,28 @@ test "on a phone, the button that serves the cake leaves the offer of help to be
   tab = finish_baking_pandoro(false)
   tab.resize(390, 700)
   expect not overlap(tab.bounding_box("Serve the cake"), tab.bounding_box("Work it out for me"))
+}
+
+test "in any window the ending's buttons cover nothing, and a phone or larger shows it all" {
+  set_time_limit(3m)
+  is_won = each(false, true)
+  tab = end_pandoro(is_won)
+  bad_windows = misfits(tab, window => {
+    buttons_cover_nothing(tab)
+      and (shows_ending(tab, window, is_won) or not is_phone_or_larger(window))
+  })
+
+  expect bad_windows == []
+}
+
+test "in any window, the button that leads on covers nothing, and a phone or larger shows it" {
+  set_time_limit(3m)
+  button = each("Into the oven", "Serve the cake", "Skip to the end")
+  tab = if button == "Into the oven" { open_game() } else { finish_baking_pandoro(false) }
+  if button == "Skip to the end" { tab.click("Serve the cake") }
+  bad_windows = misfits(tab, window => {
+    buttons_cover_nothing(tab) and (shows(tab, window, [button]) or not is_phone_or_larger(window))
+  })
+
+  expect bad_windows == []
 }

@@ -33,13 +33,13 @@ pub fn misfits(tab: BrowserTab, fits: fn(BoundingBox) -> Bool) -> List<Text> {
   found
 }
 
-// Whether the cake shows, and all that each selector picks in the panel, which may have scrolled.
-// The test fails if a selector picks nothing.
-pub fn shows(tab: BrowserTab, window: BoundingBox, selectors: [Str]) -> Bool {
+// Whether the cake shows, and all that each target picks in the panel, which may have scrolled.
+// The test fails if a target picks nothing.
+pub fn shows(tab: BrowserTab, window: BoundingBox, targets: [Str]) -> Bool {
   panel = tab.bounding_box(css(".panel"))
   is_within(tab.bounding_box(css("canvas")), window)
-    and selectors.all(selector => {
-      tab.bounding_boxes(css(selector)).all(box => is_within(box, window) and is_within(box, panel))
+    and targets.all(target => {
+      tab.bounding_boxes(target).all(box => is_within(box, window) and is_within(box, panel))
     })
 }
 
@@ -48,4 +48,9 @@ pub fn buttons_cover_nothing(tab: BrowserTab) -> Bool {
   buttons = tab.bounding_boxes(css("button"))
   words = tab.bounding_boxes(css(":is(h1, p, li, q, strong, small, span):not(button *)"))
   buttons.all(button => (buttons + words).count(other => overlap(button, other)) == 1)
+}
+
+// Whether the window is at least 375 by 667, either way up.
+pub fn is_phone_or_larger(window: BoundingBox) -> Bool {
+  min(window.width, window.height) >= 375.0 and max(window.width, window.height) >= 667.0
 }
