@@ -315,7 +315,7 @@ body { margin: 0; background: #1c0d08 }
 .choices button { flex: 1; min-height: 3rem }
 
 /* Where room is short, the panel closes up, so that every glimpse stays in sight of the cake. */
-@media (orientation: portrait) and (max-height: 1100px), (max-width: 700px), (max-height: 740px) {
+@media (orientation: portrait) and (max-height: 1400px), (max-width: 700px), (max-height: 740px) {
   .panel { gap: 0.45rem; padding: 0.9rem 1rem; outline-offset: -0.3rem }
   .panel h1 { font-size: 1.25rem }
   .at-kitchen .panel h1 { margin-bottom: 0.2rem; font-size: 1.7rem }
@@ -327,6 +327,21 @@ body { margin: 0; background: #1c0d08 }
   .dial { width: 2.2rem }
   .answer { min-height: 3rem }
   .answer strong { font-size: 1rem }
+
+  /* The list of guests is what runs on, below the result and the buttons. */
+  .servings { order: 1 }
+}
+
+/* In a short window, the kitchen closes up until its button is in sight. */
+@media (max-height: 700px) {
+  .at-kitchen .panel { gap: 0.2rem; padding-block: 0.5rem }
+  .at-kitchen .panel h1 { font-size: 1.4rem }
+  .at-kitchen hgroup p, .story { font-size: 0.86rem; line-height: 1.2 }
+  .at-kitchen .panel button.big { min-height: 2.5rem }
+  .recipes { gap: 0 }
+  .how-to { padding-top: 0.5rem }
+  .recipes button { gap: 0; padding-block: 0.15rem; font-size: 0.8rem; line-height: 1.2 }
+  .recipes .face { width: 2rem; height: 2rem }
 }
 
 @media (max-width: 860px), (max-height: 400px) {
@@ -350,6 +365,3 @@ body { margin: 0; background: #1c0d08 }
   .stage { width: min(100%, 50dvh, max(42dvh, 100dvh - 20rem)); margin: auto }
   .at-kitchen .stage { width: min(100%, 36dvh) }
 }
-
-/* What to press next stays in reach, however far the panel runs on. */
-.panel > :is(.big, .choices) { position: sticky; bottom: 0.4rem }

@@ -64,7 +64,8 @@ view Page() {
       if game.scene == :paused { <p class="paused-sign">"Paused"</p> }
       if game.scene is :oven | :paused { <Visitor/> }
     </div>
-    <section class="panel">
+    // Each room has a panel of its own, so that it doesn't begin as the last one was scrolled.
+    <section class="panel" key={backdrop(game.scene)}>
       match game.scene {
         :kitchen => <Kitchen/>
         :oven | :paused => <Oven/>

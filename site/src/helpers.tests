@@ -52,13 +52,6 @@ pub fn bake_one_served(tab: BrowserTab, recipe: Recipe, direction: Direction) ->
   })
 }
 
-// How this bake ends if the pointer is held on one point from the start.
-pub fn rehearse(poured: Bake, point: Vector) -> Bake {
-  var bake = copy poured
-  while not bake.cake.is_bean_set() { bake.advance(250, :to(point)) }
-  bake
-}
-
 // Enlarges the picture until its fine lines can be read, which makes each frame slow.
 pub fn look_closely(tab: BrowserTab) {
   tab.resize(1280, 800, pixel_ratio: 1.5)
@@ -120,11 +113,9 @@ pub fn settle_in(tab: BrowserTab, slice: Int, slices: Int) {
   tab.pointer_up()
 }
 
-pub const in_the_crust = Vector { x: 0.3, y: 0.9 }
-
 // Presses the bean into the crust, after which the rest of the baking goes by quickly.
-pub fn hurry_through(tab: BrowserTab) {
-  hold_pointer(tab, in_the_crust)
+pub fn hurry_through(tab: BrowserTab, aim: Vector = Vector { x: 0.3, y: 0.9 }) {
+  hold_pointer(tab, aim)
   expect becomes_true(61s, () => tab.is_visible("Serve the cake"))
   tab.pointer_up()
 }

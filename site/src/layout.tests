@@ -1,6 +1,7 @@
 // What's in sight, and what covers what, in each scene.
 import test_tabs { BoundingBox, BrowserTab, css, wait }
-import ./helpers { bake_one, hurry_through, in_the_crust, open_game, rehearse, text_of }
+import ./helpers { bake_one, bearing, hurry_through, open_game, text_of }
+import ./rules/plan { place_of }
 import ./windows {
   buttons_cover_nothing, is_phone_or_larger, is_within, misfits, overlap, shows, window_of,
 }
@@ -11,13 +12,13 @@ with test_tabs
 // when it counts counterclockwise.
 fn finish_baking_pandoro(is_won: Bool) -> BrowserTab {
   tab = open_game()
-  _ = bake_one(tab, :pandoro, bake => {
-    bake.cake.plan.direction == :counterclockwise
-      and bake.cake.plan.line[0] != :bruno
-      and (rehearse(bake, in_the_crust).cake.bean_slice() == bake.favorite_slice()) == is_won
+  plan = bake_one(tab, :pandoro, bake => {
+    bake.cake.plan.direction == :counterclockwise and bake.cake.plan.line[0] != :bruno
   })
 
-  hurry_through(tab)
+  slice = plan.slice_for(place_of(:bruno, plan.line)) + (if is_won { 0 } else { 4 })
+  hurry_through(tab, aim: bearing(F64(slice), 8) * 0.9)
+  wait(5s)  // The last visitor leaves.
   tab
 }
 

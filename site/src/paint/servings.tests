@@ -2,8 +2,9 @@
 import test_tabs { BrowserTab, TestColor, becomes_true, wait }
 import ../helpers {
   bake_one, bearing, colors_at, hold_pointer, hurry_through, is_green, look_closely, open_game,
-  rehearse, text_of,
+  text_of,
 }
+import ../oven/bake { Bake }
 import ../oven/recipes { Recipe }
 import ../rules/plan { Direction, Turn }
 import ../sight { face_at, find_bean, read_badge, seat_number }
@@ -86,6 +87,13 @@ test "served counterclockwise, the knife and the seats' numbers go round to the 
   expect seats.map(seat => seat_number(tab, seat * 1.02)) == [1, 2, 3, 4, 5]
   expect seats.map(seat => read_badge(tab, seat * (shrunk * 1.36), 0.052, tilt: seat.angle()))
     == ["Heart", "Moon", "Star", "Tree", "Bell"]
+}
+
+// How this bake ends if the pointer is held on one point from the start.
+fn rehearse(poured: Bake, point: Vector) -> Bake {
+  var bake = copy poured
+  while not bake.cake.is_bean_set() { bake.advance(250, :to(point)) }
+  bake
 }
 
 // Points on the platter along both sides of an eighth of the cake that has slid to this seat.

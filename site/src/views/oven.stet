@@ -8,13 +8,17 @@ import ./glimpses { Glimpses }
 import ./pictures { Face }
 
 pub view Oven() {
-  if game.scene == :paused { <PauseBar/> } else { <Heading/> }
+  // The buttons take the heading's place, where they're in sight and push nothing out of it.
+  if game.scene == :paused {
+    <PauseBar/>
+  } else if game.bake.cake.batter.is_done() {
+    <button class="primary big" autofocus on.click={game.serve()}>"Serve the cake"</button>
+  } else {
+    <Heading/>
+  }
   <Timer/>
   <Glimpses/>
   <Whereabouts/>
-  if game.bake.cake.batter.is_done() {
-    <button class="primary big" autofocus on.click={game.serve()}>"Serve the cake"</button>
-  }
 }
 
 view Heading() {
