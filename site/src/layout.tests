@@ -1,6 +1,8 @@
 // What's in sight, and what covers what, in each scene.
-import test_tabs { BoundingBox, BrowserTab, css, wait }
-import ./helpers { bake_one, bearing, hurry_through, open_game, text_of }
+import test_tabs { BoundingBox, BrowserTab, becomes_true, css, wait }
+import ./helpers {
+  bake_one, bake_one_served, bearing, canvas, hold_pointer, hurry_through, open_game, text_of,
+}
 import ./rules/plan { place_of }
 import ./windows {
   buttons_cover_nothing, is_phone_or_larger, is_within, misfits, overlap, shows, window_of,
@@ -81,4 +83,31 @@ test "in any window, the button that leads on covers nothing, and a phone or lar
   })
 
   expect bad_windows == []
+}
+
+// All that the player needs during a bake. The answer is the offer of help, or the slice it names.
+fn shows_bake(tab: BrowserTab, window: BoundingBox) -> Bool {
+  shows(tab, window, [css(".glimpses li"), css(".answer > *"), css(".whereabouts")])
+}
+
+test "a phone shows where the bean is, with the cake, the glimpses and the help" {
+  set_time_limit(3m)
+  (width, height, cake_width) = each((375, 667, 330.0), (667, 375, 310.0))
+  tab = open_game()
+  window = window_of(tab, width, height)
+  _ = bake_one_served(tab, :kugelhopf, :counterclockwise)
+  hold_pointer(tab, bearing(6.45, 8) * 0.5)
+  expect becomes_true(40s, () => {
+    tab.count(css(".seen")) == 4 and tab.has_text(css(".whereabouts"), "close to a cut")
+  })
+
+  tab.pointer_up()
+  expect shows_bake(tab, window) and shows(tab, window, ["Work it out for me"])
+  expect tab.bounding_box(canvas).width > cake_width
+  tab.click("Work it out for me")
+  expect tab.has_text(css(".answer"), "Mama gets the") and shows_bake(tab, window)
+  hurry_through(tab)
+  expect shows_bake(tab, window) and shows(tab, window, ["Serve the cake"])
+  wait(5s)
+  expect buttons_cover_nothing(tab)
 }
