@@ -111,3 +111,36 @@ test "a phone shows where the bean is, with the cake, the glimpses and the help"
   wait(5s)
   expect buttons_cover_nothing(tab)
 }
+
+type Stretch = waiting | offered | paused | helped | done
+
+// Plays until then, with the longest words that the panel can have.
+fn bake_pandoro_until(stretch: Stretch) -> BrowserTab {
+  tab = open_game()
+  _ = bake_one(tab, :pandoro, bake => {
+    plan = bake.cake.plan
+    plan.direction == :counterclockwise
+      and plan.turns.all(turn => turn < -1)
+      and plan.line[0] != :bruno
+  })
+
+  hold_pointer(tab, bearing(6.0, 8) * 0.2)
+  glimpses = if stretch == :waiting { 1 } else { 4 }
+  expect becomes_true(40s, () => {
+    tab.count(css(".seen")) == glimpses
+      and text_of(tab, ".whereabouts") == "You’re swimming in the Diamond slice, close to a cut."
+  })
+
+  tab.pointer_up()
+  if stretch is :paused | :helped | :done { tab.click("Work it out for me") }
+  if stretch == :paused { tab.click("Pause") }
+  if stretch == :done { hurry_through(tab, aim: bearing(6.0, 8) * 0.2) }
+  tab
+}
+
+test "all through a bake, a phone or larger shows the cake, the glimpses, the help and the bean's slice" {
+  set_time_limit(3m)
+  tab = bake_pandoro_until(each(Stretch.all))
+  bad_windows = misfits(tab, window => shows_bake(tab, window) or not is_phone_or_larger(window))
+  expect bad_windows == []
+}
