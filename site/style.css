@@ -332,6 +332,24 @@ body { margin: 0; background: #1c0d08 }
   .servings { order: 1 }
 }
 
+/* On a phone, the oven's panel closes up further, since a finger that's steering can't scroll. */
+@media (orientation: portrait) and (max-height: 1000px), (max-height: 568px) {
+  .at-oven .panel { gap: 0.15rem; padding: 0.3rem 0.6rem; outline: none; font-size: 0.8rem; line-height: 1.15 }
+  .at-oven .panel h1 { font-size: 1.05rem }
+  .at-oven hgroup p { margin: 0; font-size: inherit }
+  .at-oven .favorite { gap: 0.5rem; min-height: 2.25rem }
+  .at-oven .favorite .face { width: 2.1rem; height: 2.1rem }
+  .at-oven .panel button:not(.link) { min-height: 2.25rem; padding-block: 0; font-size: 0.95rem }
+  .glimpses { gap: 0.125rem }
+  .glimpses li { min-height: 2rem; padding: 0 0.5rem; font-size: inherit; line-height: inherit }
+  .glimpses li:first-child { gap: 0.1rem; min-height: 2.9rem }
+  .line .face { width: 1.5rem; height: 1.5rem }
+  .dial { width: 1.85rem }
+  .at-oven .answer { min-height: 2.9rem }
+  .at-oven .answer strong { font-size: 0.95rem; line-height: 1.1 }
+  .at-oven .answer small { font-size: inherit; line-height: inherit }
+}
+
 /* In a short window, the kitchen closes up until its button is in sight. */
 @media (max-height: 700px) {
   .at-kitchen .panel { gap: 0.2rem; padding-block: 0.5rem }

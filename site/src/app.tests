@@ -20,6 +20,11 @@ test "nothing bakes until the cake goes into the oven" {
   expect text_of(tab, "[role=timer]") == "52 s"
 }
 
+test "the how-to says that a finger can steer" {
+  set_time_limit(3m)
+  expect open_game().has_text(css(".how-to"), "hold a finger or the pointer on the cake")
+}
+
 test "the cake browns from the tin inward" {
   set_time_limit(3m)
   tab = start_baking("Plain Sponge")

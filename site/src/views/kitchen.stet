@@ -36,7 +36,7 @@ view HowToPlay() {
     <li class="bean">
       <p>
         <b>"Swim"</b>
-        " with the arrow keys, or hold the pointer on the cake. Space or a tap is a quick wriggle. Strong currents are best ridden."
+        " with the arrow keys, or hold a finger or the pointer on the cake. Space or a tap is a quick wriggle. Strong currents are best ridden."
       </p>
     </li>
     <li class="bubble">
