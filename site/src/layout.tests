@@ -144,3 +144,27 @@ test "all through a bake, a phone or larger shows the cake, the glimpses, the he
   bad_windows = misfits(tab, window => shows_bake(tab, window) or not is_phone_or_larger(window))
   expect bad_windows == []
 }
+
+// Whether the visitor's face and words are in the window, and over nothing but its backdrop.
+fn is_visitor_clear(tab: BrowserTab, window: BoundingBox) -> Bool {
+  others = tab.bounding_boxes(css("canvas, .panel, button"))
+  [css(".visitor .face"), css(".visitor q")].all(part => {
+    box = tab.bounding_box(part)
+    is_within(box, window) and not others.any(other => overlap(box, other))
+  })
+}
+
+test "each of the four visitors is in sight, and leaves the cake, the glimpses and Pause uncovered" {
+  set_time_limit(3m)
+  (width, height) = each((390, 700), (568, 320), (1280, 800))
+  tab = open_game()
+  window = window_of(tab, width, height)
+  _ = bake_one_served(tab, :pandoro, :clockwise)
+  hold_pointer(tab, bearing(6.0, 8) * 0.2)
+  cake = tab.bounding_box(canvas)
+  for visit in 1..=4 {
+    while tab.count(css(".seen")) < visit { wait(250ms) }
+    expect tab.count(css(".seen")) == visit and is_visitor_clear(tab, window)
+    expect shows(tab, window, [css(".seen"), "Pause"]) and tab.bounding_box(canvas) == cake
+  }
+}
