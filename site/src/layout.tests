@@ -5,7 +5,8 @@ import ./helpers {
 }
 import ./rules/plan { place_of }
 import ./windows {
-  buttons_cover_nothing, is_phone_or_larger, is_within, misfits, overlap, shows, window_of,
+  buttons_cover_nothing, is_cake_uncovered, is_phone_or_larger, is_within, misfits, overlap, shows,
+  window_of,
 }
 
 with test_tabs
@@ -20,7 +21,6 @@ fn finish_baking_pandoro(is_won: Bool) -> BrowserTab {
 
   slice = plan.slice_for(place_of(:bruno, plan.line)) + (if is_won { 0 } else { 4 })
   hurry_through(tab, aim: bearing(F64(slice), 8) * 0.9)
-  wait(5s)  // The last visitor leaves.
   tab
 }
 
@@ -79,7 +79,9 @@ test "in any window, the button that leads on covers nothing, and a phone or lar
   tab = if button == "Into the oven" { open_game() } else { finish_baking_pandoro(false) }
   if button == "Skip to the end" { tab.click("Serve the cake") }
   bad_windows = misfits(tab, window => {
-    buttons_cover_nothing(tab) and (shows(tab, window, [button]) or not is_phone_or_larger(window))
+    buttons_cover_nothing(tab)
+      and is_cake_uncovered(tab)
+      and (shows(tab, window, [button]) or not is_phone_or_larger(window))
   })
 
   expect bad_windows == []
@@ -108,7 +110,6 @@ test "a phone shows where the bean is, with the cake, the glimpses and the help"
   expect tab.has_text(css(".answer"), "Mama gets the") and shows_bake(tab, window)
   hurry_through(tab)
   expect shows_bake(tab, window) and shows(tab, window, ["Serve the cake"])
-  wait(5s)
   expect buttons_cover_nothing(tab)
 }
 
@@ -167,4 +168,14 @@ test "each of the four visitors is in sight, and leaves the cake, the glimpses a
     expect tab.count(css(".seen")) == visit and is_visitor_clear(tab, window)
     expect shows(tab, window, [css(".seen"), "Pause"]) and tab.bounding_box(canvas) == cake
   }
+}
+
+test "in any window, a visitor is in sight, and nothing covers the cake or the panel" {
+  set_time_limit(3m)
+  tab = bake_pandoro_until(each(Stretch.offered, Stretch.paused))
+  bad_windows = misfits(tab, window => {
+    is_visitor_clear(tab, window) and is_cake_uncovered(tab) and buttons_cover_nothing(tab)
+  })
+
+  expect bad_windows == []
 }

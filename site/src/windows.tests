@@ -54,3 +54,14 @@ pub fn buttons_cover_nothing(tab: BrowserTab) -> Bool {
 pub fn is_phone_or_larger(window: BoundingBox) -> Bool {
   min(window.width, window.height) >= 375.0 and max(window.width, window.height) >= 667.0
 }
+
+// Whether nothing on the page lies over the cake or its tin, which are round.
+pub fn is_cake_uncovered(tab: BrowserTab) -> Bool {
+  cake = tab.bounding_box(css("canvas"))
+  radius = cake.width / 2.0
+  (x, y) = (cake.x + radius, cake.y + radius)
+  tab.bounding_boxes(css("main :not(canvas, :has(canvas), svg *, .panel *)")).all(box => {
+    (dx, dy) = (x - x.clamp(box.x, box.x + box.width), y - y.clamp(box.y, box.y + box.height))
+    (dx * dx + dy * dy).sqrt() >= radius * 1.17 / 1.2
+  })
+}
