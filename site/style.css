@@ -13,12 +13,14 @@
   --pearl: radial-gradient(circle at 35% 35%, #fff 20%, #f79acb);
   --panel-width: clamp(19rem, 50vw, 25rem);
   --gutter: 1rem;
+  --door-height: 5.5rem;
 }
 
 body { margin: 0; background: #1c0d08 }
 
 /* The oven: a rack in front of a glowing element. */
 .game {
+  position: relative;
   display: grid;
   grid-template-columns: auto var(--panel-width);
   place-content: center;
@@ -43,6 +45,7 @@ body { margin: 0; background: #1c0d08 }
 
 .stage {
   position: relative;
+  container-type: inline-size;
   width: min(100dvh - 2 * var(--gutter), 100vw - var(--panel-width) - 5 * var(--gutter));
 }
 
@@ -69,9 +72,9 @@ body { margin: 0; background: #1c0d08 }
 .stage canvas { position: relative }
 .at-oven canvas { touch-action: none; cursor: crosshair }
 
-.stage .sound {
+.game .sound {
   position: absolute;
-  inset: 0 auto auto 0;
+  inset: var(--gutter) auto auto var(--gutter);
   border-radius: 50%;
   background: #0006;
   color: var(--paper);
@@ -79,13 +82,16 @@ body { margin: 0; background: #1c0d08 }
 
 .paused canvas { filter: saturate(0.6) brightness(0.9) }
 
+/* It's in the corner that the round cake leaves, or farther out if that's too small. */
 .paused-sign {
   position: absolute;
-  inset: auto auto 0 0;
+  inset: auto auto 0 min(0px, 50% - 7.5rem);
   margin: 0;
   color: var(--paper);
-  font: italic 700 clamp(1rem, 4vmin, 2rem) var(--font-heading);
+  font: italic 700 clamp(1rem, 5cqw, 2rem) / 1 var(--font-heading);
 }
+
+.sidebar { display: flex; flex-direction: column }
 
 /* The panel is a recipe card. */
 .panel {
@@ -100,8 +106,10 @@ body { margin: 0; background: #1c0d08 }
   background: var(--paper);
   color: var(--ink);
   box-shadow: 0 1rem 3rem #0008;
+  overflow-y: auto;
 }
 
+.panel > * { flex: none }
 .panel :is(h1, h2, p, ul, ol, dl) { margin: 0 }
 .panel hgroup p { color: var(--faded-ink) }
 .panel h1 { font-size: 1.55rem; line-height: 1.1 }
@@ -235,34 +243,36 @@ body { margin: 0; background: #1c0d08 }
 .answer strong { font: 700 1.15rem/1.3 var(--font-heading) }
 .answer small { color: var(--faded-ink); font-size: 0.85rem; text-wrap: balance }
 
+/* Room is kept for a visitor above the panel, so that they cover nothing and move nothing. */
+.door { position: relative; z-index: 1; display: grid; flex: none; min-height: var(--door-height) }
+
 .visitor {
-  position: absolute;
-  inset: 0 0 auto auto;
   display: flex;
-  align-items: start;
+  align-items: center;
+  justify-content: end;
   gap: 0.4rem;
-  max-width: max(46%, 13rem);
-  pointer-events: none;
+  padding-block: 1px;
   animation: visit 0.35s ease-out;
 }
 
 .visitor .face {
-  width: min(7rem, 15vmin);
+  box-sizing: border-box;
+  width: calc(0.9 * var(--door-height));
   height: auto;
-  border: 3px solid var(--paper);
+  border: 2px solid var(--paper);
   border-radius: 50%;
 }
 
 .visitor q {
-  padding: 0.4em 0.8em;
+  padding: calc(0.16 * var(--door-height) - 0.1rem) 0.8em;
   border-radius: 1em 0.2em 1em 1em;
   background: var(--paper);
   color: var(--ink);
-  font: italic 700 clamp(0.85rem, 2.6vmin, 1.25rem) / 1.2 var(--font-heading);
+  font: italic 700 clamp(0.8rem, 0.3 * var(--door-height), 1.25rem) / 1.2 var(--font-heading);
   box-shadow: 0 0.2rem 0.8rem #0007;
 }
 
-@keyframes visit { from { opacity: 0; translate: 0 -1.5rem } }
+@keyframes visit { from { opacity: 0; scale: 0.8 } }
 
 /* The dining room's panel. */
 .servings { display: grid; gap: 2px; padding: 0; list-style: none }
@@ -316,6 +326,7 @@ body { margin: 0; background: #1c0d08 }
 
 /* Where room is short, the panel closes up, so that every glimpse stays in sight of the cake. */
 @media (orientation: portrait) and (max-height: 1400px), (max-width: 700px), (max-height: 740px) {
+  :root { --door-height: 3.4rem }
   .panel { gap: 0.45rem; padding: 0.9rem 1rem; outline-offset: -0.3rem }
   .panel h1 { font-size: 1.25rem }
   .at-kitchen .panel h1 { margin-bottom: 0.2rem; font-size: 1.7rem }
@@ -334,7 +345,16 @@ body { margin: 0; background: #1c0d08 }
 
 /* On a phone, the oven's panel closes up further, since a finger that's steering can't scroll. */
 @media (orientation: portrait) and (max-height: 1000px), (max-height: 568px) {
-  .at-oven .panel { gap: 0.15rem; padding: 0.3rem 0.6rem; outline: none; font-size: 0.8rem; line-height: 1.15 }
+  :root { --door-height: 2.25rem }
+
+  .at-oven .panel {
+    gap: 0.15rem;
+    padding: 0.3rem 0.6rem;
+    outline: none;
+    font-size: 0.8rem;
+    line-height: 1.15;
+  }
+
   .at-oven .panel h1 { font-size: 1.05rem }
   .at-oven hgroup p { margin: 0; font-size: inherit }
   .at-oven .favorite { gap: 0.5rem; min-height: 2.25rem }
@@ -357,9 +377,9 @@ body { margin: 0; background: #1c0d08 }
   .at-kitchen hgroup p, .story { font-size: 0.86rem; line-height: 1.2 }
   .at-kitchen .panel button.big { min-height: 2.5rem }
   .recipes { gap: 0 }
-  .how-to { padding-top: 0.5rem }
   .recipes button { gap: 0; padding-block: 0.15rem; font-size: 0.8rem; line-height: 1.2 }
   .recipes .face { width: 2rem; height: 2rem }
+  .how-to { padding-top: 0.5rem }
 }
 
 @media (max-width: 860px), (max-height: 400px) {
@@ -367,8 +387,7 @@ body { margin: 0; background: #1c0d08 }
 }
 
 @media (orientation: landscape) and (width >= 560px) {
-  .panel { box-sizing: border-box; max-height: calc(100dvh - 2 * var(--gutter)); overflow-y: auto }
-  .panel > * { flex: none }
+  .sidebar { max-height: calc(100dvh - 2 * var(--gutter)) }
 }
 
 /* Where there's no room beside the cake, the panel goes under it. */
@@ -382,4 +401,13 @@ body { margin: 0; background: #1c0d08 }
 
   .stage { width: min(100%, 50dvh, max(42dvh, 100dvh - 20rem)); margin: auto }
   .at-kitchen .stage { width: min(100%, 36dvh) }
+
+  /* In the oven only the panel scrolls, so the cake and a visitor are always in sight. */
+  .game.at-oven {
+    grid-template-rows: auto minmax(0, 1fr);
+    align-items: stretch;
+    gap: 0;
+    height: 100dvh;
+    padding-block: 0.2rem;
+  }
 }

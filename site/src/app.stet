@@ -60,18 +60,21 @@ view Page() {
   >
     <div class="stage" class.paused={game.scene == :paused}>
       <Stage/>
-      <Soundtrack/>
       if game.scene == :paused { <p class="paused-sign">"Paused"</p> }
-      if game.scene is :oven | :paused { <Visitor/> }
     </div>
-    // Each room has a panel of its own, so that it doesn't begin as the last one was scrolled.
-    <section class="panel" key={backdrop(game.scene)}>
-      match game.scene {
-        :kitchen => <Kitchen/>
-        :oven | :paused => <Oven/>
-        :serving(feast) => <DiningRoom feast={feast}/>
-      }
-    </section>
+    <Soundtrack/>
+    <div class="sidebar">
+      if game.scene is :oven | :paused { <Visitor/> }
+
+      // Each room has a panel of its own, so that it doesn't begin as the last one was scrolled.
+      <section class="panel" key={backdrop(game.scene)}>
+        match game.scene {
+          :kitchen => <Kitchen/>
+          :oven | :paused => <Oven/>
+          :serving(feast) => <DiningRoom feast={feast}/>
+        }
+      </section>
+    </div>
     <Tooltips/>
   </main>
 }

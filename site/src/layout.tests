@@ -3,6 +3,7 @@ import test_tabs { BoundingBox, BrowserTab, becomes_true, css, wait }
 import ./helpers {
   bake_one, bake_one_served, bearing, canvas, hold_pointer, hurry_through, open_game, text_of,
 }
+import ./oven/bake { Bake }
 import ./rules/plan { place_of }
 import ./windows {
   buttons_cover_nothing, is_cake_uncovered, is_phone_or_larger, is_within, misfits, overlap, shows,
@@ -155,13 +156,24 @@ fn is_visitor_clear(tab: BrowserTab, window: BoundingBox) -> Bool {
   })
 }
 
+// A bubble can bring a visitor so close behind another that no frame of a test shows the first.
+fn has_separate_visits(poured: Bake) -> Bool {
+  var bake = copy poured
+  while bake.cake.glimpses_seen().size < 4 {
+    before = bake.cake.glimpses_seen().size
+    bake.advance(250, :drift)
+    if bake.cake.glimpses_seen().size > before + 1 { return false }
+  }
+
+  true
+}
+
 test "each of the four visitors is in sight, and leaves the cake, the glimpses and Pause uncovered" {
   set_time_limit(3m)
   (width, height) = each((390, 700), (568, 320), (1280, 800))
   tab = open_game()
   window = window_of(tab, width, height)
-  _ = bake_one_served(tab, :pandoro, :clockwise)
-  hold_pointer(tab, bearing(6.0, 8) * 0.2)
+  _ = bake_one(tab, :pandoro, has_separate_visits)
   cake = tab.bounding_box(canvas)
   for visit in 1..=4 {
     while tab.count(css(".seen")) < visit { wait(250ms) }

@@ -114,7 +114,9 @@ fn is_pale(color: TestColor) -> Bool { color.g > 140 }
 // The pale digit on the dark disc at a seat's lower right, or 0 if there's none.
 pub fn seat_number(tab: BrowserTab, seat: Vector) -> Int {
   dots = List.filled_by(13 * 17, dot => {
-    seat + Vector { x: 0.105, y: 0.095 } + Vector { x: F64(dot % 13 - 6), y: F64(dot / 13 - 8) } * 0.0032
+    seat
+      + Vector { x: 0.105, y: 0.095 }
+      + Vector { x: F64(dot % 13 - 6), y: F64(dot / 13 - 8) } * 0.0032
   })
 
   var xs = List<F64>(), ys = List<F64>()

@@ -21,13 +21,18 @@ pub fn window_of(tab: BrowserTab, width: Int, height: Int) -> BoundingBox {
 
 const window_sides = [320, 375, 460, 568, 667, 720, 790, 880, 1024, 1440]
 
+// The styles loosen up in these, so they have the least room to spare.
+const tight_windows = [
+  (667, 569), (375, 701), (742, 741), (1440, 741), (375, 1001), (1001, 1001), (701, 1401),
+  (1401, 1401),
+]
+
 // Tries windows of every shape, and returns those in which the page doesn't fit.
 pub fn misfits(tab: BrowserTab, fits: fn(BoundingBox) -> Bool) -> List<Text> {
   var found = List<Text>()
-  for width in window_sides {
-    for height in window_sides {
-      if not fits(window_of(tab, width, height)) { found.push("{width}x{height}") }
-    }
+  shapes = window_sides.flat_map(width => window_sides.map(height => (width, height)))
+  for (width, height) in shapes + tight_windows {
+    if not fits(window_of(tab, width, height)) { found.push("{width}x{height}") }
   }
 
   found
@@ -37,10 +42,9 @@ pub fn misfits(tab: BrowserTab, fits: fn(BoundingBox) -> Bool) -> List<Text> {
 // The test fails if a target picks nothing.
 pub fn shows(tab: BrowserTab, window: BoundingBox, targets: [Str]) -> Bool {
   panel = tab.bounding_box(css(".panel"))
-  is_within(tab.bounding_box(css("canvas")), window)
-    and targets.all(target => {
-      tab.bounding_boxes(target).all(box => is_within(box, window) and is_within(box, panel))
-    })
+  is_within(tab.bounding_box(css("canvas")), window) and targets.all(target => {
+    tab.bounding_boxes(target).all(box => is_within(box, window) and is_within(box, panel))
+  })
 }
 
 // Whether no button lies over words or another button.

@@ -117,7 +117,7 @@ pub view Visitor() {
     @is_there = false
   }
 
-  <div aria-live="polite">
+  <div class="door" aria-live="polite">
     if @is_there and @seen.last() is some(glimpse) {
       telling = tell(glimpse, @seen.size - 1, @favorite)
       <div class="visitor" key={@seen.size}>
