@@ -292,7 +292,7 @@ body { margin: 0; background: #1c0d08 }
 .servings .guest { flex: 1 }
 .servings .slice { width: 4.2rem }
 .servings .find { width: 4.6rem; color: var(--faded-ink); font-weight: 400; text-align: end }
-.servings .lucky .find { color: #2c6a1c; font-weight: 700 }
+.servings .lucky .find { color: #2c6a1c; font-weight: 700; white-space: nowrap }
 .emblem { width: 1.05rem; fill: currentColor }
 
 .star { width: 0.95rem; fill: #eadcbd; stroke-linejoin: round }

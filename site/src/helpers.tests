@@ -9,8 +9,9 @@ import ./rules/plan { Direction, Plan }
 pub const canvas = css("canvas")
 
 // A small window and few frames keep a whole bake quick, since the game moves by the clock.
-pub fn open_game() -> BrowserTab {
+pub fn open_game(has_touch: Bool = false) -> BrowserTab {
   tab = open_blank_tab()
+  if has_touch { tab.add_touch_screen() }
   tab.resize(900, 420)
   tab.visit("/")
   tab.set_frame_rate(4)

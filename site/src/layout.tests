@@ -1,4 +1,5 @@
-// What's in sight, and what covers what, in each scene.
+// What's in sight, and what covers what, in each scene. The tests of many windows have a touch
+// screen, since that makes the words and the buttons larger.
 import test_tabs { BoundingBox, BrowserTab, becomes_true, css, wait }
 import ./helpers {
   bake_one, bake_one_served, bearing, canvas, hold_pointer, hurry_through, open_game, text_of,
@@ -15,7 +16,7 @@ with test_tabs
 // The Pandoro has eight guests, and the favorite with the longest name. The reasoning is longest
 // when it counts counterclockwise.
 fn finish_baking_pandoro(is_won: Bool) -> BrowserTab {
-  tab = open_game()
+  tab = open_game(has_touch: true)
   plan = bake_one(tab, :pandoro, bake => {
     bake.cake.plan.direction == :counterclockwise and bake.cake.plan.line[0] != :bruno
   })
@@ -77,7 +78,12 @@ test "in any window the ending's buttons cover nothing, and a phone or larger sh
 test "in any window, the button that leads on covers nothing, and a phone or larger shows it" {
   set_time_limit(3m)
   button = each("Into the oven", "Serve the cake", "Skip to the end")
-  tab = if button == "Into the oven" { open_game() } else { finish_baking_pandoro(false) }
+  tab = if button == "Into the oven" {
+    open_game(has_touch: true)
+  } else {
+    finish_baking_pandoro(false)
+  }
+
   if button == "Skip to the end" { tab.click("Serve the cake") }
   bad_windows = misfits(tab, window => {
     buttons_cover_nothing(tab)
@@ -118,7 +124,7 @@ type Stretch = waiting | offered | paused | helped | done
 
 // Plays until then, with the longest words that the panel can have.
 fn bake_pandoro_until(stretch: Stretch) -> BrowserTab {
-  tab = open_game()
+  tab = open_game(has_touch: true)
   _ = bake_one(tab, :pandoro, bake => {
     plan = bake.cake.plan
     plan.direction == :counterclockwise
