@@ -16,7 +16,7 @@ pub fn stars_for(bake: Bake) -> List<Star> {
   claim if bake.cake.serve() is some(servings) {
     every serving in servings {
       if serving.has_bean {
-        if serving.guest == bake.recipe.favorite { result.has(:crown) } else { result.is_empty() }
+        if serving.guest == bake.favorite { result.has(:crown) } else { result.is_empty() }
       }
     }
   }

@@ -3,6 +3,7 @@ import math { tau }
 import random { Rng }
 import ../rules/cake { Cake }
 import ../rules/fair_play { can_reach, share_a_pool }
+import ../rules/family { Guest }
 import ../rules/plan { place_of }
 import ../rules/spot { Spot }
 import ./bubbles { Bubble, maybe_bubble, rising_speed }
@@ -10,7 +11,7 @@ import ./currents { Currents }
 import ./firmness { inward, runniness, stride }
 import ./fruit { Fruit, maybe_fruit, vanishes_at }
 import ./pearls { pearl_count, pearl_radius, scatter_pearls }
-import ./recipes { Recipe }
+import ./recipes { Party, Recipe }
 import ./routes { pour_fairly }
 import ./swimmer { Steering, Swimmer, bean_radius, nudge_from_crust }
 import ./vector { Vector, position_of, toward }
@@ -25,6 +26,7 @@ pub data Happening { event: Event, position: Vector, time: Int }
 
 pub type Bake {
   pub readonly recipe: Recipe,
+  pub readonly favorite: Guest,
   pub readonly seed: Int,
   pub readonly cake: Cake,
   pub readonly currents: Currents,
@@ -37,15 +39,17 @@ pub type Bake {
   rng: Rng,
 }
   // The cuts that are painted from the recipe are the plan's, and the favorite gets a slice.
-  claim @cake.plan.cutting == @recipe.cutting and @cake.plan.line.has(@recipe.favorite)
+  claim @cake.plan.cutting == @recipe.cutting and @cake.plan.line.has(@favorite)
   // Whatever the player does, and whatever is added here, the cake changes only by fair play.
   claim every method { @cake.follows(old @cake) }
 
-pub fn Bake.new(recipe: Recipe, seed: Int) -> Bake {
-  claim result.recipe == recipe
+pub fn Bake.new(recipe: Recipe, seed: Int, party: Party? = none) -> Bake {
+  claim result.recipe == recipe and result.seed == seed
+  claim result.favorite == (party?.favorite else recipe.favorite)
+  claim if party?.leader is some(leader) { result.cake.plan.line[0] == leader }
 
   var rng = random.new(seed)
-  plan = recipe.random_plan(edit rng)
+  plan = recipe.random_plan(edit rng, party: party)
   batter = pour_fairly(recipe, edit rng)
   currents = Currents(recipe.current, edit rng)
   angle = rng.float() * tau
@@ -53,7 +57,8 @@ pub fn Bake.new(recipe: Recipe, seed: Int) -> Bake {
   // No tin has metal this far from its middle.
   cake = Cake(plan, batter, (toward(angle) * 0.36).spot())
   pearls = scatter_pearls(cake.batter, position_of(cake.bean), edit rng)
-  Bake { recipe, seed, cake, currents, pearls, swimmer: Swimmer(angle + tau / 4.0), rng }
+  favorite = party?.favorite else recipe.favorite
+  Bake { recipe, favorite, seed, cake, currents, pearls, swimmer: Swimmer(angle + tau / 4.0), rng }
 }
 
 pub fn Bake.bean(self) -> Vector { position_of(@cake.bean) }
@@ -62,11 +67,11 @@ pub fn Bake.favorite_slice(self) -> Int {
   // The slice that the player is told to aim for is the one that the favorite will be handed.
   claim if @cake.serve() is some(servings) {
     every serving in servings {
-      (serving.guest == @recipe.favorite) == (serving.slice == result)
+      (serving.guest == @favorite) == (serving.slice == result)
     }
   }
 
-  @cake.plan.slice_for(place_of(@recipe.favorite, @cake.plan.line))
+  @cake.plan.slice_for(place_of(@favorite, @cake.plan.line))
 }
 
 pub fn Bake.pearls_gathered(self) -> Int { pearl_count - @pearls.size }

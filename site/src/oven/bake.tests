@@ -200,3 +200,15 @@ test "the bean touches whatever is close to it, unless there's set batter betwee
     expect bake.history.size == (if is_together { 1 } else { 0 })
   }
 }
+
+// The same cake, with its bean put down somewhere else.
+pub fn with_bean_at(take bake: Bake, point: Vector) -> Bake {
+  bake.cake = Cake(bake.cake.plan, bake.cake.batter, point.spot())
+  bake
+}
+
+pub fn baked_with_bean_at(bake: Bake, point: Vector) -> Bake {
+  var baked = with_bean_at(bake, point)
+  baked.cake.bake(60_000)
+  baked
+}

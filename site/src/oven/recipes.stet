@@ -1,7 +1,7 @@
 // The cakes that can be baked, from the gentlest to the hardest.
 import random { Rng }
 import ../rules/family { Guest }
-import ../rules/plan { Direction, Plan, Turn }
+import ../rules/plan { Direction, Plan, Turn, place_of }
 import ../rules/slices { Cutting }
 import ./tin { Tin }
 
@@ -22,18 +22,31 @@ pub fn Recipe.next(self) -> Recipe? { Recipe.all.get(Int(self) + 1) }
 // The first two cakes show the player how to work out the favorite's slice.
 pub fn Recipe.is_guided(self) -> Bool { self is :sponge | :brioche }
 
+// How a night of the holiday differs from a single cake. The leader is first in line.
+pub data Party { favorite: Guest, leader: Guest? = none } where leader != favorite
+
 // The family decides afresh how to serve each cake.
-pub fn Recipe.random_plan(self, edit rng: Rng) -> Plan {
-  claim result.cutting == @cutting and result.line.has(@favorite)
+pub fn Recipe.random_plan(self, edit rng: Rng, party: Party? = none) -> Plan {
+  claim result.cutting == @cutting and result.line.has(party?.favorite else @favorite)
+  claim if party?.leader is some(leader) { result.line[0] == leader }
 
   // So the line always meets Plan's `where`: one guest for each slice, and nobody twice.
   claim never panics
 
-  var line: List<Guest> = Guest.all[..@cutting.count]
+  var line: List<Guest> = if party is none { Guest.all[..@cutting.count] } else { Guest.all[..] }
   rng.shuffle(edit line)
+  if party is some(guests) { guests.seat(edit line, @cutting, edit rng) }
   direction = if rng.chance(0.5) { Direction.clockwise } else { :counterclockwise }
   turns = List.filled_by(@turns, _ => random_turn(@cutting, edit rng))
   Plan { cutting: @cutting, line, direction, turns }
+}
+
+// Cuts a line of the whole family down to size, once those who must have a slice have moved up.
+fn Party.seat(self, edit line: List<Guest>, cutting: Cutting, edit rng: Rng) {
+  first_free = if @leader is none { 0 } else { 1 }
+  if @leader is some(leader) { line.swap(0, place_of(leader, line)) }
+  line.swap(first_free + rng.below(cutting.count - first_free), place_of(@favorite, line))
+  line.truncate(cutting.count)
 }
 
 // Nobody turns a cake by nothing, or the long way round.

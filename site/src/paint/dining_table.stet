@@ -30,7 +30,7 @@ pub fn paint_table(pen: Pen, bake: Bake, feast: Feast, sheets: Sheets) {
   if not feast.is_bean_found() { return }
   winner = seat(bake.cake.plan, feast.lucky_place)
   paint_crown(pen, winner, feast.seconds_since_found())
-  if feast.lucky_serving().guest == bake.recipe.favorite {
+  if feast.lucky_serving().guest == bake.favorite {
     paint_confetti(pen, winner, feast.seconds_since_found())
   }
 }
@@ -70,7 +70,7 @@ fn expression_of(feast: Feast, place: Int) -> Expression {
 
 fn paint_guest(pen: Pen, bake: Bake, feast: Feast, place: Int) {
   serving = feast.servings[place]
-  is_favorite = serving.guest == bake.recipe.favorite
+  is_favorite = serving.guest == bake.favorite
   is_let_down = is_favorite and feast.is_bean_found() and not serving.has_bean
   expression = if is_let_down { Expression.wistful } else { expression_of(feast, place) }
   ring = if is_favorite { "#ffd83a" } else { "#fff7e6" }

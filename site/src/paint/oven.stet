@@ -50,7 +50,7 @@ pub fn paint_oven(pen: Pen, bake: Bake, marbling: Marbling, sheets: Sheets, mark
   for pearl in bake.pearls { paint_pearl(pen, pearl, cake.batter) }
   paint_cuts(pen, cake.plan.cutting)
   show_sheet(pen, sheets.tin)
-  if marked_slice is some(slice) { paint_goal(pen, bake.recipe, slice) }
+  if marked_slice is some(slice) { paint_goal(pen, cake.plan.cutting, slice, bake.favorite) }
   paint_emblems(pen, cake.plan.cutting, cake.bean_slice())
   for bubble in bake.bubbles { paint_bubble(pen, bubble.position(), bubble.radius()) }
   paint_ripples(pen, bake)

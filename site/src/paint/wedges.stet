@@ -2,8 +2,8 @@
 import browser
 import math { pi, tau }
 import ../emblems { emblem_of }
-import ../oven/recipes { Recipe }
 import ../oven/vector { Vector, toward }
+import ../rules/family { Guest }
 import ../rules/slices { Cutting, cut_before }
 import ./faces { paint_face }
 import ./shapes { Pen, at, circle, disc, fill, stroke }
@@ -43,13 +43,13 @@ pub fn paint_cuts(pen: Pen, cutting: Cutting) {
 }
 
 // Lights up the favorite's slice, and puts their face beside its emblem.
-pub fn paint_goal(pen: Pen, recipe: Recipe, slice: Int) {
-  goal = wedge(recipe.cutting, slice, 1.17)
+pub fn paint_goal(pen: Pen, cutting: Cutting, slice: Int, favorite: Guest) {
+  goal = wedge(cutting, slice, 1.17)
   fill(pen, goal, "#ffd83a47")
   stroke(pen, goal, "#a86a00", 0.016)
   stroke(pen, goal, "#ffe25a", 0.009)
-  seat = toward(slice_angle(recipe.cutting, slice) + 0.16) * emblem_distance
-  paint_face(pen, recipe.favorite, :hopeful, seat, 0.078, "#ffe25a")
+  seat = toward(slice_angle(cutting, slice) + 0.16) * emblem_distance
+  paint_face(pen, favorite, :hopeful, seat, 0.078, "#ffe25a")
 }
 
 pub fn emblem_center(cutting: Cutting, slice: Int) -> Vector {

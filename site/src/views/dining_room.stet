@@ -7,7 +7,7 @@ import ../stars { Star, stars_for }
 import ../words { reasoning }
 import ./pictures { EmblemPicture, Face, StarPicture }
 
-live favorite = game.bake.recipe.favorite
+live favorite = game.bake.favorite
 
 pub view DiningRoom(feast: Feast) {
   live opened = feast.opened_count()

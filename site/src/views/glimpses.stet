@@ -10,7 +10,7 @@ import ./pictures { Face }
 
 live seen = game.bake.cake.glimpses_seen()
 live total = game.bake.cake.plan.glimpses().size
-live favorite = game.bake.recipe.favorite
+live favorite = game.bake.favorite
 
 pub view Glimpses() {
   <ol class="glimpses" aria-label="Glimpses of the family">

@@ -22,7 +22,7 @@ pub view Oven() {
 }
 
 view Heading() {
-  live favorite = game.bake.recipe.favorite
+  live favorite = game.bake.favorite
 
   <header class="favorite">
     <Face guest={@favorite}/>
