@@ -11,13 +11,17 @@ pub fn recipe_for(night: Int) -> Recipe {
   Recipe.all.get(night - 1) else if night % 2 == 1 { :pandoro } else { :kugelhopf }
 }
 
+// A chimney stands where the skewer would go.
+pub fn has_skewer(night: Int) -> Bool { night >= 2 and recipe_for(night).tin.chimney == 0.0 }
+
 pub fn pour_next_night(holiday: Holiday, favorite: Guest, seed: Int) -> Bake {
   require not holiday.is_crowned(favorite)
   claim result.recipe == recipe_for(holiday.next_night()) and result.favorite == favorite
   claim if holiday.last_finder() is some(finder) { result.cake.plan.line[0] == finder }
 
-  party = Party { favorite, leader: holiday.last_finder() }
-  Bake(recipe_for(holiday.next_night()), seed, party: party)
+  night = holiday.next_night()
+  party = Party { favorite, leader: holiday.last_finder(), has_skewer: has_skewer(night) }
+  Bake(recipe_for(night), seed, party: party)
 }
 
 // There's none until the cake is done.

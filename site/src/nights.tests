@@ -51,3 +51,15 @@ test "after a cake that was left, nobody leads the line" {
 
   expect Set.of(firsts).size >= 4
 }
+
+test "case 3: nights 2, 3, 5, 7, 9 and 11 have a skewer, and no other night or single cake does" {
+  finders: List<Guest?> = [
+    none, none, none, none, :pip, :nana, :grandpa, :mama, :papa, :odile, :bruno,
+  ]
+  nights = List.filled_by(12, spent => spent + 1).filter(night => {
+    pour_next_night(holiday_of(finders[..night - 1]), :juno, night).cake.batter.patch is not none
+  })
+
+  expect nights == [2, 3, 5, 7, 9, 11]
+  expect Recipe.all.all(recipe => Bake(recipe, 1).cake.batter.patch is none)
+}

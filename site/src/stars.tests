@@ -1,14 +1,16 @@
+import math { tau }
 import ./oven/firmness { inward }
 import ./oven/recipes { Recipe }
+import ./oven/skewer { distance_from, skewered }
 import ./oven/swimmer { Steering }
-import ./oven/vector { position_of }
+import ./oven/vector { Vector, position_of, toward }
 import ./rules/batter { cell_of, cells_across }
 import ./rules/spot { Spot }
 
 // A plain player. It takes the shortest way that isn't about to set, and ignores the currents, the
-// fruit and the bubbles. It learns its slice only when the last glimpse comes.
-fn play(recipe: Recipe, seed: Int, wants_pearls: Bool) -> List<Star> {
-  var bake = Bake(recipe, seed)
+// fruit and the bubbles. It learns its slice only when the last glimpse comes, and where the
+// skewer will go only when that's marked.
+fn play(take bake: Bake, wants_pearls: Bool) -> List<Star> {
   while not bake.cake.is_bean_set() {
     steering = decide(bake, wants_pearls)
     if steering is :along(_) { bake.wriggle(steering) }
@@ -23,6 +25,10 @@ fn decide(bake: Bake, wants_pearls: Bool) -> Steering {
   if wants_pearls and not bake.pearls.is_empty() {
     way = route(bake, spot => bake.pearls.any(pearl => position_of(spot).distance_to(pearl) < 0.04))
     if way is some(steering) { return steering }
+  }
+
+  if cake.batter.marked_patch() is some(patch) and distance_from(patch, bake.bean()) < 0.05 {
+    return :along(bake.bean() - position_of(patch.center))
   }
 
   if cake.glimpses_seen() != cake.plan.glimpses() {
@@ -40,7 +46,9 @@ fn decide(bake: Bake, wants_pearls: Bool) -> Steering {
 }
 
 fn sets_at(bake: Bake, spot: Spot) -> Int {
-  bake.cake.batter.cell_sets_at(cell_of(spot.x), cell_of(spot.y))
+  (batter, column, row) = (bake.cake.batter, cell_of(spot.x), cell_of(spot.y))
+  is_known = batter.marked_patch() is not none or batter.set_patch() is not none
+  if is_known { batter.cell_sets_at(column, row) } else { batter.cell_heated_at(column, row) }
 }
 
 // A breadth-first search over every other cell. Each place remembers the way to set out for it.
@@ -76,7 +84,9 @@ fn route(bake: Bake, is_goal: fn(Spot) -> Bool) -> Steering? {
 test "a plain player crowns the favorite in at least half of each recipe's cakes" {
   set_time_limit(2m)
   recipe = each(Recipe.all)
-  expect List.filled_by(16, seed => play(recipe, seed, false)).count(stars => stars.has(:crown))
+  expect List
+      .filled_by(16, seed => play(Bake(recipe, seed), false))
+      .count(stars => stars.has(:crown))
     >= 8
 }
 
@@ -84,7 +94,7 @@ test "three stars can be won with every recipe" {
   set_time_limit(2m)
   recipe = each(Recipe.all)
   seeds = List.filled_by(40, seed => seed)
-  expect seeds.any(seed => play(recipe, seed, true) == [:crown, :pearls, :clean_cut])
+  expect seeds.any(seed => play(Bake(recipe, seed), true) == [:crown, :pearls, :clean_cut])
 }
 
 test "an idle bean wins by luck alone, and wins nothing in the wrong slice" {
@@ -106,4 +116,35 @@ test "a bean within a tenth of a radius of a cut is near the knife" {
   cake = Bake(:fruitcake, 1).cake
   expect is_near_a_cut(Cake(cake.plan, cake.batter, Spot { x: 30_000, y: 5999 }))
   expect not is_near_a_cut(Cake(cake.plan, cake.batter, Spot { x: 30_000, y: 6000 }))
+}
+
+// Holds the pointer in the middle until the last glimpse, and then halfway out in the right slice.
+fn wait_in_the_middle(take bake: Bake) -> List<Star> {
+  while bake.cake.glimpses_seen() != bake.cake.plan.glimpses() { bake.advance(100, :to(Vector {})) }
+  angle = tau * F64(bake.favorite_slice()) / F64(bake.recipe.cutting.count)
+  while not bake.cake.is_bean_set() { bake.advance(100, :to(toward(angle) * 0.5)) }
+  stars_for(bake)
+}
+
+fn wins_in_60(play_one: fn(Int) -> List<Star>) -> Int {
+  List.filled_by(60, play_one).count(stars => stars.has(:crown))
+}
+
+test "case 4: waiting in the middle no longer wins a Pandoro that has a skewer" {
+  set_time_limit(2m)
+  expect wins_in_60(seed => wait_in_the_middle(Bake(:pandoro, seed))) == 56
+  expect wins_in_60(seed => wait_in_the_middle(skewered(:pandoro, seed))) <= 24
+}
+
+test "case 4: steering round the crust and the patch wins at least half of the skewered cakes" {
+  set_time_limit(2m)
+  recipe = each(Recipe.brioche, Recipe.fruitcake, Recipe.pandoro)
+  expect wins_in_60(seed => play(skewered(recipe, seed), false)) >= 30
+}
+
+test "case 4: three stars can be won in each cake that has a skewer" {
+  set_time_limit(2m)
+  recipe = each(Recipe.brioche, Recipe.fruitcake, Recipe.pandoro)
+  seeds = List.filled_by(40, seed => seed)
+  expect seeds.any(seed => play(skewered(recipe, seed), true) == [:crown, :pearls, :clean_cut])
 }

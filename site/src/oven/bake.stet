@@ -45,12 +45,13 @@ pub type Bake {
 
 pub fn Bake.new(recipe: Recipe, seed: Int, party: Party? = none) -> Bake {
   claim result.recipe == recipe and result.seed == seed
+  claim (result.cake.batter.patch is not none) == (party?.has_skewer else false)
   claim result.favorite == (party?.favorite else recipe.favorite)
   claim if party?.leader is some(leader) { result.cake.plan.line[0] == leader }
 
   var rng = random.new(seed)
   plan = recipe.random_plan(edit rng, party: party)
-  batter = pour_fairly(recipe, edit rng)
+  batter = pour_fairly(recipe, party?.has_skewer else false, edit rng)
   currents = Currents(recipe.current, edit rng)
   angle = rng.float() * tau
 
@@ -66,9 +67,7 @@ pub fn Bake.bean(self) -> Vector { position_of(@cake.bean) }
 pub fn Bake.favorite_slice(self) -> Int {
   // The slice that the player is told to aim for is the one that the favorite will be handed.
   claim if @cake.serve() is some(servings) {
-    every serving in servings {
-      (serving.guest == @favorite) == (serving.slice == result)
-    }
+    every serving in servings { (serving.guest == @favorite) == (serving.slice == result) }
   }
 
   @cake.plan.slice_for(place_of(@favorite, @cake.plan.line))

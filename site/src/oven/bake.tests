@@ -212,3 +212,8 @@ pub fn baked_with_bean_at(bake: Bake, point: Vector) -> Bake {
   baked.cake.bake(60_000)
   baked
 }
+
+pub fn with_bubble_ride(take bake: Bake) -> Bake {
+  bake.swimmer.catch_bubble()
+  bake
+}

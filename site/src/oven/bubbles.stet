@@ -4,6 +4,7 @@ import ../rules/batter { Batter }
 import ../rules/spot { Spot }
 import ./currents { Currents }
 import ./firmness { carry, inward, seconds_left }
+import ./skewer { distance_from }
 import ./vector { Vector, ease, position_of, random_point }
 
 const most_bubbles = 4
@@ -18,7 +19,13 @@ pub fn Bubble.position(self) -> Vector { position_of(@spot) }
 
 pub fn Bubble.radius(self) -> F64 { 0.04 * ease(@age) + 0.025 * @age / lifetime }
 
-pub fn Bubble.is_spent(self, batter: Batter) -> Bool { @age >= lifetime or batter.is_set(@spot) }
+// Bubbles gather in the middle, where they'd often give a waiting bean its last glimpse in time to
+// leave before the skewer came. So in a cake that has one, they pop as they reach its patch.
+pub fn Bubble.is_spent(self, batter: Batter) -> Bool {
+  @age >= lifetime
+    or batter.is_set(@spot)
+    or (batter.patch is some(patch) and distance_from(patch, @position()) < 0.0)
+}
 
 pub fn Bubble.rise(edit self, batter: Batter, currents: Currents, seconds: F64) {
   velocity =

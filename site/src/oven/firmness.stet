@@ -3,6 +3,7 @@
 import ../rules/batter { Batter, Stride, cell_size, cells_across }
 import ../rules/spot { Spot, cake_radius }
 import ./heat { cell_center, cell_width }
+import ./skewer { distance_from }
 import ./vector { Vector, ease }
 
 // Batter starts to thicken this many seconds before it sets.
@@ -10,15 +11,25 @@ const thickening_seconds = 16.0
 
 const first_cell = cell_center(0.0, 0.0)
 
-// How long the batter at a point will stay soft. It's negative once that has set.
+// A set patch doesn't spread, but the batter is thick for this far round it, as it is by the crust.
+const patch_thickening = 0.12
+
+// How long the batter at a point feels as if it will stay soft. It's negative once that has set.
+// A patch isn't felt before it sets, so the skewer draws nothing in and pushes nothing away.
 pub fn seconds_left(batter: Batter, point: Vector) -> F64 {
+  until_heated = seconds_until_heated(batter, point)
+  patch = batter.set_patch() else return until_heated
+  min(until_heated, thickening_seconds * distance_from(patch, point) / patch_thickening)
+}
+
+fn seconds_until_heated(batter: Batter, point: Vector) -> F64 {
   place = (point - first_cell) / cell_width
   column = place.x.floor().to_int_clamped(0, cells_across - 2)
   row = place.y.floor().to_int_clamped(0, cells_across - 2)
   (across, down) = (place.x - F64(column), place.y - F64(row))
-  upper = mix(batter.cell_sets_at(column, row), batter.cell_sets_at(column + 1, row), across)
+  upper = mix(batter.cell_heated_at(column, row), batter.cell_heated_at(column + 1, row), across)
   lower =
-    mix(batter.cell_sets_at(column, row + 1), batter.cell_sets_at(column + 1, row + 1), across)
+    mix(batter.cell_heated_at(column, row + 1), batter.cell_heated_at(column + 1, row + 1), across)
   (upper + (lower - upper) * down - F64(batter.now)) / 1000.0
 }
 

@@ -1,7 +1,7 @@
 // Works out when each cell of batter will set, by following the heat in from the metal.
 import math { pi, tau }
 import random { Rng }
-import ../rules/batter { Batter, cell_size, cells_across }
+import ../rules/batter { Batter, Patch, cell_size, cells_across }
 import ../rules/spot { cake_radius, reach }
 import ./tin { Tin }
 import ./vector { Vector, ease }
@@ -19,7 +19,13 @@ pub fn cell_center(column: F64, row: F64) -> Vector {
   Vector { x: (column + 0.5) * cell_width - edge, y: (row + 0.5) * cell_width - edge }
 }
 
-pub fn pour(tin: Tin, vein_count: Int, seconds: Int, edit rng: Rng) -> Batter {
+pub fn pour(
+  tin: Tin,
+  vein_count: Int,
+  seconds: Int,
+  edit rng: Rng,
+  patch: Patch? = none,
+) -> Batter {
   veins = random_veins(vein_count, edit rng)
   ripple = rng.float() * tau
   points = List.filled_by(cells_across * cells_across, cell => {
@@ -29,7 +35,7 @@ pub fn pour(tin: Tin, vein_count: Int, seconds: Int, edit rng: Rng) -> Batter {
   crossing_times = points.map(point => cell_width / heat_speed(point, veins, ripple))
   arrivals = spread(points.map(point => tin.depth_at(point)), crossing_times)
   last = arrivals.max() else panic("the grid has cells")
-  Batter(arrivals.map(arrival => setting_time(arrival / last, seconds)))
+  Batter(arrivals.map(arrival => setting_time(arrival / last, seconds)), patch: patch)
 }
 
 // The cake firms slowly at first, which leaves room to swim, and then faster.

@@ -23,7 +23,8 @@ pub fn Recipe.next(self) -> Recipe? { Recipe.all.get(Int(self) + 1) }
 pub fn Recipe.is_guided(self) -> Bool { self is :sponge | :brioche }
 
 // How a night of the holiday differs from a single cake. The leader is first in line.
-pub data Party { favorite: Guest, leader: Guest? = none } where leader != favorite
+pub data Party { favorite: Guest, leader: Guest? = none, has_skewer: Bool = false }
+  where leader != favorite
 
 // The family decides afresh how to serve each cake.
 pub fn Recipe.random_plan(self, edit rng: Rng, party: Party? = none) -> Plan {

@@ -5,15 +5,17 @@ import ../rules/slices { Cutting }
 import ../rules/spot { Spot, cake_radius }
 import ./heat { cell_center, pour }
 import ./recipes { Recipe }
+import ./skewer { random_patch }
 
 // A spot this far from the cuts is clear of the knife. It's about a bean's length.
 pub const knife_margin = cake_radius / 10
 
 // The last glimpse comes halfway through, so every route has to stay open for a while after that.
 // Most pours pass.
-pub fn pour_fairly(recipe: Recipe, edit rng: Rng) -> Batter {
+pub fn pour_fairly(recipe: Recipe, has_skewer: Bool, edit rng: Rng) -> Batter {
   loop {
-    batter = pour(recipe.tin, recipe.veins, recipe.seconds, edit rng)
+    patch = if has_skewer { some(random_patch(recipe.seconds, edit rng)) } else { none }
+    batter = pour(recipe.tin, recipe.veins, recipe.seconds, edit rng, patch: patch)
     if reaches_every_slice(batter, recipe.cutting, batter.done_at * 6 / 10) { return batter }
   }
 }

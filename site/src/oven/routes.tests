@@ -1,5 +1,7 @@
 import random
+import ../rules/batter { Patch }
 import ./bake { Bake }
+import ./skewer { skewered }
 
 // A round cake with a wall down its middle, which sets after a second.
 fn halved_batter() -> Batter {
@@ -26,4 +28,28 @@ test "an unfair pour never goes into the oven" {
   _ = recipe.random_plan(edit rng)
   expect not is_fair(pour(recipe.tin, recipe.veins, recipe.seconds, edit rng), recipe)
   expect is_fair(Bake(recipe, seed).cake.batter, recipe)
+}
+
+// Four soft lanes that meet only in the middle.
+fn crossroads(patch: Patch?) -> Batter {
+  times = List.filled_by(cells_across * cells_across, cell => {
+    point = cell_center(F64(cell % cells_across), F64(cell / cells_across))
+    if point.length() < 1.0 and min(point.x.abs(), point.y.abs()) < 0.05 { 9000 } else { 0 }
+  })
+
+  Batter(times, patch: patch)
+}
+
+test "a cake is unfair if its patch cuts it into pools" {
+  expect reaches_every_slice(crossroads(none), :quarters, 5400)
+  expect not reaches_every_slice(
+    crossroads(Patch { center: Spot {}, sets_at: 3000 }),
+    :quarters,
+    5400,
+  )
+}
+
+test "a cake that goes into the oven is fair with its patch in it" {
+  recipe = each(Recipe.brioche, Recipe.fruitcake, Recipe.pandoro)
+  expect every seed in 0..10 { is_fair(skewered(recipe, seed).cake.batter, recipe) }
 }

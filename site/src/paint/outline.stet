@@ -1,4 +1,4 @@
-// Traces the edge of the soft batter, by marching squares.
+// Traces the edge of the batter that the heat has left soft, by marching squares.
 import ../oven/heat { cell_center }
 import ../oven/vector { Vector }
 import ../rules/batter { Batter, cells_across }
@@ -29,10 +29,10 @@ fn find_crossings(batter: Batter, time: Int) -> Map<Int, Crossing> {
   var crossings = Map<Int, Crossing>()
   for row in 0..cells_across - 1 {
     for column in 0..cells_across - 1 {
-      is_soft = batter.cell_sets_at(column, row) > time
-      if (batter.cell_sets_at(column + 1, row) > time) != is_soft
-          or (batter.cell_sets_at(column, row + 1) > time) != is_soft
-          or (batter.cell_sets_at(column + 1, row + 1) > time) != is_soft {
+      is_soft = batter.cell_heated_at(column, row) > time
+      if (batter.cell_heated_at(column + 1, row) > time) != is_soft
+          or (batter.cell_heated_at(column, row + 1) > time) != is_soft
+          or (batter.cell_heated_at(column + 1, row + 1) > time) != is_soft {
         cross_square(batter, time, column, row, edit crossings)
       }
     }
@@ -49,7 +49,7 @@ fn cross_square(
   row: Int,
   edit crossings: Map<Int, Crossing>,
 ) {
-  left = corners.map(((x, y)) => batter.cell_sets_at(column + x, row + y) - time)
+  left = corners.map(((x, y)) => batter.cell_heated_at(column + x, row + y) - time)
   for corner in 0..4 {
     after = (corner + 1) % 4
     if left[corner] <= 0 or left[after] > 0 { continue }

@@ -1,6 +1,6 @@
 // What a player can count on, however long the game goes on. Every method of Cake and of Bake is
 // proved to leave a cake that `follows` the one before, and these say what that's worth.
-import ./batter { Batter, Stride, cell_of, cell_size }
+import ./batter { Batter, Stride, cell_of, cell_size, cells_across }
 import ./cake { Cake }
 import ./spot { Spot }
 
@@ -13,6 +13,24 @@ pub proof fn fair_play_adds_up(first: Cake, second: Cake, third: Cake) {
 pub proof fn set_batter_stays_set(earlier: Cake, later: Cake, spot: Spot) {
   require later.follows(earlier) and earlier.batter.is_set(spot)
   claim later.batter.is_set(spot)
+}
+
+// Whatever sets ahead of the heat is in a patch that was marked all through the three seconds
+// before.
+pub proof fn nothing_sets_early_unmarked(batter: Batter, column: Int, row: Int) {
+  require 0 <= column < cells_across and 0 <= row < cells_across
+  require batter.cell_sets_at(column, row) != batter.cell_heated_at(column, row)
+
+  spec sets_at = batter.cell_sets_at(column, row)
+  claim 3000 <= sets_at < batter.cell_heated_at(column, row)
+  claim if sets_at - 3000 <= batter.now < sets_at {
+    batter.marked_patch() is some(patch) and patch.has_cell(column, row)
+  }
+}
+
+pub proof fn the_whole_patch_sets(batter: Batter, spot: Spot) {
+  require batter.set_patch() is some(patch) and patch.has_cell(cell_of(spot.x), cell_of(spot.y))
+  claim batter.is_set(spot)
 }
 
 pub proof fn a_set_bean_never_moves(earlier: Cake, later: Cake) {
