@@ -324,6 +324,60 @@ body { margin: 0; background: #1c0d08 }
 .choices { display: flex; gap: 0.5rem }
 .choices button { flex: 1; min-height: 3rem }
 
+/* The holiday. */
+.face { overflow: visible }
+.crown { fill: #ffcf33; stroke: #7a4a00; stroke-width: 3.5; stroke-linejoin: round }
+
+.panel .holiday {
+  display: grid;
+  grid-template-columns: auto 1fr;
+  align-items: center;
+  gap: 0 0.7rem;
+  padding: 0.4rem 0.8rem;
+  border: 2px solid var(--gold);
+  border-radius: var(--radius);
+  background: #1f4634;
+  color: var(--paper);
+  line-height: 1.2;
+}
+
+.panel .holiday:hover { background: #2c5c45 }
+.holiday svg { grid-row: span 2; width: 2.3rem }
+.holiday b { font: 700 1.1rem/1.2 var(--font-heading) }
+.holiday small { color: inherit; font-size: 0.8rem }
+
+.family { display: grid; grid-template-columns: repeat(4, 1fr); gap: 0.4rem 0; padding: 0 }
+.family button { align-content: start; padding-inline: 0; letter-spacing: -0.02em }
+.family button:disabled { background: none; color: var(--faded-ink); opacity: 1 }
+
+.family li {
+  display: grid;
+  align-content: start;
+  justify-items: center;
+  padding-top: 0.3rem;
+  font-size: 0.8rem;
+  line-height: 1.2;
+  letter-spacing: -0.02em;
+  text-align: center;
+}
+
+.family small { color: var(--faded-ink); font-size: inherit }
+.standing { font: italic 1rem/1.2 var(--font-heading); text-align: center }
+.fine-print { color: var(--faded-ink); font-size: 0.86rem; line-height: 1.35 }
+.caution { color: var(--primary-text); font-weight: 600; text-align: center }
+.at-table .line { justify-content: center; padding-top: 0.2rem }
+.at-table .waiting { filter: grayscale(1); opacity: 0.45 }
+
+.total {
+  display: flex;
+  align-items: center;
+  justify-content: center;
+  gap: 0.4rem;
+  font: 700 1.4rem/1.2 var(--font-heading);
+}
+
+.total .star { width: 1.4em }
+
 /* Where room is short, the panel closes up, so that every glimpse stays in sight of the cake. */
 @media (orientation: portrait) and (max-height: 1400px), (max-width: 700px), (max-height: 740px) {
   :root { --door-height: 3.4rem }

@@ -4,7 +4,9 @@ import ./controls
 import ./game
 import ./oven/bake { Bake }
 import ./rules/cake { Cake }
-import ./views/dining_room { DiningRoom, Ending }
+import ./views/dining_room { DiningRoom, Ending, NightEnding }
+import ./views/eve { Eve }
+import ./views/finale { Finale }
 import ./views/glimpses { Visitor }
 import ./views/kitchen { Kitchen }
 import ./views/oven { Oven, PauseBar }
@@ -14,9 +16,20 @@ import ./views/stage { Stage }
 // A new cake could have its bean anywhere, so one is made only when the batter is poured.
 claim never uses Cake.new except [Bake.new]
 
-// A new bake has a new plan, so one is poured only from the views where the player asks for it.
-claim never uses Bake.new except [game.first_bake, game.choose]
-claim never uses game.choose except [Kitchen, PauseBar, Ending]
+// A new bake has a new plan, so one is poured only from the views where the player asks for it,
+// or when a night is left or another tab moves the holiday on.
+claim never uses Bake.new except [game.first_bake, game.choose, game.open_holiday]
+claim never uses game.choose except [Kitchen, PauseBar, Ending, Eve, NightEnding, Finale]
+
+claim never uses game.open_holiday except [
+  Kitchen,
+  Eve,
+  NightEnding,
+  game.leave_night,
+  game.follow_other_tabs,
+]
+
+claim never uses game.leave_night except [PauseBar, leave_with_the_page]
 
 fn press_key(event: KeyEvent) {
   if event.ctrl or event.meta or event.alt { return }
@@ -46,10 +59,20 @@ task pause_when_away {
   }
 }
 
+// This tells other tabs, and the next visit, that the night's cake will never be served.
+task leave_with_the_page {
+  loop {
+    await Window.wait_for(["pagehide"])
+    game.leave_night()
+  }
+}
+
 table backdrop(scene: game.Scene) -> Literal {
   :kitchen         => "at-kitchen"
   :oven or :paused => "at-oven"
   :serving(_)      => "at-table"
+  :eve             => "at-kitchen at-eve"
+  :finale          => "at-kitchen at-finale"
 }
 
 view Page() {
@@ -70,6 +93,8 @@ view Page() {
       <section class="panel" key={backdrop(game.scene)}>
         match game.scene {
           :kitchen => <Kitchen/>
+          :eve => if game.holiday is some(holiday) { <Eve holiday={holiday}/> }
+          :finale => if game.holiday is some(holiday) { <Finale holiday={holiday}/> }
           :oven | :paused => <Oven/>
           :serving(feast) => <DiningRoom feast={feast}/>
         }

@@ -1,20 +1,31 @@
 // The state of the game, and what the player can do to it.
+import ./calendar
 import ./controls
 import ./feast { Feast }
+import ./nights { pour_next_night }
 import ./oven/bake { Bake }
 import ./oven/marbling { Marbling }
 import ./oven/recipes { Recipe }
 import ./progress
+import ./rules/family { Guest }
+import ./rules/holiday { Holiday, MovedOn }
 import ./stars { stars_for }
 
 // Once the bean is baked in there's nothing left to do, so the rest goes by this much faster.
 const hurry = 10
 
-pub type Scene = kitchen | oven | paused | serving(Feast)
+// The eve comes before each night's oven, and the finale ends the holiday.
+pub type Scene = kitchen | eve | oven | paused | serving(Feast) | finale
 
 pub var scene = Scene.kitchen
 pub var bake = first_bake()
 pub var marbling = Marbling(@bake)
+
+// The holiday as it stood before this cake went into the oven, or none for a single cake.
+pub var holiday: Holiday? = none
+
+// Whether this cake was served too late to count.
+pub var is_too_late = false
 
 var wants_help = false
 
@@ -28,18 +39,64 @@ pub live marked_slice = if @bake.cake.glimpses_seen() == @bake.cake.plan.glimpse
   none
 }
 
-fn new_bake(recipe: Recipe) -> Bake { Bake(recipe, Random.below(1_000_000_000)) }
+fn new_seed() -> Int { Random.below(1_000_000_000) }
+
+fn new_bake(recipe: Recipe) -> Bake { Bake(recipe, new_seed()) }
 
 // This has a name so that the claims in app.stet can tell it from a cake that's poured later.
 pub fn first_bake() -> Bake { new_bake(:sponge) }
 
-// Pours a fresh cake, and waits in the kitchen.
-pub fn choose(recipe: Recipe) {
-  @bake = new_bake(recipe)
+fn set_out(take fresh: Bake) {
+  @bake = fresh
   @marbling = Marbling(@bake)
   @wants_help = false
+  @is_too_late = false
+}
+
+// Pours a fresh single cake, and waits in the kitchen.
+pub fn choose(recipe: Recipe) {
+  set_out(new_bake(recipe))
+  @holiday = none
   @scene = :kitchen
 }
+
+// Pours the next night's cake, for the guest who's wished for unless they've been crowned. If there
+// is no next night, it shows how the holiday ended.
+pub fn open_holiday(wish: Guest) {
+  calendar.read_again()
+  latest = calendar.holiday
+  @holiday = latest
+  if latest.is_over() {
+    @scene = :finale
+    return
+  }
+
+  favorite = if latest.is_crowned(wish) { latest.uncrowned()[0] } else { wish }
+  set_out(pour_next_night(latest, favorite, new_seed()))
+  @scene = :eve
+}
+
+task follow_other_tabs {
+  restart on calendar.holiday
+
+  if @scene is :eve | :finale and @holiday != calendar.holiday { open_holiday(@bake.favorite) }
+}
+
+pub fn start_night() {
+  shown = @holiday else return
+  calendar.spend_night(shown, @bake.seed) catch MovedOn(_) { return open_holiday(@bake.favorite) }
+  start()
+}
+
+// Gives up a night's cake that's in the oven. That crowns nobody.
+pub fn leave_night() {
+  shown = @holiday else return
+  if @scene is not :oven | :paused { return }
+  calendar.leave_night(shown.next_night(), @bake.seed) catch MovedOn(_) {}
+  open_holiday(@bake.favorite)
+}
+
+pub fn was_crowned(guest: Guest) -> Bool { @holiday is some(shown) and shown.is_crowned(guest) }
 
 pub fn start() {
   @scene = :oven
@@ -61,7 +118,12 @@ pub fn bake_again() {
 
 pub fn serve() {
   feast = Feast.of(@bake.cake) else return
-  progress.record(@bake.recipe, stars_for(@bake).size)
+  if @holiday is some(shown) {
+    calendar.serve_night(shown.next_night(), @bake) catch MovedOn(_) { @is_too_late = true }
+  } else {
+    progress.record(@bake.recipe, stars_for(@bake).size)
+  }
+
   @scene = :serving(feast)
 }
 
@@ -77,10 +139,10 @@ pub fn wriggle() {
 
 pub fn pass_time(milliseconds: Int) {
   match edit @scene {
-    :kitchen => @marbling.advance(@bake, F64(milliseconds) / 1000.0)
+    :kitchen | :eve => @marbling.advance(@bake, F64(milliseconds) / 1000.0)
     :oven => bake_for(if @is_swimming { milliseconds } else { hurry * milliseconds })
     :serving(feast) => feast.advance(F64(milliseconds) / 1000.0)
-    :paused => return
+    :paused | :finale => return
   }
 }
 

@@ -20,6 +20,9 @@ table looks(guest: Guest) -> Looks {
   :juno    => Looks { skin: "#c98b5e", shirt: "#3d3a44", backdrop: "#f9cfe2" }
 }
 
+// Its band is on the origin.
+pub const crown_drawing: Literal = "M-24 4L-30-22-14-10 0-26 14-10 30-22 24 4Q0 9-24 4Z"
+
 const ink: Literal = "#35201a"
 
 fn filled(drawing: Literal, color: Literal) -> Shape { Shape { drawing, color } }

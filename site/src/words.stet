@@ -1,6 +1,7 @@
-// The sentences that describe a plan.
+// The sentences that describe a plan, or a holiday.
 import ./emblems { emblem_of }
 import ./rules/family { Guest }
+import ./rules/holiday { Holiday }
 import ./rules/plan { Glimpse, Plan, Turn, place_of }
 
 pub fn ordinal(place: Int) -> Text {
@@ -54,4 +55,14 @@ pub fn reasoning(plan: Plan, guest: Guest) -> Text {
   }
 
   "The {top.title} ends up on top. Counting {plan.direction.name} from there, the {theirs.title} is {ordinal(place)}."
+}
+
+pub fn name_of(guest: Guest, is_crowned: Bool) -> Text {
+  if is_crowned { "{guest.title} (crowned)" } else { guest.title }
+}
+
+pub fn standing(holiday: Holiday) -> Text {
+  if holiday.is_won() { return "All eight are crowned!" }
+  guests = holiday.uncrowned().size.with_noun("guest", "guests")
+  "{guests} to crown, and {holiday.nights_left().with_noun("night", "nights")} left."
 }

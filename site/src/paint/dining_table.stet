@@ -5,7 +5,7 @@ import random
 import ../feast { Feast }
 import ../oven/bake { Bake }
 import ../oven/vector { Vector, ease, random_point, toward }
-import ../portraits { Expression }
+import ../portraits { Expression, crown_drawing }
 import ../rules/plan { Plan }
 import ./faces { paint_face }
 import ./oven { Sheets }
@@ -90,7 +90,7 @@ fn paint_crown(pen: Pen, winner: Vector, seconds: F64) {
   flight = ease(seconds / 0.9)
   size = 0.0036 * (flight + 2.0 * (flight * tau / 2.0).sin())
   at(pen, (winner + Vector { x: -0.015, y: -0.075 }) * flight, angle: -0.15, scale: size, () => {
-    crown = Path2D("M-24 4L-30-22-14-10 0-26 14-10 30-22 24 4Q0 9-24 4Z")
+    crown = Path2D(crown_drawing)
     fill(pen, crown, "#ffcf33")
     stroke(pen, crown, "#96600a", 2.4)
     disc(pen, Vector { y: -4.0 }, 4.0, "#d2323c")

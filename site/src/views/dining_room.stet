@@ -1,10 +1,12 @@
 // The panel beside the table, while the cake is served and afterward.
+import ../calendar
 import ../emblems { emblem_of }
 import ../feast { Feast }
 import ../game
 import ../rules/cake { Serving }
+import ../rules/family { Guest }
 import ../stars { Star, stars_for }
-import ../words { reasoning }
+import ../words { name_of, reasoning, standing }
 import ./pictures { EmblemPicture, Face, StarPicture }
 
 live favorite = game.bake.favorite
@@ -25,21 +27,31 @@ pub view DiningRoom(feast: Feast) {
       <Plate serving={serving} is_open={place < @opened}/>
     }
   </ol>
-  if feast.is_over() {
+  if not feast.is_over() {
+    <button on.click={game.skip_serving()}>"Skip to the end"</button>
+  } else if game.holiday is none {
     <Ending is_won={feast.lucky_serving().guest == @favorite}/>
   } else {
-    <button on.click={game.skip_serving()}>"Skip to the end"</button>
+    <NightEnding is_won={feast.lucky_serving().guest == @favorite}/>
   }
 }
 
 view Crowning(serving: Serving) {
   <Face guest={serving.guest} expression={:delighted}/>
   <hgroup>
-    <h1>"{serving.guest.title} wears the crown!"</h1>
-    if serving.guest == @favorite {
-      <p>"What luck, everyone says. You know better."</p>
+    if game.is_too_late {
+      <h1>"{serving.guest.title} finds the bean"</h1>
+      <p>"But this cake didn’t count, since the holiday has moved on in another tab."</p>
+    } else if game.was_crowned(serving.guest) {
+      <h1>"{serving.guest.title} finds it again!"</h1>
+      <p>"That crowns nobody new."</p>
     } else {
-      <p>"But you were hoping for {@favorite.title}."</p>
+      <h1>"{serving.guest.title} wears the crown!"</h1>
+      if serving.guest == @favorite {
+        <p>"What luck, everyone says. You know better."</p>
+      } else {
+        <p>"But you were hoping for {@favorite.title}."</p>
+      }
     }
   </hgroup>
 }
@@ -62,16 +74,7 @@ pub view Ending(is_won: Bool) {
   recipe = game.bake.recipe
   next = if is_won { recipe.next() } else { none }
 
-  if is_won {
-    <Stars/>
-  } else {
-    <p class="answer">
-      <strong>
-        "{@favorite.title} got the {emblem_of(game.bake.favorite_slice()).title} slice."
-      </strong>
-      <small>{reasoning(game.bake.cake.plan, @favorite)}</small>
-    </p>
-  }
+  if is_won { <Stars/> } else { <FavoritesSlice/> }
   <footer class="choices">
     if next is some(harder) {
       <button class="primary big" autofocus on.click={game.choose(harder)}>"Next cake"</button>
@@ -81,6 +84,42 @@ pub view Ending(is_won: Bool) {
       <button on.click={game.choose(recipe)}>"Choose a cake"</button>
     }
   </footer>
+}
+
+pub view NightEnding(is_won: Bool) {
+  live holiday = calendar.holiday
+
+  if not is_won { <FavoritesSlice/> } else if not game.is_too_late { <Stars/> }
+  <div class="line" role="group" aria-label="The family">
+    for guest in Guest.all {
+      is_crowned = @holiday.is_crowned(guest)
+      <span role="img" aria-label={name_of(guest, is_crowned)} class.waiting={not is_crowned}>
+        <Face guest={guest} is_crowned={is_crowned}/>
+      </span>
+    }
+  </div>
+  <p class="standing">{standing(@holiday)}</p>
+  <footer class="choices">
+    <button class="primary big" autofocus on.click={game.open_holiday(@favorite)}>
+      if @holiday.is_won() {
+        "Celebrate"
+      } else if @holiday.is_lost() {
+        "See the end"
+      } else {
+        "Next night"
+      }
+    </button>
+    <button on.click={game.choose(game.bake.recipe)}>"Back to the kitchen"</button>
+  </footer>
+}
+
+view FavoritesSlice() {
+  <p class="answer">
+    <strong>
+      "{@favorite.title} got the {emblem_of(game.bake.favorite_slice()).title} slice."
+    </strong>
+    <small>{reasoning(game.bake.cake.plan, @favorite)}</small>
+  </p>
 }
 
 view Stars() {

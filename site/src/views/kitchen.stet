@@ -1,6 +1,8 @@
-// The first screen, where the player picks a cake.
+// The first screen, where the player picks a cake or the holiday.
+import ../calendar
 import ../game
 import ../oven/recipes { Recipe }
+import ../portraits { crown_drawing }
 import ../progress
 import ../stars { Star }
 import ./pictures { Face, StarPicture }
@@ -28,7 +30,31 @@ pub view Kitchen() {
   </div>
   <p class="story">{story(@chosen)}</p>
   <button class="primary big" autofocus on.click={game.start()}>"Into the oven"</button>
+  <HolidayOffer/>
   <HowToPlay/>
+}
+
+view HolidayOffer() {
+  live holiday = calendar.holiday
+
+  <button
+    class="plain holiday"
+    aria-labelledby="holiday-title"
+    aria-describedby="holiday-news"
+    on.click={game.open_holiday(game.bake.favorite)}
+  >
+    <svg viewBox="-33 -29 66 38" aria-hidden="true"><path class="crown" d={crown_drawing}/></svg>
+    <b id="holiday-title">"The Twelve Nights"</b>
+    <small id="holiday-news">
+      if @holiday.nights.is_empty() {
+        "Crown the whole family."
+      } else if @holiday.is_over() {
+        "See how it ended."
+      } else {
+        "Night {@holiday.next_night()} is next."
+      }
+    </small>
+  </button>
 }
 
 view HowToPlay() {

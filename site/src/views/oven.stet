@@ -28,7 +28,10 @@ view Heading() {
     <Face guest={@favorite}/>
     <hgroup>
       <h1>"Crown {@favorite.title}"</h1>
-      <p>"{game.bake.recipe.title}, cut in {game.bake.recipe.cutting.count}"</p>
+      <p>
+        if game.holiday is some(holiday) { "Night {holiday.next_night()}: " }
+        "{game.bake.recipe.title}, cut in {game.bake.recipe.cutting.count}"
+      </p>
     </hgroup>
     if game.is_swimming {
       <button class="icon" aria-label="Pause" on.click={game.pause()}>
@@ -73,7 +76,16 @@ view Whereabouts() {
 // stop and think. "Keep baking" is where Pause was, so a double click can't throw the cake away.
 pub view PauseBar() {
   <div class="choices" role="group" aria-label="Paused">
-    <button on.click={game.choose(game.bake.recipe)}>"Leave this cake"</button>
+    <button
+      on.click={
+        if game.holiday is none { game.choose(game.bake.recipe) } else { game.leave_night() }
+      }
+    >
+      "Leave this cake"
+    </button>
     <button class="primary big" autofocus on.click={game.resume()}>"Keep baking"</button>
   </div>
+  if game.holiday is not none {
+    <p class="caution" role="alert">"Leave or reload, and tonight crowns nobody."</p>
+  }
 }

@@ -1,9 +1,9 @@
 // The small pictures in the panels. Each stands beside words that say the same.
 import ../emblems { Emblem }
-import ../portraits { Expression, portrait }
+import ../portraits { Expression, crown_drawing, portrait }
 import ../rules/family { Guest }
 
-pub view Face(guest: Guest, expression: Expression = :hopeful) {
+pub view Face(guest: Guest, expression: Expression = :hopeful, is_crowned: Bool = false) {
   <svg class="face" viewBox="-48 -48 96 96" aria-hidden="true">
     for index, shape in portrait(guest, expression) key index {
       if shape.line_width > 0.0 {
@@ -11,6 +11,9 @@ pub view Face(guest: Guest, expression: Expression = :hopeful) {
       } else {
         <path d={shape.drawing} fill={shape.color}/>
       }
+    }
+    if is_crowned {
+      <path class="crown" d={crown_drawing} transform="translate(-3 -27) rotate(-9)"/>
     }
   </svg>
 }
