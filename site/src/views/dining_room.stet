@@ -58,7 +58,7 @@ view Crowning(serving: Serving) {
 
 view Plate(serving: Serving, is_open: Bool) {
   <li class.chosen={serving.guest == @favorite} class.lucky={is_open and serving.has_bean}>
-    <Face guest={serving.guest}/>
+    <Face guest={serving.guest} is_crowned={game.was_crowned(serving.guest)}/>
     <span class="guest">{serving.guest.title}</span>
     if is_open {
       <EmblemPicture emblem={emblem_of(serving.slice)}/>

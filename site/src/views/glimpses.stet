@@ -5,7 +5,7 @@ import ../game
 import ../oven/vector { toward }
 import ../rules/family { Guest }
 import ../rules/plan { Glimpse }
-import ../words { reasoning, tell }
+import ../words { name_of, reasoning, tell }
 import ./pictures { Face }
 
 live seen = game.bake.cake.glimpses_seen()
@@ -46,7 +46,7 @@ view Note(glimpse: Glimpse, index: Int) {
 
 // The whole line has one tooltip, so that it's one stop for Tab while the oven runs.
 view Line(guests: [Guest]) {
-  names = guests.map(guest => Text(guest.title)).join(", ")
+  names = guests.map(guest => name_of(guest, game.was_crowned(guest))).join(", ")
 
   <div
     class="line"
@@ -57,8 +57,9 @@ view Line(guests: [Guest]) {
     data-tip-side="top"
   >
     for place, guest in guests key place {
-      <span role="img" aria-label={guest.title} class.chosen={guest == @favorite}>
-        <Face guest={guest}/>
+      is_crowned = game.was_crowned(guest)
+      <span role="img" aria-label={name_of(guest, is_crowned)} class.chosen={guest == @favorite}>
+        <Face guest={guest} is_crowned={is_crowned}/>
       </span>
     }
   </div>

@@ -1,8 +1,9 @@
 import math { tau }
 import test_tabs { BrowserTab, becomes_true, css, role, wait }
+import ../festive { bake_night, holiday_after, names_in, serve_and_skip, settle_for, starts_with }
 import ../helpers {
-  bake_one_served, color_at, emblems, hold_pointer, number_in, open_game, ordinals, sense_of,
-  slice_from_notes, start_baking, text_of,
+  bake_one_served, color_at, emblems, hold_pointer, hurry_through, number_in, open_game, ordinals,
+  sense_of, slice_from_notes, start_baking, text_of,
 }
 import ../oven/recipes { Recipe }
 import ../oven/vector { Vector, toward }
@@ -141,4 +142,47 @@ test "the guests in line can be named with the keyboard alone" {
   expect tip.y + tip.height <= tab.bounding_box(css(".line")).y
   tab.press("p")
   expect not tab.is_visible("Keep baking") and tab.count(role(:tooltip)) == 0
+}
+
+test "case 1: last night's finder is first in line, and the crowned wear a crown and are named so" {
+  set_time_limit(3m)
+  tab = holiday_after([:pip, :papa])
+  bake = bake_night(tab, :juno, bake => bake.cake.plan.line.has(:pip) and starts_with(bake, :juno))
+  settle_for(tab, bake, :juno)
+  line = bake.cake.plan.line
+  names = line.map(guest => if guest is :pip | :papa {
+    "{guest.title} (crowned)"
+  } else {
+    Text(guest.title)
+  })
+
+  expect names[0] == "Papa (crowned)" and names_in(tab, ".line") == names
+  for place, guest in line {
+    portrait = ".line > :nth-child({place + 1})"
+    expect face_in(tab, portrait) == guest.title
+    expect tab.count(css("{portrait} .crown")) == (if guest is :pip | :papa { 1 } else { 0 })
+  }
+
+  tab.hover(css(".line"))
+  wait(1s)
+  expect tab.texts(role(:tooltip)) == [names.join(", ")]
+
+  // The serving follows the line, and tonight's crown doesn't give the bean away.
+  slice = slice_from_notes(tab, 6)
+  serve_and_skip(tab)
+  expect tab.texts(css(".guest")) == line.map(guest => Text(guest.title))
+  expect text_of(tab, ".chosen .slice") == emblems[slice]
+    and tab.count(css(".servings .crown")) == 2
+}
+
+test "a night's cake gives the help that the single cake does" {
+  set_time_limit(3m)
+  is_guided = each(true, false)
+  tab = holiday_after(if is_guided { [:pip] } else { [:pip, :papa] })
+  _ = bake_night(tab, :juno, _ => true)
+  hurry_through(tab)
+  expect tab.is_visible("Work it out for me") == not is_guided
+  if not is_guided { tab.click("Work it out for me") }
+  slice = slice_from_notes(tab, if is_guided { 5 } else { 6 })
+  expect text_of(tab, ".answer strong") == "Juno gets the {emblems[slice]} slice."
 }
