@@ -364,6 +364,20 @@ body { margin: 0; background: #1c0d08 }
 .family small { color: var(--faded-ink); font-size: inherit }
 .standing { font: italic 1rem/1.2 var(--font-heading); text-align: center }
 .fine-print { color: var(--faded-ink); font-size: 0.86rem; line-height: 1.35 }
+
+.skewer { display: flex; align-items: center; gap: 0.7rem; font-size: 0.86rem; line-height: 1.25 }
+
+.skewer::before {
+  content: "";
+  flex: none;
+  box-sizing: border-box;
+  width: 1.8rem;
+  height: 1.8rem;
+  border: 3px solid #c4161c;
+  border-radius: 50%;
+  background: #e0262659;
+}
+
 .caution { color: var(--primary-text); font-weight: 600; text-align: center }
 .at-table .line { justify-content: center; padding-top: 0.2rem }
 .at-table .waiting { filter: grayscale(1); opacity: 0.45 }

@@ -6,7 +6,9 @@ import ./nights { pour_next_night }
 import ./oven/bake { Bake }
 import ./oven/marbling { Marbling }
 import ./oven/recipes { Recipe }
+import ./oven/skewer { skewer_stroke }
 import ./progress
+import ./rules/batter { patch_warning }
 import ./rules/family { Guest }
 import ./rules/holiday { Holiday, MovedOn }
 import ./stars { stars_for }
@@ -140,9 +142,19 @@ pub fn wriggle() {
 pub fn pass_time(milliseconds: Int) {
   match edit @scene {
     :kitchen | :eve => @marbling.advance(@bake, F64(milliseconds) / 1000.0)
-    :oven => bake_for(if @is_swimming { milliseconds } else { hurry * milliseconds })
+    :oven => bake_for(if @is_swimming { milliseconds } else { hurried(milliseconds) })
     :serving(feast) => feast.advance(F64(milliseconds) / 1000.0)
     :paused | :finale => return
+  }
+}
+
+// The skewer isn't hurried, or a bean that it had caught would never see what happened.
+fn hurried(milliseconds: Int) -> Int {
+  now = @bake.cake.batter.now
+  if @bake.cake.batter.patch is some(patch) and now < patch.sets_at + skewer_stroke {
+    (patch.sets_at - patch_warning - now).clamp(milliseconds, hurry * milliseconds)
+  } else {
+    hurry * milliseconds
   }
 }
 

@@ -13,6 +13,7 @@ pub type Cue =
   | pearl(count: Int)
   | snug
   | glimpse
+  | skewer
   | ding
   | crumbs
   | crown
@@ -39,6 +40,7 @@ table notes_for(cue: Cue) -> List<Note> {
   :pearl(count) => run_of([77 + 2 * count, 84 + 2 * count])
   :snug         => run_of([67, 62, 59, 55])
   :glimpse      => run_of([79, 83])
+  :skewer       => run_of([76, 70, 76, 70, 76, 70])
   :ding         => run_of([91, 91])
   :crumbs       => run_of([55])
   :crown        => refrain

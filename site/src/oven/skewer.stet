@@ -8,6 +8,9 @@ import ./vector { Vector, position_of, toward }
 // In radii of the cake.
 pub const patch_reach = F64(patch_radius) / F64(cake_radius)
 
+// The skewer takes this many milliseconds to go in, and as many to come out.
+pub const skewer_stroke = 700
+
 // The middle is always a bean's radius inside the patch, so it's no place to wait.
 pub fn random_patch(seconds: Int, edit rng: Rng) -> Patch {
   center = toward(rng.float() * tau) * (0.03 + 0.07 * rng.float())

@@ -2,10 +2,11 @@
 import browser
 import math { tau }
 import random
-import ../oven/vector { Vector, random_point }
+import ../oven/vector { Vector, position_of, random_point }
 import ../rules/batter { Batter }
 import ./outline { shores }
-import ./shapes { Pen, add_loop, circle, fill, glow, show_sheet, stroke, within }
+import ./shapes { Pen, add_loop, circle, disc, fill, glow, show_sheet, stroke, within }
+import ./skewer { patch_area }
 
 fn soft_area(batter: Batter, time: Int) -> Path2D {
   path = Path2D()
@@ -34,6 +35,11 @@ pub fn paint_baked(pen: Pen, batter: Batter) {
   for layer in 1..24 {
     still_soft = soft_area(batter, batter.done_at * layer * layer / 700)
     fill(pen, between(whole_cake(), still_soft), "#93430f0b")
+  }
+
+  if batter.patch is some(patch) {
+    fill(pen, patch_area(patch), "#93430f66")
+    disc(pen, position_of(patch.center), 0.012, "#4a2412")
   }
 
   paint_pores(pen)
@@ -70,4 +76,8 @@ pub fn paint_crust(pen: Pen, batter: Batter, baked: Pen) {
 
   within(pen, between(whole_cake(), soft), () => show_sheet(pen, baked))
   stroke(pen, soft, "#94481a", 0.007)
+  if batter.set_patch() is some(patch) {
+    within(pen, patch_area(patch), () => show_sheet(pen, baked))
+    within(pen, soft, () => stroke(pen, patch_area(patch), "#94481a", 0.007))
+  }
 }

@@ -9,6 +9,7 @@ import ./fruit { paint_fruit }
 import ./pearls { paint_pearl }
 import ./ripples { paint_ripples }
 import ./shapes { Pen, new_sheet, show_sheet }
+import ./skewer { paint_mark, paint_skewer }
 import ./streaks { baked_shades, flowing_shades, paint_streaks }
 import ./tin { paint_tin }
 import ./wedges { paint_cuts, paint_emblems, paint_goal }
@@ -51,8 +52,10 @@ pub fn paint_oven(pen: Pen, bake: Bake, marbling: Marbling, sheets: Sheets, mark
   paint_cuts(pen, cake.plan.cutting)
   show_sheet(pen, sheets.tin)
   if marked_slice is some(slice) { paint_goal(pen, cake.plan.cutting, slice, bake.favorite) }
+  paint_mark(pen, cake.batter)
   paint_emblems(pen, cake.plan.cutting, cake.bean_slice())
   for bubble in bake.bubbles { paint_bubble(pen, bubble.position(), bubble.radius()) }
   paint_ripples(pen, bake)
+  paint_skewer(pen, cake.batter)
   paint_swimmer(pen, bake)
 }

@@ -18,6 +18,14 @@ pub view Eve(holiday: Holiday) {
     }
   </div>
   <p class="standing">{standing(holiday)}</p>
+  if game.bake.cake.batter.patch is not none {
+    <p class="skewer">
+      <span>
+        <b>"Nana’s skewer"</b>
+        " comes about a third of the way through. A red patch marks the middle for 3 seconds, and then sets. Swim clear, or be baked in!"
+      </span>
+    </p>
+  }
 
   // This spends the night, so it's out of reach of a second click or press of "Next night".
   <button class="primary big" on.click={if event.click_count < 2 { game.start_night() }}>

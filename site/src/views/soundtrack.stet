@@ -36,6 +36,12 @@ pub view Soundtrack() {
     if not game.bake.cake.glimpses_seen().is_empty() { sound.play(:glimpse) }
   }
 
+  task skewer {
+    run while game.bake.cake.batter.marked_patch() is not none
+
+    sound.play(:skewer)
+  }
+
   task oven_timer {
     run while game.bake.cake.batter.is_done()
 
