@@ -345,10 +345,13 @@ body { margin: 0; background: #1c0d08 }
 .holiday svg { grid-row: span 2; width: 2.3rem }
 .holiday b { font: 700 1.1rem/1.2 var(--font-heading) }
 .holiday small { color: inherit; font-size: 0.8rem }
+.holiday .best { color: #ffd83a; white-space: nowrap }
 
 .family { display: grid; grid-template-columns: repeat(4, 1fr); gap: 0.4rem 0; padding: 0 }
 .family button { align-content: start; padding-inline: 0; letter-spacing: -0.02em }
 .family button:disabled { background: none; color: var(--faded-ink); opacity: 1 }
+.family button:disabled .face > :not(.crown) { filter: saturate(0.35) brightness(1.1) }
+.at-finale hgroup { outline: none }
 
 .family li {
   display: grid;

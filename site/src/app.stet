@@ -1,9 +1,12 @@
 // The Bean in the Batter: a game in which a bean swims through a baking cake to one guest's slice.
+import widgets/dialog
 import widgets/tooltips { Tooltips }
+import ./calendar
 import ./controls
 import ./game
 import ./oven/bake { Bake }
 import ./rules/cake { Cake }
+import ./rules/holiday { Holiday }
 import ./views/dining_room { DiningRoom, Ending, NightEnding }
 import ./views/eve { Eve }
 import ./views/finale { Finale }
@@ -26,10 +29,16 @@ claim never uses game.open_holiday except [
   Eve,
   NightEnding,
   game.leave_night,
+  game.start_over,
   game.follow_other_tabs,
 ]
 
 claim never uses game.leave_night except [PauseBar, leave_with_the_page]
+
+// An unfinished holiday is thrown away only if the player says so.
+claim before calendar.start_over() {
+  last Holiday.is_unfinished returned false or dialog.confirm returned true
+}
 
 fn press_key(event: KeyEvent) {
   if event.ctrl or event.meta or event.alt { return }
@@ -101,5 +110,6 @@ view Page() {
       </section>
     </div>
     <Tooltips/>
+    <dialog.ConfirmDialog/>
   </main>
 }

@@ -1,13 +1,22 @@
 // The holiday, which the browser keeps between visits and shares between tabs. Each change is made
 // to the newest saved holiday, and fails with MovedOn if another tab has got there first.
+import json { Json }
 import storage
 import ./nights
 import ./oven/bake { Bake }
-import ./rules/holiday { Holiday }
+import ./rules/holiday { Holiday, Win }
+
+data Best { win: Win? = none }
+Best is Json
 
 live saved = storage.slot("bean-in-the-batter-holiday", Holiday())
 
+// This is kept apart, so that it outlasts starting over, or a holiday that can't be read.
+live saved_best = storage.slot("bean-in-the-batter-best-win", Best {})
+
 pub live holiday = @saved.value
+pub live is_unreadable = @saved.is_unreadable
+pub live best_win = @saved_best.value.win
 
 pub fn read_again() { @saved.read_again() }
 
@@ -17,4 +26,8 @@ pub fn leave_night(night: Int, seed: Int) { @saved.change(it => it.end_night(nig
 
 pub fn serve_night(night: Int, bake: Bake) {
   @saved.change(it => nights.serve_night(edit it, night, bake))
+  win = @holiday.win() else return
+  @saved_best.change(it => it.win = win.or_better(it.win else win))
 }
+
+pub fn start_over() { @saved.set(Holiday()) }

@@ -1,13 +1,15 @@
 import test_tabs { BrowserTab, becomes_true, css, wait }
 import ./festive {
-  bake_night, holiday_after, names_in, play_night, save_holiday, saved_holiday, serve_and_skip,
-  settle_for, starts_with,
+  bake_night, holiday_after, holiday_key, names_in, play_night, save_holiday, saved_holiday,
+  serve_and_skip, settle_for, starts_with,
 }
 import ./helpers { hurry_through, open_game, text_of }
 import ./rules/family { Guest }
-import ./rules/holiday { holiday_of }
+import ./rules/holiday { StarCount, holiday_of }
 
 with test_tabs
+
+const best_key = "bean-in-the-batter-best-win"
 
 fn choices(tab: BrowserTab) -> List<Text> { tab.texts(css(".family button:enabled")) }
 
@@ -158,6 +160,7 @@ test "a second click or press of Next night doesn't spend the night" {
 test "case 6: the holiday goes on with five nights for five guests, and is lost on night 8" {
   set_time_limit(3m)
   tab = holiday_after([:papa, :juno, :pip, :pip, none, :papa, :juno], stars: [3, 1])
+  tab.store(:local, best_key, `{"win":{"nights":11,"stars":2}}`)
   expect text_of(tab, "h1") == "Night 8 of 12"
   expect text_of(tab, ".standing") == "5 guests to crown, and 5 nights left."
   play_night(tab, :mama, :juno)
@@ -169,6 +172,8 @@ test "case 6: the holiday goes on with five nights for five guests, and is lost 
   ]
 
   expect tab.count(css(".family .crown")) == 3 and not tab.is_visible("Into the oven")
+  tab.click("Back to the kitchen")
+  expect text_of(tab, ".holiday small") == "See how it ended. Best: 11 nights, 2 stars"
 }
 
 test "if the browser can't save, the page says so, and the holiday goes on in this tab" {
@@ -179,4 +184,114 @@ test "if the browser can't save, the page says so, and the holiday goes on in th
   expect text_of(tab, "h1") == "Juno wears the crown!"
   expect tab.is_visible("Your changes couldn't be saved on this device.")
   expect text_of(tab, ".standing") == "6 guests to crown, and 10 nights left."
+}
+
+// Grandpa is the last to be crowned, and wins two stars.
+fn win_after(tab: BrowserTab, finders: [Guest?], stars: [StarCount]) {
+  save_holiday(tab, finders, stars: stars)
+  tab.click("The Twelve Nights")
+  play_night(tab, :grandpa, :grandpa)
+  expect text_of(tab, ".standing") == "All eight are crowned!" and not tab.is_visible("Next night")
+  tab.click("Celebrate")
+}
+
+fn best_in_kitchen(tab: BrowserTab) -> Text {
+  tab.click("Back to the kitchen")
+  text_of(tab, ".best")
+}
+
+test "case 5: a win shows each guest's night, and the kitchen keeps the best" {
+  set_time_limit(3m)
+  tab = open_game()
+  expect tab.count(css(".best")) == 0
+  finders: List<Guest?> = [:papa, :juno, :pip, :nana, :mama, :papa, :odile, :bruno]
+  win_after(tab, finders, [3, 3, 3, 3, 2, 0, 2, 2])
+  expect text_of(tab, "hgroup") == "The whole family is crowned! You did it in 9 nights."
+  expect tab.texts(css(".family li")) == [
+    "Pip Night 3", "Nana Night 4", "Grandpa Night 9", "Mama Night 5", "Papa Night 1",
+    "Aunt Odile Night 7", "Uncle Bruno Night 8", "Juno Night 2",
+  ]
+
+  expect text_of(tab, ".total") == "20 stars" and tab.count(css(".family .crown")) == 8
+  expect best_in_kitchen(tab) == "Best: 9 nights, 20 stars" and tab.is_visible("Pandoro, 0 stars")
+  win_after(tab, finders + [none], [3, 3, 3, 3, 3, 0, 3, 3])
+  expect text_of(tab, ".total") == "23 stars" and best_in_kitchen(tab) == "Best: 9 nights, 20 stars"
+  win_after(tab, finders, [3, 3, 3, 3, 3, 0, 2, 2])
+  expect best_in_kitchen(tab) == "Best: 9 nights, 21 stars"
+
+  // A finished holiday is started over with no question, and the best outlasts it.
+  tab.reload()
+  tab.click("The Twelve Nights")
+  tab.click("New holiday")
+  expect text_of(tab, "h1") == "Night 1 of 12"
+    and best_in_kitchen(tab) == "Best: 9 nights, 21 stars"
+}
+
+test "starting over asks first if the holiday is unfinished" {
+  set_time_limit(3m)
+  tab = holiday_after([:papa])
+  tab.click("Start over")
+  tab.click("Keep this one")
+  expect text_of(tab, "h1") == "Night 2 of 12" and saved_holiday(tab) == holiday_of([:papa])
+  tab.click("Start over")
+  tab.click("Start a new one")
+  expect text_of(tab, "h1") == "Night 1 of 12" and saved_holiday(tab).nights.is_empty()
+  expect choices(tab).size == 8 and not tab.is_visible("Start over")
+}
+
+test "a cake doesn't count for a new holiday, even one that's on the same night" {
+  set_time_limit(3m)
+  first = holiday_after([])
+  settle_for(first, bake_night(first, :mama, bake => starts_with(bake, :mama)), :mama)
+  second = open_game()
+  second.click("The Twelve Nights")
+  second.click("Start over")
+  second.click("Start a new one")
+  second.click("Into the oven")
+  serve_and_skip(first)
+  expect first.has_text(css("hgroup"), "didn’t count")
+  expect saved_holiday(first).awaits_a_cake() and saved_holiday(first).uncrowned().size == 8
+}
+
+test "a last chance that's baking in another tab isn't thrown away unasked, and can save the holiday" {
+  set_time_limit(3m)
+  first = holiday_after([none, none, none, none])
+  settle_for(first, bake_night(first, :mama, bake => starts_with(bake, :mama)), :mama)
+  second = open_game()
+  second.click("The Twelve Nights")
+  expect second.has_text(css("hgroup"), "Unless night 5’s cake is still baking in another tab")
+  second.click("New holiday")
+  second.click("Keep this one")
+  serve_and_skip(first)
+  expect first.is_visible("Next night") and text_of(second, "h1") == "Night 6 of 12"
+}
+
+test "a reload during the last chance loses the holiday" {
+  set_time_limit(3m)
+  tab = holiday_after([none, none, none, none])
+  tab.click("Into the oven")
+  expect night_after_reload(tab) == "The holiday is lost" and tab.count(css(".crown")) == 0
+  tab.click("New holiday")
+  expect text_of(tab, "h1") == "Night 1 of 12"
+}
+
+test "a saved holiday that can't be read gives way to a new one, and the other scores are kept" {
+  set_time_limit(3m)
+  tab = open_game()
+  tab.store(:local, "bean-in-the-batter", `{"best":{"roscon":3}}`)
+  tab.store(:local, best_key, `{"win":{"nights":9,"stars":20}}`)
+  tab.store(
+    :local,
+    holiday_key,
+    each(`{"nights":[`, `{"nights":[{"served":{"guest":"pip","stars":9}}]}`),
+  )
+  tab.reload()
+  expect text_of(tab, ".holiday small")
+    == "The saved one can’t be read. Begin a new one. Best: 9 nights, 20 stars"
+  tab.click("The Twelve Nights")
+  expect text_of(tab, ".caution") == "The saved holiday can’t be read, so this is a new one."
+  tab.click("Into the oven")
+  tab.reload()
+  expect text_of(tab, ".holiday small") == "Night 2 is next. Best: 9 nights, 20 stars"
+  expect tab.is_visible("Roscón, 3 stars")
 }

@@ -20,7 +20,11 @@ pub fn saved_holiday(tab: BrowserTab) -> Holiday {
 }
 
 // Opens the holiday, after nights on which these guests found the bean.
-pub fn holiday_after(finders: [Guest?], stars: [StarCount] = [], has_touch: Bool = false) -> BrowserTab {
+pub fn holiday_after(
+  finders: [Guest?],
+  stars: [StarCount] = [],
+  has_touch: Bool = false,
+) -> BrowserTab {
   tab = open_game(has_touch: has_touch)
   save_holiday(tab, finders, stars: stars)
   tab.click("The Twelve Nights")

@@ -1,4 +1,5 @@
 // The state of the game, and what the player can do to it.
+import widgets/dialog
 import ./calendar
 import ./controls
 import ./feast { Feast }
@@ -95,6 +96,26 @@ pub fn leave_night() {
   shown = @holiday else return
   if @scene is not :oven | :paused { return }
   calendar.leave_night(shown.next_night(), @bake.seed) catch MovedOn(_) {}
+  open_holiday(@bake.favorite)
+}
+
+pub action start_over() {
+  skip if running
+
+  calendar.read_again()
+  if calendar.holiday.is_unfinished() {
+    is_sure = await dialog.confirm(
+      "Start the holiday over?",
+      detail: "This one isn’t finished. Its crowns and stars will be lost.",
+      accept: "Start a new one",
+      decline: "Keep this one",
+      is_destructive: true,
+    )
+
+    if not is_sure { return }
+  }
+
+  calendar.start_over()
   open_holiday(@bake.favorite)
 }
 

@@ -1,4 +1,5 @@
 // The panel before a night's cake goes into the oven, where the player picks a favorite.
+import ../calendar
 import ../game
 import ../rules/family { Guest }
 import ../rules/holiday { Holiday, night_count }
@@ -18,6 +19,9 @@ pub view Eve(holiday: Holiday) {
     }
   </div>
   <p class="standing">{standing(holiday)}</p>
+  if calendar.is_unreadable {
+    <p class="caution">"The saved holiday can’t be read, so this is a new one."</p>
+  }
   if game.bake.cake.batter.patch is not none {
     <p class="skewer">
       <span>
@@ -33,6 +37,7 @@ pub view Eve(holiday: Holiday) {
   </button>
   <footer class="choices">
     <button on.click={game.choose(@recipe)}>"Back to the kitchen"</button>
+    if not holiday.nights.is_empty() { <button on.click={game.start_over()}>"Start over"</button> }
   </footer>
   <p class="fine-print">
     "Crown all eight in twelve nights. Whoever finds the bean is crowned, and is first in line the next night, but only your favorite wins you stars. Each night has one cake, and no second try."

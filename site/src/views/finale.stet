@@ -5,10 +5,15 @@ import ../rules/holiday { Holiday }
 import ./pictures { Face, StarPicture }
 
 pub view Finale(holiday: Holiday) {
-  <hgroup role="status">
+  <hgroup tabindex="-1" autofocus>
     if holiday.is_won() {
       <h1>"The whole family is crowned!"</h1>
       <p>"You did it in {holiday.nights.size} nights."</p>
+    } else if holiday.awaits_a_cake() {
+      <h1>"The holiday is lost"</h1>
+      <p>
+        "Unless night {holiday.nights.size}’s cake is still baking in another tab, and saves it."
+      </p>
     } else {
       <h1>"The holiday is lost"</h1>
       <p>"After night {holiday.nights.size}, there are too few nights to crown everyone."</p>
@@ -34,6 +39,10 @@ pub view Finale(holiday: Holiday) {
     <StarPicture is_won={holiday.stars() > 0}/>{holiday.stars().with_noun("star", "stars")}
   </p>
   <footer class="choices">
-    <button autofocus on.click={game.choose(game.bake.recipe)}>"Back to the kitchen"</button>
+    // A second click of the button that led here mustn't sweep this away unseen.
+    <button class="primary big" on.click={if event.click_count < 2 { game.start_over() }}>
+      "New holiday"
+    </button>
+    <button on.click={game.choose(game.bake.recipe)}>"Back to the kitchen"</button>
   </footer>
 }

@@ -46,12 +46,20 @@ view HolidayOffer() {
     <svg viewBox="-33 -29 66 38" aria-hidden="true"><path class="crown" d={crown_drawing}/></svg>
     <b id="holiday-title">"The Twelve Nights"</b>
     <small id="holiday-news">
-      if @holiday.nights.is_empty() {
+      if calendar.is_unreadable {
+        "The saved one can’t be read. Begin a new one."
+      } else if @holiday.nights.is_empty() {
         "Crown the whole family."
       } else if @holiday.is_over() {
         "See how it ended."
       } else {
         "Night {@holiday.next_night()} is next."
+      }
+      if calendar.best_win is some(win) {
+        " "
+        <span class="best">
+          "Best: {win.nights} nights, {win.stars.with_noun("star", "stars")}"
+        </span>
       }
     </small>
   </button>
