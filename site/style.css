@@ -36,7 +36,7 @@ body { margin: 0; background: #1c0d08 }
 }
 
 /* The dining room: floorboards by candlelight. */
-.game.at-table {
+.game:is(.at-table, .at-finale) {
   background:
     radial-gradient(ellipse at 35% 50%, transparent 30%, #06110de6 95%),
     repeating-linear-gradient(0deg, transparent 0 86px, #0003 86px 88px),
@@ -68,7 +68,7 @@ body { margin: 0; background: #1c0d08 }
   box-shadow: 0 1rem 3rem 0.5rem #0009;
 }
 
-.at-table .stage::before { inset: 7% }
+:is(.at-table, .at-finale) .stage::before { inset: 7% }
 .stage canvas { position: relative }
 .at-oven canvas { touch-action: none; cursor: crosshair }
 

@@ -81,7 +81,7 @@ table backdrop(scene: game.Scene) -> Literal {
   :oven or :paused => "at-oven"
   :serving(_)      => "at-table"
   :eve             => "at-kitchen at-eve"
-  :finale          => "at-kitchen at-finale"
+  :finale(_) => "at-kitchen at-finale"
 }
 
 view Page() {
@@ -103,7 +103,7 @@ view Page() {
         match game.scene {
           :kitchen => <Kitchen/>
           :eve => if game.holiday is some(holiday) { <Eve holiday={holiday}/> }
-          :finale => if game.holiday is some(holiday) { <Finale holiday={holiday}/> }
+          :finale(_) => if game.holiday is some(holiday) { <Finale holiday={holiday}/> }
           :oven | :paused => <Oven/>
           :serving(feast) => <DiningRoom feast={feast}/>
         }

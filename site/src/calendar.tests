@@ -3,9 +3,10 @@ import ./festive {
   bake_night, holiday_after, holiday_key, names_in, play_night, save_holiday, saved_holiday,
   serve_and_skip, settle_for, starts_with,
 }
-import ./helpers { hurry_through, open_game, text_of }
+import ./helpers { bearing, hurry_through, open_game, text_of }
 import ./rules/family { Guest }
 import ./rules/holiday { StarCount, holiday_of }
+import ./sight { shows_crown_on }
 
 with test_tabs
 
@@ -130,6 +131,10 @@ test "case 7: a cake doesn't count once another tab has begun the next night" {
     == "Mama finds the bean But this cake didn’t count, since the holiday has moved on in another tab."
   expect first.count(css(".stars")) == 0 and saved_holiday(first) == before
   expect before.nights.size == 6 and before.uncrowned().size == 4 and before.stars() == 0
+
+  wait(2s)
+  seats = List.filled_by(8, place => bearing(F64(place), 8) * 1.02)
+  expect not seats.any(seat => shows_crown_on(first, seat))
 
   // The first tab can't give up the second's cake either.
   first.reload()

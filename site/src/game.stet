@@ -18,7 +18,7 @@ import ./stars { stars_for }
 const hurry = 10
 
 // The eve comes before each night's oven, and the finale ends the holiday.
-pub type Scene = kitchen | eve | oven | paused | serving(Feast) | finale
+pub type Scene = kitchen | eve | oven | paused | serving(Feast) | finale(seconds: F64)
 
 pub var scene = Scene.kitchen
 pub var bake = first_bake()
@@ -70,7 +70,7 @@ pub fn open_holiday(wish: Guest) {
   latest = calendar.holiday
   @holiday = latest
   if latest.is_over() {
-    @scene = :finale
+    @scene = :finale(0.0)
     return
   }
 
@@ -82,7 +82,7 @@ pub fn open_holiday(wish: Guest) {
 task follow_other_tabs {
   restart on calendar.holiday
 
-  if @scene is :eve | :finale and @holiday != calendar.holiday { open_holiday(@bake.favorite) }
+  if @scene is :eve | :finale(_) and @holiday != calendar.holiday { open_holiday(@bake.favorite) }
 }
 
 pub fn start_night() {
@@ -165,7 +165,8 @@ pub fn pass_time(milliseconds: Int) {
     :kitchen | :eve => @marbling.advance(@bake, F64(milliseconds) / 1000.0)
     :oven => bake_for(if @is_swimming { milliseconds } else { hurried(milliseconds) })
     :serving(feast) => feast.advance(F64(milliseconds) / 1000.0)
-    :paused | :finale => return
+    :finale(seconds) => seconds += F64(milliseconds) / 1000.0
+    :paused => return
   }
 }
 

@@ -85,6 +85,10 @@ pub fn face_at(tab: BrowserTab, center: Vector, radius: F64) -> Text {
   wearer("#{shirt.r.hex(2)}{shirt.g.hex(2)}{shirt.b.hex(2)}")
 }
 
+pub fn shows_crown_on(tab: BrowserTab, seat: Vector) -> Bool {
+  color_at(tab, seat + Vector { x: -0.02, y: -0.125 }) == TestColor { r: 255, g: 207, b: 51, a: 255 }
+}
+
 // Whether the face in this circle is "delighted", "hopeful" or "wistful", going by its mouth.
 pub fn expression_at(tab: BrowserTab, center: Vector, radius: F64) -> Str {
   // The bottom of a laugh, the corner of a smile, and the middle of a mouth that's shut.

@@ -18,6 +18,7 @@ pub type Cue =
   | crumbs
   | crown
   | near_miss
+  | triumph
 
 // The refrain and the verse of "We Three Kings", which is a carol for the day of the cake.
 const refrain =
@@ -45,6 +46,7 @@ table notes_for(cue: Cue) -> List<Note> {
   :crumbs       => run_of([55])
   :crown        => refrain
   :near_miss    => opening
+  :triumph      => refrain + rise + refrain
 }
 
 live muted = storage.slot("bean-in-the-batter-muted", false)
@@ -56,7 +58,7 @@ var audio: AudioContext? = none
 pub fn toggle() { @muted.set(@is_on) }
 
 pub fn play(cue: Cue) {
-  beat = if cue is :crown | :near_miss { 0.14 } else { 0.06 }
+  beat = if cue is :crown | :near_miss | :triumph { 0.14 } else { 0.06 }
   var delay = 0.0
   for note in notes_for(cue) {
     ring(note.pitch, delay, 0.12)

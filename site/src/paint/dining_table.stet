@@ -15,10 +15,11 @@ import ./wedges { slice_angle }
 
 const cake_scale = 0.56
 const platter_radius = 0.85
-const seat_distance = 1.02
-const face_radius = 0.135
+pub const seat_distance = 1.02
+pub const face_radius = 0.135
 
-pub fn paint_table(pen: Pen, bake: Bake, feast: Feast, sheets: Sheets) {
+// A cake that's served too late to count crowns nobody.
+pub fn paint_table(pen: Pen, bake: Bake, feast: Feast, sheets: Sheets, is_too_late: Bool) {
   arrival = ease(feast.arrival_progress())
   paint_cloth(pen)
   paint_platter(pen)
@@ -27,7 +28,7 @@ pub fn paint_table(pen: Pen, bake: Bake, feast: Feast, sheets: Sheets) {
   scale = 1.0 + (cake_scale - 1.0) * arrival
   at(pen, Vector {}, angle: angle, scale: scale, () => paint_servings(pen, bake, feast, sheets))
 
-  if not feast.is_bean_found() { return }
+  if is_too_late or not feast.is_bean_found() { return }
   winner = seat(bake.cake.plan, feast.lucky_place)
   paint_crown(pen, winner, feast.seconds_since_found())
   if feast.lucky_serving().guest == bake.favorite {
@@ -39,7 +40,7 @@ fn seat(plan: Plan, place: Int) -> Vector {
   toward(slice_angle(plan.cutting, place * plan.direction.step)) * seat_distance
 }
 
-fn paint_cloth(pen: Pen) {
+pub fn paint_cloth(pen: Pen) {
   cloth = circle(Vector {}, 1.1)
   fill(pen, cloth, "#a82d2f")
   within(pen, cloth, () => {
@@ -53,7 +54,7 @@ fn paint_cloth(pen: Pen) {
   stroke(pen, cloth, "#e9c468", 0.012)
 }
 
-fn paint_platter(pen: Pen) {
+pub fn paint_platter(pen: Pen) {
   disc(pen, Vector { y: 0.02 }, platter_radius + 0.015, "#0004")
   disc(pen, Vector {}, platter_radius, "#f4f7f8")
   disc(pen, Vector {}, platter_radius - 0.16, "#cfdfea")
@@ -86,7 +87,7 @@ fn paint_guest(pen: Pen, bake: Bake, feast: Feast, place: Int) {
 }
 
 // The crown flies from the middle of the table, and lands at a jaunty angle.
-fn paint_crown(pen: Pen, winner: Vector, seconds: F64) {
+pub fn paint_crown(pen: Pen, winner: Vector, seconds: F64) {
   flight = ease(seconds / 0.9)
   size = 0.0036 * (flight + 2.0 * (flight * tau / 2.0).sin())
   at(pen, (winner + Vector { x: -0.015, y: -0.075 }) * flight, angle: -0.15, scale: size, () => {
@@ -101,7 +102,7 @@ fn paint_crown(pen: Pen, winner: Vector, seconds: F64) {
 const confetti_colors = ["#ffd83a", "#4fb4e8", "#7ccb52", "#ff7fa3", "#fff"]
 const confetti_seconds = 3.5
 
-fn paint_confetti(pen: Pen, from: Vector, seconds: F64) {
+pub fn paint_confetti(pen: Pen, from: Vector, seconds: F64) {
   if seconds >= confetti_seconds { return }
   var rng = random.new(3)
   spread = 1.0 - (-2.5 * seconds).exp()

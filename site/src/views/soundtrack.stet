@@ -58,7 +58,13 @@ pub view Soundtrack() {
     run while @is_bean_found
 
     is_won = game.bake.cake.bean_slice() == game.bake.favorite_slice()
-    sound.play(if is_won { :crown } else { :near_miss })
+    sound.play(if is_won and not game.is_too_late { :crown } else { :near_miss })
+  }
+
+  task finale {
+    run while game.scene is :finale(_)
+
+    sound.play(if game.holiday is some(holiday) and holiday.is_won() { :triumph } else { :near_miss })
   }
 
   <button

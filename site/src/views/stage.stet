@@ -3,6 +3,7 @@ import browser
 import ../controls
 import ../game
 import ../paint/dining_table { paint_table }
+import ../paint/finale { paint_finale }
 import ../paint/oven { Sheets, paint_oven }
 import ../paint/shapes { begin_picture }
 
@@ -36,7 +37,9 @@ fn animate(canvas: HTMLCanvasElement) {
     sheets.catch_up(game.bake, game.marbling, @pixels)
     begin_picture(pen)
     if game.scene is :serving(feast) {
-      paint_table(pen, game.bake, feast, sheets)
+      paint_table(pen, game.bake, feast, sheets, game.is_too_late)
+    } else if game.scene is :finale(seconds) and game.holiday is some(holiday) {
+      paint_finale(pen, holiday, seconds)
     } else {
       paint_oven(pen, game.bake, game.marbling, sheets, game.marked_slice)
     }
