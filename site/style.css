@@ -441,8 +441,8 @@ body { margin: 0; background: #1c0d08 }
   .at-oven .answer small { font-size: inherit; line-height: inherit }
 }
 
-/* In a short window, the kitchen closes up until its button is in sight. */
-@media (max-height: 700px) {
+/* In a short window, the kitchen closes up until its buttons are in sight. */
+@media (max-height: 700px), (orientation: portrait) and (max-height: 789px) {
   .at-kitchen .panel { gap: 0.2rem; padding-block: 0.5rem }
   .at-kitchen .panel h1 { font-size: 1.4rem }
   .at-kitchen hgroup p, .story { font-size: 0.86rem; line-height: 1.2 }
@@ -451,6 +451,12 @@ body { margin: 0; background: #1c0d08 }
   .recipes button { gap: 0; padding-block: 0.15rem; font-size: 0.8rem; line-height: 1.2 }
   .recipes .face { width: 2rem; height: 2rem }
   .how-to { padding-top: 0.5rem }
+  .panel .holiday { column-gap: 0.5rem; padding: 0.1rem 0.5rem }
+  .holiday svg { width: 1.7rem }
+  .holiday b { font-size: 1rem }
+  .holiday small { font-size: 0.75rem }
+  .standing, .skewer { font-size: 0.82rem; line-height: 1.15 }
+  .at-eve .choices button { min-height: 2.5rem }
 }
 
 @media (max-width: 860px), (max-height: 400px) {
@@ -471,6 +477,8 @@ body { margin: 0; background: #1c0d08 }
   }
 
   .stage { width: min(100%, 50dvh, max(42dvh, 100dvh - 20rem)); margin: auto }
+  /* On a night of the holiday, the cake leaves room for the pause's warning. */
+  .at-oven.on-holiday .stage { width: min(100%, 50dvh, max(42dvh, 100dvh - 21.75rem)) }
   .at-kitchen .stage { width: min(100%, 36dvh) }
 
   /* In the oven only the panel scrolls, so the cake and a visitor are always in sight. */

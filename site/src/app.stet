@@ -81,12 +81,13 @@ table backdrop(scene: game.Scene) -> Literal {
   :oven or :paused => "at-oven"
   :serving(_)      => "at-table"
   :eve             => "at-kitchen at-eve"
-  :finale(_) => "at-kitchen at-finale"
+  :finale(_)       => "at-kitchen at-finale"
 }
 
 view Page() {
   <main
     class="game light {backdrop(game.scene)}"
+    class.on-holiday={game.holiday is not none}
     on.keydown={press_key(event)}
     on.keyup={controls.release_key(event.code)}
   >

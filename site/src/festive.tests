@@ -4,9 +4,11 @@ import test_tabs { BrowserTab, css }
 import ./helpers { bearing, canvas, hurry_through, open_game }
 import ./nights { pour_next_night }
 import ./oven/bake { Bake }
+import ./oven/swimmer { Steering }
 import ./rules/family { Guest }
 import ./rules/holiday { Holiday, StarCount, holiday_of }
 import ./rules/plan { place_of }
+import ./stars { is_near_a_cut }
 
 pub const holiday_key = "bean-in-the-batter-holiday"
 
@@ -44,9 +46,15 @@ pub fn bake_night(tab: BrowserTab, favorite: Guest, suits: fn(Bake) -> Bool) -> 
   }
 }
 
-// Whether the bean starts in this guest's slice, and has only to swim outward.
-pub fn starts_with(bake: Bake, finder: Guest) -> Bool {
-  bake.cake.plan.line[bake.cake.lucky_place()] == finder
+// Whether the bean starts in this guest's slice, and no current takes it out as it swims outward.
+pub fn starts_with(poured: Bake, finder: Guest) -> Bool {
+  (plan, slice) = (poured.cake.plan, poured.cake.bean_slice())
+  if plan.line[plan.place_for(slice)] != finder { return false }
+  var bake = copy poured
+  steering = Steering.to(bearing(F64(slice), plan.line.size) * 0.9)
+  bake.wriggle(steering)
+  while not bake.cake.is_bean_set() { bake.advance(250, steering) }
+  bake.cake.bean_slice() == slice and not is_near_a_cut(bake.cake)
 }
 
 pub fn settle_for(tab: BrowserTab, bake: Bake, finder: Guest) {

@@ -1,10 +1,15 @@
 // What's in sight, and what covers what, in each scene. The tests of many windows have a touch
 // screen, since that makes the words and the buttons larger.
 import test_tabs { BoundingBox, BrowserTab, becomes_true, css, wait }
+import ./festive {
+  bake_night, holiday_after, save_holiday, serve_and_skip, settle_for, starts_with,
+}
 import ./helpers {
   bake_one, bake_one_served, bearing, canvas, hold_pointer, hurry_through, open_game, text_of,
 }
 import ./oven/bake { Bake }
+import ./oven/skewer { distance_from, patch_of }
+import ./rules/family { Guest }
 import ./rules/plan { place_of }
 import ./windows {
   buttons_cover_nothing, is_cake_uncovered, is_phone_or_larger, is_within, misfits, overlap, shows,
@@ -196,4 +201,85 @@ test "in any window, a visitor is in sight, and nothing covers the cake or the p
   })
 
   expect bad_windows == []
+}
+
+fn open_night_7() -> BrowserTab {
+  holiday_after([:papa, :juno, :pip, :nana, none, :mama], has_touch: true)
+}
+
+// The windows in which something is covered, or which are a phone's or larger and hide a target.
+fn misfits_for(tab: BrowserTab, targets: [Str]) -> List<Text> {
+  misfits(tab, window => {
+    buttons_cover_nothing(tab)
+      and is_cake_uncovered(tab)
+      and not tab.overflows_horizontally(css("html"))
+      and (shows(tab, window, targets) or not is_phone_or_larger(window))
+  })
+}
+
+test "case 8: a phone or larger shows the holiday in the kitchen, and a night's guests and button" {
+  set_time_limit(3m)
+  tab = open_night_7()
+  tab.store(:local, "bean-in-the-batter-best-win", `{"win":{"nights":10,"stars":20}}`)
+  expect misfits_for(tab, [css("hgroup"), css(".family button"), css(".skewer"), "Into the oven"])
+    == []
+  tab.click("Back to the kitchen")
+  expect misfits_for(tab, ["Into the oven", css(".holiday")]) == []
+}
+
+test "case 8: a phone or larger shows all of a night's bake, and the pause's buttons and warning" {
+  set_time_limit(3m)
+  is_paused = each(false, true)
+  perch = bearing(6.0, 8) * 0.22
+  tab = open_night_7()
+  _ = bake_night(tab, :bruno, bake => {
+    bake.cake.plan.direction == :counterclockwise
+      and bake.cake.plan.turns.all(turn => turn < -1)
+      and distance_from(patch_of(bake), perch) > 0.08
+  })
+
+  hold_pointer(tab, perch)
+  expect becomes_true(40s, () => {
+    tab.count(css(".seen")) == 4
+      and text_of(tab, ".whereabouts") == "You’re swimming in the Diamond slice, close to a cut."
+  })
+
+  tab.pointer_up()
+  tab.click("Work it out for me")
+  if is_paused { tab.click("Pause") }
+  top = if is_paused { ".choices button, .caution" } else { ".favorite" }
+  expect misfits_for(tab, [css(top), css(".glimpses li, .answer > *, .whereabouts")]) == []
+}
+
+type Outcome = favorite | other | too_late
+
+test "case 8: a phone or larger shows who's crowned at a night's ending, and the buttons" {
+  set_time_limit(3m)
+  outcome = each(Outcome.all)
+  finder = if outcome == :favorite { Guest.bruno } else { :odile }
+  tab = open_night_7()
+  bake = bake_night(tab, :bruno, bake => {
+    starts_with(bake, finder) and bake.cake.plan.direction == :counterclockwise
+  })
+
+  settle_for(tab, bake, finder)
+  if outcome == :too_late { save_holiday(tab, []) }
+  serve_and_skip(tab)
+  expect text_of(tab, "h1").starts_with(finder.title)
+  result = css(if outcome == :favorite { ".stars li" } else { ".answer > *" })
+  expect misfits_for(tab, [result, css("hgroup, .line, .standing, .choices button")]) == []
+}
+
+test "case 8: a phone or larger shows the eight faces, the stars and the buttons at the holiday's end" {
+  set_time_limit(3m)
+  finders: List<Guest?> = [:papa, :juno, :pip, none, none, none, none]
+  rest: List<Guest?> = if each(true, false) {
+    [:nana, :mama, :grandpa, :odile, :bruno]
+  } else {
+    [none]
+  }
+
+  tab = holiday_after(finders + rest, has_touch: true)
+  expect tab.count(css(".family li")) == 8
+  expect misfits_for(tab, [css("hgroup, .family li, .total, .choices button")]) == []
 }

@@ -86,7 +86,8 @@ pub fn face_at(tab: BrowserTab, center: Vector, radius: F64) -> Text {
 }
 
 pub fn shows_crown_on(tab: BrowserTab, seat: Vector) -> Bool {
-  color_at(tab, seat + Vector { x: -0.02, y: -0.125 }) == TestColor { r: 255, g: 207, b: 51, a: 255 }
+  color_at(tab, seat + Vector { x: -0.02, y: -0.125 })
+    == TestColor { r: 255, g: 207, b: 51, a: 255 }
 }
 
 // Whether the face in this circle is "delighted", "hopeful" or "wistful", going by its mouth.

@@ -64,7 +64,9 @@ pub view Soundtrack() {
   task finale {
     run while game.scene is :finale(_)
 
-    sound.play(if game.holiday is some(holiday) and holiday.is_won() { :triumph } else { :near_miss })
+    sound.play(
+      if game.holiday is some(holiday) and holiday.is_won() { :triumph } else { :near_miss }
+    )
   }
 
   <button
