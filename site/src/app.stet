@@ -4,6 +4,7 @@ import widgets/tooltips { Tooltips }
 import ./calendar
 import ./controls
 import ./game
+import ./nights
 import ./oven/bake { Bake }
 import ./rules/cake { Cake }
 import ./rules/holiday { Holiday }
@@ -35,10 +36,12 @@ claim never uses game.open_holiday except [
 
 claim never uses game.leave_night except [PauseBar, leave_with_the_page]
 
+// A crown comes only from a cake that's served.
+claim never uses Holiday.end_night except [nights.serve_night, calendar.leave_night]
+claim never uses nights.serve_night except [game.serve]
+
 // An unfinished holiday is thrown away only if the player says so.
-claim before calendar.start_over() {
-  last Holiday.is_unfinished returned false or dialog.confirm returned true
-}
+claim before calendar.throw_away() { dialog.confirm returned true }
 
 fn press_key(event: KeyEvent) {
   if event.ctrl or event.meta or event.alt { return }

@@ -30,4 +30,12 @@ pub fn serve_night(night: Int, bake: Bake) {
   @saved_best.change(it => it.win = win.or_better(it.win else win))
 }
 
-pub fn start_over() { @saved.set(Holiday()) }
+// Returns false, and leaves the holiday alone, if it's unfinished.
+pub fn start_over_if_finished() -> Bool {
+  read_again()
+  if @holiday.is_unfinished() { return false }
+  @saved.set(Holiday())
+  true
+}
+
+pub fn throw_away() { @saved.set(Holiday()) }

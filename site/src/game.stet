@@ -102,8 +102,7 @@ pub fn leave_night() {
 pub action start_over() {
   skip if running
 
-  calendar.read_again()
-  if calendar.holiday.is_unfinished() {
+  if not calendar.start_over_if_finished() {
     is_sure = await dialog.confirm(
       "Start the holiday over?",
       detail: "This one isn’t finished. Its crowns and stars will be lost.",
@@ -113,9 +112,9 @@ pub action start_over() {
     )
 
     if not is_sure { return }
+    calendar.throw_away()
   }
 
-  calendar.start_over()
   open_holiday(@bake.favorite)
 }
 

@@ -1,7 +1,7 @@
 // The cakes that can be baked, from the gentlest to the hardest.
 import random { Rng }
 import ../rules/family { Guest }
-import ../rules/plan { Direction, Plan, Turn, place_of }
+import ../rules/plan { Direction, Plan, Turn, has_nobody_twice, place_of }
 import ../rules/slices { Cutting }
 import ./tin { Tin }
 
@@ -44,10 +44,24 @@ pub fn Recipe.random_plan(self, edit rng: Rng, party: Party? = none) -> Plan {
 
 // Cuts a line of the whole family down to size, once those who must have a slice have moved up.
 fn Party.seat(self, edit line: List<Guest>, cutting: Cutting, edit rng: Rng) {
+  proved require line.size == 8 and has_nobody_twice(line)
+  proved require every guest: Guest { line.has(guest) }
+  claim line.size == cutting.count and has_nobody_twice(line) and line.has(@favorite)
+  claim if @leader is some(leader) { line[0] == leader }
+  claim never panics
+
   first_free = if @leader is none { 0 } else { 1 }
-  if @leader is some(leader) { line.swap(0, place_of(leader, line)) }
-  line.swap(first_free + rng.below(cutting.count - first_free), place_of(@favorite, line))
+  if @leader is some(leader) { move_to(edit line, leader, 0) }
+  move_to(edit line, @favorite, first_free + rng.below(cutting.count - first_free))
   line.truncate(cutting.count)
+}
+
+// Whoever was there takes the guest's old place.
+fn move_to(edit line: List<Guest>, guest: Guest, place: Int) {
+  proved require has_nobody_twice(line) and line.has(guest) and 0 <= place < line.size
+  claim has_nobody_twice(line) and line.size == old line.size and line[place] == guest
+
+  line.swap(place, place_of(guest, line))
 }
 
 // Nobody turns a cake by nothing, or the long way round.

@@ -94,7 +94,16 @@ pub fn Holiday.is_won(self) -> Bool {
 }
 
 // A cake that's still to be served counts for nothing here, and so may yet save the holiday.
-pub fn Holiday.is_lost(self) -> Bool { @nights_left() < @uncrowned().size }
+pub fn Holiday.is_lost(self) -> Bool {
+  claim result == (12 - @nights.size < Guest.all.count(guest => not @is_crowned(guest)))
+
+  prove every guest: Guest {
+    @is_crowned(guest) == @nights.any(night => night.was_found_by(guest))
+  }
+
+  prove @uncrowned() == Guest.all.filter(guest => not @is_crowned(guest))
+  @nights_left() < @uncrowned().size
+}
 
 pub fn Holiday.is_over(self) -> Bool { @is_won() or @is_lost() }
 

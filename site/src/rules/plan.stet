@@ -17,7 +17,7 @@ pub type Glimpse = line(List<Guest>) | knife(Direction) | turn(Turn)
 pub data Plan { cutting: Cutting, line: List<Guest>, direction: Direction, turns: List<Turn> = [] }
   where line.size == cutting.count and has_nobody_twice(line)
 
-fn has_nobody_twice(line: [Guest]) -> Bool {
+pub fn has_nobody_twice(line: [Guest]) -> Bool {
   every later in 0..line.size {
     every earlier in 0..later { line[earlier] != line[later] }
   }
