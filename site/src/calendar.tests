@@ -1,4 +1,4 @@
-import test_tabs { BrowserTab, becomes_true, css, wait }
+import test_tabs { BoundingBox, BrowserTab, becomes_true, css, wait }
 import ./festive {
   bake_night, holiday_after, holiday_key, names_in, play_night, save_holiday, saved_holiday,
   serve_and_skip, settle_for, starts_with,
@@ -7,6 +7,7 @@ import ./helpers { bearing, hurry_through, open_game, text_of }
 import ./rules/family { Guest }
 import ./rules/holiday { StarCount, holiday_of }
 import ./sight { shows_crown_on }
+import ./windows { is_within }
 
 with test_tabs
 
@@ -153,13 +154,67 @@ test "a cake counts while another tab only offers the next night, which is then 
   expect names_in(second, ".line")[0].starts_with("Mama")
 }
 
-test "a second click or press of Next night doesn't spend the night" {
+test "a second press of Next night doesn't spend the night" {
   set_time_limit(3m)
   tab = holiday_after([])
   play_night(tab, :papa, :papa)
   tab.press("enter")
   tab.press("enter")
   expect text_of(tab, "h1") == "Night 2 of 12" and saved_holiday(tab).nights.size == 1
+}
+
+test "a second click of Next night doesn't spend the night, where it lands on Into the oven" {
+  set_time_limit(3m)
+  tab = holiday_after([:papa, :juno])
+  heights = List.filled_by(12, step => 400 + 50 * step)
+  ovens = heights.map(height => {
+    tab.resize(900, height)
+    tab.bounding_box("Into the oven")
+  })
+
+  save_holiday(tab, [:papa])
+  tab.resize(900, 420)
+  play_night(tab, :juno, :juno)
+  for index, height in heights {
+    tab.resize(900, height)
+    next = tab.bounding_box("Next night")
+    middle = BoundingBox {
+      x: next.x + next.width / 2.0,
+      y: next.y + next.height / 2.0,
+      width: 1.0,
+      height: 1.0,
+    }
+
+    if is_within(middle, ovens[index]) {
+      tab.double_click("Next night")
+      expect text_of(tab, "h1") == "Night 3 of 12" and saved_holiday(tab).nights.size == 2
+      return
+    }
+  }
+
+  panic("the two buttons never line up")
+}
+
+test "the longest holiday can be played from the first night to a win on the twelfth" {
+  set_time_limit(5m)
+  tab = holiday_after([])
+  var uncrowned: List<Guest> = Guest.all[..]
+  for night in 1..=12 {
+    expect text_of(tab, "h1") == "Night {night} of 12"
+    if night is 6 | 8 | 9 | 11 {
+      tab.click("Into the oven")
+      tab.click("Pause")
+      tab.click("Leave this cake")
+    } else {
+      favorite = uncrowned.remove(0)
+      play_night(tab, favorite, favorite)
+      tab.click(if night < 12 { "Next night" } else { "Celebrate" })
+    }
+  }
+
+  expect tab.texts(css(".family small")) == [1, 2, 3, 4, 5, 7, 10, 12].map(night => "Night {night}")
+  expect text_of(tab, ".total") == "16 stars"
+    and best_in_kitchen(tab) == "Best: 12 nights, 16 stars"
 }
 
 test "case 6: the holiday goes on with five nights for five guests, and is lost on night 8" {
