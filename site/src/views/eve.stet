@@ -31,10 +31,8 @@ pub view Eve(holiday: Holiday) {
     </p>
   }
 
-  // This spends the night, so it's out of reach of a second click or press of "Next night".
-  <button class="primary big" on.click={if event.click_count < 2 { game.start_night() }}>
-    "Into the oven"
-  </button>
+  // This spends the night, so it doesn't get the focus, where a second Enter would press it.
+  <button class="primary big" on.click={game.start_night()}>"Into the oven"</button>
   <footer class="choices">
     <button on.click={game.choose(@recipe)}>"Back to the kitchen"</button>
     if not holiday.nights.is_empty() { <button on.click={game.start_over()}>"Start over"</button> }

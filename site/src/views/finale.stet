@@ -39,10 +39,7 @@ pub view Finale(holiday: Holiday) {
     <StarPicture is_won={holiday.stars() > 0}/>{holiday.stars().with_noun("star", "stars")}
   </p>
   <footer class="choices">
-    // A second click of the button that led here mustn't sweep this away unseen.
-    <button class="primary big" on.click={if event.click_count < 2 { game.start_over() }}>
-      "New holiday"
-    </button>
+    <button class="primary big" on.click={game.start_over()}>"New holiday"</button>
     <button on.click={game.choose(game.bake.recipe)}>"Back to the kitchen"</button>
   </footer>
 }
