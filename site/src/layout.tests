@@ -125,6 +125,19 @@ test "a phone shows where the bean is, with the cake, the glimpses and the help"
   expect buttons_cover_nothing(tab)
 }
 
+test "a phone shows that serving starts with the top slice, and which way it goes" {
+  set_time_limit(3m)
+  tab = open_game(has_touch: true)
+  _ = bake_one_served(tab, :kugelhopf, :counterclockwise)
+  wait(28s)
+  note = ".glimpses li:nth-child(2) p"
+  expect text_of(tab, note) == "Serving starts with the top slice, and goes counterclockwise."
+  for (width, height) in [(375, 667), (667, 375)] {
+    window = window_of(tab, width, height)
+    expect shows(tab, window, [css(note)]) and shows_bake(tab, window)
+  }
+}
+
 type Stretch = waiting | offered | paused | helped | done
 
 // Plays until then, with the longest words that the panel can have.

@@ -31,7 +31,7 @@ pub fn tell(glimpse: Glimpse, index: Int, favorite: Guest) -> Telling {
     :knife(direction) => Telling {
       speaker: :mama,
       quote: "I’ll serve {direction.name}.",
-      note: "Mama starts with the top slice, and serves {direction.name}.",
+      note: "Serving starts with the top slice, and goes {direction.name}.",
     }
     :turn(turn) if index == 2 => Telling {
       speaker: :nana,

@@ -13,7 +13,7 @@ test "each glimpse is told as it is" {
   glimpses = sample.glimpses()
   expect List.filled_by(4, index => tell(glimpses[index], index, :pip).note) == [
     "Pip is 4th in line.",
-    "Mama starts with the top slice, and serves counterclockwise.",
+    "Serving starts with the top slice, and goes counterclockwise.",
     "Before it’s cut, Nana turns the cake 2 slices counterclockwise.",
     "Then Juno spins it 1 slice clockwise.",
   ]
@@ -36,7 +36,7 @@ test "Mama says which way she'll serve" {
   expect tell(:knife(direction), 1, :pip) == Telling {
     speaker: :mama,
     quote: "I’ll serve {way}.",
-    note: "Mama starts with the top slice, and serves {way}.",
+    note: "Serving starts with the top slice, and goes {way}.",
   }
 }
 
