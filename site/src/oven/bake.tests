@@ -39,6 +39,32 @@ test "a wriggle is a dart ahead, and needs a rest before the next" {
   expect frantic.bean() == darting.bean()
 }
 
+// Where the bean stops, how many pearls it has, and how many things have happened to it.
+fn zigzag_through(take bake: Bake) -> (Int, Int, Int, Int) {
+  for turn in 0..50 {
+    steering = Steering.to(toward(2.4 * F64(turn)) * 0.4)
+    bake.wriggle(steering)
+    bake.advance(1210, steering)
+  }
+
+  (bake.cake.bean.x, bake.cake.bean.y, bake.pearls_gathered(), bake.history.size)
+}
+
+// These were recorded before the bean could double back.
+test "a cake in which the bean doesn't double back plays as it always has" {
+  expect Recipe.all.map(recipe => zigzag_through(Bake(recipe, 7))) == [
+    (3584, 3153, 0, 40),
+    (-310, 6931, 1, 37),
+    (11_997, 16_999, 1, 20),
+    (-21_521, -10_010, 0, 24),
+    (1997, -9267, 1, 36),
+    (-7037, -22_089, 0, 23),
+  ]
+
+  night = Bake(:pandoro, 7, party: Party { favorite: :bruno, has_skewer: true })
+  expect zigzag_through(night) == (-8952, 8650, 0, 32)
+}
+
 // A current could help a swimmer as much as a bubble does, so this cake has none.
 fn still_bake() -> Bake {
   var bake = Bake(:sponge, 1)
