@@ -4,12 +4,21 @@ import ./batter { Batter, Stride }
 import ./family { Guest }
 import ./plan { Glimpse, Plan }
 import ./spot { Spot }
+import ./ways { way_between }
+
+// The bean doubles back by this many milliseconds of baking.
+const look_back = 3000
+
+// The bean moved on from this spot when the oven's clock read `time`.
+data Departure { spot: Spot, time: Int }
 
 pub type Cake {
   pub readonly plan: Plan,
   pub readonly batter: Batter,
   pub readonly bean: Spot,
   peeks: Int,
+  departures: List<Departure> = [],
+  pub readonly has_doubled_back: Bool = false,
   // Every spot where the bean has been. It's there only for the proofs, and is never stored.
   pub readonly trail: ProofOnly<List<Spot>>,
 }
@@ -53,7 +62,7 @@ pub fn Cake.bake(edit self, milliseconds: u32) {
 }
 
 pub fn Cake.move_bean(edit self, dx: Stride, dy: Stride) {
-  claim identical(self, Cake { ..old self, bean: @bean, trail: @trail })
+  claim identical(self, Cake { ..old self, bean: @bean, departures: @departures, trail: @trail })
   claim @bean == @batter.travel(old @bean, dx, dy)
   claim if (old self).is_bean_set() {
     @bean == old @bean
@@ -62,8 +71,34 @@ pub fn Cake.move_bean(edit self, dx: Stride, dy: Stride) {
   }
 
   if @is_bean_set() { return }
+  @departures.push(Departure { spot: @bean, time: @batter.now })
   @bean = @batter.travel(@bean, dx, dy)
   @trail = proof_only(@trail + [@bean])
+}
+
+// Where the bean was when the oven's clock came to this time. Before the baking, that's where it
+// started.
+pub fn Cake.bean_at(self, time: Int) -> Spot {
+  @departures.first_where(departure => departure.time >= time)?.spot else @bean
+}
+
+// The bean gets there at once, but set batter stops it as it stops any other move.
+fn Cake.way_back(self) -> List<Spot>? {
+  if @has_doubled_back { return none }
+  way_between(@batter, @bean, @bean_at(@batter.now - look_back))
+}
+
+// Where doubling back would put the bean, or none if it can't.
+pub fn Cake.place_back(self) -> Spot? { (try @way_back()).last() }
+
+// Returns false if it can't, which doesn't use it up.
+pub fn Cake.double_back(edit self) -> Bool {
+  way = @way_back() else return false
+  @departures.push(Departure { spot: @bean, time: @batter.now })
+  @bean = way[way.size - 1]
+  @trail = proof_only(@trail + way)
+  @has_doubled_back = true
+  true
 }
 
 // Brings each glimpse that's still to come forward by one place.
