@@ -12,6 +12,7 @@ pub type Cue =
   | bump
   | pearl(count: Int)
   | snug
+  | double_back
   | glimpse
   | skewer
   | ding
@@ -40,6 +41,7 @@ table notes_for(cue: Cue) -> List<Note> {
   :bump         => run_of([46, 43])
   :pearl(count) => run_of([77 + 2 * count, 84 + 2 * count])
   :snug         => run_of([67, 62, 59, 55])
+  :double_back  => run_of([76, 71, 67, 64])
   :glimpse      => run_of([79, 83])
   :skewer       => run_of([76, 70, 76, 70, 76, 70])
   :ding         => run_of([91, 91])

@@ -19,7 +19,15 @@ import ./vector { Vector, position_of, toward }
 // In a step this short, even the fastest thing moves less than a cell.
 const longest_step = 20
 
-pub type Event = wriggled | caught_bubble | surfaced | bumped | gathered | baked_in
+pub type Event =
+  | wriggled
+  | caught_bubble
+  | surfaced
+  | bumped
+  | gathered
+  | baked_in
+  | lost_bubble
+  | doubled_back
 
 // Something that happened to the bean, for the ripples and the sounds.
 pub data Happening { event: Event, position: Vector, time: Int }
@@ -81,6 +89,17 @@ pub fn Bake.wriggle(edit self, steering: Steering) {
 
   if @cake.is_bean_set() { return }
   if @swimmer.wriggle(steering.heading_from(@bean())) { @note(:wriggled) }
+}
+
+pub fn Bake.double_back(edit self) {
+  from = @bean()
+  if not @cake.double_back() { return }
+  if @swimmer.is_riding() {
+    @history.push(Happening { event: :lost_bubble, position: from, time: @cake.batter.now })
+  }
+
+  @swimmer.come_to_rest()
+  @note(:doubled_back)
 }
 
 pub fn Bake.advance(edit self, milliseconds: Int, steering: Steering) {

@@ -146,6 +146,76 @@ test "a pearl is gathered once, and only from soft batter" {
   expect not bake.cake.is_bean_set() and bake.pearls_gathered() == 1
 }
 
+test "doubling back leads to where the bean was three seconds before, however long the frames are" {
+  (frame, time) = (each(4, 17, 250), each(1000, 8000))
+  var bake = Bake(:sponge, each(1, 2)), seen: List<Vector> = [bake.bean()]
+  while bake.cake.batter.now < time {
+    bake.advance(frame, :to(toward(F64(bake.cake.batter.now) / 900.0) * 0.3))
+    seen.push(bake.bean())
+  }
+
+  // That moment is either the end of a frame, or within one.
+  then = max(0, bake.cake.batter.now - 3000)
+  bake.double_back()
+  expect bake.bean() == seen[then.ceil_div(frame)]
+}
+
+test "doubling back moves only the bean, and picks up nothing on the way" {
+  var bake = still_bake()
+  start = bake.bean()
+  bake.pearls[0] = start * 0.7
+  bake.advance(2900, :to(-start))
+  expect bake.pearls_gathered() == 1
+  bake.pearls[0] = start * 0.4
+  bake.bubbles.push(Bubble { spot: (start * 0.4).spot(), age: 2.0 })
+  bake.fruit.push(Fruit { kind: :cherry, spot: (start * 0.4).spot(), age: 3.0 })
+  before = copy bake
+  bake.double_back()
+  expect bake.bean() == start and bake.swimmer.velocity == Vector {}
+  expect bake.cake.batter.now == 2900 and bake.pearls == before.pearls
+  expect bake.bubbles == before.bubbles and bake.fruit == before.fruit
+  expect bake.history[before.history.size..]
+    == [Happening { event: :doubled_back, position: start, time: 2900 }]
+}
+
+test "doubling back pops a bubble that the bean is riding, and that gives no glimpse" {
+  var bake = still_bake()
+  bake.bubbles.push(Bubble { spot: bake.cake.bean, age: 2.0 })
+  bake.advance(1000, :to(Vector {}))
+  expect bake.swimmer.is_riding()
+  popped_at = bake.bean()
+  bake.double_back()
+  expect not bake.swimmer.is_riding() and bake.history[1].position == popped_at
+  bake.advance(8999, :to(Vector {}))
+  expect bake.history.map(happening => happening.event)[..3]
+    == [:caught_bubble, :lost_bubble, :doubled_back]
+  expect bake.cake.glimpses_seen().is_empty() and bake.cake.glimpse_due_at(0) == 10_000
+}
+
+test "doubling back ends a daze, so the bean can swim and wriggle at once" {
+  var bake = swim_at_cherry(3.0, false)
+  expect bake.swimmer.is_dazed()
+  bake.double_back()
+  start = bake.bean()
+  expect not bake.swimmer.is_dazed() and start == still_bake().bean()
+  bake.advance(300, :along(start))
+  expect bake.bean().length() > start.length() + 0.015
+  bake.wriggle(:along(start))
+  expect bake.history.last()?.event == :wriggled
+}
+
+test "a second double back leaves the bean its speed, its bubble and its daze" {
+  var bake = still_bake()
+  bake.double_back()
+  bake.advance(1000, :to(Vector {}))
+  bake.swimmer.bounce(Vector { x: 1.0 })
+  bake.swimmer.catch_bubble()
+  before = copy bake
+  bake.double_back()
+  expect bake.bean() == before.bean() and bake.swimmer == before.swimmer
+  expect bake.history == before.history
+}
+
 type Push = swim | wriggle | ride | rebound
 
 test "nothing that pushes the bean gets it through a wall, early or late in the baking" {

@@ -118,3 +118,20 @@ test "a bubble pops as it reaches the patch, but not in the middle of a cake tha
   expect not Bubble { spot: (center + Vector { x: 0.16 }).spot() }.is_spent(bake.cake.batter)
   expect not Bubble { spot: center.spot() }.is_spent(Bake(:pandoro, 1).cake.batter)
 }
+
+test "a bean can double back into a patch that's only marked, but not into or out of a set one" {
+  var leaving = skewered(:pandoro, 1)
+  patch = copy patch_of(leaving)
+  leaving.advance(patch.sets_at - 2500, :to(position_of(patch.center)))
+  var staying = copy leaving
+  leaving.advance(2499, :to(Vector { x: 0.3 }))
+  place = leaving.cake.place_back() else panic("the patch is still soft")
+  expect distance_from(patch, position_of(place)) < 0.0
+  leaving.advance(1, :drift)
+  expect not leaving.cake.is_bean_set() and leaving.cake.place_back() is none
+
+  staying.advance(2500, :to(position_of(patch.center)))
+  caught_at = staying.cake.bean
+  staying.double_back()
+  expect staying.cake.is_bean_set() and staying.cake.bean == caught_at
+}

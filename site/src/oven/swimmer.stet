@@ -69,6 +69,13 @@ pub fn Swimmer.bounce(edit self, direction: Vector) {
   @grace_left = daze_seconds + grace_seconds
 }
 
+// A bubble that it was riding is gone.
+pub fn Swimmer.come_to_rest(edit self) {
+  @velocity = Vector {}
+  @ride_left = 0.0
+  @daze_left = 0.0
+}
+
 // A heading of length 1 asks for full speed.
 pub fn Swimmer.swim(edit self, heading: Vector, runniness: F64, seconds: F64) {
   @velocity += (heading * @top_speed(runniness) - @velocity) * (drag * seconds)

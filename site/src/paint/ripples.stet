@@ -8,11 +8,12 @@ import ./shapes { Pen, at, circle, disc, stroke }
 const ripple_milliseconds = 600
 
 table color_of(event: Event) -> Str {
-  :wriggled                   => "#e8a23c"
-  :caught_bubble or :surfaced => "#4f9fc4"
-  :bumped                     => "#d2203a"
-  :gathered                   => "#ef6fb0"
-  :baked_in                   => "#fff6e0"
+  :wriggled                                   => "#e8a23c"
+  :caught_bubble or :surfaced or :lost_bubble => "#4f9fc4"
+  :bumped                                     => "#d2203a"
+  :gathered                                   => "#ef6fb0"
+  :baked_in                                   => "#fff6e0"
+  :doubled_back                               => "#7a4fc4"
 }
 
 pub fn paint_ripples(pen: Pen, bake: Bake) {

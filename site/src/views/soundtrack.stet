@@ -14,6 +14,8 @@ table cue_for(event: Event, pearls: Int) -> Cue {
   :bumped        | _ => :bump
   :gathered      | _ => :pearl(pearls)
   :baked_in      | _ => :snug
+  :lost_bubble   | _ => :pop
+  :doubled_back  | _ => :double_back
 }
 
 pub view Soundtrack() {
