@@ -115,7 +115,7 @@ body { margin: 0; background: #1c0d08 }
 .panel h1 { font-size: 1.55rem; line-height: 1.1 }
 .face { flex: none; width: 3.2rem; height: 3.2rem; stroke-linecap: round; stroke-linejoin: round }
 .panel button:not(.primary, .plain, .link) { background: #f3e3c0; color: var(--ink) }
-.panel button:not(.primary, .plain, .link):hover { background: #ecd6a6 }
+.panel button:not(.primary, .plain, .link):hover:enabled { background: #ecd6a6 }
 .panel button.big { min-height: 3rem; font-size: 1.1rem }
 
 /* The kitchen's panel. */
@@ -176,6 +176,7 @@ body { margin: 0; background: #1c0d08 }
   transform: rotate(25deg) scaleX(0.72);
 }
 
+.how-to .outline::before { border: 2px solid #7a4fc499; transform: rotate(25deg) scaleX(0.72) }
 .how-to .bubble::before { border-color: #4f9fc4; background: radial-gradient(#fff 30%, #a5dcf5) }
 .how-to .pearl::before { border-color: #b4437f; background: var(--pearl); scale: 0.75 }
 

@@ -49,6 +49,8 @@ fn press_key(event: KeyEvent) {
     if game.scene == :paused { game.resume() } else { game.pause() }
   }
 
+  if event.code == "KeyB" and not event.repeat { game.double_back() }
+
   // A key that goes down in the kitchen or in a pause may still be held when the oven starts.
   is_steering = controls.press_key(event.code)
 

@@ -34,6 +34,9 @@ var wants_help = false
 
 pub live is_swimming = @scene == :oven and not @bake.cake.is_bean_set()
 
+// Where doubling back would put the bean, if it can.
+pub live place_back = @bake.cake.place_back()
+
 // The favorite's slice is marked only once the glimpses have given it away.
 pub live marked_slice = if @bake.cake.glimpses_seen() == @bake.cake.plan.glimpses()
     and (@wants_help or @bake.recipe.is_guided()) {
@@ -157,6 +160,13 @@ pub fn ask_for_help() { @wants_help = true }
 
 pub fn wriggle() {
   if @is_swimming { @bake.wriggle(controls.steering()) }
+}
+
+// The button is about to be disabled, so it mustn't keep the focus.
+pub fn double_back() {
+  if not @is_swimming { return }
+  @bake.double_back()
+  Window.focus("cake")
 }
 
 pub fn pass_time(milliseconds: Int) {

@@ -87,6 +87,15 @@ pub fn hold_pointer(tab: BrowserTab, point: Vector) {
 
 pub fn text_of(tab: BrowserTab, selector: Str) -> Text { tab.texts(css(selector)).join("|") }
 
+// The oven's clock, to the tenth of a second before.
+pub fn clock(tab: BrowserTab) -> Int {
+  100 * ((tab.attribute(css("progress"), "value") else "").to_int() else panic("there's no clock"))
+}
+
+pub fn wait_until(tab: BrowserTab, time: Int) {
+  while clock(tab) < time { wait(250ms) }
+}
+
 // Works out a guest's slice from what the panel says, as a player would, without the game's code.
 // The slices are numbered clockwise from the top.
 pub fn slice_from_notes(tab: BrowserTab, slices: Int) -> Int {

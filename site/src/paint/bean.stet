@@ -59,6 +59,13 @@ pub fn paint_swimmer(pen: Pen, bake: Bake) {
   }
 }
 
+// The bean as it would lie if it doubled back.
+pub fn paint_bean_outline(pen: Pen, center: Vector, facing: F64) {
+  at(pen, center, angle: facing, scale: bean_scale, () => {
+    stroke(pen, Path2D(body), "#7a4fc499", 2.2)
+  })
+}
+
 // A ring round the bean fills up while it gets its breath back.
 fn paint_readiness(pen: Pen, center: Vector, readiness: F64) {
   if readiness >= 1.0 { return }

@@ -2,7 +2,9 @@
 import browser
 import ../oven/bake { Bake }
 import ../oven/marbling { Marbling }
-import ./bean { paint_swimmer }
+import ../oven/vector { position_of }
+import ../rules/spot { Spot }
+import ./bean { paint_bean_outline, paint_swimmer }
 import ./bubbles { paint_bubble }
 import ./crust { paint_baked, paint_batter, paint_crumb, paint_crust }
 import ./fruit { paint_fruit }
@@ -37,7 +39,14 @@ pub fn Sheets.catch_up(edit self, bake: Bake, marbling: Marbling, pixels: Int) {
   @streaks_baked = marbling.baked_in.size
 }
 
-pub fn paint_oven(pen: Pen, bake: Bake, marbling: Marbling, sheets: Sheets, marked_slice: Int?) {
+pub fn paint_oven(
+  pen: Pen,
+  bake: Bake,
+  marbling: Marbling,
+  sheets: Sheets,
+  marked_slice: Int?,
+  place_back: Spot?,
+) {
   cake = bake.cake
   paint_batter(pen)
   paint_streaks(pen, marbling.flowing, flowing_shades)
@@ -55,6 +64,10 @@ pub fn paint_oven(pen: Pen, bake: Bake, marbling: Marbling, sheets: Sheets, mark
   paint_mark(pen, cake.batter)
   paint_emblems(pen, cake.plan.cutting, cake.bean_slice())
   for bubble in bake.bubbles { paint_bubble(pen, bubble.position(), bubble.radius()) }
+  if place_back is some(spot) {
+    paint_bean_outline(pen, position_of(spot), bake.swimmer.facing)
+  }
+
   paint_ripples(pen, bake)
   paint_skewer(pen, cake.batter)
   paint_swimmer(pen, bake)

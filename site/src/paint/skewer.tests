@@ -1,21 +1,12 @@
 import test_tabs { BrowserTab, TestColor, becomes_true, css, wait }
 import ../festive { bake_night, holiday_after, save_holiday, serve_and_skip }
-import ../helpers { color_at, colors_at, emblems, hold_pointer, text_of }
+import ../helpers { clock, color_at, colors_at, emblems, hold_pointer, text_of, wait_until }
 import ../oven/skewer { patch_of }
 import ../oven/vector { Vector }
 import ../rules/family { Guest }
 import ../sight { find_bean }
 
 with test_tabs
-
-// The oven's clock, to the tenth of a second before.
-fn clock(tab: BrowserTab) -> Int {
-  100 * ((tab.attribute(css("progress"), "value") else "").to_int() else panic("there's no clock"))
-}
-
-fn wait_until(tab: BrowserTab, time: Int) {
-  while clock(tab) < time { wait(250ms) }
-}
 
 // Whether the color is on most of a ring round the patch's center. Things float over a little of
 // it.

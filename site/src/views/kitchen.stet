@@ -86,6 +86,12 @@ view HowToPlay() {
         " in your favorite’s slice, by pressing into the crust until it sets around you."
       </p>
     </li>
+    <li class="outline">
+      <p>
+        <b>"Double back"</b>
+        " three seconds, once in each cake, with B or the button beside Pause. An outline shows where to, unless set batter bars the way."
+      </p>
+    </li>
   </ul>
 }
 

@@ -1,5 +1,6 @@
 // The panel beside the cake while it bakes.
 import icons { Icon }
+import ../controls
 import ../emblems { emblem_of }
 import ../game
 import ../oven/pearls { pearl_count }
@@ -33,12 +34,27 @@ view Heading() {
         "{game.bake.recipe.title}, cut in {game.bake.recipe.cutting.count}"
       </p>
     </hgroup>
+    <DoubleBack/>
     if game.is_swimming {
       <button class="icon" aria-label="Pause" on.click={game.pause()}>
         <Icon name={icons.pause}/>
       </button>
     }
   </header>
+}
+
+// A browser makes no click of a tap while another finger is down.
+view DoubleBack() {
+  <button
+    class="icon"
+    aria-label="Double back"
+    aria-keyshortcuts="B"
+    disabled={game.place_back is none}
+    on.click={game.double_back()}
+    on.pointerdown={if event.touch and controls.is_pointer_held() { game.double_back() }}
+  >
+    <Icon name={icons.undo_2}/>
+  </button>
 }
 
 view Timer() {

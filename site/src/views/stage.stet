@@ -41,7 +41,7 @@ fn animate(canvas: HTMLCanvasElement) {
     } else if game.scene is :finale(seconds) and game.holiday is some(holiday) {
       paint_finale(pen, holiday, seconds)
     } else {
-      paint_oven(pen, game.bake, game.marbling, sheets, game.marked_slice)
+      paint_oven(pen, game.bake, game.marbling, sheets, game.marked_slice, game.place_back)
     }
   }
 }

@@ -1,0 +1,187 @@
+// Doubling back, on the page.
+import math { tau }
+import test_tabs { BrowserTab, becomes_true, css, wait }
+import ./festive { serve_and_skip }
+import ./helpers {
+  bake_one, clock, colors_at, emblems, hold_pointer, hurry_through, look_closely, open_game,
+  poured_cake, start_baking, text_of, wait_until,
+}
+import ./oven/bake { Bake, Event }
+import ./oven/swimmer { Steering }
+import ./oven/vector { Vector, toward }
+import ./sight { find_bean }
+
+with test_tabs
+
+// A copy of a cake, as the page's frames leave it at this time.
+fn played(take bake: Bake, time: Int, steering: Steering = :drift) -> Bake {
+  while bake.cake.batter.now < time { bake.advance(250, steering) }
+  bake
+}
+
+// Puts a Plain Sponge that suits in the oven, and returns a copy as it was poured.
+fn bake_sponge(tab: BrowserTab, suits: fn(Bake) -> Bool) -> Bake {
+  _ = bake_one(tab, :sponge, suits)
+  poured_cake(tab, :sponge)
+}
+
+// Whether nothing happens to a drifting bean, which ends up well away from where it was.
+fn drifts_quietly(bake: Bake, time: Int) -> Bool {
+  later = played(bake, time)
+  later.history.is_empty() and later.bean().distance_to(played(bake, time - 3000).bean()) > 0.2
+}
+
+// Whether there's violet on every side of a point, between these distances from it.
+fn is_ringed(tab: BrowserTab, center: Vector, from: F64, to: F64) -> Bool {
+  List.filled_by(8, side => toward(tau * F64(side) / 8.0)).all(outward => {
+    points = List.filled_by(12, step => center + outward * (from + (to - from) * F64(step) / 11.0))
+    colors_at(tab, points).any(color => color.b > color.g + 8 and color.r < 215)
+  })
+}
+
+fn shows_outline_at(tab: BrowserTab, point: Vector) -> Bool { is_ringed(tab, point, 0.02, 0.065) }
+
+// The oven is paused for a frame, so that the picture catches up while nothing moves.
+fn is_bean_at(tab: BrowserTab, point: Vector) -> Bool {
+  tab.press("p")
+  wait(250ms)
+  found = find_bean(tab, point, 0.07, 0.01)
+  tab.press("p")
+  found.distance_to(point) < 0.012
+}
+
+test "case 1: B at 8 seconds takes the bean to the outline, where it was at 5, and only once" {
+  set_time_limit(3m)
+  tab = open_game()
+  bake = bake_sponge(tab, bake => {
+    drifts_quietly(bake, 8000)
+      and played(bake, 5000).cake.bean_slice() != played(bake, 8000).cake.bean_slice()
+  })
+
+  (then, now) = (played(bake, 5000), played(bake, 8000))
+  wait_until(tab, 5000)
+  expect is_bean_at(tab, then.bean())
+  wait_until(tab, 8000)
+  expect is_bean_at(tab, now.bean()) and shows_outline_at(tab, then.bean())
+  expect text_of(tab, ".whereabouts strong") == emblems[now.cake.bean_slice()]
+
+  tab.press("b")
+  expect is_bean_at(tab, then.bean())
+  expect text_of(tab, "[role=timer]") == "52 s" and tab.is_disabled("Double back")
+  expect text_of(tab, ".whereabouts strong") == emblems[then.cake.bean_slice()]
+
+  var later = copy now
+  later.double_back()
+  later = played(later, 10_500)
+  wait_until(tab, 10_500)
+  expect not shows_outline_at(tab, played(bake, 7500).bean())
+  tab.press("b")
+  expect is_bean_at(tab, later.bean()) and tab.is_disabled("Double back")
+
+  hurry_through(tab)
+  serve_and_skip(tab)
+  tab.click("Bake it again")
+  wait_until(tab, 2000)
+  tab.click("Double back")
+  expect is_bean_at(tab, poured_cake(tab, :sponge).bean()) and tab.is_disabled("Double back")
+}
+
+test "case 2: one second in, the button takes the bean to where it started, and a held key steers on" {
+  set_time_limit(3m)
+  tab = open_game()
+  left = Steering.along(Vector { x: -1.0 })
+  bake = bake_sponge(tab, bake => played(bake, 1000, steering: left).bean().x < bake.bean().x - 0.1)
+  tab.key_down("left")
+  wait_until(tab, 1000)
+  tab.click("Double back")
+  expect tab.is_focused(css("canvas")) and is_bean_at(tab, bake.bean())
+
+  var later = played(bake, 1000, steering: left)
+  later.double_back()
+  later = played(later, 2000, steering: left)
+  wait_until(tab, 2000)
+  expect is_bean_at(tab, later.bean())
+  tab.key_up("left")
+  wait_until(tab, 4000)
+  expect is_bean_at(tab, played(later, 4000).bean())
+}
+
+test "case 3: B does nothing in a pause, and a pause is no part of the three seconds" {
+  set_time_limit(3m)
+  tab = open_game()
+  bake = bake_sponge(tab, bake => drifts_quietly(bake, 7000))
+  wait_until(tab, 6000)
+  tab.click("Pause")
+  wait(10s)
+  tab.key_down("b")
+  tab.click("Keep baking")
+  tab.key_repeat("b")
+  tab.key_up("b")
+  expect is_bean_at(tab, played(bake, 6000).bean()) and tab.is_enabled("Double back")
+  wait_until(tab, 7000)
+  tab.press("b")
+  expect is_bean_at(tab, played(bake, 4000).bean())
+}
+
+// Drifts for seven and a half seconds, and then swims to the pearl that's nearest the middle.
+fn fetch_pearl(poured: Bake, time: Int) -> Bake {
+  var bake = played(poured, 7500)
+  bake.wriggle(:to(poured.pearls[4]))
+  played(bake, time, steering: :to(poured.pearls[4]))
+}
+
+fn shows_pearl_at(tab: BrowserTab, point: Vector) -> Bool {
+  colors_at(tab, [point]).all(color => color.b > color.g + 5)
+}
+
+test "case 4: a pearl that has been gathered and a glimpse that has come are both kept" {
+  set_time_limit(3m)
+  tab = open_game()
+  bake = bake_sponge(tab, bake => {
+    history = fetch_pearl(bake, 11_000).history
+    history.map(happening => happening.event) == [:wriggled, :gathered]
+      and 8500 < history[1].time < 9500
+  })
+
+  wait_until(tab, 7500)
+  expect shows_pearl_at(tab, bake.pearls[4])
+  hold_pointer(tab, bake.pearls[4])
+  wait_until(tab, 11_000)
+  note = text_of(tab, ".seen")
+  tab.press("b")
+  expect is_bean_at(tab, fetch_pearl(bake, 8000).bean()) and not shows_pearl_at(tab, bake.pearls[4])
+  expect tab.name_of(css(".pearls")) == "1 of 5 pearls"
+  expect note.starts_with("Pip is") and text_of(tab, ".seen") == note
+  expect text_of(tab, ".unseen") == "A glimpse in 9 s, or ride a bubble to peek|Still a secret"
+}
+
+test "a ripple spreads from where the bean arrives" {
+  set_time_limit(3m)
+  tab = open_game()
+  bake = bake_sponge(tab, bake => drifts_quietly(bake, 3000))
+  look_closely(tab)
+  wait_until(tab, 3000)
+  expect not is_ringed(tab, bake.bean(), 0.1, 0.12)
+  tab.press("b")
+  wait(250ms)
+  expect is_ringed(tab, bake.bean(), 0.1, 0.12)
+}
+
+test "a bean that's baked in can't double back" {
+  set_time_limit(3m)
+  tab = start_baking("Plain Sponge")
+  tab.key_down("left")
+  expect becomes_true(20s, () => tab.has_text(css(".whereabouts"), "baked into"))
+  expect tab.is_disabled("Double back")
+  tab.press("b")
+  expect text_of(tab, ".whereabouts").starts_with("You’re baked into")
+}
+
+test "the how-to tells of doubling back, and B does nothing in the kitchen" {
+  set_time_limit(3m)
+  tab = open_game()
+  expect tab.has_text(css(".how-to"), "Double back three seconds, once in each cake, with B")
+  tab.press("b")
+  tab.click("Into the oven")
+  expect tab.is_enabled("Double back")
+}
