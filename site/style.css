@@ -186,8 +186,11 @@ body { margin: 0; background: #1c0d08 }
 }
 
 /* The oven's panel. */
-.favorite { display: flex; align-items: center; gap: 0.8rem }
-.favorite hgroup { flex: 1 }
+/* The longest name and the longest night each fit on one line, beside the two buttons. */
+.favorite { display: flex; align-items: center; gap: 0.4rem }
+.favorite hgroup { flex: 1; container-type: inline-size }
+.panel .favorite h1 { font-size: min(1.35rem, 11.8cqw) }
+.favorite p { font-size: min(0.85rem, 7.6cqw) }
 .timer { display: flex; align-items: center; gap: 0.7rem; font-variant-numeric: tabular-nums }
 .timer progress { flex: 1 }
 .timer span { min-width: 2.3rem; text-align: end }
@@ -429,7 +432,7 @@ body { margin: 0; background: #1c0d08 }
 
   .at-oven .panel h1 { font-size: 1.05rem }
   .at-oven hgroup p { margin: 0; font-size: inherit }
-  .at-oven .favorite { gap: 0.5rem; min-height: 2.25rem }
+  .at-oven .favorite { min-height: 2.25rem }
   .at-oven .favorite .face { width: 2.1rem; height: 2.1rem }
   .at-oven .panel button:not(.link) { min-height: 2.25rem; padding-block: 0; font-size: 0.95rem }
   .glimpses { gap: 0.125rem }

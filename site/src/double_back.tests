@@ -1,15 +1,18 @@
 // Doubling back, on the page.
 import math { tau }
 import test_tabs { BrowserTab, becomes_true, css, wait }
-import ./festive { serve_and_skip }
+import ./festive { bake_night, holiday_after, saved_holiday, serve_and_skip }
 import ./helpers {
-  bake_one, clock, colors_at, emblems, hold_pointer, hurry_through, look_closely, open_game,
-  poured_cake, start_baking, text_of, wait_until,
+  bake_one, canvas, clock, colors_at, emblems, hold_pointer, hurry_through, look_closely, open_game,
+  pixel_at, poured_cake, start_baking, text_of, wait_until,
 }
 import ./oven/bake { Bake, Event }
 import ./oven/swimmer { Steering }
 import ./oven/vector { Vector, toward }
+import ./oven/skewer { patch_of }
 import ./sight { find_bean }
+import ./stars { decide, stars_for }
+import ./windows { buttons_cover_nothing, shows, window_of }
 
 with test_tabs
 
@@ -153,6 +156,127 @@ test "case 4: a pearl that has been gathered and a glimpse that has come are bot
   expect tab.name_of(css(".pearls")) == "1 of 5 pearls"
   expect note.starts_with("Pip is") and text_of(tab, ".seen") == note
   expect text_of(tab, ".unseen") == "A glimpse in 9 s, or ride a bubble to peek|Still a secret"
+}
+
+table Key | direction: Vector {
+  up      | Vector { y: -1.0 }
+  down    | Vector { y: 1.0 }
+  left    | Vector { x: -1.0 }
+  right   | Vector { x: 1.0 }
+}
+
+// The plain player doubles back after a second, and then goes for the pearls by the arrow keys.
+// Returns the keys that it holds in each frame if that wins three stars.
+fn keys_for_three_stars(poured: Bake) -> List<List<Key>>? {
+  var bake = played(poured, 1000), frames = List<List<Key>>()
+  bake.double_back()
+  while not bake.cake.is_bean_set() {
+    heading = decide(bake, true).heading_from(bake.bean())
+    keys = Key.all.filter(key => key.direction.x * heading.x + key.direction.y * heading.y > 0.38)
+    var direction = Vector {}
+    for key in keys { direction += key.direction }
+    bake.advance(250, :along(direction))
+    frames.push(keys)
+  }
+
+  if stars_for(bake).size == 3 { frames } else { none }
+}
+
+test "case 6: doubling back on night 1 costs no star, and can be done again on night 2" {
+  set_time_limit(3m)
+  tab = holiday_after([])
+  bake = bake_night(tab, :papa, bake => keys_for_three_stars(bake) is not none)
+  wait_until(tab, 1000)
+  tab.press("b")
+  expect tab.is_disabled("Double back")
+  var held = List<Key>()
+  for keys in keys_for_three_stars(bake) else panic("this cake was picked for that") {
+    for key in held.filter(key => not keys.has(key)) { tab.key_up(key.name) }
+    for key in keys.filter(key => not held.has(key)) { tab.key_down(key.name) }
+    held = keys
+    wait(250ms)
+  }
+
+  for key in held { tab.key_up(key.name) }
+  expect becomes_true(10s, () => tab.is_visible("Serve the cake"))
+  serve_and_skip(tab)
+  expect text_of(tab, "h1") == "Papa wears the crown!" and tab.count(css(".stars li.won")) == 3
+  expect saved_holiday(tab).stars() == 3
+
+  tab.click("Next night")
+  second = bake_night(tab, :mama, poured => drifts_quietly(poured, 3000))
+  wait_until(tab, 3000)
+  tab.press("b")
+  expect is_bean_at(tab, second.bean())
+}
+
+// Swims to the middle, doubles back at 2 seconds, and swims as it's told for one more.
+fn set_out_twice(take bake: Bake, steering: Steering) -> Bake {
+  bake.wriggle(:to(Vector {}))
+  bake = played(bake, 2000, steering: :to(Vector {}))
+  bake.double_back()
+  played(bake, 3000, steering: steering)
+}
+
+test "case 7: on a phone, a second finger can tap the button, and the first goes on steering" {
+  set_time_limit(3m)
+  (width, height) = each((375, 667), (667, 375))
+  tab = holiday_after([:papa, :juno, :pip, :nana, none, :mama], has_touch: true)
+  window = window_of(tab, width, height)
+  bake = bake_night(tab, :bruno, bake => {
+    steered = set_out_twice(bake, :to(Vector {}))
+    steered.history.size == 2
+      and steered.bean().distance_to(set_out_twice(bake, :drift).bean()) > 0.1
+  })
+
+  expect shows(tab, window, ["Double back", "Pause"]) and buttons_cover_nothing(tab)
+  middle = pixel_at(tab, Vector {})
+  tab.finger_down(canvas, middle.x, middle.y)
+  wait_until(tab, 2000)
+  tab.finger_down("Double back", 15.0, 15.0, finger: 2)
+
+  // A finger that slips a little mustn't start a pinch, which would end the steering.
+  slip = tab.bounding_box("Double back").x - tab.bounding_box(css(".favorite")).x + 35.0
+  tab.finger_move(css(".favorite"), slip, 20.0, finger: 2)
+  tab.finger_up(finger: 2)
+  expect tab.is_disabled("Double back") and is_bean_at(tab, bake.bean())
+  wait_until(tab, 3000)
+  expect is_bean_at(tab, set_out_twice(bake, :to(Vector {})).bean())
+}
+
+test "a double click on Keep baking doesn't double back, and one tap on the button does" {
+  set_time_limit(3m)
+  tab = open_game(has_touch: true)
+  tab.click("Into the oven")
+  button = tab.bounding_box("Double back")
+  tab.click("Pause")
+  wait(1s)
+  x = button.x + button.width / 2.0 - tab.bounding_box("Keep baking").x
+  expect x > 0.0
+  tab.point_at("Keep baking", x, 15.0)
+  tab.double_click("Keep baking")
+  wait(1s)
+  expect tab.is_enabled("Double back")
+  tab.tap("Double back")
+  expect tab.is_disabled("Double back")
+}
+
+test "while the bean's old place is set, there's no outline, and B doesn't use it up" {
+  set_time_limit(3m)
+  tab = holiday_after([:papa])
+  sets_at = patch_of(bake_night(tab, :mama, bake => patch_of(bake).sets_at < 19_000)).sets_at
+  hold_pointer(tab, Vector {})
+  wait_until(tab, sets_at - 2500)
+  tab.pointer_up()
+  hold_pointer(tab, Vector { x: 0.35 })
+  wait_until(tab, sets_at - 400)
+  expect tab.is_enabled("Double back") and shows_outline_at(tab, Vector {})
+  wait_until(tab, sets_at)
+  expect tab.is_disabled("Double back") and not shows_outline_at(tab, Vector {})
+  tab.press("b")
+  expect tab.has_text(css(".whereabouts"), "swimming")
+  wait_until(tab, sets_at + 3000)
+  expect tab.is_enabled("Double back")
 }
 
 test "a ripple spreads from where the bean arrives" {

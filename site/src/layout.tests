@@ -259,9 +259,27 @@ test "case 8: a phone or larger shows all of a night's bake, and the pause's but
 
   tab.pointer_up()
   tab.click("Work it out for me")
+  expect tab.is_visible("Double back")
   if is_paused { tab.click("Pause") }
-  top = if is_paused { ".choices button, .caution" } else { ".favorite" }
+  top = if is_paused { ".choices button, .caution" } else { ".favorite, .favorite button" }
   expect misfits_for(tab, [css(top), css(".glimpses li, .answer > *, .whereabouts")]) == []
+}
+
+test "in a phone or larger, the longest heading takes two lines beside Double back and Pause" {
+  set_time_limit(3m)
+  finders: List<Guest?> = [
+    none, none, none, none, :pip, :nana, :grandpa, :mama, :papa, :odile, :juno,
+  ]
+  tab = holiday_after(finders, has_touch: true)
+  tab.click("Into the oven")
+  expect text_of(tab, "hgroup") == "Crown Uncle Bruno Night 12: Kugelhopf, cut in 8"
+  bad_windows = misfits(tab, window => {
+    is_unwrapped = tab.bounding_boxes(css("hgroup > *")).all(line => line.height < 26.0)
+    (is_unwrapped and shows(tab, window, ["Double back", "Pause"]))
+      or not is_phone_or_larger(window)
+  })
+
+  expect bad_windows == []
 }
 
 type Outcome = favorite | other | too_late

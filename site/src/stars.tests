@@ -20,7 +20,7 @@ fn play(take bake: Bake, wants_pearls: Bool) -> List<Star> {
   stars_for(bake)
 }
 
-fn decide(bake: Bake, wants_pearls: Bool) -> Steering {
+pub fn decide(bake: Bake, wants_pearls: Bool) -> Steering {
   (cake, cutting) = (bake.cake, bake.recipe.cutting)
   if wants_pearls and not bake.pearls.is_empty() {
     way = route(bake, spot => bake.pearls.any(pearl => position_of(spot).distance_to(pearl) < 0.04))
