@@ -52,7 +52,7 @@ pub type Bake {
   claim every method { @cake.follows(old @cake) }
 
 pub fn Bake.new(recipe: Recipe, seed: Int, party: Party? = none) -> Bake {
-  claim result.recipe == recipe and result.seed == seed
+  claim result.recipe == recipe and result.seed == seed and not result.cake.has_doubled_back
   claim (result.cake.batter.patch is not none) == (party?.has_skewer else false)
   claim result.favorite == (party?.favorite else recipe.favorite)
   claim if party?.leader is some(leader) { result.cake.plan.line[0] == leader }
@@ -92,6 +92,19 @@ pub fn Bake.wriggle(edit self, steering: Steering) {
 }
 
 pub fn Bake.double_back(edit self) {
+  claim if (old @cake).place_back() is some(place) {
+    @cake.bean == place and @cake.has_doubled_back
+  } else {
+    identical(self, old self)
+  }
+
+  // Only the bean goes back.
+  claim identical(self, Bake { ..old self, cake: @cake, swimmer: @swimmer, history: @history })
+  claim @cake.batter == old @cake.batter and @cake.glimpses_seen() == (old @cake).glimpses_seen()
+  claim every index: Int {
+    @cake.glimpse_due_at(index) == (old @cake).glimpse_due_at(index)
+  }
+
   from = @bean()
   if not @cake.double_back() { return }
   if @swimmer.is_riding() {
@@ -110,6 +123,9 @@ pub fn Bake.advance(edit self, milliseconds: Int, steering: Steering) {
   }
 
   claim if (old @cake).is_bean_set() { @cake.bean == old @cake.bean }
+
+  // Only the player doubles back.
+  claim @cake.has_doubled_back == old @cake.has_doubled_back
 
   // The oven's clock keeps time until the cake is done.
   claim @cake.batter.now == min(old @cake.batter.now + max(milliseconds, 0), @cake.batter.done_at)

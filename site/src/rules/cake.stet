@@ -1,6 +1,7 @@
 // A cake with a bean in it, from the pouring to the serving. Its fields can be changed only here,
 // so however the game pushes the bean about, it can't break these rules.
 import ./batter { Batter, Stride }
+import ./fair_play { share_a_pool }
 import ./family { Guest }
 import ./plan { Glimpse, Plan }
 import ./spot { Spot }
@@ -24,14 +25,22 @@ pub type Cake {
 }
   claim 0 <= @peeks <= @plan.glimpses().size
   claim @trail.size > 0 and @trail[@trail.size - 1] == @bean
+  claim every departure in @departures { departure.time <= @batter.now }
   claim every method { @follows(old self) }
+  // Nothing rewrites where the bean has been.
+  claim every method {
+    every time: Int {
+      if time <= old @batter.now { @bean_at(time) == (old self).bean_at(time) }
+    }
+  }
 
 // Whether fair play can have led here from `earlier`. The plan stands, the batter has only baked
-// on, and the bean has got here by moves through batter that hadn't set.
+// on, a double back stays spent, and the bean has got here by moves through batter that hadn't set.
 pub spec fn Cake.follows(self, earlier: Cake) -> Bool {
   @plan == earlier.plan
     and @batter.follows(earlier.batter)
     and @peeks >= earlier.peeks
+    and (@has_doubled_back or not earlier.has_doubled_back)
     and @trail.size >= earlier.trail.size
     and @trail[..earlier.trail.size] == earlier.trail
     and every move in earlier.trail.size..@trail.size {
@@ -43,7 +52,8 @@ pub data Serving { guest: Guest, slice: Int, has_bean: Bool }
 
 pub fn Cake.new(take plan: Plan, take batter: Batter, bean: Spot) -> Cake {
   claim result.plan == plan and result.batter == batter and result.bean == bean
-  claim result.peeks == 0
+  claim result.peeks == 0 and not result.has_doubled_back
+  claim every time: Int { result.bean_at(time) == bean }
 
   Cake { plan, batter, bean, peeks: 0, trail: proof_only([bean]) }
 }
@@ -56,6 +66,11 @@ pub fn Cake.bake(edit self, milliseconds: u32) {
   claim identical(self, Cake { ..old self, batter: @batter })
   claim every spot: Spot {
     if (old @batter).is_set(spot) { @batter.is_set(spot) }
+  }
+
+  // The bean is remembered where it is, for all of the time that passes.
+  claim every time: Int {
+    if old @batter.now < time <= @batter.now { @bean_at(time) == @bean }
   }
 
   @batter.bake(milliseconds)
@@ -89,10 +104,33 @@ fn Cake.way_back(self) -> List<Spot>? {
 }
 
 // Where doubling back would put the bean, or none if it can't.
-pub fn Cake.place_back(self) -> Spot? { (try @way_back()).last() }
+pub fn Cake.place_back(self) -> Spot? {
+  spec place = @bean_at(@batter.now - 3000)
+  claim if result is some(spot) { spot == place and not @has_doubled_back }
+  claim if @is_bean_set() or @batter.is_set(place) { result is none }
+
+  // Nothing else but a wall keeps the player from it.
+  claim if result is none {
+    @has_doubled_back
+      or @is_bean_set()
+      or @batter.is_set(place)
+      or not share_a_pool(@batter, @bean, place)
+  }
+
+  (try @way_back()).last()
+}
 
 // Returns false if it can't, which doesn't use it up.
 pub fn Cake.double_back(edit self) -> Bool {
+  claim result == ((old self).place_back() is not none)
+  claim if result {
+    (old self).place_back() == @bean and @has_doubled_back
+  } else {
+    identical(self, old self)
+  }
+
+  claim @batter == old @batter and @peeks == old @peeks
+
   way = @way_back() else return false
   @departures.push(Departure { spot: @bean, time: @batter.now })
   @bean = way[way.size - 1]

@@ -38,6 +38,11 @@ pub proof fn a_set_bean_never_moves(earlier: Cake, later: Cake) {
   claim later.bean == earlier.bean
 }
 
+pub proof fn the_bean_doubles_back_only_once(earlier: Cake, later: Cake) {
+  require later.follows(earlier) and earlier.has_doubled_back
+  claim later.place_back() is none
+}
+
 pub proof fn no_glimpse_is_taken_back(earlier: Cake, later: Cake) {
   require later.follows(earlier)
   require earlier.glimpses_seen() returns _ and later.glimpses_seen() returns _
