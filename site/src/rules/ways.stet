@@ -12,6 +12,7 @@ const strides: [(Stride, Stride)] = [
 
 fn cell_at(spot: Spot) -> (Int, Int) { (cell_of(spot.x), cell_of(spot.y)) }
 
+// Whether a spot touches no soft batter that's still to be visited.
 spec fn is_exhausted(batter: Batter, visited: Set<(Int, Int)>, inside: Spot) -> Bool {
   every beside: Spot {
     is_touching = (inside.x - beside.x).abs() + (inside.y - beside.y).abs() == 1
