@@ -71,3 +71,71 @@ None of these breaks a promise. README.md gives the third and the fourth as limi
 - **Should a yes to starting over hold for a different holiday?** I left that question open in one
   tab, and in another began a new holiday and crowned Papa. Saying yes in the first threw the new
   one away.
+
+## 2027-01-09, a second review, of ef5121f
+
+The code is the same as above, so I looked elsewhere. I found two more bugs, both in the page and
+neither grave. I found none in who gets the bean, or in the crowns, the stars or the best win.
+
+### What I tried
+
+All of it was on the built page in Chromium. For the long runs I drove the frames' clock myself.
+
+- 223 nights, with 23 whole holidays, played from the panel's notes alone, at 4 and 30 frames a
+  second, with reloads, left cakes and double backs. Every serving, crown, star and best win matched
+  what I worked out from the notes and from where the bean was painted.
+- 40 bakes of nights 1 to 8, with the same seeds and keys, on this build and on the one from before
+  doubling back (69fa0cf). The bean was in the same place in every frame.
+- About 4,900 random clicks, taps, keys, waits, resizes and reloads in two tabs on one holiday.
+  Nothing panicked, and no night was given back except by starting over.
+- The sound's measured output, a lost canvas, dark mode, forced colors, larger default fonts, the
+  buttons by keyboard, and a key let go in the "Start over" question.
+- A late cake's ending, the notices of an unreadable save, and a lost holiday that awaits a cake,
+  each in 12 windows. They all fitted.
+- 40 minutes of waiting in the kitchen, and 720 pours, of which the slowest took 89 ms. The
+  script's heap stayed near 5 MB or below, even after 174 nights.
+
+### Bugs, worst first
+
+**1. After the browser loses and restores its canvases, the tin and the crust vanish, and the cake
+that's served is invisible.**
+
+- Input: start Chromium with canvases on the GPU (`--enable-gpu --ignore-gpu-blocklist
+  --use-angle=swiftshader --enable-gpu-rasterization`). Pause night 1 at 25 seconds, and send
+  `Browser.crashGpuProcess` through the debugging protocol, which stands in for a reset of the
+  graphics driver. The canvas reports `contextlost` and then `contextrestored`. Keep baking, and
+  serve. It also happens if the loss comes before "Into the oven".
+- Right: the picture comes back whole, as the bean, the fruit and the badges do. The player steers
+  by where the batter has set, and a night has no second try.
+- Seen: there's no tin, and the crust has the color of soft batter, with only its edge drawn. In a
+  Roscón the chimney looks like batter too. At the table the slices are empty outlines, with the
+  platter showing through. The page says nothing. Resizing the window brought the tin back. The
+  usual remedy, a reload, would cost the night.
+
+**2. Turning the sound off doesn't stop a fanfare.**
+
+- Input: with a holiday that's been won, press "The Twelve Nights", and 0.4 seconds later Sound.
+- Right: it goes quiet at once, as the button says it has.
+- Seen: the button showed as off, and the tune played on for five more seconds at full loudness. Its
+  peak was 0.135 before the press, and 0.155 four and a half seconds after. The tune for a crown
+  that goes to the wrong guest likewise ran on for more than a second.
+
+### For the owner to decide
+
+- **Should a larger default font be allowed for?** README.md tests "one machine's fonts". With
+  Chromium's font size at 20 in place of 16, late in a Kugelhopf, the line that names the bean's
+  slice ran 30 px out of sight at 1280x800, and 34 at 375x667. At 24, so did the last glimpse and
+  "Work it out for me". The player has to scroll the panel for them.
+- **Should Space press the button that has the focus during a bake?** Tab to Pause and press Space,
+  and the bean wriggles while the oven runs on. Space doesn't work Sound, "Double back" or "Work it
+  out for me" either. Enter does work Pause.
+- **Should a tap on the cake end a pause?** It does, and neither README.md nor the page says so. A
+  player who counts round the slices with a finger starts the oven again.
+- **Should a touch screen be able to show the line's names?** Neither a tap nor a long press on the
+  line did.
+- **Should the line's names wait for the mouse to move?** At 1366x650 and 1536x695, the line arrives
+  under a mouse that was left on "Into the oven". The names then cover the timer, and the first
+  Escape doesn't pause. It happened only when no key had been pressed since the click.
+
+One more is too rare to count. When I forced two cakes in a row to have the same seed, the page said
+"Something went wrong" and the oven's clock never started. By chance that's one pour in a billion.
