@@ -1,7 +1,7 @@
 // Tapping a bake's buttons while another finger is down.
 import test_tabs { BrowserTab, becomes_true, css, wait }
 import ./festive { holiday_after, saved_holiday }
-import ./helpers { canvas, clock, open_game, pixel_at, text_of }
+import ./helpers { canvas, clock, hurry_through, open_game, pixel_at, text_of }
 import ./oven/vector { Vector }
 
 with test_tabs
@@ -77,4 +77,119 @@ test "case 2: a second finger works Sound and Work it out for me, and so does a 
   expect becomes_true(40s, () => tab.is_visible("Work it out for me"))
   tap_with_second(tab, "Work it out for me")
   expect text_of(tab, ".answer strong").starts_with("Aunt Odile gets the")
+}
+
+// What else is held on the cake during a tap. It may lift, or land, before the tap is over.
+type Company = nobody | finger | early_finger | late_finger | mouse
+
+fn tap_in(company: Company, tab: BrowserTab, button: Str, while_down: fn()) {
+  place = Vector { x: 0.55 }
+
+  // A press on the cake would end a pause, so the others rest beside it then.
+  is_paused = tab.is_visible("Keep baking")
+  (rest, at) = if is_paused {
+    (css(".whereabouts"), Vector { x: 5.0, y: 5.0 })
+  } else {
+    (canvas, pixel_at(tab, place))
+  }
+
+  if company is :finger | :early_finger { tab.finger_down(rest, at.x, at.y) }
+  if company == :mouse {
+    tab.point_at(rest, at.x, at.y)
+    tab.pointer_down()
+  }
+
+  land_on(tab, button)
+  if company == :late_finger { tab.finger_down(rest, at.x, at.y) }
+  if company == :early_finger { tab.finger_up() }
+  while_down()
+  tab.finger_up(finger: 2)
+  if company is :finger | :late_finger { tab.finger_up() }
+  if company == :mouse { tab.pointer_up() }
+  wait(500ms)
+}
+
+// The buttons that can be pressed. Each tap in a bake changes this, or whether the sound is on.
+fn buttons(tab: BrowserTab) -> Text {
+  icons = ["Double back", "Pause"].filter(name => tab.is_visible(name) and tab.is_enabled(name))
+  words = tab.texts(css("button:not(.icon)"))
+  expect tab.count(css("button:enabled")) == 1 + icons.size + words.size
+  (icons.map(name => Text(name)) + words).join(", ")
+}
+
+// A tap does nothing until it lifts, and nothing at all if it has been off its button.
+fn tap_warily(company: Company, tab: BrowserTab, button: Str) {
+  before = (buttons(tab), is_sound_on(tab))
+  for comes_back in [false, true] {
+    tap_in(company, tab, button, () => {
+      tab.finger_move(canvas, 160.0, 160.0, finger: 2)
+      if comes_back { tab.finger_move(button, 10.0, 10.0, finger: 2) }
+    })
+  }
+
+  tap_in(company, tab, button, () => { expect (buttons(tab), is_sound_on(tab)) == before })
+}
+
+test "each button of a bake takes a tap once, whatever else is held down" {
+  set_time_limit(3m)
+  company = each(Company.all)
+  tab = start_on_phone("Roscón")
+  expect buttons(tab) == "Double back, Pause"
+  tap_warily(company, tab, "Sound")
+  expect buttons(tab) == "Double back, Pause" and not is_sound_on(tab)
+  tap_warily(company, tab, "Double back")
+  expect buttons(tab) == "Pause"
+  tap_warily(company, tab, "Pause")
+  expect buttons(tab) == "Leave this cake, Keep baking"
+  tap_warily(company, tab, "Keep baking")
+  expect buttons(tab) == "Pause"
+  hurry_through(tab)
+  expect buttons(tab) == "Serve the cake, Work it out for me"
+  tap_warily(company, tab, "Work it out for me")
+  expect buttons(tab) == "Serve the cake"
+  tap_warily(company, tab, "Serve the cake")
+  expect buttons(tab) == "Skip to the end"
+
+  tab.click("Skip to the end")
+  tab.press_in("Bake it again", "enter")
+  tab.press("escape")
+  tap_warily(company, tab, "Leave this cake")
+  expect tab.is_visible("Into the oven") and not is_sound_on(tab)
+}
+
+test "a tap doesn't press the button that takes its own one's place" {
+  set_time_limit(3m)
+  is_steering = each(true, false)
+  tab = start_on_phone("Plain Sponge")
+  if is_steering { steer(tab, Vector {}) }
+
+  // The buttons change under a finger that's down.
+  land_on(tab, "Pause")
+  tab.press("escape")
+  tab.finger_up(finger: 2)
+  expect buttons(tab) == "Leave this cake, Keep baking"
+  tab.press("escape")
+  wait(1s)
+
+  // A double tap on Keep baking, where Double back will be.
+  spot = tab.bounding_box("Double back")
+  tab.press("escape")
+  x = spot.x + spot.width / 2.0 - tab.bounding_box("Keep baking").x
+  tab.finger_down("Keep baking", x, 15.0, finger: 2)
+  tab.finger_up(finger: 2)
+  tap_with_second(tab, "Double back")
+  expect buttons(tab) == "Double back, Pause"
+  wait(1s)
+  tap_with_second(tab, "Double back")
+  expect buttons(tab) == "Pause"
+}
+
+test "a mouse that's dragged off a button doesn't press it" {
+  set_time_limit(3m)
+  tab = start_on_phone("Plain Sponge")
+  tab.point_at("Pause", 10.0, 10.0)
+  tab.pointer_down()
+  tab.point_at("Pause", 10.0, 120.0)
+  tab.pointer_up()
+  expect buttons(tab) == "Double back, Pause"
 }
