@@ -8,6 +8,7 @@ import ./nights
 import ./oven/bake { Bake }
 import ./rules/cake { Cake }
 import ./rules/holiday { Holiday }
+import ./views/button { count_finger }
 import ./views/dining_room { DiningRoom, Ending, NightEnding }
 import ./views/eve { Eve }
 import ./views/finale { Finale }
@@ -95,6 +96,7 @@ view Page() {
     class.on-holiday={game.holiday is not none}
     on.keydown={press_key(event)}
     on.keyup={controls.release_key(event.code)}
+    on.pointerdown={count_finger(event)}
   >
     <div class="stage" class.paused={game.scene == :paused}>
       <Stage/>

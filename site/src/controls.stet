@@ -50,8 +50,6 @@ pub fn move_pointer(event: PointerEvent) {
 
 pub fn release_pointer(event: PointerEvent) { @holds.retain(hold => hold.pointer_id != event.id) }
 
-pub fn is_pointer_held() -> Bool { not @holds.is_empty() }
-
 // For when the page won't hear what's let go.
 pub fn release_all() {
   @held_keys = Set<Text>()

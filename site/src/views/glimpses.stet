@@ -6,6 +6,7 @@ import ../oven/vector { toward }
 import ../rules/family { Guest }
 import ../rules/plan { Glimpse }
 import ../words { name_of, reasoning, tell }
+import ./button { Button }
 import ./pictures { Face }
 
 live seen = game.bake.cake.glimpses_seen()
@@ -101,7 +102,7 @@ view Answer() {
       <small>"Keep clear of the crust until you know which slice to aim for."</small>
     } else {
       <strong>"So which slice is {@favorite.title}’s?"</strong>
-      <button class="link" on.click={game.ask_for_help()}>"Work it out for me"</button>
+      <Button class="link" on.press={game.ask_for_help()}>"Work it out for me"</Button>
     }
   </div>
 }

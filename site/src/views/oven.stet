@@ -1,10 +1,10 @@
 // The panel beside the cake while it bakes.
 import icons { Icon }
-import ../controls
 import ../emblems { emblem_of }
 import ../game
 import ../oven/pearls { pearl_count }
 import ../stars { is_near_a_cut }
+import ./button { Button }
 import ./glimpses { Glimpses }
 import ./pictures { Face }
 
@@ -13,7 +13,7 @@ pub view Oven() {
   if game.scene == :paused {
     <PauseBar/>
   } else if game.bake.cake.batter.is_done() {
-    <button class="primary big" autofocus on.click={game.serve()}>"Serve the cake"</button>
+    <Button class="primary big" autofocus on.press={game.serve()}>"Serve the cake"</Button>
   } else {
     <Heading/>
   }
@@ -36,25 +36,23 @@ view Heading() {
     </hgroup>
     <DoubleBack/>
     if game.is_swimming {
-      <button class="icon" aria-label="Pause" on.click={game.pause()}>
+      <Button class="icon" aria-label="Pause" on.press={game.pause()}>
         <Icon name={icons.pause}/>
-      </button>
+      </Button>
     }
   </header>
 }
 
-// A browser makes no click of a tap while another finger is down.
 view DoubleBack() {
-  <button
+  <Button
     class="icon"
     aria-label="Double back"
     aria-keyshortcuts="B"
-    disabled={game.place_back is none}
-    on.click={game.double_back()}
-    on.pointerdown={if event.touch and controls.is_pointer_held() { game.double_back() }}
+    is_disabled={game.place_back is none}
+    on.press={game.double_back()}
   >
     <Icon name={icons.undo_2}/>
-  </button>
+  </Button>
 }
 
 view Timer() {
@@ -92,14 +90,14 @@ view Whereabouts() {
 // stop and think. "Keep baking" is where Pause was, so a double click can't throw the cake away.
 pub view PauseBar() {
   <div class="choices" role="group" aria-label="Paused">
-    <button
-      on.click={
+    <Button
+      on.press={
         if game.holiday is none { game.choose(game.bake.recipe) } else { game.leave_night() }
       }
     >
       "Leave this cake"
-    </button>
-    <button class="primary big" autofocus on.click={game.resume()}>"Keep baking"</button>
+    </Button>
+    <Button class="primary big" autofocus on.press={game.resume()}>"Keep baking"</Button>
   </div>
   if game.holiday is not none {
     <p class="caution" role="alert">"Leave or reload, and tonight crowns nobody."</p>

@@ -3,6 +3,7 @@ import icons { Icon }
 import ../game
 import ../oven/bake { Event }
 import ../sound { Cue }
+import ./button { Button }
 
 live opened_count = if game.scene is :serving(feast) { feast.opened_count() } else { 0 }
 live is_bean_found = game.scene is :serving(feast) and feast.is_bean_found()
@@ -71,12 +72,12 @@ pub view Soundtrack() {
     )
   }
 
-  <button
+  <Button
     class="icon sound"
     aria-label="Sound"
     aria-pressed={sound.is_on}
-    on.click={sound.toggle()}
+    on.press={sound.toggle()}
   >
     <Icon name={if sound.is_on { icons.volume_2 } else { icons.volume_x }}/>
-  </button>
+  </Button>
 }
