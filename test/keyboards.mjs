@@ -1,0 +1,51 @@
+#!/usr/bin/env node
+// B and P in other keyboard layouts, which a page test can't type in.
+import assert from "node:assert/strict"
+import { test } from "node:test"
+import { launch } from "./support/chromium.mjs"
+
+const ctrl = 2
+
+async function startSponge(test) {
+  const tab = await launch(test).open()
+  await tab.press("Into the oven")
+  await tab.pass(4000)
+  return tab
+}
+
+function stateOf(tab) {
+  return tab.run(() => {
+    if (button("Keep baking")) return "paused"
+    return button("Double back").disabled ? "doubled back" : "swimming"
+  })
+}
+
+async function stateAfter(tab, key, code, more) {
+  await tab.type(key, code, more)
+  await tab.pass(0)
+  return stateOf(tab)
+}
+
+test("case 5: with Dvorak, p and b go by the letter, and swimming goes by the place", async test => {
+  const tab = await startSponge(test)
+  assert.equal(await stateAfter(tab, "x", "KeyB"), "swimming")
+  assert.equal(await stateAfter(tab, "l", "KeyP"), "swimming")
+  assert.equal(await stateAfter(tab, "p", "KeyR"), "paused")
+  assert.equal(await stateAfter(tab, "p", "KeyR"), "swimming")
+  assert.equal(await stateAfter(tab, "b", "KeyN"), "doubled back")
+
+  await tab.send("Input.dispatchKeyEvent", { type: "keyDown", key: ",", code: "KeyW" })
+  await tab.pass(20_000)
+  assert.match(await tab.text(".whereabouts"), /baked into the Star slice/)
+})
+
+for (const [layout, p, b] of [["Caps Lock", "P", "B"], ["Russian", "з", "и"]]) {
+  test(`case 6: with ${layout}, ${p} pauses and ${b} doubles back, but not with Ctrl`, async test => {
+    const tab = await startSponge(test)
+    assert.equal(await stateAfter(tab, p, "KeyP", { modifiers: ctrl }), "swimming")
+    assert.equal(await stateAfter(tab, b, "KeyB", { modifiers: ctrl }), "swimming")
+    assert.equal(await stateAfter(tab, p, "KeyP"), "paused")
+    assert.equal(await stateAfter(tab, p, "KeyP"), "swimming")
+    assert.equal(await stateAfter(tab, b, "KeyB"), "doubled back")
+  })
+}
