@@ -49,3 +49,36 @@ for (const [layout, p, b] of [["Caps Lock", "P", "B"], ["Russian", "з", "и"]])
     assert.equal(await stateAfter(tab, b, "KeyB"), "doubled back")
   })
 }
+
+const places = [
+  ..."QWERTYUIOP", "BracketLeft", ..."ASDFGHJKL", "Semicolon", ..."ZXCVBNM", "Comma", "Period",
+].map(place => place.length === 1 ? `Key${place}` : place)
+
+// What each of those places types, and then the places that should pause and double back.
+const layouts = {
+  "QWERTY": ["qwertyuiop[asdfghjkl;zxcvbnm,.", "KeyP", "KeyB"],
+  "Dvorak": ["',.pyfgcrl/aoeuidhtns;qjkxbmwv", "KeyR", "KeyN"],
+  "Dvorak's capitals": ["\"<>PYFGCRL?AOEUIDHTNS:QJKXBMWV", "KeyR", "KeyN"],
+  "Colemak, with a semicolon in P's place": ["qwfpgjluy;[arstdhneiozxcvbkm,.", "KeyR", "KeyB"],
+  "Turkish F, with ç in B's place": ["fgğıodrnhpquieaütkmlyjövcçzsb.", "KeyP", "Comma"],
+  "MTGAP, whose p is a steering key": ["ypoujkdlcw[inea,mhtsrqz/.;bfgv", undefined, "KeyN"],
+  "Russian": ["йцукенгшщзхфывапролджячсмитьбю", "KeyP", "KeyB"],
+  "Greek": [";ςερτυθιοπ[ασδφγηξκλ΄ζχψωβνμ,.", "KeyP", "KeyB"],
+  "Thai, with a vowel sign in B's place": ["ๆไำพะัีรนยบฟหกดเ้่าสวผปแอิืทมใ", "KeyP", "KeyB"],
+  "one that has only dead keys": [places.map(() => "Dead"), undefined, undefined],
+}
+
+for (const [name, [keys, pause, doubleBack]] of Object.entries(layouts)) {
+  test(`with ${name}, no key but the right one pauses or doubles back`, async test => {
+    const tab = await startSponge(test)
+    assert.equal(keys.length, places.length)
+    for (const [index, code] of places.entries()) {
+      const expected = { [pause]: "paused", [doubleBack]: "doubled back" }[code] ?? "swimming"
+      assert.equal(await stateAfter(tab, keys[index], code), expected, `${keys[index]} at ${code}`)
+      if (expected === "swimming") continue
+      if (expected !== "paused") await tab.press("Pause")
+      await tab.press("Leave this cake")
+      await tab.press("Into the oven")
+    }
+  })
+}
