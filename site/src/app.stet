@@ -46,11 +46,11 @@ claim before calendar.throw_away() { dialog.confirm returned true }
 
 fn press_key(event: KeyEvent) {
   if event.ctrl or event.meta or event.alt { return }
-  if event.code is "Escape" | "KeyP" and not event.repeat {
+  if (event.code == "Escape" or controls.is_key_for("p", event)) and not event.repeat {
     if game.scene == :paused { game.resume() } else { game.pause() }
   }
 
-  if event.code == "KeyB" and not event.repeat { game.double_back() }
+  if controls.is_key_for("b", event) and not event.repeat { game.double_back() }
 
   // A key that goes down in the kitchen or in a pause may still be held when the oven starts.
   is_steering = controls.press_key(event.code)

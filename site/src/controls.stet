@@ -1,4 +1,5 @@
 // Turns held keys and a held pointer into steering for the bean.
+import browser
 import ./oven/swimmer { Steering }
 import ./oven/vector { Vector }
 import ./paint/shapes { picture_reach }
@@ -19,6 +20,19 @@ fn direction_of(code: Str) -> Vector? {
     "ArrowRight" | "KeyD" => Vector { x: 1.0 }
     else => none
   }
+}
+
+// Whether this is the key for a small letter. That goes by what it types, unless that's from
+// another alphabet, and then by its place. A key that steers is for nothing else.
+pub fn is_key_for(letter: Str, event: KeyEvent) -> Bool {
+  if direction_of(event.code) is not none { return false }
+  if is_of_another_alphabet(event.key) { return event.code == "Key{letter.upper_ascii()}" }
+  event.key.lower_ascii() == letter
+}
+
+// Some alphabets' vowels are marks, as in Thai.
+fn is_of_another_alphabet(typed: Str) -> Bool {
+  RegExp(`^(?!\p{Script=Latin})[\p{Letter}\p{Mark}]`, "u").test(typed)
 }
 
 pub fn steering() -> Steering {

@@ -1,5 +1,5 @@
-// The button for whatever can be pressed during a bake. A browser makes no click of a tap if another
-// finger is down at any time during it, so this one hears those taps itself.
+// The button for whatever can be pressed during a bake. A browser makes no click of a tap if
+// another finger is down at any time during it, so this one hears those taps itself.
 import browser
 
 // The page's runtime drops the second half of a double click by these limits too.
