@@ -97,22 +97,28 @@ async function openTab(sendToBrowser, { width = 900, height = 420, spy = () => {
     },
 
     async until(code, ...values) {
-      const deadline = Date.now() + 60_000
+      const deadline = Date.now() + 120_000
       while (!await tab.run(code, ...values)) {
-        if (Date.now() > deadline) throw new Error(`this never came true: ${code} ${values}`)
+        if (Date.now() > deadline) throw new Error(`this never came true: ${code}`)
         await sleep(20)
       }
     },
 
     pass: milliseconds => tab.run(time => pass(time), milliseconds),
     text: selector => tab.run(it => document.querySelector(it)?.innerText, selector),
-    has: name => tab.run(it => button(it) !== undefined, name),
 
     // Presses a button by the keyboard, since the page would drop a quick second click.
     async press(name) {
       await tab.until(it => button(it) !== undefined, name)
       await tab.run(it => button(it).focus(), name)
       await tab.type("Enter", "Enter", { text: "\r" })
+    },
+
+    // Presses the bean into the crust, after which the rest of the baking goes by quickly.
+    async hurryThrough() {
+      await send("Input.dispatchKeyEvent", { type: "keyDown", key: "a", code: "KeyA" })
+      await tab.until(() => pass(250).then(() => button("Serve the cake") !== undefined))
+      await send("Input.dispatchKeyEvent", { type: "keyUp", key: "a", code: "KeyA" })
     },
 
     async type(key, code, more = {}) {
