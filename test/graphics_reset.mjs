@@ -68,3 +68,34 @@ test("case 3: a night's tin and crust come back in a pause, and the night counts
   assert.equal(await tab.text(".standing"), "7 guests to crown, and 11 nights left.")
   await survivesReset()
 })
+
+test("case 4: a Roscón comes back in the kitchen, in the oven and at the table", async test => {
+  const { tab, survivesReset } = await openGame(test)
+  await tab.press("Roscón")
+  await survivesReset()
+  await tab.press("Into the oven")
+  await tab.pass(5000)
+  await survivesReset()
+  await tab.hurryThrough()
+  await survivesReset()
+
+  // The crumb isn't shown until the slices are opened, some time after that last reset.
+  await tab.press("Serve the cake")
+  await tab.press("Skip to the end")
+  await survivesReset()
+})
+
+test("a night's eve and the holiday's end come back, even if the tab was hidden", async test => {
+  const { tab, survivesReset } = await openGame(test)
+  await tab.press("The Twelve Nights")
+  await survivesReset()
+  await survivesReset({ isHidden: true })
+  for (let night = 1; night <= 5; night++) {
+    await tab.press("Into the oven")
+    await tab.press("Pause")
+    await tab.press("Leave this cake")
+  }
+
+  assert.equal(await tab.text("h1"), "The holiday is lost")
+  await survivesReset()
+})
