@@ -10,7 +10,7 @@ import ./crust { paint_baked, paint_batter, paint_crumb, paint_crust }
 import ./fruit { paint_fruit }
 import ./pearls { paint_pearl }
 import ./ripples { paint_ripples }
-import ./shapes { Pen, new_sheet, show_sheet }
+import ./shapes { Pen, is_wiped, new_sheet, show_sheet }
 import ./skewer { paint_mark, paint_skewer }
 import ./streaks { baked_shades, flowing_shades, paint_streaks }
 import ./tin { paint_tin }
@@ -34,7 +34,11 @@ pub fn Sheets.new(bake: Bake, pixels: Int) -> Sheets {
 }
 
 pub fn Sheets.catch_up(edit self, bake: Bake, marbling: Marbling, pixels: Int) {
-  if @seed != bake.seed or @tin.canvas.width != pixels { self = Sheets(bake, pixels) }
+  is_any_wiped = [@tin, @baked, @crumb].any(sheet => is_wiped(sheet))
+  if @seed != bake.seed or @tin.canvas.width != pixels or is_any_wiped {
+    self = Sheets(bake, pixels)
+  }
+
   paint_streaks(@baked, marbling.baked_in[@streaks_baked..], baked_shades)
   @streaks_baked = marbling.baked_in.size
 }

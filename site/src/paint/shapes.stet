@@ -27,6 +27,10 @@ pub fn new_sheet(pixels: Int) -> Pen {
   pen
 }
 
+// After a graphics reset, the browser gives a canvas back blank, with a pen that measures in
+// pixels.
+pub fn is_wiped(sheet: Pen) -> Bool { sheet.get_transform().is_identity }
+
 pub fn show_sheet(pen: Pen, sheet: Pen) {
   side = 2.0 * picture_reach
   pen.draw_image(sheet.canvas, -picture_reach, -picture_reach, side, side)
