@@ -12,8 +12,8 @@ import ./oven/skewer { distance_from, patch_of }
 import ./rules/family { Guest }
 import ./rules/plan { place_of }
 import ./windows {
-  buttons_cover_nothing, is_cake_uncovered, is_phone_or_larger, is_within, misfits, overlap, shows,
-  window_of,
+  buttons_cover_nothing, is_cake_uncovered, is_phone_or_larger, is_within, misfits,
+  misfits_saving_or_not, overlap, shows, window_of, cant_save,
 }
 
 with test_tabs
@@ -72,7 +72,7 @@ test "in any window the ending's buttons cover nothing, and a phone or larger sh
   set_time_limit(3m)
   is_won = each(false, true)
   tab = end_pandoro(is_won)
-  bad_windows = misfits(tab, window => {
+  bad_windows = misfits_saving_or_not(tab, window => {
     buttons_cover_nothing(tab)
       and (shows_ending(tab, window, is_won) or not is_phone_or_larger(window))
   })
@@ -90,7 +90,7 @@ test "in any window, the button that leads on covers nothing, and a phone or lar
   }
 
   if button == "Skip to the end" { tab.click("Serve the cake") }
-  bad_windows = misfits(tab, window => {
+  bad_windows = misfits_saving_or_not(tab, window => {
     buttons_cover_nothing(tab)
       and is_cake_uncovered(tab)
       and (shows(tab, window, [button]) or not is_phone_or_larger(window))
@@ -222,7 +222,7 @@ fn open_night_7() -> BrowserTab {
 
 // The windows in which something is covered, or which are a phone's or larger and hide a target.
 fn misfits_for(tab: BrowserTab, targets: [Str]) -> List<Text> {
-  misfits(tab, window => {
+  misfits_saving_or_not(tab, window => {
     buttons_cover_nothing(tab)
       and is_cake_uncovered(tab)
       and not tab.overflows_horizontally(css("html"))
@@ -313,4 +313,46 @@ test "case 8: a phone or larger shows the eight faces, the stars and the buttons
   tab = holiday_after(finders + rest, has_touch: true)
   expect tab.count(css(".family li")) == 8
   expect misfits_for(tab, [css("hgroup, .family li, .total, .choices button")]) == []
+}
+
+type Saving = sound | stars | night | best_win
+
+test "case 7: whichever save fails, the page says so, and hides nothing on a phone" {
+  set_time_limit(3m)
+  saving = each(Saving.all)
+  tab = open_game(has_touch: true)
+  match saving {
+    :sound => {
+      tab.click("Into the oven")
+      tab.set_storage_full(true)
+      tab.click("Sound")
+    }
+    :stars => {
+      plan = bake_one(tab, :sponge, bake => starts_with(bake, :pip))
+      hurry_through(tab, aim: bearing(F64(plan.slice_for(place_of(:pip, plan.line))), 4) * 0.9)
+      tab.set_storage_full(true)
+      serve_and_skip(tab)
+    }
+    :night => {
+      tab.click("The Twelve Nights")
+      tab.set_storage_full(true)
+      tab.click("Into the oven")
+    }
+    :best_win => {
+      save_holiday(tab, [:papa, :juno, :pip, :nana, :mama, :odile, :bruno])
+      tab.click("The Twelve Nights")
+      settle_for(tab, bake_night(tab, :grandpa, bake => starts_with(bake, :grandpa)), :grandpa)
+      tab.set_storage_full(true)
+      serve_and_skip(tab)
+    }
+  }
+
+  for (width, height) in [(375, 667), (667, 375)] {
+    window = window_of(tab, width, height)
+    notice = tab.bounding_box(cant_save)
+    expect is_within(notice, window) and not tab.is_visible("Dismiss")
+    expect not tab.bounding_boxes(css("canvas, .panel")).any(other => overlap(notice, other))
+    is_baking = saving is :sound | :night
+    expect if is_baking { shows_bake(tab, window) } else { shows_ending(tab, window, true) }
+  }
 }

@@ -38,6 +38,27 @@ pub fn misfits(tab: BrowserTab, fits: fn(BoundingBox) -> Bool) -> List<Text> {
   found
 }
 
+pub const cant_save = css("[role=alert]", showing: "couldn't be saved on this device")
+
+// The same, and again after a save has failed. The page then has to say so, in sight and over
+// nothing, unless a visitor is speaking. It stops once saving works.
+pub fn misfits_saving_or_not(tab: BrowserTab, fits: fn(BoundingBox) -> Bool) -> List<Text> {
+  saving = misfits(tab, fits)
+  expect not tab.is_visible(cant_save)
+  tab.set_storage_full(true)
+  tab.click("Sound")
+  not_saving = misfits(tab, window => {
+    if not tab.is_visible(cant_save) { return tab.is_visible(css(".visitor")) and fits(window) }
+    notice = tab.bounding_box(cant_save)
+    others = tab.bounding_boxes(css("canvas, .panel, .visitor, button"))
+    is_within(notice, window) and not others.any(other => overlap(notice, other)) and fits(window)
+  })
+
+  tab.set_storage_full(false)
+  tab.click("Sound")
+  saving + not_saving.map(shape => "{shape}, unable to save")
+}
+
 // Whether the cake shows, and all that each target picks in the panel, which may have scrolled.
 // The test fails if a target picks nothing.
 pub fn shows(tab: BrowserTab, window: BoundingBox, targets: [Str]) -> Bool {
