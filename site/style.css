@@ -91,7 +91,15 @@ body { margin: 0; background: #1c0d08 }
   font: italic 700 clamp(1rem, 5cqw, 2rem) / 1 var(--font-heading);
 }
 
-.sidebar { display: flex; flex-direction: column }
+.sidebar { position: relative; display: flex; flex-direction: column }
+
+.unsaved {
+  margin: 0 0 0.15rem;
+  color: #ffd83a;
+  font-size: 0.8rem;
+  line-height: 1.1;
+  text-align: center;
+}
 
 /* The panel is a recipe card. */
 .panel {
@@ -275,6 +283,10 @@ body { margin: 0; background: #1c0d08 }
   font: italic 700 clamp(0.8rem, 0.3 * var(--door-height), 1.25rem) / 1.2 var(--font-heading);
   box-shadow: 0 0.2rem 0.8rem #0007;
 }
+
+/* A bake has no room to spare, so word of a failed save uses the door between visitors. */
+.at-oven .unsaved { position: absolute; inset: calc(var(--door-height) / 2 - 0.5lh) 0 auto }
+.sidebar:has(.visitor) .unsaved { display: none }
 
 @keyframes visit { from { opacity: 0; scale: 0.8 } }
 

@@ -6,8 +6,10 @@ import ./controls
 import ./game
 import ./nights
 import ./oven/bake { Bake }
+import ./progress
 import ./rules/cake { Cake }
 import ./rules/holiday { Holiday }
+import ./sound
 import ./views/button { count_finger }
 import ./views/dining_room { DiningRoom, Ending, NightEnding }
 import ./views/eve { Eve }
@@ -104,6 +106,10 @@ view Page() {
     </div>
     <Soundtrack/>
     <div class="sidebar">
+      // A storage slot's own notice would lie over the cake or the panel.
+      if calendar.is_unsaved or progress.is_unsaved or sound.is_unsaved {
+        <p class="unsaved" role="alert">"Your changes couldn't be saved on this device."</p>
+      }
       if game.scene is :oven | :paused { <Visitor/> }
 
       // Each room has a panel of its own, so that it doesn't begin as the last one was scrolled.

@@ -9,14 +9,15 @@ import ./rules/holiday { Holiday, Win }
 data Best { win: Win? = none }
 Best is Json
 
-live saved = storage.slot("bean-in-the-batter-holiday", Holiday())
+live saved = storage.slot("bean-in-the-batter-holiday", Holiday(), shows_notice: false)
 
 // This is kept apart, so that it outlasts starting over, or a holiday that can't be read.
-live saved_best = storage.slot("bean-in-the-batter-best-win", Best {})
+live saved_best = storage.slot("bean-in-the-batter-best-win", Best {}, shows_notice: false)
 
 pub live holiday = @saved.value
 pub live is_unreadable = @saved.is_unreadable
 pub live best_win = @saved_best.value.win
+pub live is_unsaved = @saved.has_failed or @saved_best.has_failed
 
 pub fn read_again() { @saved.read_again() }
 

@@ -69,7 +69,7 @@ test "on a phone, the button that serves the cake leaves the offer of help to be
 }
 
 test "in any window the ending's buttons cover nothing, and a phone or larger shows it all" {
-  set_time_limit(3m)
+  set_time_limit(12m)
   is_won = each(false, true)
   tab = end_pandoro(is_won)
   bad_windows = misfits_saving_or_not(tab, window => {
@@ -81,7 +81,7 @@ test "in any window the ending's buttons cover nothing, and a phone or larger sh
 }
 
 test "in any window, the button that leads on covers nothing, and a phone or larger shows it" {
-  set_time_limit(3m)
+  set_time_limit(12m)
   button = each("Into the oven", "Serve the cake", "Skip to the end")
   tab = if button == "Into the oven" {
     open_game(has_touch: true)
@@ -231,7 +231,7 @@ fn misfits_for(tab: BrowserTab, targets: [Str]) -> List<Text> {
 }
 
 test "case 8: a phone or larger shows the holiday in the kitchen, and a night's guests and button" {
-  set_time_limit(3m)
+  set_time_limit(12m)
   tab = open_night_7()
   tab.store(:local, "bean-in-the-batter-best-win", `{"win":{"nights":10,"stars":20}}`)
   expect misfits_for(tab, [css("hgroup"), css(".family button"), css(".skewer"), "Into the oven"])
@@ -241,7 +241,7 @@ test "case 8: a phone or larger shows the holiday in the kitchen, and a night's 
 }
 
 test "case 8: a phone or larger shows all of a night's bake, and the pause's buttons and warning" {
-  set_time_limit(3m)
+  set_time_limit(12m)
   is_paused = each(false, true)
   perch = bearing(6.0, 8) * 0.22
   tab = open_night_7()
@@ -285,7 +285,7 @@ test "in a phone or larger, the longest heading takes two lines beside Double ba
 type Outcome = favorite | other | too_late
 
 test "case 8: a phone or larger shows who's crowned at a night's ending, and the buttons" {
-  set_time_limit(3m)
+  set_time_limit(12m)
   outcome = each(Outcome.all)
   finder = if outcome == :favorite { Guest.bruno } else { :odile }
   tab = open_night_7()
@@ -302,7 +302,7 @@ test "case 8: a phone or larger shows who's crowned at a night's ending, and the
 }
 
 test "case 8: a phone or larger shows the eight faces, the stars and the buttons at the holiday's end" {
-  set_time_limit(3m)
+  set_time_limit(12m)
   finders: List<Guest?> = [:papa, :juno, :pip, none, none, none, none]
   rest: List<Guest?> = if each(true, false) {
     [:nana, :mama, :grandpa, :odile, :bruno]

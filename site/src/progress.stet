@@ -9,7 +9,8 @@ type StarCount = Int where 0 <= it <= 3
 data Progress { best: Map<Text, StarCount> = Map() }
 Progress is Json
 
-live saved = storage.slot("bean-in-the-batter", Progress {})
+live saved = storage.slot("bean-in-the-batter", Progress {}, shows_notice: false)
+pub live is_unsaved = @saved.has_failed
 
 pub fn best_stars(recipe: Recipe) -> Int { @saved.value.best.get(recipe.name) else 0 }
 

@@ -51,8 +51,9 @@ table notes_for(cue: Cue) -> List<Note> {
   :triumph      => refrain + rise + refrain
 }
 
-live muted = storage.slot("bean-in-the-batter-muted", false)
+live muted = storage.slot("bean-in-the-batter-muted", false, shows_notice: false)
 pub live is_on = not @muted.value
+pub live is_unsaved = @muted.has_failed
 
 // A browser allows sound only after a click or a key press, so this is made for the first note.
 var audio: AudioContext? = none
