@@ -65,3 +65,37 @@ test("case 8: Sound cuts the fanfare off for good, and the carol plays later", a
   await tab.press("Into the oven")
   await untilHeard(tab)
 })
+
+const sounds = {
+  "the fanfare": tab => openEndedHoliday(tab, won),
+  "a lost holiday's tune": tab => openEndedHoliday(tab, Array(5).fill("left")),
+  "the carol": tab => tab.press("Into the oven"),
+
+  async "a wriggle and a double back"(tab) {
+    await tab.press("Into the oven")
+    await tab.type(" ", "Space")
+    await tab.type("b", "KeyB")
+  },
+
+  async "the crowning"(tab) {
+    await tab.press("Into the oven")
+    await tab.hurryThrough()
+    await tab.press("Serve the cake")
+    await tab.press("Skip to the end")
+  },
+}
+
+for (const [name, begin] of Object.entries(sounds)) {
+  for (const place of ["this tab", "another tab"]) {
+    test(`${name} stops when the sound is turned off in ${place}`, async test => {
+      const browser = launch(test)
+      const other = await browser.open()
+      const tab = await browser.open({ spy: listen })
+      await begin(tab)
+      await untilHeard(tab)
+      await (place === "this tab" ? tab : other).run(() => button("Sound").click())
+      await tab.until(() => button("Sound").ariaPressed === "false")
+      assert.equal(await peakBetween(tab, 0.25, 0.75), 0)
+    })
+  }
+}
