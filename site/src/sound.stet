@@ -58,7 +58,17 @@ pub live is_unsaved = @muted.has_failed
 // A browser allows sound only after a click or a key press, so this is made for the first note.
 var audio: AudioContext? = none
 
+// Every note goes through this, since a whole tune is handed to the browser as it begins.
+var speaker: GainNode? = none
+
 pub fn toggle() { @muted.set(@is_on) }
+
+// This follows the setting, which another tab can change too. Later notes get a new speaker.
+task unplug_speaker {
+  run while not @is_on
+
+  if @speaker.take() is some(old_speaker) { old_speaker.disconnect() }
+}
 
 pub fn play(cue: Cue) {
   beat = if cue is :crown | :near_miss | :triumph { 0.14 } else { 0.06 }
@@ -91,7 +101,15 @@ fn ring(pitch: Int, delay: F64, loudness: F64) {
   volume.gain.linear_ramp_to_value_at_time(loudness, start + 0.01)
   volume.gain.exponential_ramp_to_value_at_time(0.001, start + 0.8)
   tone.connect(volume)
-  volume.connect(context.destination)
+  volume.connect(speaker_in(context))
   tone.start(start)
   tone.stop(start + 0.8)
+}
+
+fn speaker_in(context: AudioContext) -> GainNode {
+  if @speaker is some(speaker) { return speaker }
+  fresh = GainNode(context)
+  fresh.connect(context.destination)
+  @speaker = fresh
+  fresh
 }
