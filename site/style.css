@@ -94,7 +94,11 @@ body { margin: 0; background: #1c0d08 }
 .sidebar { position: relative; display: flex; flex-direction: column }
 
 .unsaved {
-  margin: 0 0 0.15rem;
+  width: fit-content;
+  margin: 0 auto 0.15rem;
+  padding-inline: 0.5em;
+  border-radius: 0.5lh;
+  background: #1c0d08;
   color: #ffd83a;
   font-size: 0.8rem;
   line-height: 1.1;
@@ -473,6 +477,11 @@ body { margin: 0; background: #1c0d08 }
   .holiday small { font-size: 0.75rem }
   .standing, .skewer { font-size: 0.82rem; line-height: 1.15 }
   .at-eve .choices button { min-height: 2.5rem }
+}
+
+/* In the shortest, word of a failed save takes its room from the cake's story. */
+@media (max-height: 400px) {
+  .unsaved ~ .panel .story { display: none }
 }
 
 @media (max-width: 860px), (max-height: 400px) {

@@ -2,7 +2,7 @@
 // screen, since that makes the words and the buttons larger.
 import test_tabs { BoundingBox, BrowserTab, becomes_true, css, wait }
 import ./festive {
-  bake_night, holiday_after, save_holiday, serve_and_skip, settle_for, starts_with,
+  bake_night, holiday_after, holiday_key, save_holiday, serve_and_skip, settle_for, starts_with,
 }
 import ./helpers {
   bake_one, bake_one_served, bearing, canvas, hold_pointer, hurry_through, open_game, text_of,
@@ -238,6 +238,18 @@ test "case 8: a phone or larger shows the holiday in the kitchen, and a night's 
     == []
   tab.click("Back to the kitchen")
   expect misfits_for(tab, ["Into the oven", css(".holiday")]) == []
+}
+
+test "a phone on its side shows the best win below the kitchen's longest words" {
+  set_time_limit(3m)
+  tab = open_game(has_touch: true)
+  window = window_of(tab, 667, 375)
+  tab.store(:local, holiday_key, "nonsense")
+  tab.store(:local, "bean-in-the-batter-best-win", `{"win":{"nights":10,"stars":20}}`)
+  tab.click("Pandoro, 0 stars")
+  tab.set_storage_full(true)
+  tab.click("Sound")
+  expect tab.is_visible(cant_save) and shows(tab, window, [css(".holiday"), css(".best")])
 }
 
 test "case 8: a phone or larger shows all of a night's bake, and the pause's buttons and warning" {
