@@ -60,8 +60,16 @@ export function launch(test, { flags = [], preferences = {} } = {}) {
   return { send, open: options => openTab(send, options) }
 }
 
-// The game goes by its frames' times, so this holds it still until a test lets time pass.
-function takeTheClock() {
+// This runs in the page. It has the same cakes poured in every run, and holds the game still until
+// a test lets time pass.
+function setUpPage() {
+  let state = 1
+  crypto.getRandomValues = numbers => {
+    const bytes = new Uint8Array(numbers.buffer, numbers.byteOffset, numbers.byteLength)
+    bytes.set(bytes.map(() => state = state * 48271 % 2147483647))
+    return numbers
+  }
+
   const nextFrame = requestAnimationFrame.bind(window)
   let now = 0
   window.requestAnimationFrame = callback => nextFrame(() => callback(now))
@@ -129,7 +137,7 @@ async function openTab(sendToBrowser, { width = 900, height = 420, spy = () => {
 
   await send("Page.enable")
   await send("Emulation.setDeviceMetricsOverride", { width, height, deviceScaleFactor: 1, mobile: false })
-  await send("Page.addScriptToEvaluateOnNewDocument", { source: `(${takeTheClock})(); (${spy})()` })
+  await send("Page.addScriptToEvaluateOnNewDocument", { source: `(${setUpPage})(); (${spy})()` })
   await send("Page.navigate", { url: `http://127.0.0.1:${site.address().port}/` })
   await tab.until(() => document.querySelector("canvas[data-seed]") !== null)
   await tab.pass(500)
