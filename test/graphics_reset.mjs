@@ -57,8 +57,18 @@ test("case 3: a night's tin and crust come back in a pause, and the night counts
   const { tab, survivesReset } = await openGame(test)
   await tab.press("The Twelve Nights")
   await tab.press("Into the oven")
+
+  // A bean that's left to drift may be baked in by then, and there'd be no pausing.
+  const middle = await tab.run(() => {
+    const box = document.querySelector("canvas").getBoundingClientRect()
+    return { x: box.x + box.width / 2, y: box.y + box.height / 2, button: "left" }
+  })
+
+  await tab.send("Input.dispatchMouseEvent", { type: "mousePressed", ...middle })
   await tab.pass(30_000)
-  await tab.type("Escape", "Escape")
+  await tab.send("Input.dispatchMouseEvent", { type: "mouseReleased", ...middle })
+  await tab.press("Pause")
+  assert.equal(await tab.text("[role=timer]"), "30 s")
   await survivesReset()
 
   await tab.press("Keep baking")
