@@ -59,14 +59,9 @@ test("case 3: a night's tin and crust come back in a pause, and the night counts
   await tab.press("Into the oven")
 
   // A bean that's left to drift may be baked in by then, and there'd be no pausing.
-  const middle = await tab.run(() => {
-    const box = document.querySelector("canvas").getBoundingClientRect()
-    return { x: box.x + box.width / 2, y: box.y + box.height / 2, button: "left" }
-  })
-
-  await tab.send("Input.dispatchMouseEvent", { type: "mousePressed", ...middle })
+  await tab.mouseOnCake("mousePressed")
   await tab.pass(30_000)
-  await tab.send("Input.dispatchMouseEvent", { type: "mouseReleased", ...middle })
+  await tab.mouseOnCake("mouseReleased")
   await tab.press("Pause")
   assert.equal(await tab.text("[role=timer]"), "30 s")
   await survivesReset()

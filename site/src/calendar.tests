@@ -1,3 +1,4 @@
+import json
 import test_tabs { BoundingBox, BrowserTab, becomes_true, css, wait }
 import ./festive {
   bake_night, holiday_after, holiday_key, names_in, play_night, save_holiday, saved_holiday,
@@ -140,6 +141,39 @@ test "case 7: a cake doesn't count once another tab has begun the next night" {
   // The first tab can't give up the second's cake either.
   first.reload()
   expect saved_holiday(second) == before
+}
+
+test "after a cake that didn't count, the next one in the same tab does" {
+  set_time_limit(3m)
+  first = holiday_after([:pip, :nana])
+  settle_for(first, bake_night(first, :mama, bake => starts_with(bake, :mama)), :mama)
+  second = open_game()
+  second.click("The Twelve Nights")
+  expect text_of(second, "h1") == "Night 4 of 12"
+  second.click("Into the oven")
+  second.click("Pause")
+  second.click("Leave this cake")
+  second.close()
+  serve_and_skip(first)
+  expect first.has_text(css("hgroup"), "didn’t count")
+
+  first.click("Next night")
+  expect text_of(first, "h1") == "Night 5 of 12"
+  play_night(first, :papa, :papa)
+  expect text_of(first, "hgroup")
+    == "Papa wears the crown! What luck, everyone says. You know better."
+  expect saved_holiday(first).crowned_on(:papa) == 5 and not saved_holiday(first).is_crowned(:mama)
+}
+
+test "a tab that hasn't heard of the latest night bakes nothing, and offers the next" {
+  set_time_limit(3m)
+  tab = holiday_after([:pip, :nana])
+  latest = holiday_of([:pip, :nana, :mama])
+  tab.store(:local, holiday_key, json.encode(latest), is_heard: false)
+  expect text_of(tab, "h1") == "Night 3 of 12"
+  tab.click("Into the oven")
+  expect tab.count(css("progress")) == 0 and saved_holiday(tab) == latest
+  expect text_of(tab, "hgroup").starts_with("Night 4 of 12 Roscón")
 }
 
 test "a cake counts while another tab only offers the next night, which is then seated afresh" {

@@ -157,6 +157,27 @@ test "swimming to a pearl in the picture gathers it" {
   expect tab.name_of(css(".pearls")) == "1 of 5 pearls"
 }
 
+test "P and B do nothing with Alt or Meta held" {
+  set_time_limit(3m)
+  tab = start_baking("Plain Sponge")
+  wait(1s)
+  for keys in ["alt+p", "alt+b", "meta+p", "meta+b"] {
+    tab.press(keys)
+    expect tab.is_visible("Pause") and tab.is_enabled("Double back")
+  }
+}
+
+test "holding P down pauses once, however often it repeats" {
+  set_time_limit(3m)
+  tab = start_baking("Plain Sponge")
+  tab.key_down("p")
+  expect tab.is_visible("Keep baking")
+  for _ in 0..3 {
+    tab.key_repeat("p")
+    expect tab.is_visible("Keep baking")
+  }
+}
+
 test "random clicks and keys never break the page" {
   set_time_limit(3m)
   open_game().run_random_steps(25)

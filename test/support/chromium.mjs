@@ -81,6 +81,12 @@ function setUpPage() {
     } while (now < end)
   }
 
+  // The next frame comes this much later than the last, with none between.
+  window.stall = milliseconds => {
+    now += milliseconds
+    return pass(0)
+  }
+
   window.button = name => [...document.querySelectorAll("button")].find(button => {
     return (button.ariaLabel ?? button.innerText).trim().startsWith(name)
   })
@@ -120,6 +126,16 @@ async function openTab(sendToBrowser, { width = 900, height = 420, spy = () => {
       await tab.until(it => button(it) !== undefined, name)
       await tab.run(it => button(it).focus(), name)
       await tab.type("Enter", "Enter", { text: "\r" })
+    },
+
+    // Presses or releases a mouse button in the middle of the cake.
+    async mouseOnCake(type, button = "left") {
+      const middle = await tab.run(() => {
+        const box = document.querySelector("canvas").getBoundingClientRect()
+        return { x: box.x + box.width / 2, y: box.y + box.height / 2 }
+      })
+
+      await send("Input.dispatchMouseEvent", { type, button, ...middle })
     },
 
     // Presses the bean into the crust, after which the rest of the baking goes by quickly.

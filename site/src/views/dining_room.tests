@@ -1,8 +1,9 @@
 import math { tau }
 import test_tabs { BrowserTab, TestColor, becomes_true, css, wait }
+import ../festive { serve_and_skip, settle_for, starts_with }
 import ../helpers {
-  color_at, emblems, hold_pointer, look_closely, open_game, settle_in, shows_bean_at,
-  slice_from_notes, start_baking, text_of,
+  bake_one, poured_cake, color_at, emblems, hold_pointer, look_closely, open_game, settle_in,
+  shows_bean_at, slice_from_notes, start_baking, text_of,
 }
 import ../oven/vector { Vector, toward }
 import ../sight { expression_at }
@@ -108,4 +109,17 @@ test "a bean in the wrong slice crowns someone else, and the page says why" {
   expect text_of(tab, "[role=timer]") == "60 s" and tab.count(css(".seen")) == 0
   tab.reload()
   expect tab.is_visible("Plain Sponge, 1 star")
+}
+
+test "a win in the last cake offers no next one, and leads back to its stars in the kitchen" {
+  set_time_limit(3m)
+  tab = open_game()
+  _ = bake_one(tab, :kugelhopf, bake => starts_with(bake, :mama))
+  settle_for(tab, poured_cake(tab, :kugelhopf), :mama)
+  serve_and_skip(tab)
+  expect text_of(tab, "h1") == "Mama wears the crown!" and tab.count(css(".stars li.won")) == 2
+  expect tab.texts(css(".panel button")) == ["Bake it again", "Choose a cake"]
+  tab.click("Choose a cake")
+  expect tab.attribute("Kugelhopf, 2 stars", "aria-pressed") == "true"
+  expect tab.count(css("[aria-pressed=true] .star.won")) == 2
 }

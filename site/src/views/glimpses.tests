@@ -2,8 +2,8 @@ import math { tau }
 import test_tabs { BrowserTab, becomes_true, css, role, wait }
 import ../festive { bake_night, holiday_after, names_in, serve_and_skip, settle_for, starts_with }
 import ../helpers {
-  bake_one_served, color_at, emblems, hold_pointer, hurry_through, number_in, open_game, ordinals,
-  sense_of, slice_from_notes, start_baking, text_of,
+  bake_one_served, clock, color_at, emblems, hold_pointer, hurry_through, number_in, open_game,
+  ordinals, sense_of, slice_from_notes, start_baking, text_of,
 }
 import ../oven/recipes { Recipe }
 import ../oven/vector { Vector, toward }
@@ -142,6 +142,22 @@ test "the guests in line can be named with the keyboard alone" {
   expect tip.y + tip.height <= tab.bounding_box(css(".line")).y
   tab.press("p")
   expect not tab.is_visible("Keep baking") and tab.count(role(:tooltip)) == 0
+}
+
+test "while the line's names show, Escape only hides them" {
+  set_time_limit(3m)
+  tab = start_baking("Plain Sponge")
+  expect becomes_true(11s, () => tab.count(css(".seen")) > 0)
+  tab.hover(css(".line"))
+  wait(1s)
+  expect tab.texts(role(:tooltip)) == [names_in(tab, ".line").join(", ")]
+  expect names_in(tab, ".line").size == 4
+  tab.press("escape")
+  hidden_at = clock(tab)
+  wait(1s)
+  expect tab.count(role(:tooltip)) == 0 and clock(tab) == hidden_at + 1000
+  tab.press("escape")
+  expect tab.is_visible("Keep baking")
 }
 
 test "case 1: last night's finder is first in line, and the crowned wear a crown and are named so" {
