@@ -49,7 +49,7 @@ claim before calendar.throw_away() { dialog.confirm returned true }
 fn press_key(event: KeyEvent) {
   if event.ctrl or event.meta or event.alt { return }
   if (event.code == "Escape" or controls.is_key_for("p", event)) and not event.repeat {
-    if game.scene == :paused { game.resume() } else { game.pause() }
+    if game.is_paused { game.resume() } else { game.pause() }
   }
 
   if controls.is_key_for("b", event) and not event.repeat { game.double_back() }
@@ -58,7 +58,7 @@ fn press_key(event: KeyEvent) {
   is_steering = controls.press_key(event.code)
 
   // These keys would scroll the page, even if the bean has just been baked in.
-  if game.scene != :oven or game.bake.cake.batter.is_done() { return }
+  if game.scene is not :oven(_) or game.bake.cake.batter.is_done() { return }
   if event.code == "Space" {
     if not event.repeat { game.wriggle() }
     event.prevent_default()
@@ -85,24 +85,24 @@ task leave_with_the_page {
 }
 
 table backdrop(scene: game.Scene) -> Literal {
-  :kitchen         => "at-kitchen"
-  :oven or :paused => "at-oven"
-  :serving(_)      => "at-table"
-  :eve             => "at-kitchen at-eve"
-  :finale(_)       => "at-kitchen at-finale"
+  :kitchen                               => "at-kitchen"
+  :eve(_)                                => "at-kitchen at-eve"
+  :oven(:single) or :paused(:single)     => "at-oven"
+  :oven(:night(_)) or :paused(:night(_)) => "at-oven on-holiday"
+  :serving(_, _, _)                      => "at-table"
+  :finale(_, _)                          => "at-kitchen at-finale"
 }
 
 view Page() {
   <main
     class="game light {backdrop(game.scene)}"
-    class.on-holiday={game.holiday is not none}
     on.keydown={press_key(event)}
     on.keyup={controls.release_key(event.code)}
     on.pointerdown={count_finger(event)}
   >
-    <div class="stage" class.paused={game.scene == :paused}>
+    <div class="stage" class.paused={game.is_paused}>
       <Stage/>
-      if game.scene == :paused { <p class="paused-sign">"Paused"</p> }
+      if game.is_paused { <p class="paused-sign">"Paused"</p> }
     </div>
     <Soundtrack/>
     <div class="sidebar">
@@ -110,16 +110,18 @@ view Page() {
       if calendar.is_unsaved or progress.is_unsaved or sound.is_unsaved {
         <p class="unsaved" role="alert">"Your changes couldn't be saved on this device."</p>
       }
-      if game.scene is :oven | :paused { <Visitor/> }
+      if game.scene is :oven(_) | :paused(_) { <Visitor/> }
 
       // Each room has a panel of its own, so that it doesn't begin as the last one was scrolled.
       <section class="panel" key={backdrop(game.scene)}>
         match game.scene {
           :kitchen => <Kitchen/>
-          :eve => if game.holiday is some(holiday) { <Eve holiday={holiday}/> }
-          :finale(_) => if game.holiday is some(holiday) { <Finale holiday={holiday}/> }
-          :oven | :paused => <Oven/>
-          :serving(feast) => <DiningRoom feast={feast}/>
+          :eve(holiday) => <Eve holiday={holiday}/>
+          :oven(occasion) | :paused(occasion) => <Oven occasion={occasion}/>
+          :serving(feast, occasion, outcome) => {
+            <DiningRoom feast={feast} occasion={occasion} outcome={outcome}/>
+          }
+          :finale(holiday, _) => <Finale holiday={holiday}/>
         }
       </section>
     </div>

@@ -4,6 +4,7 @@ import ./calendar
 import ./controls
 import ./feast { Feast }
 import ./nights { pour_next_night }
+import ./outcome { Occasion, Outcome, outcome_of }
 import ./oven/bake { Bake }
 import ./oven/marbling { Marbling }
 import ./oven/recipes { Recipe }
@@ -18,21 +19,21 @@ import ./stars { stars_for }
 const hurry = 10
 
 // The eve comes before each night's oven, and the finale ends the holiday.
-pub type Scene = kitchen | eve | oven | paused | serving(Feast) | finale(seconds: F64)
+pub type Scene =
+  | kitchen
+  | eve(Holiday)
+  | oven(Occasion)
+  | paused(Occasion)
+  | serving(Feast, Occasion, Outcome)
+  | finale(Holiday, seconds: F64)
 
 pub var scene = Scene.kitchen
 pub var bake = first_bake()
 pub var marbling = Marbling(@bake)
-
-// The holiday as it stood before this cake went into the oven, or none for a single cake.
-pub var holiday: Holiday? = none
-
-// Whether this cake was served too late to count.
-pub var is_too_late = false
-
 var wants_help = false
 
-pub live is_swimming = @scene == :oven and not @bake.cake.is_bean_set()
+pub live is_paused = @scene is :paused(_)
+pub live is_swimming = @scene is :oven(_) and not @bake.cake.is_bean_set()
 
 // Where doubling back would put the bean, if it can.
 pub live place_back = @bake.cake.place_back()
@@ -56,13 +57,11 @@ fn set_out(take fresh: Bake) {
   @bake = fresh
   @marbling = Marbling(@bake)
   @wants_help = false
-  @is_too_late = false
 }
 
 // Pours a fresh single cake, and waits in the kitchen.
 pub fn choose(recipe: Recipe) {
   set_out(new_bake(recipe))
-  @holiday = none
   @scene = :kitchen
 }
 
@@ -71,34 +70,41 @@ pub fn choose(recipe: Recipe) {
 pub fn open_holiday(wish: Guest) {
   calendar.read_again()
   latest = calendar.holiday
-  @holiday = latest
   if latest.is_over() {
-    @scene = :finale(0.0)
+    @scene = :finale(latest, 0.0)
     return
   }
 
   favorite = if latest.is_crowned(wish) { latest.uncrowned()[0] } else { wish }
   set_out(pour_next_night(latest, favorite, new_seed()))
-  @scene = :eve
+  @scene = :eve(latest)
 }
 
 task follow_other_tabs {
   restart on calendar.holiday
 
-  if @scene is :eve | :finale(_) and @holiday != calendar.holiday { open_holiday(@bake.favorite) }
+  if @scene is :eve(shown) | :finale(shown, _) and shown != calendar.holiday {
+    open_holiday(@bake.favorite)
+  }
 }
 
+fn run_oven(take occasion: Occasion) {
+  @scene = :oven(occasion)
+  Window.focus("cake")
+}
+
+pub fn start_single() { run_oven(:single) }
+
 pub fn start_night() {
-  shown = @holiday else return
+  :eve(shown) = @scene else return
   calendar.spend_night(shown, @bake.seed) catch MovedOn(_) { return open_holiday(@bake.favorite) }
-  start()
+  run_oven(:night(shown))
 }
 
 // Gives up a night's cake that's in the oven. That crowns nobody.
 pub fn leave_night() {
-  shown = @holiday else return
-  if @scene is not :oven | :paused { return }
-  calendar.leave_night(shown.next_night(), @bake.seed) catch MovedOn(_) {}
+  :oven(:night(before)) | :paused(:night(before)) = @scene else return
+  calendar.leave_night(before.next_night(), @bake.seed) catch MovedOn(_) {}
   open_holiday(@bake.favorite)
 }
 
@@ -121,39 +127,36 @@ pub action start_over() {
   open_holiday(@bake.favorite)
 }
 
-pub fn was_crowned(guest: Guest) -> Bool { @holiday is some(shown) and shown.is_crowned(guest) }
-
-pub fn start() {
-  @scene = :oven
-  Window.focus("cake")
-}
-
 pub fn pause() {
-  if @is_swimming { @scene = :paused }
+  if @is_swimming and @scene is :oven(occasion) { @scene = :paused(occasion) }
 }
 
 pub fn resume() {
-  if @scene == :paused { start() }
+  if @scene is :paused(occasion) { run_oven(occasion) }
 }
 
 pub fn bake_again() {
   choose(@bake.recipe)
-  start()
+  start_single()
 }
 
 pub fn serve() {
+  :oven(occasion) = @scene else return
   feast = Feast.of(@bake.cake) else return
-  if @holiday is some(shown) {
-    calendar.serve_night(shown.next_night(), @bake) catch MovedOn(_) { @is_too_late = true }
-  } else {
-    progress.record(@bake.recipe, stars_for(@bake).size)
+  var counts = true
+  match occasion {
+    :single => progress.record(@bake.recipe, stars_for(@bake).size)
+    :night(before) => {
+      calendar.serve_night(before.next_night(), @bake) catch MovedOn(_) { counts = false }
+    }
   }
 
-  @scene = :serving(feast)
+  outcome = outcome_of(occasion, feast.lucky_serving().guest, @bake.favorite, counts)
+  @scene = :serving(feast, occasion, outcome)
 }
 
 pub fn skip_serving() {
-  if edit @scene is :serving(feast) { feast.skip() }
+  if edit @scene is :serving(feast, _, _) { feast.skip() }
 }
 
 pub fn ask_for_help() { @wants_help = true }
@@ -171,11 +174,11 @@ pub fn double_back() {
 
 pub fn pass_time(milliseconds: Int) {
   match edit @scene {
-    :kitchen | :eve => @marbling.advance(@bake, F64(milliseconds) / 1000.0)
-    :oven => bake_for(if @is_swimming { milliseconds } else { hurried(milliseconds) })
-    :serving(feast) => feast.advance(F64(milliseconds) / 1000.0)
-    :finale(seconds) => seconds += F64(milliseconds) / 1000.0
-    :paused => return
+    :kitchen | :eve(_) => @marbling.advance(@bake, F64(milliseconds) / 1000.0)
+    :oven(_) => bake_for(if @is_swimming { milliseconds } else { hurried(milliseconds) })
+    :serving(feast, _, _) => feast.advance(F64(milliseconds) / 1000.0)
+    :finale(_, seconds) => seconds += F64(milliseconds) / 1000.0
+    :paused(_) => return
   }
 }
 

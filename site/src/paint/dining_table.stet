@@ -3,6 +3,7 @@ import browser
 import math { tau }
 import random
 import ../feast { Feast }
+import ../outcome { Outcome }
 import ../oven/bake { Bake }
 import ../oven/vector { Vector, ease, random_point, toward }
 import ../portraits { Expression, crown_drawing }
@@ -18,8 +19,7 @@ const platter_radius = 0.85
 pub const seat_distance = 1.02
 pub const face_radius = 0.135
 
-// A cake that's served too late to count crowns nobody.
-pub fn paint_table(pen: Pen, bake: Bake, feast: Feast, sheets: Sheets, is_too_late: Bool) {
+pub fn paint_table(pen: Pen, bake: Bake, feast: Feast, sheets: Sheets, outcome: Outcome) {
   arrival = ease(feast.arrival_progress())
   paint_cloth(pen)
   paint_platter(pen)
@@ -28,12 +28,10 @@ pub fn paint_table(pen: Pen, bake: Bake, feast: Feast, sheets: Sheets, is_too_la
   scale = 1.0 + (cake_scale - 1.0) * arrival
   at(pen, Vector {}, angle: angle, scale: scale, () => paint_servings(pen, bake, feast, sheets))
 
-  if is_too_late or not feast.is_bean_found() { return }
+  if outcome is :too_late(_) or not feast.is_bean_found() { return }
   winner = seat(bake.cake.plan, feast.lucky_place)
   paint_crown(pen, winner, feast.seconds_since_found())
-  if feast.lucky_serving().guest == bake.favorite {
-    paint_confetti(pen, winner, feast.seconds_since_found())
-  }
+  if outcome == :favorite_crowned { paint_confetti(pen, winner, feast.seconds_since_found()) }
 }
 
 fn seat(plan: Plan, place: Int) -> Vector {

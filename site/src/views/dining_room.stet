@@ -3,6 +3,7 @@ import ../calendar
 import ../emblems { emblem_of }
 import ../feast { Feast }
 import ../game
+import ../outcome { Occasion, Outcome }
 import ../rules/cake { Serving }
 import ../rules/family { Guest }
 import ../stars { Star, stars_for }
@@ -11,12 +12,12 @@ import ./pictures { EmblemPicture, Face, StarPicture }
 
 live favorite = game.bake.favorite
 
-pub view DiningRoom(feast: Feast) {
+pub view DiningRoom(feast: Feast, occasion: Occasion, outcome: Outcome) {
   live opened = feast.opened_count()
 
   <header class="favorite" role="status">
     if feast.is_bean_found() {
-      <Crowning serving={feast.lucky_serving()}/>
+      <Crowning finder={feast.lucky_serving().guest} outcome={outcome}/>
     } else {
       <Face guest={@favorite}/>
       <hgroup><h1>"Who has the bean?"</h1><p>"{@favorite.title} can hardly look."</p></hgroup>
@@ -24,41 +25,49 @@ pub view DiningRoom(feast: Feast) {
   </header>
   <ol class="servings" aria-label="Slices">
     for place, serving in feast.servings key place {
-      <Plate serving={serving} is_open={place < @opened}/>
+      <Plate
+        serving={serving}
+        is_open={place < @opened}
+        is_crowned={occasion.was_crowned(serving.guest)}
+      />
     }
   </ol>
   if not feast.is_over() {
     <button on.click={game.skip_serving()}>"Skip to the end"</button>
-  } else if game.holiday is none {
-    <Ending is_won={feast.lucky_serving().guest == @favorite}/>
+  } else if occasion == :single {
+    <Ending is_won={outcome == :favorite_crowned}/>
   } else {
-    <NightEnding is_won={feast.lucky_serving().guest == @favorite}/>
+    <NightEnding outcome={outcome}/>
   }
 }
 
-view Crowning(serving: Serving) {
-  <Face guest={serving.guest} expression={:delighted}/>
+view Crowning(finder: Guest, outcome: Outcome) {
+  <Face guest={finder} expression={:delighted}/>
   <hgroup>
-    if game.is_too_late {
-      <h1>"{serving.guest.title} finds the bean"</h1>
-      <p>"But this cake didn’t count, since the holiday has moved on in another tab."</p>
-    } else if game.was_crowned(serving.guest) {
-      <h1>"{serving.guest.title} finds it again!"</h1>
-      <p>"That crowns nobody new."</p>
-    } else {
-      <h1>"{serving.guest.title} wears the crown!"</h1>
-      if serving.guest == @favorite {
+    match outcome {
+      :favorite_crowned => {
+        <h1>"{finder.title} wears the crown!"</h1>
         <p>"What luck, everyone says. You know better."</p>
-      } else {
+      }
+      :other_crowned => {
+        <h1>"{finder.title} wears the crown!"</h1>
         <p>"But you were hoping for {@favorite.title}."</p>
+      }
+      :found_again => {
+        <h1>"{finder.title} finds it again!"</h1>
+        <p>"That crowns nobody new."</p>
+      }
+      :too_late(_) => {
+        <h1>"{finder.title} finds the bean"</h1>
+        <p>"But this cake didn’t count, since the holiday has moved on in another tab."</p>
       }
     }
   </hgroup>
 }
 
-view Plate(serving: Serving, is_open: Bool) {
+view Plate(serving: Serving, is_open: Bool, is_crowned: Bool) {
   <li class.chosen={serving.guest == @favorite} class.lucky={is_open and serving.has_bean}>
-    <Face guest={serving.guest} is_crowned={game.was_crowned(serving.guest)}/>
+    <Face guest={serving.guest} is_crowned={is_crowned}/>
     <span class="guest">{serving.guest.title}</span>
     if is_open {
       <EmblemPicture emblem={emblem_of(serving.slice)}/>
@@ -86,10 +95,14 @@ pub view Ending(is_won: Bool) {
   </footer>
 }
 
-pub view NightEnding(is_won: Bool) {
+pub view NightEnding(outcome: Outcome) {
   live holiday = calendar.holiday
 
-  if not is_won { <FavoritesSlice/> } else if not game.is_too_late { <Stars/> }
+  match outcome {
+    :favorite_crowned => <Stars/>
+    :other_crowned | :found_again => <FavoritesSlice/>
+    :too_late(found_by_favorite) => if not found_by_favorite { <FavoritesSlice/> }
+  }
   <div class="line" role="group" aria-label="The family">
     for guest in Guest.all {
       is_crowned = @holiday.is_crowned(guest)

@@ -2,6 +2,7 @@
 import math { tau }
 import ../emblems { emblem_of }
 import ../game
+import ../outcome { Occasion }
 import ../oven/vector { toward }
 import ../rules/family { Guest }
 import ../rules/plan { Glimpse }
@@ -13,11 +14,11 @@ live seen = game.bake.cake.glimpses_seen()
 live total = game.bake.cake.plan.glimpses().size
 live favorite = game.bake.favorite
 
-pub view Glimpses() {
+pub view Glimpses(occasion: Occasion) {
   <ol class="glimpses" aria-label="Glimpses of the family">
     for index in 0..@total {
       if @seen.get(index) is some(glimpse) {
-        <li class="seen"><Note glimpse={glimpse} index={index}/></li>
+        <li class="seen"><Note glimpse={glimpse} index={index} occasion={occasion}/></li>
       } else if index == @seen.size {
         <li class="unseen"><Countdown/></li>
       } else {
@@ -34,11 +35,11 @@ view Countdown() {
   <span>"A glimpse in {@wait.ceil_div(1000)} s, or ride a bubble to peek"</span>
 }
 
-view Note(glimpse: Glimpse, index: Int) {
+view Note(glimpse: Glimpse, index: Int, occasion: Occasion) {
   slices = game.bake.recipe.cutting.count
 
   match glimpse {
-    :line(guests) => <Line guests={guests}/>
+    :line(guests) => <Line guests={guests} occasion={occasion}/>
     :knife(direction) => <Dial slices={slices} sweep={F64(direction.step) * 0.8} marks_top={true}/>
     :turn(turn) => <Dial slices={slices} sweep={F64(turn) / F64(slices)} marks_top={false}/>
   }
@@ -46,8 +47,8 @@ view Note(glimpse: Glimpse, index: Int) {
 }
 
 // The whole line has one tooltip, so that it's one stop for Tab while the oven runs.
-view Line(guests: [Guest]) {
-  names = guests.map(guest => name_of(guest, game.was_crowned(guest))).join(", ")
+view Line(guests: [Guest], occasion: Occasion) {
+  names = guests.map(guest => name_of(guest, occasion.was_crowned(guest))).join(", ")
 
   <div
     class="line"
@@ -58,7 +59,7 @@ view Line(guests: [Guest]) {
     data-tip-side="top"
   >
     for place, guest in guests key place {
-      is_crowned = game.was_crowned(guest)
+      is_crowned = occasion.was_crowned(guest)
       <span role="img" aria-label={name_of(guest, is_crowned)} class.chosen={guest == @favorite}>
         <Face guest={guest} is_crowned={is_crowned}/>
       </span>

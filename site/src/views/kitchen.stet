@@ -29,7 +29,7 @@ pub view Kitchen() {
     }
   </div>
   <p class="story">{story(@chosen)}</p>
-  <button class="primary big" autofocus on.click={game.start()}>"Into the oven"</button>
+  <button class="primary big" autofocus on.click={game.start_single()}>"Into the oven"</button>
   <HolidayOffer/>
   <HowToPlay/>
 }

@@ -2,27 +2,28 @@
 import icons { Icon }
 import ../emblems { emblem_of }
 import ../game
+import ../outcome { Occasion }
 import ../oven/pearls { pearl_count }
 import ../stars { is_near_a_cut }
 import ./button { Button }
 import ./glimpses { Glimpses }
 import ./pictures { Face }
 
-pub view Oven() {
+pub view Oven(occasion: Occasion) {
   // The buttons take the heading's place, where they're in sight and push nothing out of it.
-  if game.scene == :paused {
-    <PauseBar/>
+  if game.is_paused {
+    <PauseBar occasion={occasion}/>
   } else if game.bake.cake.batter.is_done() {
     <Button class="primary big" autofocus on.press={game.serve()}>"Serve the cake"</Button>
   } else {
-    <Heading/>
+    <Heading occasion={occasion}/>
   }
   <Timer/>
-  <Glimpses/>
+  <Glimpses occasion={occasion}/>
   <Whereabouts/>
 }
 
-view Heading() {
+view Heading(occasion: Occasion) {
   live favorite = game.bake.favorite
 
   <header class="favorite">
@@ -30,7 +31,7 @@ view Heading() {
     <hgroup>
       <h1>"Crown {@favorite.title}"</h1>
       <p>
-        if game.holiday is some(holiday) { "Night {holiday.next_night()}: " }
+        if occasion is :night(before) { "Night {before.next_night()}: " }
         "{game.bake.recipe.title}, cut in {game.bake.recipe.cutting.count}"
       </p>
     </hgroup>
@@ -88,18 +89,18 @@ view Whereabouts() {
 
 // This isn't a dialog, since it leaves the cake and the glimpses in view, so that the player can
 // stop and think. "Keep baking" is where Pause was, so a double click can't throw the cake away.
-pub view PauseBar() {
+pub view PauseBar(occasion: Occasion) {
   <div class="choices" role="group" aria-label="Paused">
     <Button
       on.press={
-        if game.holiday is none { game.choose(game.bake.recipe) } else { game.leave_night() }
+        if occasion == :single { game.choose(game.bake.recipe) } else { game.leave_night() }
       }
     >
       "Leave this cake"
     </Button>
     <Button class="primary big" autofocus on.press={game.resume()}>"Keep baking"</Button>
   </div>
-  if game.holiday is not none {
+  if occasion is :night(_) {
     <p class="caution" role="alert">"Leave or reload, and tonight crowns nobody."</p>
   }
 }

@@ -5,8 +5,8 @@ import ../oven/bake { Event }
 import ../sound { Cue }
 import ./button { Button }
 
-live opened_count = if game.scene is :serving(feast) { feast.opened_count() } else { 0 }
-live is_bean_found = game.scene is :serving(feast) and feast.is_bean_found()
+live opened_count = if game.scene is :serving(feast, _, _) { feast.opened_count() } else { 0 }
+live is_bean_found = game.scene is :serving(feast, _, _) and feast.is_bean_found()
 
 table cue_for(event: Event, pearls: Int) -> Cue {
   :wriggled      | _ => :wriggle
@@ -60,16 +60,14 @@ pub view Soundtrack() {
   task crowning {
     run while @is_bean_found
 
-    is_won = game.bake.cake.bean_slice() == game.bake.favorite_slice()
-    sound.play(if is_won and not game.is_too_late { :crown } else { :near_miss })
+    sound.play(if game.scene is :serving(_, _, :favorite_crowned) { :crown } else { :near_miss })
   }
 
   task finale {
-    run while game.scene is :finale(_)
+    run while game.scene is :finale(_, _)
 
-    sound.play(
-      if game.holiday is some(holiday) and holiday.is_won() { :triumph } else { :near_miss }
-    )
+    :finale(holiday, _) = game.scene else return
+    sound.play(if holiday.is_won() { :triumph } else { :near_miss })
   }
 
   <Button

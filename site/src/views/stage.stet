@@ -36,12 +36,12 @@ fn animate(canvas: HTMLCanvasElement) {
     last_frame = now
     sheets.catch_up(game.bake, game.marbling, @pixels)
     begin_picture(pen)
-    if game.scene is :serving(feast) {
-      paint_table(pen, game.bake, feast, sheets, game.is_too_late)
-    } else if game.scene is :finale(seconds) and game.holiday is some(holiday) {
-      paint_finale(pen, holiday, seconds)
-    } else {
-      paint_oven(pen, game.bake, game.marbling, sheets, game.marked_slice, game.place_back)
+    match game.scene {
+      :kitchen | :eve(_) | :oven(_) | :paused(_) => {
+        paint_oven(pen, game.bake, game.marbling, sheets, game.marked_slice, game.place_back)
+      }
+      :serving(feast, _, outcome) => paint_table(pen, game.bake, feast, sheets, outcome)
+      :finale(holiday, seconds) => paint_finale(pen, holiday, seconds)
     }
   }
 }
@@ -60,7 +60,7 @@ pub view Stage() {
     on.pointerdown={
       if event.button != 0 { return }
       controls.press_pointer(event)
-      if game.scene == :paused { game.resume() } else { game.wriggle() }
+      if game.is_paused { game.resume() } else { game.wriggle() }
     }
     on.contextmenu={if game.is_swimming { event.prevent_default() } else { controls.release_all() }}
     on.pointermove={controls.move_pointer(event)}
