@@ -1,8 +1,8 @@
-import ./oven/bake { Bake }
+import ./oven/bake { Bake, single_cake }
 import ./oven/recipes { Recipe }
 
 fn feast_after(recipe: Recipe, seed: Int) -> Feast {
-  var bake = Bake(recipe, seed)
+  var bake = single_cake(recipe, seed)
   expect Feast.of(bake.cake) is none
   bake.advance(60_000, :drift)
   Feast.of(bake.cake) else panic("a minute bakes any cake")

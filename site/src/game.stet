@@ -7,7 +7,7 @@ import ./nights { pour_next_night }
 import ./outcome { Occasion, Outcome, outcome_of }
 import ./oven/bake { Bake }
 import ./oven/marbling { Marbling }
-import ./oven/recipes { Recipe }
+import ./oven/recipes { Party, Recipe }
 import ./oven/skewer { skewer_stroke }
 import ./progress
 import ./rules/batter { patch_warning }
@@ -48,7 +48,7 @@ pub live marked_slice = if @bake.cake.glimpses_seen() == @bake.cake.plan.glimpse
 
 fn new_seed() -> Int { Random.below(1_000_000_000) }
 
-fn new_bake(recipe: Recipe) -> Bake { Bake(recipe, new_seed()) }
+fn new_bake(recipe: Recipe) -> Bake { Bake(Party.single(recipe), new_seed()) }
 
 // This has a name so that the claims in app.stet can tell it from a cake that's poured later.
 pub fn first_bake() -> Bake { new_bake(:sponge) }

@@ -1,7 +1,7 @@
 // Steps that the page tests share.
 import math { tau }
 import test_tabs { BrowserTab, TestColor, becomes_true, css, open_blank_tab, wait }
-import ./oven/bake { Bake }
+import ./oven/bake { Bake, single_cake }
 import ./oven/recipes { Recipe }
 import ./oven/vector { Vector, toward }
 import ./rules/plan { Direction, Plan }
@@ -28,7 +28,7 @@ pub fn start_baking(cake: Str) -> BrowserTab {
 // A copy of the page's cake, as it was poured.
 pub fn poured_cake(tab: BrowserTab, recipe: Recipe) -> Bake {
   seed = tab.attribute(canvas, "data-seed") else panic("the canvas has no seed")
-  Bake(recipe, seed.to_int() else panic("the seed is {seed}"))
+  single_cake(recipe, seed.to_int() else panic("the seed is {seed}"))
 }
 
 // Pours cakes until one suits, puts that in the oven, and returns its plan.

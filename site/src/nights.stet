@@ -20,8 +20,14 @@ pub fn pour_next_night(holiday: Holiday, favorite: Guest, seed: Int) -> Bake {
   claim if holiday.last_finder() is some(finder) { result.cake.plan.line[0] == finder }
 
   night = holiday.next_night()
-  party = Party { favorite, leader: holiday.last_finder(), has_skewer: has_skewer(night) }
-  Bake(recipe_for(night), seed, party: party)
+  party = Party {
+    recipe: recipe_for(night),
+    favorite,
+    seating: :drawn(holiday.last_finder()),
+    has_skewer: has_skewer(night),
+  }
+
+  Bake(party, seed)
 }
 
 // There's none until the cake is done.

@@ -1,6 +1,6 @@
 import random
 import ./emblems { emblem_of }
-import ./oven/bake { baked_with_bean_at }
+import ./oven/bake { baked_with_bean_at, single_cake }
 import ./oven/vector { toward }
 import ./paint/wedges { slice_angle }
 import ./rules/holiday { holiday_of }
@@ -15,12 +15,10 @@ test "the six cakes come in order, and then the Pandoro and the Kugelhopf take t
 fn case_2(holiday: Holiday) -> Bake {
   line: List<Guest> = [:papa, :mama, :juno, :pip, :grandpa]
   plan = Plan { cutting: :fifths, line, direction: :clockwise, turns: [1] }
+  party = Party { recipe: :brioche, favorite: :juno, seating: :drawn(:papa), has_skewer: true }
   for seed in 0..100_000 {
     var rng = random.new(seed)
-    if Recipe.brioche.random_plan(edit rng, party: Party { favorite: :juno, leader: :papa })
-        == plan {
-      return pour_next_night(holiday, :juno, seed)
-    }
+    if party.random_plan(edit rng) == plan { return pour_next_night(holiday, :juno, seed) }
   }
 
   panic("that plan is never drawn")
@@ -61,5 +59,5 @@ test "case 3: nights 2, 3, 5, 7, 9 and 11 have a skewer, and no other night or s
   })
 
   expect nights == [2, 3, 5, 7, 9, 11]
-  expect Recipe.all.all(recipe => Bake(recipe, 1).cake.batter.patch is none)
+  expect Recipe.all.all(recipe => single_cake(recipe, 1).cake.batter.patch is none)
 }

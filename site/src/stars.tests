@@ -1,4 +1,5 @@
 import math { tau }
+import ./oven/bake { single_cake }
 import ./oven/firmness { inward }
 import ./oven/recipes { Recipe }
 import ./oven/skewer { distance_from, skewered }
@@ -85,7 +86,7 @@ test "a plain player crowns the favorite in at least half of each recipe's cakes
   set_time_limit(2m)
   recipe = each(Recipe.all)
   expect List
-      .filled_by(16, seed => play(Bake(recipe, seed), false))
+      .filled_by(16, seed => play(single_cake(recipe, seed), false))
       .count(stars => stars.has(:crown))
     >= 8
 }
@@ -94,13 +95,13 @@ test "three stars can be won with every recipe" {
   set_time_limit(2m)
   recipe = each(Recipe.all)
   seeds = List.filled_by(40, seed => seed)
-  expect seeds.any(seed => play(Bake(recipe, seed), true) == [:crown, :pearls, :clean_cut])
+  expect seeds.any(seed => play(single_cake(recipe, seed), true) == [:crown, :pearls, :clean_cut])
 }
 
 test "an idle bean wins by luck alone, and wins nothing in the wrong slice" {
   var wins = 0
   for seed in 0..16 {
-    var bake = Bake(:roscon, seed)
+    var bake = single_cake(:roscon, seed)
     bake.advance(60_000, :drift)
     servings = bake.cake.serve() else panic("a minute bakes any cake")
     is_crowned = servings.any(serving => serving.has_bean and serving.guest == :odile)
@@ -113,7 +114,7 @@ test "an idle bean wins by luck alone, and wins nothing in the wrong slice" {
 }
 
 test "a bean within a tenth of a radius of a cut is near the knife" {
-  cake = Bake(:fruitcake, 1).cake
+  cake = single_cake(:fruitcake, 1).cake
   expect is_near_a_cut(Cake(cake.plan, cake.batter, Spot { x: 30_000, y: 5999 }))
   expect not is_near_a_cut(Cake(cake.plan, cake.batter, Spot { x: 30_000, y: 6000 }))
 }
@@ -132,7 +133,7 @@ fn wins_in_60(play_one: fn(Int) -> List<Star>) -> Int {
 
 test "case 4: waiting in the middle no longer wins a Pandoro that has a skewer" {
   set_time_limit(2m)
-  expect wins_in_60(seed => wait_in_the_middle(Bake(:pandoro, seed))) == 56
+  expect wins_in_60(seed => wait_in_the_middle(single_cake(:pandoro, seed))) == 56
   expect wins_in_60(seed => wait_in_the_middle(skewered(:pandoro, seed))) <= 24
 }
 

@@ -51,22 +51,22 @@ pub type Bake {
   // Whatever the player does, and whatever is added here, the cake changes only by fair play.
   claim every method { @cake.follows(old @cake) }
 
-pub fn Bake.new(recipe: Recipe, seed: Int, party: Party? = none) -> Bake {
-  claim result.recipe == recipe and result.seed == seed and not result.cake.has_doubled_back
-  claim (result.cake.batter.patch is not none) == (party?.has_skewer else false)
-  claim result.favorite == (party?.favorite else recipe.favorite)
-  claim if party?.leader is some(leader) { result.cake.plan.line[0] == leader }
+pub fn Bake.new(party: Party, seed: Int) -> Bake {
+  claim result.recipe == party.recipe and result.seed == seed and not result.cake.has_doubled_back
+  claim (result.cake.batter.patch is not none) == party.has_skewer
+  claim result.favorite == party.favorite
+  claim if party.seating is :drawn(some(leader)) { result.cake.plan.line[0] == leader }
 
+  (recipe, favorite) = (party.recipe, party.favorite)
   var rng = random.new(seed)
-  plan = recipe.random_plan(edit rng, party: party)
-  batter = pour_fairly(recipe, party?.has_skewer else false, edit rng)
+  plan = party.random_plan(edit rng)
+  batter = pour_fairly(recipe, party.has_skewer, edit rng)
   currents = Currents(recipe.current, edit rng)
   angle = rng.float() * tau
 
   // No tin has metal this far from its middle.
   cake = Cake(plan, batter, (toward(angle) * 0.36).spot())
   pearls = scatter_pearls(cake.batter, position_of(cake.bean), edit rng)
-  favorite = party?.favorite else recipe.favorite
   Bake { recipe, favorite, seed, cake, currents, pearls, swimmer: Swimmer(angle + tau / 4.0), rng }
 }
 

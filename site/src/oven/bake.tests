@@ -1,12 +1,15 @@
 import ../rules/batter { Batter, cell_of, cells_across, walled_batter }
+import ./skewer { skewered }
+
+pub fn single_cake(recipe: Recipe, seed: Int) -> Bake { Bake(Party.single(recipe), seed) }
 
 test "the bean starts in soft batter, clear of the metal" (recipe: Recipe, seed: Int) {
-  bake = Bake(recipe, seed)
+  bake = single_cake(recipe, seed)
   expect not bake.cake.is_bean_set() and recipe.tin.depth_at(bake.bean()) > 0.1
 }
 
 test "a bean that's left alone drifts, and is nudged ahead of the crust for most of the bake" {
-  var bake = Bake(:sponge, each(1, 2, 3))
+  var bake = single_cake(:sponge, each(1, 2, 3))
   start = bake.bean()
   bake.advance(4000, :drift)
   expect bake.bean().distance_to(start) > 0.05
@@ -15,7 +18,7 @@ test "a bean that's left alone drifts, and is nudged ahead of the crust for most
 }
 
 test "a bean that presses into the crust is baked in early, and stays there" {
-  var bake = Bake(:sponge, each(1, 2, 3))
+  var bake = single_cake(:sponge, each(1, 2, 3))
   for _ in 0..200 { bake.advance(100, :along(bake.bean())) }
   expect bake.cake.is_bean_set()
   resting_place = bake.cake.bean
@@ -26,7 +29,7 @@ test "a bean that presses into the crust is baked in early, and stays there" {
 }
 
 test "a wriggle is a dart ahead, and needs a rest before the next" {
-  var swimming = Bake(:sponge, 1), darting = copy swimming, frantic = copy swimming
+  var swimming = single_cake(:sponge, 1), darting = copy swimming, frantic = copy swimming
   darting.wriggle(:along(Vector { x: 1.0 }))
   for _ in 0..5 {
     frantic.wriggle(:along(Vector { x: 1.0 }))
@@ -52,7 +55,7 @@ fn zigzag_through(take bake: Bake) -> (Int, Int, Int, Int) {
 
 // These were recorded before the bean could double back.
 test "a cake in which the bean doesn't double back plays as it always has" {
-  expect Recipe.all.map(recipe => zigzag_through(Bake(recipe, 7))) == [
+  expect Recipe.all.map(recipe => zigzag_through(single_cake(recipe, 7))) == [
     (3584, 3153, 0, 40),
     (-310, 6931, 1, 37),
     (11_997, 16_999, 1, 20),
@@ -61,13 +64,13 @@ test "a cake in which the bean doesn't double back plays as it always has" {
     (-7037, -22_089, 0, 23),
   ]
 
-  night = Bake(:pandoro, 7, party: Party { favorite: :bruno, has_skewer: true })
+  night = skewered(:pandoro, 7)
   expect zigzag_through(night) == (-8952, 8650, 0, 32)
 }
 
 // A current could help a swimmer as much as a bubble does, so this cake has none.
 fn still_bake() -> Bake {
-  var bake = Bake(:sponge, 1)
+  var bake = single_cake(:sponge, 1)
   bake.currents = Currents(0.0, edit bake.rng)
   bake
 }
@@ -87,7 +90,7 @@ test "a bubble gives a quicker ride, and a glimpse at the end of it" {
 }
 
 test "every cake has bubbles to catch before its last glimpse is due" {
-  var bake = Bake(each(Recipe.all), each(1, 2, 3)), seconds_with_bubbles = 0
+  var bake = single_cake(each(Recipe.all), each(1, 2, 3)), seconds_with_bubbles = 0
   for _ in 0..25 {
     bake.advance(1000, :drift)
     if not bake.bubbles.is_empty() { seconds_with_bubbles += 1 }
@@ -124,7 +127,7 @@ test "a bean that's surrounded by fruit still gets to swim for half the time" {
 }
 
 test "fruit that the crust catches stays there" {
-  var bake = Bake(:fruitcake, 1)
+  var bake = single_cake(:fruitcake, 1)
   bake.advance(30_000, :drift)
   caught = bake.fruit.filter(piece => bake.cake.batter.is_set(piece.spot))
   bake.advance(30_000, :drift)
@@ -148,7 +151,7 @@ test "a pearl is gathered once, and only from soft batter" {
 
 test "doubling back leads to where the bean was three seconds before, however long the frames are" {
   (frame, time) = (each(4, 17, 250), each(1000, 8000))
-  var bake = Bake(:sponge, each(1, 2)), seen: List<Vector> = [bake.bean()]
+  var bake = single_cake(:sponge, each(1, 2)), seen: List<Vector> = [bake.bean()]
   while bake.cake.batter.now < time {
     bake.advance(frame, :to(toward(F64(bake.cake.batter.now) / 900.0) * 0.3))
     seen.push(bake.bean())

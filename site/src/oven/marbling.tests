@@ -1,5 +1,7 @@
+import ./bake { single_cake }
+
 test "streaks that the crust catches never move again" {
-  var bake = Bake(:brioche, 1)
+  var bake = single_cake(:brioche, 1)
   var marbling = Marbling(bake)
   expect marbling.flowing.size > 150
   while not bake.cake.batter.is_done() {

@@ -22,37 +22,53 @@ pub fn Recipe.next(self) -> Recipe? { Recipe.all.get(Int(self) + 1) }
 // The first two cakes show the player how to work out the favorite's slice.
 pub fn Recipe.is_guided(self) -> Bool { self is :sponge | :brioche }
 
-// How a night of the holiday differs from a single cake. The leader is first in line.
-pub data Party { favorite: Guest, leader: Guest? = none, has_skewer: Bool = false }
-  where leader != favorite
+// A single cake's guests are its regulars, who are the first few of the family. A night's are drawn
+// from all eight, and any leader is first in line.
+pub type Seating = regulars | drawn(leader: Guest?)
+
+// All that's settled about a cake before it's poured. The rest is left to its seed.
+pub data Party { recipe: Recipe, favorite: Guest, seating: Seating, has_skewer: Bool }
+  where if seating is :drawn(leader) { leader != favorite } else { favorite == recipe.favorite }
+
+pub fn Party.single(recipe: Recipe) -> Party {
+  claim result.recipe == recipe and result.favorite == recipe.favorite and not result.has_skewer
+
+  Party { recipe, favorite: recipe.favorite, seating: :regulars, has_skewer: false }
+}
 
 // The family decides afresh how to serve each cake.
-pub fn Recipe.random_plan(self, edit rng: Rng, party: Party? = none) -> Plan {
-  claim result.cutting == @cutting and result.line.has(party?.favorite else @favorite)
-  claim if party?.leader is some(leader) { result.line[0] == leader }
+pub fn Party.random_plan(self, edit rng: Rng) -> Plan {
+  claim result.cutting == @recipe.cutting and result.line.has(@favorite)
+  claim if @seating is :drawn(some(leader)) { result.line[0] == leader }
 
   // So the line always meets Plan's `where`: one guest for each slice, and nobody twice.
   claim never panics
 
-  var line: List<Guest> = if party is none { Guest.all[..@cutting.count] } else { Guest.all[..] }
+  cutting = @recipe.cutting
+  var line: List<Guest> = if @seating == :regulars {
+    Guest.all[..cutting.count]
+  } else {
+    Guest.all[..]
+  }
+
   rng.shuffle(edit line)
-  if party is some(guests) { guests.seat(edit line, @cutting, edit rng) }
+  if @seating is :drawn(leader) { seat(edit line, @favorite, leader, cutting, edit rng) }
   direction = if rng.chance(0.5) { Direction.clockwise } else { :counterclockwise }
-  turns = List.filled_by(@turns, _ => random_turn(@cutting, edit rng))
-  Plan { cutting: @cutting, line, direction, turns }
+  turns = List.filled_by(@recipe.turns, _ => random_turn(cutting, edit rng))
+  Plan { cutting, line, direction, turns }
 }
 
 // Cuts a line of the whole family down to size, once those who must have a slice have moved up.
-fn Party.seat(self, edit line: List<Guest>, cutting: Cutting, edit rng: Rng) {
-  proved require line.size == 8 and has_nobody_twice(line)
+fn seat(edit line: List<Guest>, favorite: Guest, leader: Guest?, cutting: Cutting, edit rng: Rng) {
+  proved require line.size == 8 and has_nobody_twice(line) and leader != favorite
   proved require every guest: Guest { line.has(guest) }
-  claim line.size == cutting.count and has_nobody_twice(line) and line.has(@favorite)
-  claim if @leader is some(leader) { line[0] == leader }
+  claim line.size == cutting.count and has_nobody_twice(line) and line.has(favorite)
+  claim if leader is some(first) { line[0] == first }
   claim never panics
 
-  first_free = if @leader is none { 0 } else { 1 }
-  if @leader is some(leader) { move_to(edit line, leader, 0) }
-  move_to(edit line, @favorite, first_free + rng.below(cutting.count - first_free))
+  first_free = if leader is none { 0 } else { 1 }
+  if leader is some(first) { move_to(edit line, first, 0) }
+  move_to(edit line, favorite, first_free + rng.below(cutting.count - first_free))
   line.truncate(cutting.count)
 }
 

@@ -2,7 +2,7 @@ import random
 
 test "every guest is in line once, and the favorite is one of them" (recipe: Recipe, seed: Int) {
   var rng = random.new(seed)
-  plan = recipe.random_plan(edit rng)
+  plan = Party.single(recipe).random_plan(edit rng)
   expect Set.of(plan.line).size == recipe.cutting.count
   expect plan.line.has(recipe.favorite)
   expect plan.turns.size == recipe.turns and plan.turns.all(turn => 1 <= turn.abs() <= 3)
@@ -11,8 +11,8 @@ test "every guest is in line once, and the favorite is one of them" (recipe: Rec
 test "a party's other guests are drawn from all eight, and any free place is as likely as another" {
   leader = each(none, some(Guest.papa))
   var rng = random.new(1)
-  party = Party { favorite: :juno, leader }
-  lines = List.filled_by(6000, _ => Recipe.sponge.random_plan(edit rng, party: party).line)
+  party = Party { recipe: :sponge, favorite: :juno, seating: :drawn(leader), has_skewer: false }
+  lines = List.filled_by(6000, _ => party.random_plan(edit rng).line)
   for place in 0..4 {
     for guest in Guest.all {
       expected = match (leader, place, guest) {

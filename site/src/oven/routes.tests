@@ -1,6 +1,7 @@
 import random
 import ../rules/batter { Patch }
-import ./bake { Bake }
+import ./bake { Bake, single_cake }
+import ./recipes { Party }
 import ./skewer { skewered }
 
 // A round cake with a wall down its middle, which sets after a second.
@@ -25,9 +26,9 @@ test "an unfair pour never goes into the oven" {
 
   // With these seeds, the first pour is unfair.
   var rng = random.new(seed)
-  _ = recipe.random_plan(edit rng)
+  _ = Party.single(recipe).random_plan(edit rng)
   expect not is_fair(pour(recipe.tin, recipe.veins, recipe.seconds, edit rng), recipe)
-  expect is_fair(Bake(recipe, seed).cake.batter, recipe)
+  expect is_fair(single_cake(recipe, seed).cake.batter, recipe)
 }
 
 // Four soft lanes that meet only in the middle.

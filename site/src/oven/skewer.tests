@@ -1,5 +1,5 @@
 import ../rules/batter { Batter, cells_across }
-import ./bake { Bake, with_bean_at, with_bubble_ride }
+import ./bake { Bake, with_bean_at, with_bubble_ride, single_cake }
 import ./bubbles { Bubble }
 import ./firmness { inward, runniness }
 import ./heat { cell_center }
@@ -7,7 +7,8 @@ import ./pearls { pearl_radius }
 import ./recipes { Party, Recipe }
 
 pub fn skewered(recipe: Recipe, seed: Int) -> Bake {
-  Bake(recipe, seed, party: Party { favorite: recipe.favorite, has_skewer: true })
+  party = Party { recipe, favorite: recipe.favorite, seating: :drawn(none), has_skewer: true }
+  Bake(party, seed)
 }
 
 pub fn patch_of(bake: Bake) -> Patch { bake.cake.batter.patch else panic("there's no skewer") }
@@ -116,7 +117,7 @@ test "a bubble pops as it reaches the patch, but not in the middle of a cake tha
   center = position_of(patch_of(bake).center)
   expect Bubble { spot: (center + Vector { x: 0.14 }).spot() }.is_spent(bake.cake.batter)
   expect not Bubble { spot: (center + Vector { x: 0.16 }).spot() }.is_spent(bake.cake.batter)
-  expect not Bubble { spot: center.spot() }.is_spent(Bake(:pandoro, 1).cake.batter)
+  expect not Bubble { spot: center.spot() }.is_spent(single_cake(:pandoro, 1).cake.batter)
 }
 
 test "a bean can double back into a patch that's only marked, but not into or out of a set one" {
