@@ -1,6 +1,7 @@
 import test_tabs { BrowserTab, css, wait }
 import ./helpers {
-  bake_one_served, canvas, color_at, hold_pointer, open_game, shows_bean_at, start_baking, text_of,
+  bake_one, canvas, color_at, hold_pointer, is_plainly_served, open_game, shows_bean_at,
+  start_baking, text_of,
 }
 import ./oven/vector { Vector }
 import ./windows { is_within, misfits, overlap }
@@ -128,7 +129,7 @@ test "the cake is large enough to play on a small phone that's on its side" {
 // The Kugelhopf has the longest line and the most glimpses.
 fn show_every_glimpse() -> BrowserTab {
   tab = open_game()
-  _ = bake_one_served(tab, :kugelhopf, :counterclockwise)
+  _ = bake_one(tab, :single(:kugelhopf), bake => is_plainly_served(bake, :counterclockwise))
   wait(28s)
   expect tab.count(css(".seen")) == 4
   tab

@@ -1,10 +1,10 @@
 import json
 import test_tabs { BoundingBox, BrowserTab, becomes_true, css, wait }
 import ./festive {
-  bake_night, holiday_after, holiday_key, names_in, play_night, save_holiday, saved_holiday,
-  serve_and_skip, settle_for, starts_with,
+  bake_for, holiday_after, holiday_key, names_in, play_night, rim_for, save_holiday, saved_holiday,
+  serve_and_skip, starts_in_slice_of,
 }
-import ./helpers { bearing, hurry_through, open_game, text_of }
+import ./helpers { bake_one, bearing, open_game, settle, text_of }
 import ./rules/family { Guest }
 import ./rules/holiday { StarCount, holiday_of }
 import ./sight { shows_crown_on }
@@ -24,9 +24,9 @@ test "case 1: Papa is chosen and crowned on night 1, and the single cake's best 
   expect text_of(tab, "hgroup")
     == "Night 1 of 12 Plain Sponge, cut in 4. Who’s your favorite tonight?"
   expect choices(tab) == Guest.all.map(guest => Text(guest.title))
-  bake = bake_night(tab, :papa, bake => starts_with(bake, :papa))
+  bake = bake_one(tab, :night(:papa), bake => starts_in_slice_of(bake, :papa))
   expect text_of(tab, "hgroup") == "Crown Papa Night 1: Plain Sponge, cut in 4"
-  settle_for(tab, bake, :papa)
+  settle(tab, at: rim_for(bake, :papa))
   expect names_in(tab, ".line").size == 4 and tab.name_of(css(".line .chosen")) == "Papa"
   expect tab.has_text(css(".answer"), "Papa gets the")
   expect not saved_holiday(tab).is_crowned(:papa)
@@ -70,7 +70,7 @@ test "a single cake leaves the holiday as it was" {
   tab.click("Pause")
   expect tab.count(css(".caution")) == 0
   tab.click("Keep baking")
-  hurry_through(tab)
+  settle(tab)
   serve_and_skip(tab)
   expect tab.is_visible("Bake it again") and saved_holiday(tab) == holiday_of([:papa], stars: [2])
 }
@@ -91,7 +91,7 @@ test "case 7: a night is spent in the oven, and its crown and stars stand from t
   expect night_after_reload(tab) == "Night 4 of 12"
   expect saved_holiday(tab) == holiday_of([:papa, :juno, none])
 
-  settle_for(tab, bake_night(tab, :mama, bake => starts_with(bake, :mama)), :mama)
+  bake_for(tab, :night(:mama), :mama)
   tab.click("Serve the cake")
   wait(1s)
   expect text_of(tab, "h1") == "Who has the bean?"
@@ -116,9 +116,9 @@ fn two_tabs() -> (BrowserTab, BrowserTab) {
   second.click("The Twelve Nights")
   second.click("Mama")
   expect text_of(first, "h1") == "Night 5 of 12" and text_of(second, "h1") == "Night 5 of 12"
-  bake = bake_night(first, :mama, bake => starts_with(bake, :mama))
+  bake = bake_one(first, :night(:mama), bake => starts_in_slice_of(bake, :mama))
   expect text_of(second, "hgroup").starts_with("Night 6 of 12 Kugelhopf")
-  settle_for(first, bake, :mama)
+  settle(first, at: rim_for(bake, :mama))
   (first, second)
 }
 
@@ -146,7 +146,7 @@ test "case 7: a cake doesn't count once another tab has begun the next night" {
 test "after a cake that didn't count, the next one in the same tab does" {
   set_time_limit(3m)
   first = holiday_after([:pip, :nana])
-  settle_for(first, bake_night(first, :mama, bake => starts_with(bake, :mama)), :mama)
+  bake_for(first, :night(:mama), :mama)
   second = open_game()
   second.click("The Twelve Nights")
   expect text_of(second, "h1") == "Night 4 of 12"
@@ -336,7 +336,7 @@ test "starting over asks first if the holiday is unfinished" {
 test "a cake doesn't count for a new holiday, even one that's on the same night" {
   set_time_limit(3m)
   first = holiday_after([])
-  settle_for(first, bake_night(first, :mama, bake => starts_with(bake, :mama)), :mama)
+  bake_for(first, :night(:mama), :mama)
   second = open_game()
   second.click("The Twelve Nights")
   second.click("Start over")
@@ -350,7 +350,7 @@ test "a cake doesn't count for a new holiday, even one that's on the same night"
 test "a last chance that's baking in another tab isn't thrown away unasked, and can save the holiday" {
   set_time_limit(3m)
   first = holiday_after([none, none, none, none])
-  settle_for(first, bake_night(first, :mama, bake => starts_with(bake, :mama)), :mama)
+  bake_for(first, :night(:mama), :mama)
   second = open_game()
   second.click("The Twelve Nights")
   expect second.has_text(css("hgroup"), "Unless night 5’s cake is still baking in another tab")

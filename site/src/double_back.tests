@@ -1,15 +1,15 @@
 // Doubling back, on the page.
 import math { tau }
 import test_tabs { BrowserTab, becomes_true, css, wait }
-import ./festive { bake_night, holiday_after, saved_holiday, serve_and_skip }
+import ./festive { holiday_after, saved_holiday, serve_and_skip }
 import ./helpers {
-  bake_one, canvas, clock, colors_at, emblems, hold_pointer, hurry_through, look_closely, open_game,
-  pixel_at, poured_cake, start_baking, text_of, wait_until,
+  bake_one, canvas, colors_at, emblems, hold_pointer, look_closely, open_game, pixel_at,
+  poured_cake, settle, start_baking, text_of, wait_until,
 }
-import ./oven/bake { Bake, Event }
+import ./oven/bake { Bake }
+import ./oven/skewer { patch_of }
 import ./oven/swimmer { Steering }
 import ./oven/vector { Vector, toward }
-import ./oven/skewer { patch_of }
 import ./sight { find_bean }
 import ./stars { decide, stars_for }
 import ./windows { buttons_cover_nothing, shows, window_of }
@@ -20,12 +20,6 @@ with test_tabs
 fn played(take bake: Bake, time: Int, steering: Steering = :drift) -> Bake {
   while bake.cake.batter.now < time { bake.advance(250, steering) }
   bake
-}
-
-// Puts a Plain Sponge that suits in the oven, and returns a copy as it was poured.
-fn bake_sponge(tab: BrowserTab, suits: fn(Bake) -> Bool) -> Bake {
-  _ = bake_one(tab, :sponge, suits)
-  poured_cake(tab, :sponge)
 }
 
 // Whether nothing happens to a drifting bean, which ends up well away from where it was.
@@ -56,7 +50,7 @@ fn is_bean_at(tab: BrowserTab, point: Vector) -> Bool {
 test "case 1: B at 8 seconds takes the bean to the outline, where it was at 5, and only once" {
   set_time_limit(3m)
   tab = open_game()
-  bake = bake_sponge(tab, bake => {
+  bake = bake_one(tab, :single(:sponge), bake => {
     drifts_quietly(bake, 8000)
       and played(bake, 5000).cake.bean_slice() != played(bake, 8000).cake.bean_slice()
   })
@@ -81,7 +75,7 @@ test "case 1: B at 8 seconds takes the bean to the outline, where it was at 5, a
   tab.press("b")
   expect is_bean_at(tab, later.bean()) and tab.is_disabled("Double back")
 
-  hurry_through(tab)
+  settle(tab)
   serve_and_skip(tab)
   tab.click("Bake it again")
   wait_until(tab, 2000)
@@ -93,7 +87,11 @@ test "case 2: one second in, the button takes the bean to where it started, and 
   set_time_limit(3m)
   tab = open_game()
   left = Steering.along(Vector { x: -1.0 })
-  bake = bake_sponge(tab, bake => played(bake, 1000, steering: left).bean().x < bake.bean().x - 0.1)
+  bake = bake_one(
+    tab,
+    :single(:sponge),
+    bake => played(bake, 1000, steering: left).bean().x < bake.bean().x - 0.1,
+  )
   tab.key_down("left")
   wait_until(tab, 1000)
   tab.click("Double back")
@@ -112,7 +110,7 @@ test "case 2: one second in, the button takes the bean to where it started, and 
 test "case 3: B does nothing in a pause, and a pause is no part of the three seconds" {
   set_time_limit(3m)
   tab = open_game()
-  bake = bake_sponge(tab, bake => drifts_quietly(bake, 7000))
+  bake = bake_one(tab, :single(:sponge), bake => drifts_quietly(bake, 7000))
   wait_until(tab, 6000)
   tab.click("Pause")
   wait(10s)
@@ -140,7 +138,7 @@ fn shows_pearl_at(tab: BrowserTab, point: Vector) -> Bool {
 test "case 4: a pearl that has been gathered and a glimpse that has come are both kept" {
   set_time_limit(3m)
   tab = open_game()
-  bake = bake_sponge(tab, bake => {
+  bake = bake_one(tab, :single(:sponge), bake => {
     history = fetch_pearl(bake, 11_000).history
     history.map(happening => happening.event) == [:wriggled, :gathered]
       and 8500 < history[1].time < 9500
@@ -185,7 +183,7 @@ fn keys_for_three_stars(poured: Bake) -> List<List<Key>>? {
 test "case 6: doubling back on night 1 costs no star, and can be done again on night 2" {
   set_time_limit(3m)
   tab = holiday_after([])
-  bake = bake_night(tab, :papa, bake => keys_for_three_stars(bake) is not none)
+  bake = bake_one(tab, :night(:papa), bake => keys_for_three_stars(bake) is not none)
   wait_until(tab, 1000)
   tab.press("b")
   expect tab.is_disabled("Double back")
@@ -204,7 +202,7 @@ test "case 6: doubling back on night 1 costs no star, and can be done again on n
   expect saved_holiday(tab).stars() == 3
 
   tab.click("Next night")
-  second = bake_night(tab, :mama, poured => drifts_quietly(poured, 3000))
+  second = bake_one(tab, :night(:mama), poured => drifts_quietly(poured, 3000))
   wait_until(tab, 3000)
   tab.press("b")
   expect is_bean_at(tab, second.bean())
@@ -223,7 +221,7 @@ test "case 7: on a phone, a second finger can tap the button, and the first goes
   (width, height) = each((375, 667), (667, 375))
   tab = holiday_after([:papa, :juno, :pip, :nana, none, :mama], has_touch: true)
   window = window_of(tab, width, height)
-  bake = bake_night(tab, :bruno, bake => {
+  bake = bake_one(tab, :night(:bruno), bake => {
     steered = set_out_twice(bake, :to(Vector {}))
     steered.history.size == 2
       and steered.bean().distance_to(set_out_twice(bake, :drift).bean()) > 0.1
@@ -264,7 +262,7 @@ test "a double click on Keep baking doesn't double back, and one tap on the butt
 test "while the bean's old place is set, there's no outline, and B doesn't use it up" {
   set_time_limit(3m)
   tab = holiday_after([:papa])
-  sets_at = patch_of(bake_night(tab, :mama, bake => patch_of(bake).sets_at < 19_000)).sets_at
+  sets_at = patch_of(bake_one(tab, :night(:mama), bake => patch_of(bake).sets_at < 19_000)).sets_at
   hold_pointer(tab, Vector {})
   wait_until(tab, sets_at - 2500)
   tab.pointer_up()
@@ -282,7 +280,7 @@ test "while the bean's old place is set, there's no outline, and B doesn't use i
 test "a ripple spreads from where the bean arrives" {
   set_time_limit(3m)
   tab = open_game()
-  bake = bake_sponge(tab, bake => drifts_quietly(bake, 3000))
+  bake = bake_one(tab, :single(:sponge), bake => drifts_quietly(bake, 3000))
   look_closely(tab)
   wait_until(tab, 3000)
   expect not is_ringed(tab, bake.bean(), 0.1, 0.12)

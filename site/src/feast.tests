@@ -1,4 +1,4 @@
-import ./oven/bake { Bake, single_cake }
+import ./oven/bake { single_cake }
 import ./oven/recipes { Recipe }
 
 fn feast_after(recipe: Recipe, seed: Int) -> Feast {

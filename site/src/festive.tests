@@ -1,10 +1,10 @@
 // Steps that the holiday's page tests share.
 import json
 import test_tabs { BrowserTab, css }
-import ./helpers { bearing, canvas, hurry_through, open_game }
-import ./nights { pour_next_night }
+import ./helpers { Choice, bake_one, bearing, open_game, settle }
 import ./oven/bake { Bake }
 import ./oven/swimmer { Steering }
+import ./oven/vector { Vector }
 import ./rules/family { Guest }
 import ./rules/holiday { Holiday, StarCount, holiday_of }
 import ./rules/plan { place_of }
@@ -33,21 +33,8 @@ pub fn holiday_after(
   tab
 }
 
-// Pours cakes until one suits, puts that in the oven, and returns a copy as it was poured.
-pub fn bake_night(tab: BrowserTab, favorite: Guest, suits: fn(Bake) -> Bool) -> Bake {
-  loop {
-    tab.click(favorite.title)
-    seed = (tab.attribute(canvas, "data-seed") else "").to_int() else panic("there's no seed")
-    bake = pour_next_night(saved_holiday(tab), favorite, seed)
-    if suits(bake) {
-      tab.click("Into the oven")
-      return bake
-    }
-  }
-}
-
 // Whether the bean starts in this guest's slice, and no current takes it out as it swims outward.
-pub fn starts_with(poured: Bake, finder: Guest) -> Bool {
+pub fn starts_in_slice_of(poured: Bake, finder: Guest) -> Bool {
   (plan, slice) = (poured.cake.plan, poured.cake.bean_slice())
   if plan.line[plan.place_for(slice)] != finder { return false }
   var bake = copy poured
@@ -57,10 +44,16 @@ pub fn starts_with(poured: Bake, finder: Guest) -> Bool {
   bake.cake.bean_slice() == slice and not is_near_a_cut(bake.cake)
 }
 
-pub fn settle_for(tab: BrowserTab, bake: Bake, finder: Guest) {
+// A point by the rim of the slice that this guest will get.
+pub fn rim_for(bake: Bake, guest: Guest) -> Vector {
   plan = bake.cake.plan
-  slice = plan.slice_for(place_of(finder, plan.line))
-  hurry_through(tab, aim: bearing(F64(slice), plan.line.size) * 0.9)
+  bearing(F64(plan.slice_for(place_of(guest, plan.line))), plan.line.size) * 0.9
+}
+
+// Bakes a cake in which this guest will find the bean, and doesn't serve it yet.
+pub fn bake_for(tab: BrowserTab, choice: Choice, finder: Guest) {
+  bake = bake_one(tab, choice, poured => starts_in_slice_of(poured, finder))
+  settle(tab, at: rim_for(bake, finder))
 }
 
 pub fn serve_and_skip(tab: BrowserTab) {
@@ -70,7 +63,7 @@ pub fn serve_and_skip(tab: BrowserTab) {
 
 // Plays a night as far as its ending.
 pub fn play_night(tab: BrowserTab, favorite: Guest, finder: Guest) {
-  settle_for(tab, bake_night(tab, favorite, bake => starts_with(bake, finder)), finder)
+  bake_for(tab, :night(favorite), finder)
   serve_and_skip(tab)
 }
 

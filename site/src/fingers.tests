@@ -1,7 +1,7 @@
 // Tapping a bake's buttons while another finger is down.
 import test_tabs { BrowserTab, becomes_true, css, wait }
 import ./festive { holiday_after, saved_holiday }
-import ./helpers { canvas, clock, hurry_through, open_game, pixel_at, text_of }
+import ./helpers { canvas, clock, open_game, pixel_at, settle, text_of }
 import ./oven/vector { Vector }
 
 with test_tabs
@@ -143,7 +143,7 @@ test "each button of a bake takes a tap once, whatever else is held down" {
   expect buttons(tab) == "Leave this cake, Keep baking"
   tap_warily(company, tab, "Keep baking")
   expect buttons(tab) == "Pause"
-  hurry_through(tab)
+  settle(tab)
   expect buttons(tab) == "Serve the cake, Work it out for me"
   tap_warily(company, tab, "Work it out for me")
   expect buttons(tab) == "Serve the cake"

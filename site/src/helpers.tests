@@ -1,10 +1,13 @@
 // Steps that the page tests share.
 import math { tau }
 import test_tabs { BrowserTab, TestColor, becomes_true, css, open_blank_tab, wait }
+import ./festive { saved_holiday }
+import ./nights { pour_next_night }
 import ./oven/bake { Bake, single_cake }
 import ./oven/recipes { Recipe }
 import ./oven/vector { Vector, toward }
-import ./rules/plan { Direction, Plan }
+import ./rules/family { Guest }
+import ./rules/plan { Direction }
 
 pub const canvas = css("canvas")
 
@@ -25,32 +28,47 @@ pub fn start_baking(cake: Str) -> BrowserTab {
   tab
 }
 
-// A copy of the page's cake, as it was poured.
-pub fn poured_cake(tab: BrowserTab, recipe: Recipe) -> Bake {
+fn seed_of(tab: BrowserTab) -> Int {
   seed = tab.attribute(canvas, "data-seed") else panic("the canvas has no seed")
-  single_cake(recipe, seed.to_int() else panic("the seed is {seed}"))
+  seed.to_int() else panic("the seed is {seed}")
 }
 
-// Pours cakes until one suits, puts that in the oven, and returns its plan.
-pub fn bake_one(tab: BrowserTab, recipe: Recipe, suits: fn(Bake) -> Bool) -> Plan {
-  loop {
-    tab.click("{recipe.title}, 0 stars")
-    bake = poured_cake(tab, recipe)
-    if suits(bake) {
-      tab.click("Into the oven")
-      return bake.cake.plan
+// A copy of the page's single cake, as it was poured.
+pub fn poured_cake(tab: BrowserTab, recipe: Recipe) -> Bake { single_cake(recipe, seed_of(tab)) }
+
+// What's clicked to pour a cake: a recipe in the kitchen, or a favorite on a night's eve.
+pub type Choice = single(Recipe) | night(favorite: Guest)
+
+fn pour(tab: BrowserTab, choice: Choice) -> Bake {
+  match choice {
+    :single(recipe) => {
+      tab.click("{recipe.title}, 0 stars")
+      poured_cake(tab, recipe)
+    }
+    :night(favorite) => {
+      tab.click(favorite.title)
+      pour_next_night(saved_holiday(tab), favorite, seed_of(tab))
     }
   }
 }
 
-// The cake's turns differ, and don't add up to nothing or to half a circle, where either way looks
-// the same.
-pub fn bake_one_served(tab: BrowserTab, recipe: Recipe, direction: Direction) -> Plan {
-  bake_one(tab, recipe, bake => {
-    plan = bake.cake.plan
-    is_lopsided = 2 * plan.turns.sum(turn => Int(turn)) % plan.cutting.count != 0
-    plan.direction == direction and is_lopsided and Set.of(plan.turns).size == plan.turns.size
-  })
+// Pours cakes until one suits, puts that in the oven, and returns a copy as it was poured.
+pub fn bake_one(tab: BrowserTab, choice: Choice, suits: fn(Bake) -> Bool) -> Bake {
+  loop {
+    bake = pour(tab, choice)
+    if suits(bake) {
+      tab.click("Into the oven")
+      return bake
+    }
+  }
+}
+
+// Whether it's served this way, and its turns differ, and don't add up to nothing or to half a
+// circle, where either way looks the same.
+pub fn is_plainly_served(bake: Bake, direction: Direction) -> Bool {
+  plan = bake.cake.plan
+  is_lopsided = 2 * plan.turns.sum(turn => Int(turn)) % plan.cutting.count != 0
+  plan.direction == direction and is_lopsided and Set.of(plan.turns).size == plan.turns.size
 }
 
 // Enlarges the picture until its fine lines can be read, which makes each frame slow.
@@ -116,17 +134,11 @@ pub fn sense_of(note: Str) -> Int {
 pub const ordinals = ["1st", "2nd", "3rd", "4th", "5th", "6th", "7th", "8th"]
 pub const emblems = ["Star", "Moon", "Heart", "Bell", "Tree", "Fish", "Diamond", "Clover"]
 
-// Holds the pointer in a slice until the cake is done. The bean swims there and is baked in.
-pub fn settle_in(tab: BrowserTab, slice: Int, slices: Int) {
-  hold_pointer(tab, toward(tau * F64(slice) / F64(slices)) * 0.45)
-  expect becomes_true(40s, () => tab.is_visible("Serve the cake"))
-  tab.pointer_up()
-}
-
-// Presses the bean into the crust, after which the rest of the baking goes by quickly.
-pub fn hurry_through(tab: BrowserTab, aim: Vector = Vector { x: 0.3, y: 0.9 }) {
-  hold_pointer(tab, aim)
-  expect becomes_true(61s, () => tab.is_visible("Serve the cake"))
+// Holds the pointer on a point until the cake is done. The bean swims there and is baked in, after
+// which the baking goes by quickly. So where any place will do, it's one by the rim.
+pub fn settle(tab: BrowserTab, at: Vector = Vector { x: 0.3, y: 0.9 }, within: Duration = 61s) {
+  hold_pointer(tab, at)
+  expect becomes_true(within, () => tab.is_visible("Serve the cake"))
   tab.pointer_up()
 }
 

@@ -2,18 +2,17 @@
 // screen, since that makes the words and the buttons larger.
 import test_tabs { BoundingBox, BrowserTab, becomes_true, css, wait }
 import ./festive {
-  bake_night, holiday_after, holiday_key, save_holiday, serve_and_skip, settle_for, starts_with,
+  bake_for, holiday_after, holiday_key, rim_for, save_holiday, serve_and_skip, starts_in_slice_of,
 }
 import ./helpers {
-  bake_one, bake_one_served, bearing, canvas, hold_pointer, hurry_through, open_game, text_of,
+  bake_one, bearing, canvas, hold_pointer, is_plainly_served, open_game, settle, text_of,
 }
 import ./oven/bake { Bake }
 import ./oven/skewer { distance_from, patch_of }
 import ./rules/family { Guest }
-import ./rules/plan { place_of }
 import ./windows {
-  buttons_cover_nothing, is_cake_uncovered, is_phone_or_larger, is_within, misfits,
-  misfits_saving_or_not, overlap, shows, window_of, cant_save,
+  buttons_cover_nothing, cant_save, is_cake_uncovered, is_phone_or_larger, is_within, misfits,
+  misfits_saving_or_not, overlap, shows, window_of,
 }
 
 with test_tabs
@@ -22,12 +21,11 @@ with test_tabs
 // when it counts counterclockwise.
 fn finish_baking_pandoro(is_won: Bool) -> BrowserTab {
   tab = open_game(has_touch: true)
-  plan = bake_one(tab, :pandoro, bake => {
-    bake.cake.plan.direction == :counterclockwise and bake.cake.plan.line[0] != :bruno
+  bake = bake_one(tab, :single(:pandoro), poured => {
+    poured.cake.plan.direction == :counterclockwise and poured.cake.plan.line[0] != :bruno
   })
 
-  slice = plan.slice_for(place_of(:bruno, plan.line)) + (if is_won { 0 } else { 4 })
-  hurry_through(tab, aim: bearing(F64(slice), 8) * 0.9)
+  settle(tab, at: if is_won { rim_for(bake, :bruno) } else { -rim_for(bake, :bruno) })
   tab
 }
 
@@ -109,7 +107,7 @@ test "a phone shows where the bean is, with the cake, the glimpses and the help"
   (width, height, cake_width) = each((375, 667, 330.0), (667, 375, 310.0))
   tab = open_game()
   window = window_of(tab, width, height)
-  _ = bake_one_served(tab, :kugelhopf, :counterclockwise)
+  _ = bake_one(tab, :single(:kugelhopf), bake => is_plainly_served(bake, :counterclockwise))
   hold_pointer(tab, bearing(6.45, 8) * 0.5)
   expect becomes_true(40s, () => {
     tab.count(css(".seen")) == 4 and tab.has_text(css(".whereabouts"), "close to a cut")
@@ -120,7 +118,7 @@ test "a phone shows where the bean is, with the cake, the glimpses and the help"
   expect tab.bounding_box(canvas).width > cake_width
   tab.click("Work it out for me")
   expect tab.has_text(css(".answer"), "Mama gets the") and shows_bake(tab, window)
-  hurry_through(tab)
+  settle(tab)
   expect shows_bake(tab, window) and shows(tab, window, ["Serve the cake"])
   expect buttons_cover_nothing(tab)
 }
@@ -128,7 +126,7 @@ test "a phone shows where the bean is, with the cake, the glimpses and the help"
 test "a phone shows that serving starts with the top slice, and which way it goes" {
   set_time_limit(3m)
   tab = open_game(has_touch: true)
-  _ = bake_one_served(tab, :kugelhopf, :counterclockwise)
+  _ = bake_one(tab, :single(:kugelhopf), bake => is_plainly_served(bake, :counterclockwise))
   wait(28s)
   note = ".glimpses li:nth-child(2) p"
   expect text_of(tab, note) == "Serving starts with the top slice, and goes counterclockwise."
@@ -143,7 +141,7 @@ type Stretch = waiting | offered | paused | helped | done
 // Plays until then, with the longest words that the panel can have.
 fn bake_pandoro_until(stretch: Stretch) -> BrowserTab {
   tab = open_game(has_touch: true)
-  _ = bake_one(tab, :pandoro, bake => {
+  _ = bake_one(tab, :single(:pandoro), bake => {
     plan = bake.cake.plan
     plan.direction == :counterclockwise
       and plan.turns.all(turn => turn < -1)
@@ -160,7 +158,7 @@ fn bake_pandoro_until(stretch: Stretch) -> BrowserTab {
   tab.pointer_up()
   if stretch is :paused | :helped | :done { tab.click("Work it out for me") }
   if stretch == :paused { tab.click("Pause") }
-  if stretch == :done { hurry_through(tab, aim: bearing(6.0, 8) * 0.2) }
+  if stretch == :done { settle(tab, at: bearing(6.0, 8) * 0.2) }
   tab
 }
 
@@ -197,7 +195,7 @@ test "each of the four visitors is in sight, and leaves the cake, the glimpses a
   (width, height) = each((390, 700), (568, 320), (1280, 800))
   tab = open_game()
   window = window_of(tab, width, height)
-  _ = bake_one(tab, :pandoro, has_separate_visits)
+  _ = bake_one(tab, :single(:pandoro), has_separate_visits)
   cake = tab.bounding_box(canvas)
   for visit in 1..=4 {
     while tab.count(css(".seen")) < visit { wait(250ms) }
@@ -257,7 +255,7 @@ test "case 8: a phone or larger shows all of a night's bake, and the pause's but
   is_paused = each(false, true)
   perch = bearing(6.0, 8) * 0.22
   tab = open_night_7()
-  _ = bake_night(tab, :bruno, bake => {
+  _ = bake_one(tab, :night(:bruno), bake => {
     bake.cake.plan.direction == :counterclockwise
       and bake.cake.plan.turns.all(turn => turn < -1)
       and distance_from(patch_of(bake), perch) > 0.08
@@ -301,11 +299,11 @@ test "case 8: a phone or larger shows who's crowned at a night's ending, and the
   outcome = each(Outcome.all)
   finder = if outcome == :favorite { Guest.bruno } else { :odile }
   tab = open_night_7()
-  bake = bake_night(tab, :bruno, bake => {
-    starts_with(bake, finder) and bake.cake.plan.direction == :counterclockwise
+  bake = bake_one(tab, :night(:bruno), bake => {
+    starts_in_slice_of(bake, finder) and bake.cake.plan.direction == :counterclockwise
   })
 
-  settle_for(tab, bake, finder)
+  settle(tab, at: rim_for(bake, finder))
   if outcome == :too_late { save_holiday(tab, []) }
   serve_and_skip(tab)
   expect text_of(tab, "h1").starts_with(finder.title)
@@ -340,8 +338,7 @@ test "case 7: whichever save fails, the page says so, and hides nothing on a pho
       tab.click("Sound")
     }
     :stars => {
-      plan = bake_one(tab, :sponge, bake => starts_with(bake, :pip))
-      hurry_through(tab, aim: bearing(F64(plan.slice_for(place_of(:pip, plan.line))), 4) * 0.9)
+      bake_for(tab, :single(:sponge), :pip)
       tab.set_storage_full(true)
       serve_and_skip(tab)
     }
@@ -353,7 +350,7 @@ test "case 7: whichever save fails, the page says so, and hides nothing on a pho
     :best_win => {
       save_holiday(tab, [:papa, :juno, :pip, :nana, :mama, :odile, :bruno])
       tab.click("The Twelve Nights")
-      settle_for(tab, bake_night(tab, :grandpa, bake => starts_with(bake, :grandpa)), :grandpa)
+      bake_for(tab, :night(:grandpa), :grandpa)
       tab.set_storage_full(true)
       serve_and_skip(tab)
     }

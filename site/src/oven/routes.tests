@@ -1,6 +1,6 @@
 import random
 import ../rules/batter { Patch }
-import ./bake { Bake, single_cake }
+import ./bake { single_cake }
 import ./recipes { Party }
 import ./skewer { skewered }
 

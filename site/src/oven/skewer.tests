@@ -1,5 +1,5 @@
 import ../rules/batter { Batter, cells_across }
-import ./bake { Bake, with_bean_at, with_bubble_ride, single_cake }
+import ./bake { Bake, single_cake, with_bean_at, with_bubble_ride }
 import ./bubbles { Bubble }
 import ./firmness { inward, runniness }
 import ./heat { cell_center }

@@ -1,7 +1,7 @@
 import test_tabs { BrowserTab, TestColor, becomes_true, css, wait }
 import ../helpers {
-  bake_one_served, bearing, color_at, colors_at, emblems, hold_pointer, look_closely, open_game,
-  text_of,
+  bake_one, bearing, color_at, colors_at, emblems, is_plainly_served, look_closely, open_game,
+  settle, text_of,
 }
 import ../oven/recipes { Recipe }
 import ../oven/vector { Vector }
@@ -55,14 +55,12 @@ test "on every cake, each guest is handed the slice that the plan gives them, in
   )
 
   tab = open_game()
-  plan = bake_one_served(tab, recipe, direction)
+  plan = bake_one(tab, :single(recipe), bake => is_plainly_served(bake, direction)).cake.plan
   due = emblems_due(plan)
   step = if direction == :clockwise { 1 } else { -1 }
   seats = List.filled_by(due.size, place => bearing(F64(place * step), due.size))
 
-  hold_pointer(tab, Vector { x: -0.02, y: -0.55 })
-  expect becomes_true(61s, () => tab.is_visible("Serve the cake"))
-  tab.pointer_up()
+  settle(tab, at: Vector { x: -0.02, y: -0.55 })
   lucky_place = due.find(text_of(tab, ".whereabouts strong")) else panic("the bean has no slice")
   tab.click("Serve the cake")
   watch_slices_go(tab, seats, lucky_place)

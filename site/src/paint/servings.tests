@@ -1,8 +1,7 @@
 // Watches the knife and the slices on the canvas.
 import test_tabs { BrowserTab, TestColor, becomes_true, wait }
 import ../helpers {
-  bake_one, bearing, colors_at, hold_pointer, hurry_through, is_green, look_closely, open_game,
-  text_of,
+  bake_one, bearing, colors_at, is_green, look_closely, open_game, settle, text_of,
 }
 import ../oven/bake { Bake }
 import ../oven/recipes { Recipe }
@@ -20,13 +19,11 @@ const shrunk = 0.56
 // Returns once the cake has been set down and turned, just before the knife comes.
 fn serve_one(recipe: Recipe, turn: Turn, direction: Direction) -> BrowserTab {
   tab = open_game()
-  _ = bake_one(
-    tab,
-    recipe,
-    bake => bake.cake.plan.turns == [turn] and bake.cake.plan.direction == direction,
-  )
+  _ = bake_one(tab, :single(recipe), bake => {
+    bake.cake.plan.turns == [turn] and bake.cake.plan.direction == direction
+  })
 
-  hurry_through(tab)
+  settle(tab)
   tab.click("Serve the cake")
   tab.set_frame_rate(20)
   wait(2700ms)
@@ -114,15 +111,17 @@ test "a bean at the very tip is uncovered there, and then lies on its own slice 
   set_time_limit(3m)
   tab = open_game()
   stop = bearing(7.0, 8) * 0.05
-  plan = bake_one(tab, :pandoro, bake => rehearse(bake, stop).bean().distance_to(stop) < 0.01)
-  hold_pointer(tab, stop)
-  expect becomes_true(56s, () => tab.is_visible("Serve the cake"))
-  tab.pointer_up()
+  bake = bake_one(
+    tab,
+    :single(:pandoro),
+    poured => rehearse(poured, stop).bean().distance_to(stop) < 0.01,
+  )
+  settle(tab, at: stop, within: 56s)
   expect text_of(tab, ".whereabouts") == "You’re baked into the Clover slice, close to a cut."
   tab.click("Serve the cake")
 
   // The Clover was the eighth slice from the top, before the cake was turned.
-  position = (7 + plan.turns.sum(turn => Int(turn))).floor_mod(8)
+  position = (7 + bake.cake.plan.turns.sum(turn => Int(turn))).floor_mod(8)
   seat = bearing(F64(position), 8)
   tip = seat * ((0.36 + 0.05) * shrunk)
   round_tip = List.filled_by(8, probe => tip + bearing(F64(probe), 8) * 0.015)

@@ -1,6 +1,8 @@
 import test_tabs { BrowserTab, TestColor, becomes_true, css, wait }
-import ../festive { bake_night, holiday_after, save_holiday, serve_and_skip }
-import ../helpers { clock, color_at, colors_at, emblems, hold_pointer, text_of, wait_until }
+import ../festive { holiday_after, save_holiday, serve_and_skip }
+import ../helpers {
+  bake_one, clock, color_at, colors_at, emblems, hold_pointer, text_of, wait_until,
+}
 import ../oven/skewer { patch_of }
 import ../oven/vector { Vector }
 import ../rules/family { Guest }
@@ -25,7 +27,7 @@ fn is_browned(color: TestColor) -> Bool { color.r < 228 and color.b < color.g - 
 test "case 3: the patch is marked for three seconds that a pause stops, and then bakes the bean in" {
   set_time_limit(3m)
   tab = holiday_after([:papa, :juno, :pip, :nana])
-  bake = bake_night(tab, :mama, bake => patch_of(bake).sets_at < 18_000)
+  bake = bake_one(tab, :night(:mama), bake => patch_of(bake).sets_at < 18_000)
   patch = patch_of(bake)
   expect text_of(tab, "[role=timer]") == "55 s"
   hold_pointer(tab, Vector {})
@@ -60,7 +62,7 @@ test "case 3: the patch is marked for three seconds that a pause stops, and then
 test "the mark lasts its three seconds even when the rest of the baking is hurried" {
   set_time_limit(3m)
   tab = holiday_after([:papa])
-  bake = bake_night(tab, :mama, bake => patch_of(bake).sets_at > 22_000)
+  bake = bake_one(tab, :night(:mama), bake => patch_of(bake).sets_at > 22_000)
   hold_pointer(tab, bake.bean().with_length(0.95))
   wait_until(tab, patch_of(bake).sets_at - 3100)
   expect tab.has_text(css(".whereabouts"), "baked into")

@@ -2,8 +2,8 @@
 import math { tau }
 import test_tabs { BrowserTab, wait }
 import ../helpers {
-  bearing, color_at, colors_at, emblems, hurry_through, is_green, look_closely, open_game,
-  poured_cake, slice_from_notes, start_baking, text_of,
+  bearing, color_at, colors_at, emblems, is_green, look_closely, open_game, poured_cake, settle,
+  slice_from_notes, start_baking, text_of,
 }
 import ../oven/recipes { Recipe }
 import ../oven/vector { Vector }
@@ -68,7 +68,7 @@ test "the marked slice is the favorite's, from one cut to the other" {
   })
 
   unmarked = colors_at(tab, edges)
-  hurry_through(tab)
+  settle(tab)
   if not recipe.is_guided() { tab.click("Work it out for me") }
   wait(500ms)
   slice = slice_from_notes(tab, slices)

@@ -1,9 +1,9 @@
 import math { tau }
 import test_tabs { BrowserTab, TestColor, becomes_true, css, wait }
-import ../festive { serve_and_skip, settle_for, starts_with }
+import ../festive { bake_for, names_in, serve_and_skip }
 import ../helpers {
-  bake_one, poured_cake, color_at, emblems, hold_pointer, look_closely, open_game, settle_in,
-  shows_bean_at, slice_from_notes, start_baking, text_of,
+  bake_one, bearing, color_at, emblems, hold_pointer, look_closely, open_game, settle,
+  shows_bean_at, slice_from_notes, text_of,
 }
 import ../oven/vector { Vector, toward }
 import ../sight { expression_at }
@@ -40,14 +40,15 @@ fn expressions(tab: BrowserTab, step: Int) -> List<Str> {
 
 test "a bean that follows the glimpses crowns its favorite, and all are served as was shown" {
   set_time_limit(3m)
-  tab = start_baking("Plain Sponge")
+  tab = open_game()
+  _ = bake_one(tab, :single(:sponge), bake => bake.cake.plan.direction == :clockwise)
   learn_the_plan(tab)
-  line = List.filled_by(4, place => tab.name_of(css(".line > :nth-child({place + 1})")))
+  line = names_in(tab, ".line")
   place = line.find("Pip") else panic("Pip isn't in line")
-  step = if tab.has_text(css(".glimpses li:nth-child(2)"), "counter") { -1 } else { 1 }
+  expect not tab.has_text(css(".glimpses li:nth-child(2)"), "counter")
   slice = slice_from_notes(tab, 4)
   expect text_of(tab, ".answer strong") == "Pip gets the {emblems[slice]} slice."
-  settle_in(tab, slice, 4)
+  settle(tab, at: bearing(F64(slice), 4) * 0.45, within: 40s)
   tab.press("enter")
 
   expect text_of(tab, "h1") == "Who has the bean?" and tab.texts(css(".guest")) == line
@@ -56,7 +57,7 @@ test "a bean that follows the glimpses crowns its favorite, and all are served a
   }
 
   expect tab.texts(css(".slice"))
-    == List.filled_by(4, other => { Text(emblems[(slice + (other - place) * step).floor_mod(4)]) })
+    == List.filled_by(4, other => { Text(emblems[(slice + other - place).floor_mod(4)]) })
   expect tab.texts(css(".find"))
     == line.map(name => Text(if name == "Pip" { "The bean!" } else { "Crumbs" }))
   expect text_of(tab, "h1") == "Pip wears the crown!"
@@ -64,8 +65,8 @@ test "a bean that follows the glimpses crowns its favorite, and all are served a
   expect becomes_true(3s, () => tab.is_visible("Next cake"))
 
   wait(4s)  // The confetti has to clear.
-  expect_crown_at(tab, place, step)
-  expect expressions(tab, step) == ["delighted", "delighted", "delighted", "delighted"]
+  expect_crown_at(tab, place, 1)
+  expect expressions(tab, 1) == ["delighted", "delighted", "delighted", "delighted"]
 
   // The bean trod water, so it left some pearls behind.
   expect tab.texts(css(".stars .won:has(svg)"))
@@ -78,21 +79,18 @@ test "a bean that follows the glimpses crowns its favorite, and all are served a
 
 test "a bean in the wrong slice crowns someone else, and the page says why" {
   set_time_limit(3m)
-
-  // Each click pours another cake, and this one is served the other way from the test above's.
   tab = open_game()
-  for _ in 0..3 { tab.click("Plain Sponge, 0 stars") }
-  tab.click("Into the oven")
+  _ = bake_one(tab, :single(:sponge), bake => bake.cake.plan.direction == :counterclockwise)
   learn_the_plan(tab)
   expect tab.has_text(css(".glimpses li:nth-child(2)"), "counter")
   tab.store(:local, "bean-in-the-batter", `{"best":{"sponge":1}}`)
-  line = List.filled_by(4, place => tab.name_of(css(".line > :nth-child({place + 1})")))
+  line = names_in(tab, ".line")
   place = line.find("Pip") else panic("Pip isn't in line")
 
   // The guests at the sides of the table are the ones whose seats depend on the direction.
   lucky_place = if place == 1 { 3 } else { 1 }
   slice = slice_from_notes(tab, 4)
-  settle_in(tab, (slice + place - lucky_place).floor_mod(4), 4)
+  settle(tab, at: bearing(F64(slice + place - lucky_place), 4) * 0.45, within: 40s)
   tab.click("Serve the cake")
   wait(1s)
   tab.click("Skip to the end")
@@ -114,8 +112,7 @@ test "a bean in the wrong slice crowns someone else, and the page says why" {
 test "a win in the last cake offers no next one, and leads back to its stars in the kitchen" {
   set_time_limit(3m)
   tab = open_game()
-  _ = bake_one(tab, :kugelhopf, bake => starts_with(bake, :mama))
-  settle_for(tab, poured_cake(tab, :kugelhopf), :mama)
+  bake_for(tab, :single(:kugelhopf), :mama)
   serve_and_skip(tab)
   expect text_of(tab, "h1") == "Mama wears the crown!" and tab.count(css(".stars li.won")) == 2
   expect tab.texts(css(".panel button")) == ["Bake it again", "Choose a cake"]

@@ -1,9 +1,9 @@
 import math { tau }
 import test_tabs { BrowserTab, becomes_true, css, role, wait }
-import ../festive { bake_night, holiday_after, names_in, serve_and_skip, settle_for, starts_with }
+import ../festive { holiday_after, names_in, rim_for, serve_and_skip, starts_in_slice_of }
 import ../helpers {
-  bake_one_served, clock, color_at, emblems, hold_pointer, hurry_through, number_in, open_game,
-  ordinals, sense_of, slice_from_notes, start_baking, text_of,
+  bake_one, clock, color_at, emblems, hold_pointer, is_plainly_served, number_in, open_game,
+  ordinals, sense_of, settle, slice_from_notes, start_baking, text_of,
 }
 import ../oven/recipes { Recipe }
 import ../oven/vector { Vector, toward }
@@ -98,7 +98,7 @@ test "what's said at the oven door, and what's noted and drawn, is the cake's ow
   )
 
   tab = open_game()
-  plan = bake_one_served(tab, recipe, direction)
+  plan = bake_one(tab, :single(recipe), bake => is_plainly_served(bake, direction)).cake.plan
 
   // The bean is soon baked in, and the glimpses still have to come one at a time.
   hold_pointer(tab, Vector { x: 0.3, y: 0.9 })
@@ -127,7 +127,7 @@ test "what's said at the oven door, and what's noted and drawn, is the cake's ow
 test "the guests in line can be named with the keyboard alone" {
   set_time_limit(3m)
   tab = open_game()
-  plan = bake_one_served(tab, :brioche, :clockwise)
+  plan = bake_one(tab, :single(:brioche), bake => is_plainly_served(bake, :clockwise)).cake.plan
   wait(11s)
   tab.press("escape")
   tab.press("tab")
@@ -163,8 +163,12 @@ test "while the line's names show, Escape only hides them" {
 test "case 1: last night's finder is first in line, and the crowned wear a crown and are named so" {
   set_time_limit(3m)
   tab = holiday_after([:pip, :papa])
-  bake = bake_night(tab, :juno, bake => bake.cake.plan.line.has(:pip) and starts_with(bake, :juno))
-  settle_for(tab, bake, :juno)
+  bake = bake_one(
+    tab,
+    :night(:juno),
+    bake => bake.cake.plan.line.has(:pip) and starts_in_slice_of(bake, :juno),
+  )
+  settle(tab, at: rim_for(bake, :juno))
   line = bake.cake.plan.line
   names = line.map(guest => if guest is :pip | :papa {
     "{guest.title} (crowned)"
@@ -195,8 +199,8 @@ test "a night's cake gives the help that the single cake does" {
   set_time_limit(3m)
   is_guided = each(true, false)
   tab = holiday_after(if is_guided { [:pip] } else { [:pip, :papa] })
-  _ = bake_night(tab, :juno, _ => true)
-  hurry_through(tab)
+  _ = bake_one(tab, :night(:juno), _ => true)
+  settle(tab)
   expect tab.is_visible("Work it out for me") == not is_guided
   if not is_guided { tab.click("Work it out for me") }
   slice = slice_from_notes(tab, if is_guided { 5 } else { 6 })
