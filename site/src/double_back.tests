@@ -29,14 +29,16 @@ fn drifts_quietly(bake: Bake, time: Int) -> Bool {
 }
 
 // Whether there's violet on every side of a point, between these distances from it.
-fn is_ringed(tab: BrowserTab, center: Vector, from: F64, to: F64) -> Bool {
+fn has_violet_round(tab: BrowserTab, center: Vector, from: F64, to: F64) -> Bool {
   List.filled_by(8, side => toward(tau * F64(side) / 8.0)).all(outward => {
     points = List.filled_by(12, step => center + outward * (from + (to - from) * F64(step) / 11.0))
     colors_at(tab, points).any(color => color.b > color.g + 8 and color.r < 215)
   })
 }
 
-fn shows_outline_at(tab: BrowserTab, point: Vector) -> Bool { is_ringed(tab, point, 0.02, 0.065) }
+fn shows_outline_at(tab: BrowserTab, point: Vector) -> Bool {
+  has_violet_round(tab, point, 0.02, 0.065)
+}
 
 // The oven is paused for a frame, so that the picture catches up while nothing moves.
 fn is_bean_at(tab: BrowserTab, point: Vector) -> Bool {
@@ -283,10 +285,10 @@ test "a ripple spreads from where the bean arrives" {
   bake = bake_one(tab, :single(:sponge), bake => drifts_quietly(bake, 3000))
   look_closely(tab)
   wait_until(tab, 3000)
-  expect not is_ringed(tab, bake.bean(), 0.1, 0.12)
+  expect not has_violet_round(tab, bake.bean(), 0.1, 0.12)
   tab.press("b")
   wait(250ms)
-  expect is_ringed(tab, bake.bean(), 0.1, 0.12)
+  expect has_violet_round(tab, bake.bean(), 0.1, 0.12)
 }
 
 test "a bean that's baked in can't double back" {

@@ -85,6 +85,8 @@ pub fn face_at(tab: BrowserTab, center: Vector, radius: F64) -> Text {
   wearer("#{shirt.r.hex(2)}{shirt.g.hex(2)}{shirt.b.hex(2)}")
 }
 
+pub const platter = TestColor { r: 207, g: 223, b: 234, a: 255 }
+
 pub fn shows_crown_on(tab: BrowserTab, seat: Vector) -> Bool {
   color_at(tab, seat + Vector { x: -0.02, y: -0.125 })
     == TestColor { r: 255, g: 207, b: 51, a: 255 }

@@ -1,4 +1,4 @@
-import ../rules/batter { Batter, cell_of, cells_across, walled_batter }
+import ../rules/batter { batter_of, cell_of, walled_batter }
 import ./skewer { skewered }
 
 pub fn single_cake(recipe: Recipe, seed: Int) -> Bake { Bake(Party.single(recipe), seed) }
@@ -278,10 +278,7 @@ test "the bean touches whatever is close to it, unless there's set batter betwee
   set_time_limit(2m)
   (from, to) =
     (Spot { x: 500 + bean.0, y: 500 + bean.1 }, Spot { x: 500 + other.0, y: 500 + other.1 })
-  batter = Batter(List.filled_by(cells_across * cells_across, cell => {
-    if wall.side_of(cell % cells_across, cell / cells_across) == 0 { 0 } else { 9000 }
-  }))
-
+  batter = batter_of((column, row) => if wall.side_of(column, row) == 0 { 0 } else { 9000 })
   side = wall.side_of(cell_of(from.x), cell_of(from.y))
   is_together = side != 0 and side == wall.side_of(cell_of(to.x), cell_of(to.y))
   var empty = still_bake()

@@ -1,15 +1,15 @@
 import random
-import ../rules/batter { Patch }
+import ../rules/batter { Patch, batter_of }
 import ./bake { single_cake }
 import ./recipes { Party }
 import ./skewer { skewered }
 
 // A round cake with a wall down its middle, which sets after a second.
 fn halved_batter() -> Batter {
-  Batter(List.filled_by(cells_across * cells_across, cell => {
-    point = cell_center(F64(cell % cells_across), F64(cell / cells_across))
-    if point.length() > 1.0 { 0 } else if cell % cells_across == 64 { 1000 } else { 9000 }
-  }))
+  batter_of((column, row) => {
+    point = cell_center(F64(column), F64(row))
+    if point.length() > 1.0 { 0 } else if column == 64 { 1000 } else { 9000 }
+  })
 }
 
 test "a cake that's split in two is unfair, even though every slice is still soft" {
@@ -33,12 +33,10 @@ test "an unfair pour never goes into the oven" {
 
 // Four soft lanes that meet only in the middle.
 fn crossroads(patch: Patch?) -> Batter {
-  times = List.filled_by(cells_across * cells_across, cell => {
-    point = cell_center(F64(cell % cells_across), F64(cell / cells_across))
+  batter_of(patch: patch, (column, row) => {
+    point = cell_center(F64(column), F64(row))
     if point.length() < 1.0 and min(point.x.abs(), point.y.abs()) < 0.05 { 9000 } else { 0 }
   })
-
-  Batter(times, patch: patch)
 }
 
 test "a cake is unfair if its patch cuts it into pools" {

@@ -1,4 +1,4 @@
-import ../rules/batter { Batter, cells_across }
+import ../rules/batter { Batter, batter_of, cells_across }
 import ./bake { Bake, single_cake, with_bean_at, with_bubble_ride }
 import ./bubbles { Bubble }
 import ./firmness { inward, runniness }
@@ -93,10 +93,7 @@ test "case 3: a bean just outside the patch swims on, and can't get in" {
 test "the batter flows and feels as if there were no patch, until that has set" {
   bake = skewered(:pandoro, each(1, 2))
   patch = patch_of(bake)
-  plain = Batter(List.filled_by(cells_across * cells_across, cell => {
-    bake.cake.batter.cell_heated_at(cell % cells_across, cell / cells_across)
-  }))
-
+  plain = batter_of((column, row) => bake.cake.batter.cell_heated_at(column, row))
   (before, plain_before) =
     (after(bake.cake.batter, patch.sets_at - 1), after(plain, patch.sets_at - 1))
   set = after(before, 1)

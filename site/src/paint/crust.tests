@@ -1,5 +1,5 @@
-import test_tabs { TestColor, css, wait }
-import ../helpers { colors_at, poured_cake, start_baking }
+import test_tabs { TestColor, wait }
+import ../helpers { clock, colors_at, poured_cake, start_baking }
 import ../oven/heat { cell_center }
 import ../oven/recipes { Recipe }
 import ../oven/vector { Vector }
@@ -30,7 +30,7 @@ fn is_all(batter: Batter, column: Int, row: Int, reach: Int, is_set: Bool) -> Bo
   }
 }
 
-fn is_browned(color: TestColor) -> Bool { color.r < 228 }
+fn is_darker_than_batter(color: TestColor) -> Bool { color.r < 228 }
 
 test "the painted crust ends where the rules' crust does" {
   set_time_limit(3m)
@@ -39,14 +39,13 @@ test "the painted crust ends where the rules' crust does" {
   var batter = copy poured_cake(tab, recipe).cake.batter
   wait(20s)
   tab.click("Pause")
-  tenths = (tab.attribute(css("progress"), "value") else "").to_int() else panic("there's no clock")
-  batter.bake(u32(100 * tenths))
+  batter.bake(u32(clock(tab)))
 
   // The crust has a dark outline, which would spill onto the first soft cells.
   (set, soft) = (beside_the_edge(batter, true, 1), beside_the_edge(batter, false, 2))
   expect set.size > 300 and soft.size > 300
 
   // Fruit, streaks and the cuts hide a few of the points.
-  expect colors_at(tab, set).count(is_browned) > set.size * 9 / 10
-  expect colors_at(tab, soft).count(is_browned) < soft.size / 10
+  expect colors_at(tab, set).count(is_darker_than_batter) > set.size * 9 / 10
+  expect colors_at(tab, soft).count(is_darker_than_batter) < soft.size / 10
 }

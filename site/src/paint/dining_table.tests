@@ -1,17 +1,16 @@
-import test_tabs { BrowserTab, TestColor, becomes_true, css, wait }
+import test_tabs { BrowserTab, becomes_true, css, wait }
 import ../helpers {
-  bake_one, bearing, color_at, colors_at, emblems, is_plainly_served, look_closely, open_game,
-  settle, text_of,
+  bake_one, bearing, colors_at, emblems, is_plainly_served, look_closely, open_game, settle,
+  text_of,
 }
 import ../oven/recipes { Recipe }
 import ../oven/vector { Vector }
 import ../rules/plan { Direction, Plan }
-import ../sight { expression_at, face_at, find_bean, read_badge, seat_number }
+import ../sight {
+  expression_at, face_at, find_bean, platter, read_badge, seat_number, shows_crown_on,
+}
 
 with test_tabs
-
-const platter = TestColor { r: 207, g: 223, b: 234, a: 255 }
-const gold = TestColor { r: 255, g: 207, b: 51, a: 255 }
 
 // The emblems that the guests should get, in order, found by turning the cake a slice at a time.
 fn emblems_due(plan: Plan) -> List<Text> {
@@ -80,8 +79,7 @@ test "on every cake, each guest is handed the slice that the plan gives them, in
     is_let_down = plan.line[place] == recipe.favorite and place != lucky_place
     expect expression_at(tab, seat * 1.02, 0.135)
       == (if is_let_down { "wistful" } else { "delighted" })
-    crown = color_at(tab, seat * 1.02 + Vector { x: -0.02, y: -0.125 })
-    expect (crown == gold) == (place == lucky_place)
+    expect shows_crown_on(tab, seat * 1.02) == (place == lucky_place)
 
     // The cake is shrunk to 0.56 of its size, and a badge is on the rim of a slice that has slid.
     slice = emblems.find(due[place]) else panic("that's an emblem")

@@ -6,11 +6,10 @@ import ../helpers {
 import ../oven/bake { Bake }
 import ../oven/recipes { Recipe }
 import ../rules/plan { Direction, Turn }
-import ../sight { face_at, find_bean, read_badge, seat_number }
+import ../sight { face_at, find_bean, platter, read_badge, seat_number }
 
 with test_tabs
 
-const platter = TestColor { r: 207, g: 223, b: 234, a: 255 }
 const steel = TestColor { r: 213, g: 221, b: 227, a: 255 }
 
 // At the table, the cake is this much of its size in the oven.

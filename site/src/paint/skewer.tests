@@ -12,7 +12,12 @@ with test_tabs
 
 // Whether the color is on most of a ring round the patch's center. Things float over a little of
 // it.
-fn is_ringed(tab: BrowserTab, patch: Patch, radius: F64, is_color: fn(TestColor) -> Bool) -> Bool {
+fn is_patch_ring(
+  tab: BrowserTab,
+  patch: Patch,
+  radius: F64,
+  is_color: fn(TestColor) -> Bool,
+) -> Bool {
   points =
     List.filled_by(40, step => position_of(patch.center) + toward(tau * F64(step) / 40.0) * radius)
   colors_at(tab, points).count(is_color) > 24
@@ -22,7 +27,7 @@ fn is_red(color: TestColor) -> Bool { color.r > 180 and color.g < 185 and color.
 
 fn is_raw(color: TestColor) -> Bool { color.r > 240 and color.g > 205 }
 
-fn is_browned(color: TestColor) -> Bool { color.r < 228 and color.b < color.g - 45 }
+fn is_brown_not_red(color: TestColor) -> Bool { color.r < 228 and color.b < color.g - 45 }
 
 test "case 3: the patch is marked for three seconds that a pause stops, and then bakes the bean in" {
   set_time_limit(3m)
@@ -32,18 +37,19 @@ test "case 3: the patch is marked for three seconds that a pause stops, and then
   expect text_of(tab, "[role=timer]") == "55 s"
   hold_pointer(tab, Vector {})
   wait_until(tab, patch.sets_at - 3400)
-  expect clock(tab) < patch.sets_at - 3000 and is_ringed(tab, patch, 0.125, is_raw)
+  expect clock(tab) < patch.sets_at - 3000 and is_patch_ring(tab, patch, 0.125, is_raw)
 
   wait_until(tab, patch.sets_at - 3000)
   tab.press("p")
   wait(5s)
-  expect is_ringed(tab, patch, 0.125, is_red) and is_ringed(tab, patch, 0.18, is_raw)
+  expect is_patch_ring(tab, patch, 0.125, is_red) and is_patch_ring(tab, patch, 0.18, is_raw)
   tab.press("p")
   wait_until(tab, patch.sets_at - 400)
-  expect is_ringed(tab, patch, 0.125, is_red) and tab.has_text(css(".whereabouts"), "swimming")
+  expect is_patch_ring(tab, patch, 0.125, is_red) and tab.has_text(css(".whereabouts"), "swimming")
 
   wait_until(tab, patch.sets_at)
-  expect is_ringed(tab, patch, 0.135, is_browned) and is_ringed(tab, patch, 0.17, is_raw)
+  expect is_patch_ring(tab, patch, 0.135, is_brown_not_red)
+    and is_patch_ring(tab, patch, 0.17, is_raw)
   expect tab.has_text(css(".whereabouts"), "baked into")
   shaft = position_of(patch.center) + toward(tau / 9.0) * 0.2
   expect color_at(tab, shaft).b > color_at(tab, shaft).r
@@ -67,7 +73,7 @@ test "the mark lasts its three seconds even when the rest of the baking is hurri
   wait_until(tab, patch_of(bake).sets_at - 3100)
   expect tab.has_text(css(".whereabouts"), "baked into")
   wait(2500ms)
-  expect is_ringed(tab, patch_of(bake), 0.125, is_red)
+  expect is_patch_ring(tab, patch_of(bake), 0.125, is_red)
 }
 
 test "case 3: the skewer is explained before each night that has one" {

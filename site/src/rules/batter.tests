@@ -1,9 +1,16 @@
+// `sets_at` gives the time for the cell in each column and row.
+pub fn batter_of(patch: Patch? = none, sets_at: fn(Int, Int) -> Int) -> Batter {
+  times = List.filled_by(cells_across * cells_across, cell => {
+    sets_at(cell % cells_across, cell / cells_across)
+  })
+
+  Batter(times, patch: patch)
+}
+
 // Everything sets after nine seconds, but for a wall one cell thick, just right of the middle,
 // which sets after one.
 pub fn walled_batter() -> Batter {
-  Batter(List.filled_by(cells_across * cells_across, cell => {
-    if cell % cells_across == 65 { 1000 } else { 9000 }
-  }))
+  batter_of((column, _) => if column == 65 { 1000 } else { 9000 })
 }
 
 test "a route is open until the moment that it sets" {

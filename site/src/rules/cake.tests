@@ -1,4 +1,4 @@
-import ./batter { Patch, cells_across, walled_batter }
+import ./batter { Patch, batter_of, walled_batter }
 
 fn sample_cake(bean: Spot) -> Cake {
   plan = Plan {
@@ -98,7 +98,7 @@ test "the bean can't double back into a wall or across it, and can once its past
 
 test "the bean doubles back round a patch that has set on its path, but not into it" {
   patch = Patch { center: Spot {}, sets_at: 3000 }
-  batter = Batter(List.filled(cells_across * cells_across, 9000), patch: patch)
+  batter = batter_of(patch: patch, (_, _) => 9000)
   var cake = Cake(sample_cake(Spot {}).plan, batter, Spot { x: -15_000 })
   swim(edit cake, 30, 1000, 0)
   expect cake.batter.is_set(Spot {}) and cake.place_back() == Spot { x: -15_000 }

@@ -1,12 +1,10 @@
 import random
-import ./batter { cells_across, walled_batter }
+import ./batter { batter_of, walled_batter }
 import ./spot { reach }
 
 // Every cell is soft, but for those that are picked.
-pub fn batter_set_at(is_set: fn(Int, Int) -> Bool) -> Batter {
-  Batter(List.filled_by(cells_across * cells_across, cell => {
-    if is_set(cell % cells_across, cell / cells_across) { 0 } else { 9000 }
-  }))
+fn batter_set_at(is_set: fn(Int, Int) -> Bool) -> Batter {
+  batter_of((column, row) => if is_set(column, row) { 0 } else { 9000 })
 }
 
 test "there's a way across a wall until the moment that it sets" {

@@ -1,12 +1,11 @@
-import math { tau }
-import test_tabs { BrowserTab, TestColor, becomes_true, css, wait }
+import test_tabs { BrowserTab, becomes_true, css, wait }
 import ../festive { bake_for, names_in, serve_and_skip }
 import ../helpers {
-  bake_one, bearing, color_at, emblems, hold_pointer, look_closely, open_game, settle,
-  shows_bean_at, slice_from_notes, text_of,
+  bake_one, bearing, emblems, hold_pointer, look_closely, open_game, settle, shows_bean_at,
+  slice_from_notes, text_of,
 }
-import ../oven/vector { Vector, toward }
-import ../sight { expression_at }
+import ../oven/vector { Vector }
+import ../sight { expression_at, shows_crown_on }
 
 with test_tabs
 
@@ -19,11 +18,10 @@ fn learn_the_plan(tab: BrowserTab) {
 
 // The picture has the crown on one guest, and the bean in the slice in front of them. `step` is 1
 // if the guests sit clockwise.
-fn expect_crown_at(tab: BrowserTab, place: Int, step: Int) {
+fn expect_finder_at(tab: BrowserTab, place: Int, step: Int) {
   for other in 0..4 {
-    direction = toward(tau * F64(other * step) / 4.0)
-    crown = color_at(tab, direction * 1.02 + Vector { x: -0.02, y: -0.125 })
-    expect (crown == TestColor { r: 255, g: 207, b: 51, a: 255 }) == (other == place)
+    direction = bearing(F64(other * step), 4)
+    expect shows_crown_on(tab, direction * 1.02) == (other == place)
     along = List.filled_by(12, probe => direction * (0.24 + 0.03 * F64(probe)))
     expect along.any(point => shows_bean_at(tab, point)) == (other == place)
   }
@@ -32,10 +30,7 @@ fn expect_crown_at(tab: BrowserTab, place: Int, step: Int) {
 // How the four guests look, in the order of the line.
 fn expressions(tab: BrowserTab, step: Int) -> List<Str> {
   look_closely(tab)
-  List.filled_by(
-    4,
-    place => expression_at(tab, toward(tau * F64(place * step) / 4.0) * 1.02, 0.135),
-  )
+  List.filled_by(4, place => expression_at(tab, bearing(F64(place * step), 4) * 1.02, 0.135))
 }
 
 test "a bean that follows the glimpses crowns its favorite, and all are served as was shown" {
@@ -65,7 +60,7 @@ test "a bean that follows the glimpses crowns its favorite, and all are served a
   expect becomes_true(3s, () => tab.is_visible("Next cake"))
 
   wait(4s)  // The confetti has to clear.
-  expect_crown_at(tab, place, 1)
+  expect_finder_at(tab, place, 1)
   expect expressions(tab, 1) == ["delighted", "delighted", "delighted", "delighted"]
 
   // The bean trod water, so it left some pearls behind.
@@ -99,7 +94,7 @@ test "a bean in the wrong slice crowns someone else, and the page says why" {
   expect text_of(tab, ".answer strong") == "Pip got the {emblems[slice]} slice."
   expect not tab.is_visible("Next cake")
   wait(500ms)
-  expect_crown_at(tab, lucky_place, -1)
+  expect_finder_at(tab, lucky_place, -1)
   expect expressions(tab, -1)
     == line.map(name => if name == "Pip" { "wistful" } else { "delighted" })
 
