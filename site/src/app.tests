@@ -1,10 +1,11 @@
 import test_tabs { BrowserTab, css, wait }
-import ./helpers {
-  bake_one, canvas, color_at, hold_pointer, is_plainly_served, open_game, shows_bean_at,
-  start_baking, text_of,
-}
 import ./oven/vector { Vector }
-import ./windows { is_within, misfits, overlap }
+import ./support/choosing_cakes { bake_one, is_plainly_served }
+import ./support/measuring_windows { is_within, misfits, overlap }
+import ./support/playing { hold_pointer, open_game, start_baking }
+import ./support/reading_pictures { canvas, color_at, shows_bean_at }
+import ./support/reading_words { text_of }
+import ./support/saved_scores { stars_key }
 
 with test_tabs
 
@@ -90,9 +91,9 @@ test "leaving the tab pauses the oven" {
 test "saved stars that make no sense are ignored" {
   set_time_limit(3m)
   tab = open_game()
-  tab.store(:local, "bean-in-the-batter", `{"best":{"roscon":3}}`)
+  tab.store(:local, stars_key, `{"best":{"roscon":3}}`)
   expect tab.is_visible("Roscón, 3 stars")
-  tab.store(:local, "bean-in-the-batter", `{"best":{"roscon":99}}`)
+  tab.store(:local, stars_key, `{"best":{"roscon":99}}`)
   tab.reload()
   expect tab.is_visible("Roscón, 0 stars")
 }

@@ -1,25 +1,22 @@
 import json
 import test_tabs { BoundingBox, BrowserTab, becomes_true, css, wait }
-import ./festive {
-  bake_for, holiday_after, holiday_key, names_in, play_night, rim_for, save_holiday, saved_holiday,
-  serve_and_skip, starts_in_slice_of,
-}
-import ./helpers { bake_one, bearing, open_game, settle, text_of }
 import ./rules/family { Guest }
 import ./rules/holiday { StarCount, holiday_of }
-import ./sight { shows_crown_on }
-import ./windows { is_within }
+import ./support/choosing_cakes { bake_one, rim_for, starts_in_slice_of }
+import ./support/measuring_windows { is_within }
+import ./support/playing { bake_for, holiday_after, open_game, play_night, serve_and_skip, settle }
+import ./support/reading_pictures { bearing, shows_crown_on }
+import ./support/reading_words { names_in, text_of }
+import ./support/saved_scores { best_win_key, holiday_key, save_holiday, saved_holiday, stars_key }
 
 with test_tabs
-
-const best_key = "bean-in-the-batter-best-win"
 
 fn choices(tab: BrowserTab) -> List<Text> { tab.texts(css(".family button:enabled")) }
 
 test "case 1: Papa is chosen and crowned on night 1, and the single cake's best stays as it was" {
   set_time_limit(3m)
   tab = open_game()
-  tab.store(:local, "bean-in-the-batter", `{"best":{"sponge":1}}`)
+  tab.store(:local, stars_key, `{"best":{"sponge":1}}`)
   tab.click("The Twelve Nights")
   expect text_of(tab, "hgroup")
     == "Night 1 of 12 Plain Sponge, cut in 4. Who’s your favorite tonight?"
@@ -254,7 +251,7 @@ test "the longest holiday can be played from the first night to a win on the twe
 test "case 6: the holiday goes on with five nights for five guests, and is lost on night 8" {
   set_time_limit(3m)
   tab = holiday_after([:papa, :juno, :pip, :pip, none, :papa, :juno], stars: [3, 1])
-  tab.store(:local, best_key, `{"win":{"nights":11,"stars":2}}`)
+  tab.store(:local, best_win_key, `{"win":{"nights":11,"stars":2}}`)
   expect text_of(tab, "h1") == "Night 8 of 12"
   expect text_of(tab, ".standing") == "5 guests to crown, and 5 nights left."
   play_night(tab, :mama, :juno)
@@ -372,8 +369,8 @@ test "a reload during the last chance loses the holiday" {
 test "a saved holiday that can't be read gives way to a new one, and the other scores are kept" {
   set_time_limit(3m)
   tab = open_game()
-  tab.store(:local, "bean-in-the-batter", `{"best":{"roscon":3}}`)
-  tab.store(:local, best_key, `{"win":{"nights":9,"stars":20}}`)
+  tab.store(:local, stars_key, `{"best":{"roscon":3}}`)
+  tab.store(:local, best_win_key, `{"win":{"nights":9,"stars":20}}`)
   tab.store(
     :local,
     holiday_key,

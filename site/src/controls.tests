@@ -1,9 +1,9 @@
 import math { tau }
 import test_tabs { BrowserTab, becomes_true, css, wait }
-import ./helpers {
-  canvas, color_at, hold_pointer, open_game, pixel_at, shows_bean_at, start_baking, text_of,
-}
 import ./oven/vector { toward }
+import ./support/playing { hold_pointer, open_game, start_baking }
+import ./support/reading_pictures { canvas, color_at, pixel_at, shows_bean_at }
+import ./support/reading_words { text_of }
 
 with test_tabs
 

@@ -1,18 +1,19 @@
 // Doubling back, on the page.
 import math { tau }
 import test_tabs { BrowserTab, becomes_true, css, wait }
-import ./festive { holiday_after, saved_holiday, serve_and_skip }
-import ./helpers {
-  bake_one, canvas, colors_at, emblems, hold_pointer, look_closely, open_game, pixel_at,
-  poured_cake, settle, start_baking, text_of, wait_until,
-}
 import ./oven/bake { Bake }
 import ./oven/skewer { patch_of }
 import ./oven/swimmer { Steering }
 import ./oven/vector { Vector, toward }
-import ./sight { find_bean }
 import ./stars { decide, stars_for }
-import ./windows { buttons_cover_nothing, shows, window_of }
+import ./support/choosing_cakes { bake_one, poured_cake }
+import ./support/measuring_windows { buttons_cover_nothing, shows, window_of }
+import ./support/playing {
+  hold_pointer, holiday_after, open_game, serve_and_skip, settle, start_baking, wait_until,
+}
+import ./support/reading_pictures { canvas, colors_at, find_bean, look_closely, pixel_at }
+import ./support/reading_words { emblems, text_of }
+import ./support/saved_scores { saved_holiday }
 
 with test_tabs
 

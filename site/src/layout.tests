@@ -1,19 +1,20 @@
 // What's in sight, and what covers what, in each scene. The tests of many windows have a touch
 // screen, since that makes the words and the buttons larger.
 import test_tabs { BoundingBox, BrowserTab, becomes_true, css, wait }
-import ./festive {
-  bake_for, holiday_after, holiday_key, rim_for, save_holiday, serve_and_skip, starts_in_slice_of,
-}
-import ./helpers {
-  bake_one, bearing, canvas, hold_pointer, is_plainly_served, open_game, settle, text_of,
-}
 import ./oven/bake { Bake }
 import ./oven/skewer { distance_from, patch_of }
 import ./rules/family { Guest }
-import ./windows {
+import ./support/choosing_cakes { bake_one, is_plainly_served, rim_for, starts_in_slice_of }
+import ./support/measuring_windows {
   buttons_cover_nothing, cant_save, is_cake_uncovered, is_phone_or_larger, is_within, misfits,
   misfits_saving_or_not, overlap, shows, window_of,
 }
+import ./support/playing {
+  bake_for, hold_pointer, holiday_after, open_game, serve_and_skip, settle,
+}
+import ./support/reading_pictures { bearing, canvas }
+import ./support/reading_words { text_of }
+import ./support/saved_scores { best_win_key, holiday_key, save_holiday }
 
 with test_tabs
 
@@ -231,7 +232,7 @@ fn misfits_for(tab: BrowserTab, targets: [Str]) -> List<Text> {
 test "case 8: a phone or larger shows the holiday in the kitchen, and a night's guests and button" {
   set_time_limit(12m)
   tab = open_night_7()
-  tab.store(:local, "bean-in-the-batter-best-win", `{"win":{"nights":10,"stars":20}}`)
+  tab.store(:local, best_win_key, `{"win":{"nights":10,"stars":20}}`)
   expect misfits_for(tab, [css("hgroup"), css(".family button"), css(".skewer"), "Into the oven"])
     == []
   tab.click("Back to the kitchen")
@@ -243,7 +244,7 @@ test "a phone on its side shows the best win below the kitchen's longest words" 
   tab = open_game(has_touch: true)
   window = window_of(tab, 667, 375)
   tab.store(:local, holiday_key, "nonsense")
-  tab.store(:local, "bean-in-the-batter-best-win", `{"win":{"nights":10,"stars":20}}`)
+  tab.store(:local, best_win_key, `{"win":{"nights":10,"stars":20}}`)
   tab.click("Pandoro, 0 stars")
   tab.set_storage_full(true)
   tab.click("Sound")

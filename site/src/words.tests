@@ -1,6 +1,6 @@
-import ./helpers { emblems, ordinals }
 import ./rules/plan { Direction }
 import ./rules/slices { Cutting }
+import ./support/reading_words { emblems, ordinals }
 
 const sample = Plan {
   cutting: :fifths,

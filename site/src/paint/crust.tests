@@ -1,9 +1,12 @@
 import test_tabs { TestColor, wait }
-import ../helpers { clock, colors_at, poured_cake, start_baking }
 import ../oven/heat { cell_center }
 import ../oven/recipes { Recipe }
 import ../oven/vector { Vector }
 import ../rules/batter { Batter, cells_across }
+import ../support/choosing_cakes { poured_cake }
+import ../support/playing { start_baking }
+import ../support/reading_pictures { colors_at }
+import ../support/reading_words { clock }
 
 with test_tabs
 

@@ -1,14 +1,14 @@
 import test_tabs { BrowserTab, becomes_true, css, wait }
-import ../helpers {
-  bake_one, bearing, colors_at, emblems, is_plainly_served, look_closely, open_game, settle,
-  text_of,
-}
 import ../oven/recipes { Recipe }
 import ../oven/vector { Vector }
 import ../rules/plan { Direction, Plan }
-import ../sight {
-  expression_at, face_at, find_bean, platter, read_badge, seat_number, shows_crown_on,
+import ../support/choosing_cakes { bake_one, is_plainly_served }
+import ../support/playing { open_game, settle }
+import ../support/reading_pictures {
+  bearing, colors_at, expression_at, face_at, find_bean, look_closely, platter, read_badge,
+  seat_number, shows_crown_on,
 }
+import ../support/reading_words { emblems, text_of }
 
 with test_tabs
 

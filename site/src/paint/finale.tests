@@ -1,7 +1,8 @@
 import test_tabs { wait }
-import ../festive { holiday_after }
-import ../helpers { bearing, color_at, look_closely }
-import ../sight { expression_at, face_at, shows_crown_on }
+import ../support/playing { holiday_after }
+import ../support/reading_pictures {
+  bearing, color_at, expression_at, face_at, look_closely, shows_crown_on,
+}
 
 with test_tabs
 

@@ -1,4 +1,4 @@
-import ../helpers { bearing }
+import ../support/reading_pictures { bearing }
 import ./servings { slide_distance }
 
 // Spots all over the batter. They're closest together near the middle, where the slices are narrow.

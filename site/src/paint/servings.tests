@@ -1,12 +1,14 @@
 // Watches the knife and the slices on the canvas.
 import test_tabs { BrowserTab, TestColor, becomes_true, wait }
-import ../helpers {
-  bake_one, bearing, colors_at, is_green, look_closely, open_game, settle, text_of,
-}
 import ../oven/bake { Bake }
 import ../oven/recipes { Recipe }
 import ../rules/plan { Direction, Turn }
-import ../sight { face_at, find_bean, platter, read_badge, seat_number }
+import ../support/choosing_cakes { bake_one }
+import ../support/playing { open_game, settle }
+import ../support/reading_pictures {
+  bearing, colors_at, face_at, find_bean, is_green, look_closely, platter, read_badge, seat_number,
+}
+import ../support/reading_words { text_of }
 
 with test_tabs
 

@@ -1,12 +1,12 @@
 import test_tabs { BrowserTab, TestColor, becomes_true, css, wait }
-import ../festive { holiday_after, save_holiday, serve_and_skip }
-import ../helpers {
-  bake_one, clock, color_at, colors_at, emblems, hold_pointer, text_of, wait_until,
-}
 import ../oven/skewer { patch_of }
 import ../oven/vector { Vector }
 import ../rules/family { Guest }
-import ../sight { find_bean }
+import ../support/choosing_cakes { bake_one }
+import ../support/playing { hold_pointer, holiday_after, serve_and_skip, wait_until }
+import ../support/reading_pictures { color_at, colors_at, find_bean }
+import ../support/reading_words { clock, emblems, text_of }
+import ../support/saved_scores { save_holiday }
 
 with test_tabs
 

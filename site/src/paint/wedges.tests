@@ -1,13 +1,14 @@
 // The player aims by the cuts, the badges and the marked slice, so these read them off the canvas.
 import math { tau }
 import test_tabs { BrowserTab, wait }
-import ../helpers {
-  bearing, color_at, colors_at, emblems, is_green, look_closely, open_game, poured_cake, settle,
-  slice_from_notes, start_baking, text_of,
-}
 import ../oven/recipes { Recipe }
 import ../oven/vector { Vector }
-import ../sight { find_bean, read_badge }
+import ../support/choosing_cakes { poured_cake }
+import ../support/playing { open_game, settle, start_baking }
+import ../support/reading_pictures {
+  bearing, color_at, colors_at, find_bean, is_green, look_closely, read_badge,
+}
+import ../support/reading_words { emblems, slice_from_notes, text_of }
 
 with test_tabs
 

@@ -1,11 +1,12 @@
 import test_tabs { BrowserTab, becomes_true, css, wait }
-import ../festive { bake_for, names_in, serve_and_skip }
-import ../helpers {
-  bake_one, bearing, emblems, hold_pointer, look_closely, open_game, settle, shows_bean_at,
-  slice_from_notes, text_of,
-}
 import ../oven/vector { Vector }
-import ../sight { expression_at, shows_crown_on }
+import ../support/choosing_cakes { bake_one }
+import ../support/playing { bake_for, hold_pointer, open_game, serve_and_skip, settle }
+import ../support/reading_pictures {
+  bearing, expression_at, look_closely, shows_bean_at, shows_crown_on,
+}
+import ../support/reading_words { emblems, names_in, slice_from_notes, text_of }
+import ../support/saved_scores { stars_key }
 
 with test_tabs
 
@@ -78,7 +79,7 @@ test "a bean in the wrong slice crowns someone else, and the page says why" {
   _ = bake_one(tab, :single(:sponge), bake => bake.cake.plan.direction == :counterclockwise)
   learn_the_plan(tab)
   expect tab.has_text(css(".glimpses li:nth-child(2)"), "counter")
-  tab.store(:local, "bean-in-the-batter", `{"best":{"sponge":1}}`)
+  tab.store(:local, stars_key, `{"best":{"sponge":1}}`)
   line = names_in(tab, ".line")
   place = line.find("Pip") else panic("Pip isn't in line")
 

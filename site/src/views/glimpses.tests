@@ -1,14 +1,16 @@
 import math { tau }
 import test_tabs { BrowserTab, becomes_true, css, role, wait }
-import ../festive { holiday_after, names_in, rim_for, serve_and_skip, starts_in_slice_of }
-import ../helpers {
-  bake_one, clock, color_at, emblems, hold_pointer, is_plainly_served, number_in, open_game,
-  ordinals, sense_of, settle, slice_from_notes, start_baking, text_of,
-}
 import ../oven/recipes { Recipe }
 import ../oven/vector { Vector, toward }
 import ../rules/plan { Direction }
-import ../sight { face_in }
+import ../support/choosing_cakes { bake_one, is_plainly_served, rim_for, starts_in_slice_of }
+import ../support/playing {
+  hold_pointer, holiday_after, open_game, serve_and_skip, settle, start_baking,
+}
+import ../support/reading_pictures { color_at, face_in }
+import ../support/reading_words {
+  clock, emblems, names_in, number_in, ordinals, sense_of, slice_from_notes, text_of,
+}
 
 with test_tabs
 

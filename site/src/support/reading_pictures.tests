@@ -1,7 +1,40 @@
 // Reads the pictures as a player would, without the game's drawing code.
-import test_tabs { BrowserTab, TestColor, css }
-import ./helpers { color_at, colors_at, emblems, is_green }
-import ./oven/vector { Vector, toward }
+import math { tau }
+import test_tabs { BrowserTab, TestColor, css, wait }
+import ../oven/vector { Vector, toward }
+import ./reading_words { emblems }
+
+pub const canvas = css("canvas")
+
+// Enlarges the picture until its fine lines can be read, which makes each frame slow.
+pub fn look_closely(tab: BrowserTab) {
+  tab.resize(1280, 800, pixel_ratio: 1.5)
+  wait(500ms)
+}
+
+// The direction from the middle that's this many slices clockwise of the top.
+pub fn bearing(position: F64, slices: Int) -> Vector { toward(tau * position / F64(slices)) }
+
+// The canvas is 2.4 radii wide.
+pub fn pixel_at(tab: BrowserTab, point: Vector) -> Vector {
+  (point / 2.4 + Vector { x: 0.5, y: 0.5 }) * tab.bounding_box(canvas).width
+}
+
+pub fn color_at(tab: BrowserTab, point: Vector) -> TestColor {
+  pixel = pixel_at(tab, point)
+  tab.color_at(canvas, pixel.x, pixel.y)
+}
+
+pub fn colors_at(tab: BrowserTab, points: [Vector]) -> List<TestColor> {
+  width = tab.bounding_box(canvas).width
+  points.map(
+    point => tab.color_at(canvas, (point.x / 2.4 + 0.5) * width, (point.y / 2.4 + 0.5) * width)
+  )
+}
+
+pub fn is_green(color: TestColor) -> Bool { color.g > color.r + 20 and color.g > color.b + 20 }
+
+pub fn shows_bean_at(tab: BrowserTab, point: Vector) -> Bool { is_green(color_at(tab, point)) }
 
 // Star, Moon, Heart, Bell, Tree, Fish, Diamond and Clover. A badge's radius is seven dots. A + is
 // on the emblem's edge, and may go either way.
