@@ -1,7 +1,5 @@
-import test_tabs { BrowserTab, css, wait }
+import test_tabs { css, wait }
 import ./oven/vector { Vector }
-import ./support/choosing_cakes { bake_one, is_plainly_served }
-import ./support/measuring_windows { is_within, misfits, overlap }
 import ./support/playing { hold_pointer, open_game, start_baking }
 import ./support/reading_pictures { canvas, color_at, shows_bean_at }
 import ./support/reading_words { text_of }
@@ -105,80 +103,4 @@ test "the sound can be turned off, and stays off" {
   tab.click("Sound")
   tab.reload()
   expect tab.attribute("Sound", "aria-pressed") == "false"
-}
-
-test "the glimpses and the cake are both in sight on a phone" {
-  set_time_limit(3m)
-  tab = open_game()
-  tab.resize(390, 800)
-  tab.click("Kugelhopf, 0 stars")
-  expect not tab.overflows_horizontally(css("html"))
-  tab.click("Into the oven")
-  wait(28s)
-  (cake, glimpses) = (tab.bounding_box(canvas), tab.bounding_box(css(".glimpses")))
-  expect tab.count(css(".seen")) == 4 and not tab.overflows_horizontally(css("html"))
-  expect cake.y >= 0.0 and cake.width > 360.0 and glimpses.y + glimpses.height <= 800.0
-}
-
-test "the cake is large enough to play on a small phone that's on its side" {
-  set_time_limit(3m)
-  tab = start_baking("Plain Sponge")
-  tab.resize(568, 320)
-  expect tab.bounding_box(canvas).width > 200.0
-}
-
-// The Kugelhopf has the longest line and the most glimpses.
-fn show_every_glimpse() -> BrowserTab {
-  tab = open_game()
-  _ = bake_one(tab, :single(:kugelhopf), bake => is_plainly_served(bake, :counterclockwise))
-  wait(28s)
-  expect tab.count(css(".seen")) == 4
-  tab
-}
-
-test "in a window of any shape, the cake has room, and every glimpse is in sight beside it" {
-  set_time_limit(3m)
-  tab = show_every_glimpse()
-  bad_windows = misfits(tab, window => {
-    (cake, glimpses) = (tab.bounding_box(canvas), tab.bounding_box(css(".glimpses")))
-    has_room = is_within(cake, window) and cake.width >= 0.4 * min(window.width, window.height)
-    is_in_sight =
-      is_within(glimpses, window) and is_within(glimpses, tab.bounding_box(css(".panel")))
-
-    // A window that's smaller than any phone's has to be scrolled.
-    is_tiny = max(window.width, window.height) < 568.0
-    has_room and (is_in_sight or is_tiny) and not tab.overflows_horizontally(css("html"))
-  })
-
-  expect bad_windows == []
-}
-
-test "on a phone, the pause's buttons leave the last glimpse to be read" {
-  set_time_limit(3m)
-  tab = show_every_glimpse()
-  tab.resize(390, 664)
-  tab.click("Pause")
-  expect not overlap(tab.bounding_box("Keep baking"), tab.bounding_box(css(".seen:last-child")))
-}
-
-test "in a window of any shape, a pause's buttons are in sight, and cover nothing" {
-  set_time_limit(3m)
-  tab = show_every_glimpse()
-  tab.click("Pause")
-  bad_windows = misfits(tab, window => {
-    buttons = tab.bounding_box(css(".choices"))
-    others = tab.bounding_boxes(css("canvas, .panel > :not(.choices)"))
-    is_within(buttons, window) and not others.any(other => overlap(buttons, other))
-  })
-
-  expect bad_windows == []
-}
-
-test "a second click where Pause was doesn't throw the cake away" {
-  set_time_limit(3m)
-  tab = start_baking("Plain Sponge")
-  pause = tab.bounding_box("Pause")
-  tab.click("Pause")
-  expect overlap(pause, tab.bounding_box("Keep baking"))
-  expect not overlap(pause, tab.bounding_box("Leave this cake"))
 }

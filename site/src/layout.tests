@@ -1,22 +1,27 @@
-// What's in sight, and what covers what, in each scene. The tests of many windows have a touch
-// screen, since that makes the words and the buttons larger.
+// What's in sight, and what covers what, on each screen. Most tests of many windows have a touch
+// screen, since that makes the words and the buttons larger. They all go through `misfits`, whose
+// `Saves` says which of them are measured again after a failed save, and why.
 import test_tabs { BoundingBox, BrowserTab, becomes_true, css, wait }
 import ./oven/bake { Bake }
 import ./oven/skewer { distance_from, patch_of }
 import ./rules/family { Guest }
 import ./support/choosing_cakes { bake_one, is_plainly_served, rim_for, starts_in_slice_of }
 import ./support/measuring_windows {
-  buttons_cover_nothing, cant_save, is_cake_uncovered, is_phone_or_larger, is_within, misfits,
-  misfits_saving_or_not, overlap, shows, window_of,
+  buttons_cover_nothing, cant_save, is_cake_uncovered, is_laid_out, is_phone_or_larger, is_within,
+  misfits, overlap, shows, window_of,
 }
 import ./support/playing {
-  bake_for, hold_pointer, holiday_after, open_game, serve_and_skip, settle,
+  bake_for, hold_pointer, holiday_after, open_game, serve_and_skip, settle, start_baking,
 }
 import ./support/reading_pictures { bearing, canvas }
 import ./support/reading_words { text_of }
 import ./support/saved_scores { best_win_key, holiday_key, save_holiday }
 
 with test_tabs
+
+fn open_night_7() -> BrowserTab {
+  holiday_after([:papa, :juno, :pip, :nana, none, :mama], has_touch: true)
+}
 
 // The Pandoro has eight guests, and the favorite with the longest name. The reasoning is longest
 // when it counts counterclockwise.
@@ -30,53 +35,37 @@ fn finish_baking_pandoro(is_won: Bool) -> BrowserTab {
   tab
 }
 
-fn end_pandoro(is_won: Bool) -> BrowserTab {
-  tab = finish_baking_pandoro(is_won)
-  tab.click("Serve the cake")
-  tab.click("Skip to the end")
-  expect (text_of(tab, "h1") == "Uncle Bruno wears the crown!") == is_won
-  expect tab.count(css(".stars li")) == (if is_won { 3 } else { 0 })
-  tab
-}
+// The kitchen and a night's eve.
 
-fn shows_ending(tab: BrowserTab, window: BoundingBox, is_won: Bool) -> Bool {
-  result = css(if is_won { ".stars li" } else { ".answer > *" })
-  shows(tab, window, [css("hgroup"), result, css(".choices button")])
-}
-
-test "a phone shows the whole ending, and scrolls to the last guest" {
-  set_time_limit(3m)
-  is_won = each(false, true)
-  tab = end_pandoro(is_won)
-  for (width, height) in [(390, 700), (800, 380)] {
-    window = window_of(tab, width, height)
-    expect shows_ending(tab, window, is_won) and buttons_cover_nothing(tab)
-    tab.scroll_by(css("h1"), 0.0, 1000.0)
-    wait(500ms)
-    rows = tab.bounding_boxes(css(".servings li"))
-    expect rows.size == 8 and rows.all(row => is_within(row, window)) and buttons_cover_nothing(tab)
-    tab.scroll_by(css(".servings li:last-child"), 0.0, -1000.0)
-    wait(500ms)
-  }
-}
-
-test "on a phone, the button that serves the cake leaves the offer of help to be pressed" {
-  set_time_limit(3m)
-  tab = finish_baking_pandoro(false)
-  tab.resize(390, 700)
-  expect not overlap(tab.bounding_box("Serve the cake"), tab.bounding_box("Work it out for me"))
-}
-
-test "in any window the ending's buttons cover nothing, and a phone or larger shows it all" {
+test "a phone or larger shows the holiday in the kitchen, and a night's guests and button" {
   set_time_limit(12m)
-  is_won = each(false, true)
-  tab = end_pandoro(is_won)
-  bad_windows = misfits_saving_or_not(tab, window => {
-    buttons_cover_nothing(tab)
-      and (shows_ending(tab, window, is_won) or not is_phone_or_larger(window))
+  tab = open_night_7()
+  tab.store(:local, best_win_key, `{"win":{"nights":10,"stars":20}}`)
+  bad_eves = misfits(tab, :working_then_failing, window => {
+    is_laid_out(tab, window, [
+      css("hgroup"), css(".family button"), css(".skewer"), "Into the oven",
+    ])
   })
 
-  expect bad_windows == []
+  expect bad_eves == []
+  tab.click("Back to the kitchen")
+  bad_kitchens = misfits(tab, :working_then_failing, window => {
+    is_laid_out(tab, window, ["Into the oven", css(".holiday")])
+  })
+
+  expect bad_kitchens == []
+}
+
+test "a phone on its side shows the best win below the kitchen's longest words" {
+  set_time_limit(3m)
+  tab = open_game(has_touch: true)
+  window = window_of(tab, 667, 375)
+  tab.store(:local, holiday_key, "nonsense")
+  tab.store(:local, best_win_key, `{"win":{"nights":10,"stars":20}}`)
+  tab.click("Pandoro, 0 stars")
+  tab.set_storage_full(true)
+  tab.click("Sound")
+  expect tab.is_visible(cant_save) and shows(tab, window, [css(".holiday"), css(".best")])
 }
 
 test "in any window, the button that leads on covers nothing, and a phone or larger shows it" {
@@ -89,10 +78,54 @@ test "in any window, the button that leads on covers nothing, and a phone or lar
   }
 
   if button == "Skip to the end" { tab.click("Serve the cake") }
-  bad_windows = misfits_saving_or_not(tab, window => {
-    buttons_cover_nothing(tab)
-      and is_cake_uncovered(tab)
-      and (shows(tab, window, [button]) or not is_phone_or_larger(window))
+  bad_windows = misfits(tab, :working_then_failing, window => is_laid_out(tab, window, [button]))
+
+  expect bad_windows == []
+}
+
+// A bake and its pause.
+
+test "the glimpses and the cake are both in sight on a phone" {
+  set_time_limit(3m)
+  tab = open_game()
+  tab.resize(390, 800)
+  tab.click("Kugelhopf, 0 stars")
+  expect not tab.overflows_horizontally(css("html"))
+  tab.click("Into the oven")
+  wait(28s)
+  (cake, glimpses) = (tab.bounding_box(canvas), tab.bounding_box(css(".glimpses")))
+  expect tab.count(css(".seen")) == 4 and not tab.overflows_horizontally(css("html"))
+  expect cake.y >= 0.0 and cake.width > 360.0 and glimpses.y + glimpses.height <= 800.0
+}
+
+test "the cake is large enough to play on a small phone that's on its side" {
+  set_time_limit(3m)
+  tab = start_baking("Plain Sponge")
+  tab.resize(568, 320)
+  expect tab.bounding_box(canvas).width > 200.0
+}
+
+// The Kugelhopf has the longest line and the most glimpses.
+fn show_every_glimpse() -> BrowserTab {
+  tab = open_game()
+  _ = bake_one(tab, :single(:kugelhopf), bake => is_plainly_served(bake, :counterclockwise))
+  wait(28s)
+  expect tab.count(css(".seen")) == 4
+  tab
+}
+
+test "in a window of any shape, the cake has room, and every glimpse is in sight beside it" {
+  set_time_limit(3m)
+  tab = show_every_glimpse()
+  bad_windows = misfits(tab, :working, window => {
+    (cake, glimpses) = (tab.bounding_box(canvas), tab.bounding_box(css(".glimpses")))
+    has_room = is_within(cake, window) and cake.width >= 0.4 * min(window.width, window.height)
+    is_in_sight =
+      is_within(glimpses, window) and is_within(glimpses, tab.bounding_box(css(".panel")))
+
+    // A window that's smaller than any phone's has to be scrolled.
+    is_tiny = max(window.width, window.height) < 568.0
+    has_room and (is_in_sight or is_tiny) and not tab.overflows_horizontally(css("html"))
   })
 
   expect bad_windows == []
@@ -166,9 +199,95 @@ fn bake_pandoro_until(stretch: Stretch) -> BrowserTab {
 test "all through a bake, a phone or larger shows the cake, the glimpses, the help and the bean's slice" {
   set_time_limit(3m)
   tab = bake_pandoro_until(each(Stretch.all))
-  bad_windows = misfits(tab, window => shows_bake(tab, window) or not is_phone_or_larger(window))
+  bad_windows =
+    misfits(tab, :working, window => shows_bake(tab, window) or not is_phone_or_larger(window))
   expect bad_windows == []
 }
+
+test "a phone or larger shows all of a night's bake, and the pause's buttons and warning" {
+  set_time_limit(12m)
+  is_paused = each(false, true)
+  perch = bearing(6.0, 8) * 0.22
+  tab = open_night_7()
+  _ = bake_one(tab, :night(:bruno), bake => {
+    bake.cake.plan.direction == :counterclockwise
+      and bake.cake.plan.turns.all(turn => turn < -1)
+      and distance_from(patch_of(bake), perch) > 0.08
+  })
+
+  hold_pointer(tab, perch)
+  expect becomes_true(40s, () => {
+    tab.count(css(".seen")) == 4
+      and text_of(tab, ".whereabouts") == "You’re swimming in the Diamond slice, close to a cut."
+  })
+
+  tab.pointer_up()
+  tab.click("Work it out for me")
+  expect tab.is_visible("Double back")
+  if is_paused { tab.click("Pause") }
+  top = if is_paused { ".choices button, .caution" } else { ".favorite, .favorite button" }
+  bad_windows = misfits(tab, :working_then_failing, window => {
+    is_laid_out(tab, window, [css(top), css(".glimpses li, .answer > *, .whereabouts")])
+  })
+
+  expect bad_windows == []
+}
+
+test "in a phone or larger, the longest heading takes two lines beside Double back and Pause" {
+  set_time_limit(3m)
+  finders: List<Guest?> = [
+    none, none, none, none, :pip, :nana, :grandpa, :mama, :papa, :odile, :juno,
+  ]
+  tab = holiday_after(finders, has_touch: true)
+  tab.click("Into the oven")
+  expect text_of(tab, "hgroup") == "Crown Uncle Bruno Night 12: Kugelhopf, cut in 8"
+  bad_windows = misfits(tab, :working, window => {
+    is_unwrapped = tab.bounding_boxes(css("hgroup > *")).all(line => line.height < 26.0)
+    (is_unwrapped and shows(tab, window, ["Double back", "Pause"]))
+      or not is_phone_or_larger(window)
+  })
+
+  expect bad_windows == []
+}
+
+test "on a phone, the button that serves the cake leaves the offer of help to be pressed" {
+  set_time_limit(3m)
+  tab = finish_baking_pandoro(false)
+  tab.resize(390, 700)
+  expect not overlap(tab.bounding_box("Serve the cake"), tab.bounding_box("Work it out for me"))
+}
+
+test "on a phone, the pause's buttons leave the last glimpse to be read" {
+  set_time_limit(3m)
+  tab = show_every_glimpse()
+  tab.resize(390, 664)
+  tab.click("Pause")
+  expect not overlap(tab.bounding_box("Keep baking"), tab.bounding_box(css(".seen:last-child")))
+}
+
+test "in a window of any shape, a pause's buttons are in sight, and cover nothing" {
+  set_time_limit(3m)
+  tab = show_every_glimpse()
+  tab.click("Pause")
+  bad_windows = misfits(tab, :working, window => {
+    buttons = tab.bounding_box(css(".choices"))
+    others = tab.bounding_boxes(css("canvas, .panel > :not(.choices)"))
+    is_within(buttons, window) and not others.any(other => overlap(buttons, other))
+  })
+
+  expect bad_windows == []
+}
+
+test "a second click where Pause was doesn't throw the cake away" {
+  set_time_limit(3m)
+  tab = start_baking("Plain Sponge")
+  pause = tab.bounding_box("Pause")
+  tab.click("Pause")
+  expect overlap(pause, tab.bounding_box("Keep baking"))
+  expect not overlap(pause, tab.bounding_box("Leave this cake"))
+}
+
+// The visitors.
 
 // Whether the visitor's face and words are in the window, and over nothing but its backdrop.
 fn is_visitor_clear(tab: BrowserTab, window: BoundingBox) -> Bool {
@@ -208,111 +327,83 @@ test "each of the four visitors is in sight, and leaves the cake, the glimpses a
 test "in any window, a visitor is in sight, and nothing covers the cake or the panel" {
   set_time_limit(3m)
   tab = bake_pandoro_until(each(Stretch.offered, Stretch.paused))
-  bad_windows = misfits(tab, window => {
+  bad_windows = misfits(tab, :working, window => {
     is_visitor_clear(tab, window) and is_cake_uncovered(tab) and buttons_cover_nothing(tab)
   })
 
   expect bad_windows == []
 }
 
-fn open_night_7() -> BrowserTab {
-  holiday_after([:papa, :juno, :pip, :nana, none, :mama], has_touch: true)
+// The table, and the holiday's end.
+
+fn end_pandoro(is_won: Bool) -> BrowserTab {
+  tab = finish_baking_pandoro(is_won)
+  serve_and_skip(tab)
+  expect (text_of(tab, "h1") == "Uncle Bruno wears the crown!") == is_won
+  expect tab.count(css(".stars li")) == (if is_won { 3 } else { 0 })
+  tab
 }
 
-// The windows in which something is covered, or which are a phone's or larger and hide a target.
-fn misfits_for(tab: BrowserTab, targets: [Str]) -> List<Text> {
-  misfits_saving_or_not(tab, window => {
-    buttons_cover_nothing(tab)
-      and is_cake_uncovered(tab)
-      and not tab.overflows_horizontally(css("html"))
-      and (shows(tab, window, targets) or not is_phone_or_larger(window))
-  })
+// The stars, or the reason for the loss.
+fn result_of(is_won: Bool) -> Text {
+  css(if is_won { ".stars li" } else { ".answer > *" })
 }
 
-test "case 8: a phone or larger shows the holiday in the kitchen, and a night's guests and button" {
-  set_time_limit(12m)
-  tab = open_night_7()
-  tab.store(:local, best_win_key, `{"win":{"nights":10,"stars":20}}`)
-  expect misfits_for(tab, [css("hgroup"), css(".family button"), css(".skewer"), "Into the oven"])
-    == []
-  tab.click("Back to the kitchen")
-  expect misfits_for(tab, ["Into the oven", css(".holiday")]) == []
+fn shows_ending(tab: BrowserTab, window: BoundingBox, is_won: Bool) -> Bool {
+  shows(tab, window, [css("hgroup"), result_of(is_won), css(".choices button")])
 }
 
-test "a phone on its side shows the best win below the kitchen's longest words" {
+test "a phone shows the whole ending, and scrolls to the last guest" {
   set_time_limit(3m)
-  tab = open_game(has_touch: true)
-  window = window_of(tab, 667, 375)
-  tab.store(:local, holiday_key, "nonsense")
-  tab.store(:local, best_win_key, `{"win":{"nights":10,"stars":20}}`)
-  tab.click("Pandoro, 0 stars")
-  tab.set_storage_full(true)
-  tab.click("Sound")
-  expect tab.is_visible(cant_save) and shows(tab, window, [css(".holiday"), css(".best")])
+  is_won = each(false, true)
+  tab = end_pandoro(is_won)
+  for (width, height) in [(390, 700), (800, 380)] {
+    window = window_of(tab, width, height)
+    expect shows_ending(tab, window, is_won) and buttons_cover_nothing(tab)
+    tab.scroll_by(css("h1"), 0.0, 1000.0)
+    wait(500ms)
+    rows = tab.bounding_boxes(css(".servings li"))
+    expect rows.size == 8 and rows.all(row => is_within(row, window)) and buttons_cover_nothing(tab)
+    tab.scroll_by(css(".servings li:last-child"), 0.0, -1000.0)
+    wait(500ms)
+  }
 }
 
-test "case 8: a phone or larger shows all of a night's bake, and the pause's buttons and warning" {
+test "in any window the ending's buttons cover nothing, and a phone or larger shows it all" {
   set_time_limit(12m)
-  is_paused = each(false, true)
-  perch = bearing(6.0, 8) * 0.22
-  tab = open_night_7()
-  _ = bake_one(tab, :night(:bruno), bake => {
-    bake.cake.plan.direction == :counterclockwise
-      and bake.cake.plan.turns.all(turn => turn < -1)
-      and distance_from(patch_of(bake), perch) > 0.08
-  })
-
-  hold_pointer(tab, perch)
-  expect becomes_true(40s, () => {
-    tab.count(css(".seen")) == 4
-      and text_of(tab, ".whereabouts") == "You’re swimming in the Diamond slice, close to a cut."
-  })
-
-  tab.pointer_up()
-  tab.click("Work it out for me")
-  expect tab.is_visible("Double back")
-  if is_paused { tab.click("Pause") }
-  top = if is_paused { ".choices button, .caution" } else { ".favorite, .favorite button" }
-  expect misfits_for(tab, [css(top), css(".glimpses li, .answer > *, .whereabouts")]) == []
-}
-
-test "in a phone or larger, the longest heading takes two lines beside Double back and Pause" {
-  set_time_limit(3m)
-  finders: List<Guest?> = [
-    none, none, none, none, :pip, :nana, :grandpa, :mama, :papa, :odile, :juno,
-  ]
-  tab = holiday_after(finders, has_touch: true)
-  tab.click("Into the oven")
-  expect text_of(tab, "hgroup") == "Crown Uncle Bruno Night 12: Kugelhopf, cut in 8"
-  bad_windows = misfits(tab, window => {
-    is_unwrapped = tab.bounding_boxes(css("hgroup > *")).all(line => line.height < 26.0)
-    (is_unwrapped and shows(tab, window, ["Double back", "Pause"]))
-      or not is_phone_or_larger(window)
+  is_won = each(false, true)
+  tab = end_pandoro(is_won)
+  bad_windows = misfits(tab, :working_then_failing, window => {
+    is_laid_out(tab, window, [css("hgroup"), result_of(is_won), css(".choices button")])
   })
 
   expect bad_windows == []
 }
 
-type Outcome = favorite | other | too_late
+type Ending = favorite | other | too_late
 
-test "case 8: a phone or larger shows who's crowned at a night's ending, and the buttons" {
+test "a phone or larger shows who's crowned at a night's ending, and the buttons" {
   set_time_limit(12m)
-  outcome = each(Outcome.all)
-  finder = if outcome == :favorite { Guest.bruno } else { :odile }
+  ending = each(Ending.all)
+  finder = if ending == :favorite { Guest.bruno } else { :odile }
   tab = open_night_7()
   bake = bake_one(tab, :night(:bruno), bake => {
     starts_in_slice_of(bake, finder) and bake.cake.plan.direction == :counterclockwise
   })
 
   settle(tab, at: rim_for(bake, finder))
-  if outcome == :too_late { save_holiday(tab, []) }
+  if ending == :too_late { save_holiday(tab, []) }
   serve_and_skip(tab)
   expect text_of(tab, "h1").starts_with(finder.title)
-  result = css(if outcome == :favorite { ".stars li" } else { ".answer > *" })
-  expect misfits_for(tab, [result, css("hgroup, .line, .standing, .choices button")]) == []
+  result = result_of(ending == :favorite)
+  bad_windows = misfits(tab, :working_then_failing, window => {
+    is_laid_out(tab, window, [result, css("hgroup, .line, .standing, .choices button")])
+  })
+
+  expect bad_windows == []
 }
 
-test "case 8: a phone or larger shows the eight faces, the stars and the buttons at the holiday's end" {
+test "a phone or larger shows the eight faces, the stars and the buttons at the holiday's end" {
   set_time_limit(12m)
   finders: List<Guest?> = [:papa, :juno, :pip, none, none, none, none]
   rest: List<Guest?> = if each(true, false) {
@@ -323,16 +414,22 @@ test "case 8: a phone or larger shows the eight faces, the stars and the buttons
 
   tab = holiday_after(finders + rest, has_touch: true)
   expect tab.count(css(".family li")) == 8
-  expect misfits_for(tab, [css("hgroup, .family li, .total, .choices button")]) == []
+  bad_windows = misfits(tab, :working_then_failing, window => {
+    is_laid_out(tab, window, [css("hgroup, .family li, .total, .choices button")])
+  })
+
+  expect bad_windows == []
 }
 
-type Saving = sound | stars | night | best_win
+// Word of a failed save.
 
-test "case 7: whichever save fails, the page says so, and hides nothing on a phone" {
+type Save = sound | stars | night | best_win
+
+test "whichever save fails, the page says so, and hides nothing on a phone" {
   set_time_limit(3m)
-  saving = each(Saving.all)
+  save = each(Save.all)
   tab = open_game(has_touch: true)
-  match saving {
+  match save {
     :sound => {
       tab.click("Into the oven")
       tab.set_storage_full(true)
@@ -362,7 +459,7 @@ test "case 7: whichever save fails, the page says so, and hides nothing on a pho
     notice = tab.bounding_box(cant_save)
     expect is_within(notice, window) and not tab.is_visible("Dismiss")
     expect not tab.bounding_boxes(css("canvas, .panel")).any(other => overlap(notice, other))
-    is_baking = saving is :sound | :night
+    is_baking = save is :sound | :night
     expect if is_baking { shows_bake(tab, window) } else { shows_ending(tab, window, true) }
   }
 }

@@ -27,8 +27,27 @@ const tight_windows = [
   (1401, 1401),
 ]
 
+pub const cant_save = css("[role=alert]", showing: "couldn't be saved on this device")
+
+// Word of a failed save takes room from the panel, so a screen has to be measured with it too. In a
+// bake it borrows the visitors' space and moves nothing, so there it's measured only in a night's
+// bake, its pause and a cake that's done, and the other tests save the time.
+pub type Saves = working | working_then_failing
+
 // Tries windows of every shape, and returns those in which the page doesn't fit.
-pub fn misfits(tab: BrowserTab, fits: fn(BoundingBox) -> Bool) -> List<Text> {
+pub fn misfits(tab: BrowserTab, saves: Saves, fits: fn(BoundingBox) -> Bool) -> List<Text> {
+  saving = shapes_that_fail(tab, fits)
+  if saves == :working { return saving }
+  expect not tab.is_visible(cant_save)
+  tab.set_storage_full(true)
+  tab.click("Sound")
+  not_saving = shapes_that_fail(tab, window => tells_of_failed_save(tab, window) and fits(window))
+  tab.set_storage_full(false)
+  tab.click("Sound")
+  saving + not_saving.map(shape => "{shape}, unable to save")
+}
+
+fn shapes_that_fail(tab: BrowserTab, fits: fn(BoundingBox) -> Bool) -> List<Text> {
   var found = List<Text>()
   shapes = window_sides.flat_map(width => window_sides.map(height => (width, height)))
   for (width, height) in shapes + tight_windows {
@@ -38,25 +57,12 @@ pub fn misfits(tab: BrowserTab, fits: fn(BoundingBox) -> Bool) -> List<Text> {
   found
 }
 
-pub const cant_save = css("[role=alert]", showing: "couldn't be saved on this device")
-
-// The same, and again after a save has failed. The page then has to say so, in sight and over
-// nothing, unless a visitor is speaking. It stops once saving works.
-pub fn misfits_saving_or_not(tab: BrowserTab, fits: fn(BoundingBox) -> Bool) -> List<Text> {
-  saving = misfits(tab, fits)
-  expect not tab.is_visible(cant_save)
-  tab.set_storage_full(true)
-  tab.click("Sound")
-  not_saving = misfits(tab, window => {
-    if not tab.is_visible(cant_save) { return tab.is_visible(css(".visitor")) and fits(window) }
-    notice = tab.bounding_box(cant_save)
-    others = tab.bounding_boxes(css("canvas, .panel, .visitor, button"))
-    is_within(notice, window) and not others.any(other => overlap(notice, other)) and fits(window)
-  })
-
-  tab.set_storage_full(false)
-  tab.click("Sound")
-  saving + not_saving.map(shape => "{shape}, unable to save")
+// Whether the page says so, in sight and over nothing, unless a visitor is speaking.
+fn tells_of_failed_save(tab: BrowserTab, window: BoundingBox) -> Bool {
+  if not tab.is_visible(cant_save) { return tab.is_visible(css(".visitor")) }
+  notice = tab.bounding_box(cant_save)
+  others = tab.bounding_boxes(css("canvas, .panel, .visitor, button"))
+  is_within(notice, window) and not others.any(other => overlap(notice, other))
 }
 
 // Whether the cake shows, and all that each target picks in the panel, which may have scrolled.
@@ -89,4 +95,12 @@ pub fn is_cake_uncovered(tab: BrowserTab) -> Bool {
     (dx, dy) = (x - x.clamp(box.x, box.x + box.width), y - y.clamp(box.y, box.y + box.height))
     (dx * dx + dy * dy).sqrt() >= radius * 1.17 / 1.2
   })
+}
+
+// What every screen promises: nothing is covered, and a phone or larger shows all of the targets.
+pub fn is_laid_out(tab: BrowserTab, window: BoundingBox, targets: [Str]) -> Bool {
+  buttons_cover_nothing(tab)
+    and is_cake_uncovered(tab)
+    and not tab.overflows_horizontally(css("html"))
+    and (shows(tab, window, targets) or not is_phone_or_larger(window))
 }
