@@ -28,7 +28,7 @@ function scrolls() {
 }
 
 for (const [width, height] of [[375, 667], [667, 375]]) {
-  test(`case 7: at ${width}x${height}, the page says that it can't save, and hides nothing`, async test => {
+  test(`at ${width}x${height}, the page says that it can't save, and hides nothing`, async test => {
     const tab = await launch(test, { preferences: blocked }).open({ width, height })
     await tab.press("The Twelve Nights")
     await tab.press("Into the oven")

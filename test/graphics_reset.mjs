@@ -53,7 +53,7 @@ async function openGame(test) {
   return { tab, survivesReset }
 }
 
-test("case 3: a night's tin and crust come back in a pause, and the night counts", async test => {
+test("a night's tin and crust come back in a pause, and the night counts", async test => {
   const { tab, survivesReset } = await openGame(test)
   await tab.press("The Twelve Nights")
   await tab.press("Into the oven")
@@ -74,7 +74,7 @@ test("case 3: a night's tin and crust come back in a pause, and the night counts
   await survivesReset()
 })
 
-test("case 4: a Roscón comes back in the kitchen, in the oven and at the table", async test => {
+test("a Roscón comes back in the kitchen, in the oven and at the table", async test => {
   const { tab, survivesReset } = await openGame(test)
   await tab.press("Roscón")
   await survivesReset()

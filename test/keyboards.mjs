@@ -26,7 +26,7 @@ async function stateAfter(tab, key, code, more) {
   return stateOf(tab)
 }
 
-test("case 5: with Dvorak, p and b go by the letter, and swimming goes by the place", async test => {
+test("with Dvorak, p and b go by the letter, and swimming goes by the place", async test => {
   const tab = await startSponge(test)
   assert.equal(await stateAfter(tab, "x", "KeyB"), "swimming")
   assert.equal(await stateAfter(tab, "l", "KeyP"), "swimming")
@@ -40,7 +40,7 @@ test("case 5: with Dvorak, p and b go by the letter, and swimming goes by the pl
 })
 
 for (const [layout, p, b] of [["Caps Lock", "P", "B"], ["Russian", "з", "и"]]) {
-  test(`case 6: with ${layout}, ${p} pauses and ${b} doubles back, but not with Ctrl`, async test => {
+  test(`with ${layout}, ${p} pauses and ${b} doubles back, but not with Ctrl`, async test => {
     const tab = await startSponge(test)
     assert.equal(await stateAfter(tab, p, "KeyP", { modifiers: ctrl }), "swimming")
     assert.equal(await stateAfter(tab, b, "KeyB", { modifiers: ctrl }), "swimming")

@@ -51,7 +51,7 @@ const won = ["pip", "nana", "grandpa", "mama", "papa", "odile", "bruno", "juno"]
   return { served: { guest, stars: 1 } }
 })
 
-test("case 8: Sound cuts the fanfare off for good, and the carol plays later", async test => {
+test("Sound cuts the fanfare off for good, and the carol plays later", async test => {
   const tab = await launch(test).open({ spy: listen })
   await openEndedHoliday(tab, won)
   await untilHeard(tab)

@@ -11,6 +11,32 @@ fn is_swimming(tab: BrowserTab) -> Bool {
   text_of(tab, ".whereabouts").starts_with("You’re swimming")
 }
 
+test "the bean swims to a held pointer" {
+  set_time_limit(3m)
+  tab = start_baking("Plain Sponge")
+  hold_pointer(tab, Vector { x: -0.3 })
+  wait(9s)
+  expect text_of(tab, ".whereabouts") == "You’re swimming in the Bell slice."
+  expect [-0.02, 0.0, 0.02].any(aside => shows_bean_at(tab, Vector { x: aside - 0.3 }))
+
+  // The Bell's badge is on the left, and is the only one that's lit.
+  badges = [Vector { y: -1.135 }, Vector { x: 1.135 }, Vector { y: 1.135 }, Vector { x: -1.135 }]
+  expect badges.map(badge => shows_bean_at(tab, badge)) == [false, false, false, true]
+}
+
+test "a held key swims the bean into the crust, where it's baked in" {
+  set_time_limit(3m)
+  (key, emblem) = each(("up", "Star"), ("d", "Moon"), ("down", "Heart"), ("a", "Bell"))
+  tab = start_baking("Plain Sponge")
+  hold_pointer(tab, Vector {})
+  wait(5s)
+  tab.pointer_up()
+  tab.key_down(key)
+  tab.press("space")
+  wait(14s)
+  expect text_of(tab, ".whereabouts") == "You’re baked into the {emblem} slice."
+}
+
 test "a key that's let go in another window doesn't swim the bean into the crust" {
   set_time_limit(3m)
   tab = start_baking("Plain Sponge")
@@ -165,20 +191,4 @@ test "P and B do nothing with Alt or Meta held" {
     tab.press(keys)
     expect tab.is_visible("Pause") and tab.is_enabled("Double back")
   }
-}
-
-test "holding P down pauses once, however often it repeats" {
-  set_time_limit(3m)
-  tab = start_baking("Plain Sponge")
-  tab.key_down("p")
-  expect tab.is_visible("Keep baking")
-  for _ in 0..3 {
-    tab.key_repeat("p")
-    expect tab.is_visible("Keep baking")
-  }
-}
-
-test "random clicks and keys never break the page" {
-  set_time_limit(3m)
-  open_game().run_random_steps(25)
 }

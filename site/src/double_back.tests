@@ -50,7 +50,7 @@ fn is_bean_at(tab: BrowserTab, point: Vector) -> Bool {
   found.distance_to(point) < 0.012
 }
 
-test "case 1: B at 8 seconds takes the bean to the outline, where it was at 5, and only once" {
+test "B at 8 seconds takes the bean to the outline, where it was at 5, and only once" {
   set_time_limit(3m)
   tab = open_game()
   bake = bake_one(tab, :single(:sponge), bake => {
@@ -86,7 +86,7 @@ test "case 1: B at 8 seconds takes the bean to the outline, where it was at 5, a
   expect is_bean_at(tab, poured_cake(tab, :sponge).bean()) and tab.is_disabled("Double back")
 }
 
-test "case 2: one second in, the button takes the bean to where it started, and a held key steers on" {
+test "one second in, the button takes the bean to where it started, and a held key steers on" {
   set_time_limit(3m)
   tab = open_game()
   left = Steering.along(Vector { x: -1.0 })
@@ -110,7 +110,7 @@ test "case 2: one second in, the button takes the bean to where it started, and 
   expect is_bean_at(tab, played(later, 4000).bean())
 }
 
-test "case 3: B does nothing in a pause, and a pause is no part of the three seconds" {
+test "B does nothing in a pause, and a pause is no part of the three seconds" {
   set_time_limit(3m)
   tab = open_game()
   bake = bake_one(tab, :single(:sponge), bake => drifts_quietly(bake, 7000))
@@ -138,7 +138,7 @@ fn shows_pearl_at(tab: BrowserTab, point: Vector) -> Bool {
   colors_at(tab, [point]).all(color => color.b > color.g + 5)
 }
 
-test "case 4: a pearl that has been gathered and a glimpse that has come are both kept" {
+test "a pearl that has been gathered and a glimpse that has come are both kept" {
   set_time_limit(3m)
   tab = open_game()
   bake = bake_one(tab, :single(:sponge), bake => {
@@ -183,7 +183,7 @@ fn keys_for_three_stars(poured: Bake) -> List<List<Key>>? {
   if stars_for(bake).size == 3 { frames } else { none }
 }
 
-test "case 6: doubling back on night 1 costs no star, and can be done again on night 2" {
+test "doubling back on night 1 costs no star, and can be done again on night 2" {
   set_time_limit(3m)
   tab = holiday_after([])
   bake = bake_one(tab, :night(:papa), bake => keys_for_three_stars(bake) is not none)
@@ -219,7 +219,7 @@ fn set_out_twice(take bake: Bake, steering: Steering) -> Bake {
   played(bake, 3000, steering: steering)
 }
 
-test "case 7: on a phone, a second finger can tap the button, and the first goes on steering" {
+test "on a phone, a second finger can tap the button, and the first goes on steering" {
   set_time_limit(3m)
   (width, height) = each((375, 667), (667, 375))
   tab = holiday_after([:papa, :juno, :pip, :nana, none, :mama], has_touch: true)

@@ -33,7 +33,7 @@ fn tap_with_second(tab: BrowserTab, button: Str) {
 
 fn is_sound_on(tab: BrowserTab) -> Bool { tab.attribute("Sound", "aria-pressed") == "true" }
 
-test "case 1: a second finger pauses and carries on, and the first goes on steering" {
+test "a second finger pauses and carries on, and the first goes on steering" {
   set_time_limit(3m)
   tab = start_on_phone("Plain Sponge")
   steer(tab, Vector { x: 0.3 })
@@ -49,7 +49,7 @@ test "case 1: a second finger pauses and carries on, and the first goes on steer
   expect becomes_true(20s, () => tab.has_text(css(".whereabouts"), "baked into the Bell"))
 }
 
-test "case 1: a second finger that slides off Leave this cake leaves nothing" {
+test "a second finger that slides off Leave this cake leaves nothing" {
   set_time_limit(3m)
   tab = holiday_after([], has_touch: true)
   tab.resize(375, 667)
@@ -66,7 +66,7 @@ test "case 1: a second finger that slides off Leave this cake leaves nothing" {
   expect text_of(tab, "h1") == "Night 2 of 12"
 }
 
-test "case 2: a second finger works Sound and Work it out for me, and so does a lone one" {
+test "a second finger works Sound and Work it out for me, and so does a lone one" {
   set_time_limit(3m)
   is_steering = each(true, false)
   tab = start_on_phone("Roscón")

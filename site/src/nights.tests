@@ -11,8 +11,9 @@ test "the six cakes come in order, and then the Pandoro and the Kugelhopf take t
     == "sponge brioche fruitcake roscon pandoro kugelhopf pandoro kugelhopf pandoro kugelhopf pandoro kugelhopf"
 }
 
-// The first cake for night 2 that has case 2's plan. A bake draws its plan before anything else.
-fn case_2(holiday: Holiday) -> Bake {
+// Night 2's cake for Juno, with a plan that the test has worked through by hand. A bake draws its
+// plan before anything else, so a seed can be tried without pouring.
+fn brioche_with_known_plan(holiday: Holiday) -> Bake {
   line: List<Guest> = [:papa, :mama, :juno, :pip, :grandpa]
   plan = Plan { cutting: :fifths, line, direction: :clockwise, turns: [1] }
   party = Party { recipe: :brioche, favorite: :juno, seating: :drawn(:papa), has_skewer: true }
@@ -24,12 +25,13 @@ fn case_2(holiday: Holiday) -> Bake {
   panic("that plan is never drawn")
 }
 
-test "case 2: whoever finds the bean is crowned and leads the next line, but only Juno wins stars" {
+test "whoever finds the bean is crowned and leads the next line, but only Juno wins stars" {
   (slice, finder, crowned, stars) =
     each((1, Guest.juno, "papa juno", 4), (2, Guest.pip, "pip papa", 2), (4, Guest.papa, "papa", 2))
 
   var holiday = holiday_of([:papa], stars: [2])
-  bake = baked_with_bean_at(case_2(holiday), toward(slice_angle(:fifths, slice)) * 0.5)
+  poured = brioche_with_known_plan(holiday)
+  bake = baked_with_bean_at(poured, toward(slice_angle(:fifths, slice)) * 0.5)
   servings = bake.cake.serve() else panic("it's baked")
   expect servings.map(serving => "{serving.guest.title} {emblem_of(serving.slice).title}")
     == ["Papa Tree", "Mama Star", "Juno Moon", "Pip Heart", "Grandpa Bell"]
@@ -50,7 +52,7 @@ test "after a cake that was left, nobody leads the line" {
   expect Set.of(firsts).size >= 4
 }
 
-test "case 3: nights 2, 3, 5, 7, 9 and 11 have a skewer, and no other night or single cake does" {
+test "nights 2, 3, 5, 7, 9 and 11 have a skewer, and no other night or single cake does" {
   finders: List<Guest?> = [
     none, none, none, none, :pip, :nana, :grandpa, :mama, :papa, :odile, :bruno,
   ]

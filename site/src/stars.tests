@@ -131,19 +131,19 @@ fn wins_in_60(play_one: fn(Int) -> List<Star>) -> Int {
   List.filled_by(60, play_one).count(stars => stars.has(:crown))
 }
 
-test "case 4: waiting in the middle no longer wins a Pandoro that has a skewer" {
+test "waiting in the middle seldom wins a Pandoro that has a skewer" {
   set_time_limit(2m)
   expect wins_in_60(seed => wait_in_the_middle(single_cake(:pandoro, seed))) == 56
   expect wins_in_60(seed => wait_in_the_middle(skewered(:pandoro, seed))) <= 24
 }
 
-test "case 4: steering round the crust and the patch wins at least half of the skewered cakes" {
+test "steering round the crust and the patch wins at least half of the skewered cakes" {
   set_time_limit(2m)
   recipe = each(Recipe.brioche, Recipe.fruitcake, Recipe.pandoro)
   expect wins_in_60(seed => play(skewered(recipe, seed), false)) >= 30
 }
 
-test "case 4: three stars can be won in each cake that has a skewer" {
+test "three stars can be won in each cake that has a skewer" {
   set_time_limit(2m)
   recipe = each(Recipe.brioche, Recipe.fruitcake, Recipe.pandoro)
   seeds = List.filled_by(40, seed => seed)

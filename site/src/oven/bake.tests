@@ -181,7 +181,7 @@ test "doubling back moves only the bean, and picks up nothing on the way" {
     == [Happening { event: :doubled_back, position: start, time: 2900 }]
 }
 
-test "case 5: doubling back pops a bubble that the bean is riding, and that gives no glimpse" {
+test "doubling back pops a bubble that the bean is riding, and that gives no glimpse" {
   var bake = still_bake()
   bake.bubbles.push(Bubble { spot: bake.cake.bean, age: 2.0 })
   bake.advance(1000, :to(Vector {}))
@@ -195,7 +195,7 @@ test "case 5: doubling back pops a bubble that the bean is riding, and that give
   expect bake.cake.glimpses_seen().is_empty() and bake.cake.glimpse_due_at(0) == 10_000
 }
 
-test "case 5: doubling back ends a daze, so the bean can swim and wriggle at once" {
+test "doubling back ends a daze, so the bean can swim and wriggle at once" {
   var bake = swim_at_cherry(3.0, false)
   expect bake.swimmer.is_dazed()
   bake.double_back()

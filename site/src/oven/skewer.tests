@@ -18,7 +18,7 @@ fn after(take batter: Batter, milliseconds: Int) -> Batter {
   batter
 }
 
-test "case 3: a patch is marked for three seconds, and sets between three and four tenths through" {
+test "a patch is marked for three seconds, and sets between three and four tenths through" {
   set_time_limit(2m)
   (recipe, earliest, latest, done_at) = each(
     (Recipe.brioche, 18_000, 24_000, 60_000),
@@ -62,7 +62,7 @@ fn just_before(seed: Int, distance: F64) -> Bake {
   with_bean_at(bake, center - center.with_length(distance))
 }
 
-test "case 3: a bean in the patch is baked in where it is, even on a bubble" {
+test "a bean in the patch is baked in where it is, even on a bubble" {
   var bake = just_before(each(1, 2, 3), each(0.0, 0.135))
   if each(false, true) { bake = with_bubble_ride(bake) }
   start = bake.bean()
@@ -75,7 +75,7 @@ test "case 3: a bean in the patch is baked in where it is, even on a bubble" {
   expect bake.cake.bean == caught_at and bake.cake.batter.is_done()
 }
 
-test "case 3: a bean just outside the patch swims on, and can't get in" {
+test "a bean just outside the patch swims on, and can't get in" {
   var bake = just_before(each(1, 2, 3), 0.165)
   (center, start) = (position_of(patch_of(bake).center), bake.bean())
   bake.advance(1, :drift)

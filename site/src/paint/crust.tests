@@ -5,7 +5,7 @@ import ../oven/vector { Vector }
 import ../rules/batter { Batter, cells_across }
 import ../support/choosing_cakes { poured_cake }
 import ../support/playing { start_baking }
-import ../support/reading_pictures { colors_at }
+import ../support/reading_pictures { color_at, colors_at }
 import ../support/reading_words { clock }
 
 with test_tabs
@@ -34,6 +34,16 @@ fn is_all(batter: Batter, column: Int, row: Int, reach: Int, is_set: Bool) -> Bo
 }
 
 fn is_darker_than_batter(color: TestColor) -> Bool { color.r < 228 }
+
+test "the cake browns from the tin inward" {
+  set_time_limit(3m)
+  tab = start_baking("Plain Sponge")
+  (edge, middle) = (Vector { y: -0.88 }, Vector { y: -0.06 })
+  wait(1s)
+  expect color_at(tab, edge).r > 235
+  wait(25s)
+  expect color_at(tab, edge).r < 220 and color_at(tab, middle).r > 235
+}
 
 test "the painted crust ends where the rules' crust does" {
   set_time_limit(3m)

@@ -29,7 +29,7 @@ fn is_raw(color: TestColor) -> Bool { color.r > 240 and color.g > 205 }
 
 fn is_brown_not_red(color: TestColor) -> Bool { color.r < 228 and color.b < color.g - 45 }
 
-test "case 3: the patch is marked for three seconds that a pause stops, and then bakes the bean in" {
+test "the patch is marked for three seconds that a pause stops, and then bakes the bean in" {
   set_time_limit(3m)
   tab = holiday_after([:papa, :juno, :pip, :nana])
   bake = bake_one(tab, :night(:mama), bake => patch_of(bake).sets_at < 18_000)
@@ -76,7 +76,7 @@ test "the mark lasts its three seconds even when the rest of the baking is hurri
   expect is_patch_ring(tab, patch_of(bake), 0.125, is_red)
 }
 
-test "case 3: the skewer is explained before each night that has one" {
+test "the skewer is explained before each night that has one" {
   set_time_limit(3m)
   finders: List<Guest?> = [
     none, none, none, none, :pip, :nana, :grandpa, :mama, :papa, :odile, :bruno,

@@ -11,7 +11,7 @@ pub fn holiday_of(finders: [Guest?], stars: [StarCount] = []) -> Holiday {
   holiday
 }
 
-test "case 5: eight crowns in nine nights win the holiday, and there's no night 10" {
+test "eight crowns in nine nights win the holiday, and there's no night 10" {
   finders: List<Guest?> = [:papa, :juno, :pip, :nana, :mama, :papa, :odile, :bruno, :grandpa]
   expect not holiday_of(finders[..8]).is_over() and holiday_of(finders[..8]).win() is none
   var holiday = holiday_of(finders, stars: [3, 3, 3, 3, 2, 0, 2, 2, 2])
@@ -21,7 +21,7 @@ test "case 5: eight crowns in nine nights win the holiday, and there's no night 
   expect holiday.spend_night(copy holiday, 0) fails MovedOn {}
 }
 
-test "case 5: the best win has the fewest nights, and then the most stars" {
+test "the best win has the fewest nights, and then the most stars" {
   best = Win { nights: 9, stars: 20 }
   expect best.or_better(Win { nights: 10, stars: 24 }) == best
   expect best.or_better(Win { nights: 9, stars: 19 }) == best
@@ -29,7 +29,7 @@ test "case 5: the best win has the fewest nights, and then the most stars" {
   expect best.or_better(Win { nights: 8, stars: 0 }) == Win { nights: 8, stars: 0 }
 }
 
-test "case 6: five nights will do for five guests, and four won't" {
+test "five nights will do for five guests, and four won't" {
   finders: List<Guest?> = [:papa, :juno, :pip, :pip, none, :papa, :juno]
   expect not holiday_of(finders).is_over() and holiday_of(finders).is_unfinished()
   var holiday = holiday_of(finders + [some(Guest.pip)])

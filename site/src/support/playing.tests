@@ -5,7 +5,7 @@ import ../rules/family { Guest }
 import ../rules/holiday { StarCount }
 import ./choosing_cakes { Choice, bake_one, rim_for, starts_in_slice_of }
 import ./reading_pictures { canvas, pixel_at }
-import ./reading_words { clock }
+import ./reading_words { clock, text_of }
 import ./saved_scores { save_holiday }
 
 // A small window and few frames keep a whole bake quick, since the game moves by the clock.
@@ -70,4 +70,12 @@ pub fn serve_and_skip(tab: BrowserTab) {
 pub fn play_night(tab: BrowserTab, favorite: Guest, finder: Guest) {
   bake_for(tab, :night(favorite), finder)
   serve_and_skip(tab)
+}
+
+// Reloads the page, opens the holiday, and returns its heading.
+pub fn night_after_reload(tab: BrowserTab) -> Text {
+  tab.reload()
+  tab.set_frame_rate(4)
+  tab.click("The Twelve Nights")
+  text_of(tab, "h1")
 }

@@ -162,7 +162,7 @@ test "while the line's names show, Escape only hides them" {
   expect tab.is_visible("Keep baking")
 }
 
-test "case 1: last night's finder is first in line, and the crowned wear a crown and are named so" {
+test "last night's finder is first in line, and the crowned wear a crown and are named so" {
   set_time_limit(3m)
   tab = holiday_after([:pip, :papa])
   bake = bake_one(
