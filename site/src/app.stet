@@ -46,36 +46,6 @@ claim never uses nights.serve_night except [game.serve]
 // An unfinished holiday is thrown away only if the player says so.
 claim before calendar.throw_away() { dialog.confirm returned true }
 
-fn press_key(event: KeyEvent) {
-  if event.ctrl or event.meta or event.alt { return }
-  if (event.code == "Escape" or controls.is_key_for("p", event)) and not event.repeat {
-    if game.is_paused { game.resume() } else { game.pause() }
-  }
-
-  if controls.is_key_for("b", event) and not event.repeat { game.double_back() }
-
-  // A key that goes down in the kitchen or in a pause may still be held when the oven starts.
-  is_steering = controls.press_key(event.code)
-
-  // These keys would scroll the page, even if the bean has just been baked in.
-  if game.scene is not :oven(_) or game.bake.cake.batter.is_done() { return }
-  if event.code == "Space" {
-    if not event.repeat { game.wriggle() }
-    event.prevent_default()
-  } else if is_steering {
-    event.prevent_default()
-  }
-}
-
-// A key that's let go in another window is never reported, and nobody is watching the oven.
-task pause_when_away {
-  loop {
-    await Window.wait_for(["blur", "visibilitychange"])
-    controls.release_all()
-    game.pause()
-  }
-}
-
 // This tells other tabs, and the next visit, that the night's cake will never be served.
 task leave_with_the_page {
   loop {
@@ -96,8 +66,8 @@ table backdrop(scene: game.Scene) -> Literal {
 view Page() {
   <main
     class="game light {backdrop(game.scene)}"
-    on.keydown={press_key(event)}
-    on.keyup={controls.release_key(event.code)}
+    on.keydown={controls.key_down(event)}
+    on.keyup={controls.key_up(event)}
     on.pointerdown={count_finger(event)}
   >
     <div class="stage" class.paused={game.is_paused}>

@@ -1,8 +1,8 @@
 // The state of the game, and what the player can do to it.
 import widgets/dialog
 import ./calendar
-import ./controls
 import ./feast { Feast }
+import ./held
 import ./nights { pour_next_night }
 import ./outcome { Occasion, Outcome, outcome_of }
 import ./oven/bake { Bake }
@@ -162,7 +162,7 @@ pub fn skip_serving() {
 pub fn ask_for_help() { @wants_help = true }
 
 pub fn wriggle() {
-  if @is_swimming { @bake.wriggle(controls.steering()) }
+  if @is_swimming { @bake.wriggle(held.steering()) }
 }
 
 // The button is about to be disabled, so it mustn't keep the focus.
@@ -193,6 +193,6 @@ fn hurried(milliseconds: Int) -> Int {
 }
 
 fn bake_for(milliseconds: Int) {
-  @bake.advance(milliseconds, controls.steering())
+  @bake.advance(milliseconds, held.steering())
   @marbling.advance(@bake, F64(milliseconds) / 1000.0)
 }

@@ -57,14 +57,10 @@ pub view Stage() {
     aria-label="The cake"
     data-seed={game.bake.seed}
     on.mount={await animate(element)}
-    on.pointerdown={
-      if event.button != 0 { return }
-      controls.press_pointer(event)
-      if game.is_paused { game.resume() } else { game.wriggle() }
-    }
-    on.contextmenu={if game.is_swimming { event.prevent_default() } else { controls.release_all() }}
-    on.pointermove={controls.move_pointer(event)}
-    on.pointerup={controls.release_pointer(event)}
-    on.pointercancel={controls.release_pointer(event)}
+    on.pointerdown={controls.pointer_down(event)}
+    on.pointermove={controls.pointer_move(event)}
+    on.pointerup={controls.pointer_up(event)}
+    on.pointercancel={controls.pointer_up(event)}
+    on.contextmenu={controls.context_menu(event)}
   ></canvas>
 }
