@@ -10,7 +10,6 @@ import ./progress
 import ./rules/cake { Cake }
 import ./rules/holiday { Holiday }
 import ./sound
-import ./views/button { count_finger }
 import ./views/dining_room { DiningRoom, Ending, NightEnding }
 import ./views/eve { Eve }
 import ./views/finale { Finale }
@@ -68,7 +67,6 @@ view Page() {
     class="game light {backdrop(game.scene)}"
     on.keydown={controls.key_down(event)}
     on.keyup={controls.key_up(event)}
-    on.pointerdown={count_finger(event)}
   >
     <div class="stage" class.paused={game.is_paused}>
       <Stage/>

@@ -7,7 +7,7 @@ import ../oven/vector { toward }
 import ../rules/family { Guest }
 import ../rules/plan { Glimpse }
 import ../words { name_of, reasoning, tell }
-import ./button { Button }
+import ./bake_button { BakeButton }
 import ./pictures { Face }
 
 live seen = game.bake.cake.glimpses_seen()
@@ -103,7 +103,7 @@ view Answer() {
       <small>"Keep clear of the crust until you know which slice to aim for."</small>
     } else {
       <strong>"So which slice is {@favorite.title}’s?"</strong>
-      <Button class="link" on.press={game.ask_for_help()}>"Work it out for me"</Button>
+      <BakeButton class="link" on.press={game.ask_for_help()}>"Work it out for me"</BakeButton>
     }
   </div>
 }

@@ -5,7 +5,7 @@ import ../game
 import ../outcome { Occasion }
 import ../oven/pearls { pearl_count }
 import ../stars { is_near_a_cut }
-import ./button { Button }
+import ./bake_button { BakeButton }
 import ./glimpses { Glimpses }
 import ./pictures { Face }
 
@@ -14,7 +14,7 @@ pub view Oven(occasion: Occasion) {
   if game.is_paused {
     <PauseBar occasion={occasion}/>
   } else if game.bake.cake.batter.is_done() {
-    <Button class="primary big" autofocus on.press={game.serve()}>"Serve the cake"</Button>
+    <BakeButton class="primary big" autofocus on.press={game.serve()}>"Serve the cake"</BakeButton>
   } else {
     <Heading occasion={occasion}/>
   }
@@ -37,15 +37,15 @@ view Heading(occasion: Occasion) {
     </hgroup>
     <DoubleBack/>
     if game.is_swimming {
-      <Button class="icon" aria-label="Pause" on.press={game.pause()}>
+      <BakeButton class="icon" aria-label="Pause" on.press={game.pause()}>
         <Icon name={icons.pause}/>
-      </Button>
+      </BakeButton>
     }
   </header>
 }
 
 view DoubleBack() {
-  <Button
+  <BakeButton
     class="icon"
     aria-label="Double back"
     aria-keyshortcuts="B"
@@ -53,7 +53,7 @@ view DoubleBack() {
     on.press={game.double_back()}
   >
     <Icon name={icons.undo_2}/>
-  </Button>
+  </BakeButton>
 }
 
 view Timer() {
@@ -91,14 +91,14 @@ view Whereabouts() {
 // stop and think. "Keep baking" is where Pause was, so a double click can't throw the cake away.
 pub view PauseBar(occasion: Occasion) {
   <div class="choices" role="group" aria-label="Paused">
-    <Button
+    <BakeButton
       on.press={
         if occasion == :single { game.choose(game.bake.recipe) } else { game.leave_night() }
       }
     >
       "Leave this cake"
-    </Button>
-    <Button class="primary big" autofocus on.press={game.resume()}>"Keep baking"</Button>
+    </BakeButton>
+    <BakeButton class="primary big" autofocus on.press={game.resume()}>"Keep baking"</BakeButton>
   </div>
   if occasion is :night(_) {
     <p class="caution" role="alert">"Leave or reload, and tonight crowns nobody."</p>

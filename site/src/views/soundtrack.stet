@@ -3,7 +3,7 @@ import icons { Icon }
 import ../game
 import ../oven/bake { Event }
 import ../sound { Cue }
-import ./button { Button }
+import ./bake_button { BakeButton }
 
 live opened_count = if game.scene is :serving(feast, _, _) { feast.opened_count() } else { 0 }
 live is_bean_found = game.scene is :serving(feast, _, _) and feast.is_bean_found()
@@ -70,12 +70,12 @@ pub view Soundtrack() {
     sound.play(if holiday.is_won() { :triumph } else { :near_miss })
   }
 
-  <Button
+  <BakeButton
     class="icon sound"
     aria-label="Sound"
     aria-pressed={sound.is_on}
     on.press={sound.toggle()}
   >
     <Icon name={if sound.is_on { icons.volume_2 } else { icons.volume_x }}/>
-  </Button>
+  </BakeButton>
 }

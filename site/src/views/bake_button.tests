@@ -1,10 +1,10 @@
 // Tapping a bake's buttons while another finger is down.
 import test_tabs { BrowserTab, becomes_true, css, wait }
-import ./oven/vector { Vector }
-import ./support/playing { holiday_after, open_game, settle }
-import ./support/reading_pictures { canvas, pixel_at }
-import ./support/reading_words { clock, text_of }
-import ./support/saved_scores { saved_holiday }
+import ../oven/vector { Vector }
+import ../support/playing { holiday_after, open_game, settle }
+import ../support/reading_pictures { canvas, pixel_at }
+import ../support/reading_words { clock, text_of }
+import ../support/saved_scores { saved_holiday }
 
 with test_tabs
 
