@@ -16,6 +16,8 @@
   --door-height: 5.5rem;
 }
 
+/* ===== The room ===== */
+
 body { margin: 0; background: #1c0d08 }
 
 /* The oven: a rack in front of a glowing element. */
@@ -43,6 +45,8 @@ body { margin: 0; background: #1c0d08 }
     radial-gradient(ellipse at 35% 50%, #4c8160, #1f4634 55%, #0f261c);
 }
 
+/* ===== The cake ===== */
+
 .stage {
   position: relative;
   container-type: inline-size;
@@ -50,6 +54,7 @@ body { margin: 0; background: #1c0d08 }
 }
 
 .stage canvas {
+  position: relative;
   display: block;
   width: 100%;
   height: auto;
@@ -69,7 +74,6 @@ body { margin: 0; background: #1c0d08 }
 }
 
 :is(.at-table, .at-finale) .stage::before { inset: 7% }
-.stage canvas { position: relative }
 .at-oven canvas { touch-action: none; cursor: crosshair }
 
 .game .sound {
@@ -91,18 +95,13 @@ body { margin: 0; background: #1c0d08 }
   font: italic 700 clamp(1rem, 5cqw, 2rem) / 1 var(--font-heading);
 }
 
-.sidebar { position: relative; display: flex; flex-direction: column }
+/* ===== The sidebar, with its panel ===== */
 
-.unsaved {
-  width: fit-content;
-  margin: 0 auto 0.15rem;
-  padding-inline: 0.5em;
-  border-radius: 0.5lh;
-  background: #1c0d08;
-  color: #ffd83a;
-  font-size: 0.8rem;
-  line-height: 1.1;
-  text-align: center;
+.sidebar {
+  position: relative;
+  display: flex;
+  flex-direction: column;
+  max-height: calc(100dvh - 2 * var(--gutter));
 }
 
 /* The panel is a recipe card. */
@@ -125,19 +124,57 @@ body { margin: 0; background: #1c0d08 }
 .panel :is(h1, h2, p, ul, ol, dl) { margin: 0 }
 .panel hgroup p { color: var(--faded-ink) }
 .panel h1 { font-size: 1.55rem; line-height: 1.1 }
-.face { flex: none; width: 3.2rem; height: 3.2rem; stroke-linecap: round; stroke-linejoin: round }
 .panel button:not(.primary, .plain, .link) { background: #f3e3c0; color: var(--ink) }
 .panel button:not(.primary, .plain, .link):hover:enabled { background: #ecd6a6 }
 .panel button.big { min-height: 3rem; font-size: 1.1rem }
 
-/* The kitchen's panel. */
+/* Word of a failed save. */
+.unsaved {
+  width: fit-content;
+  margin: 0 auto 0.15rem;
+  padding-inline: 0.5em;
+  border-radius: 0.5lh;
+  background: #1c0d08;
+  color: #ffd83a;
+  font-size: 0.8rem;
+  line-height: 1.1;
+  text-align: center;
+}
+
+/* A bake has no room to spare, so word of a failed save uses the door between visitors. */
+.at-oven .unsaved { position: absolute; inset: calc(var(--door-height) / 2 - 0.5lh) 0 auto }
+.sidebar:has(.visitor) .unsaved { display: none }
+
+/* ===== Parts that several screens share ===== */
+
+.face {
+  flex: none;
+  width: 3.2rem;
+  height: 3.2rem;
+  overflow: visible;
+  stroke-linecap: round;
+  stroke-linejoin: round;
+}
+
+.crown { fill: #ffcf33; stroke: #7a4a00; stroke-width: 3.5; stroke-linejoin: round }
+.star { width: 0.95rem; fill: #eadcbd; stroke-linejoin: round }
+.star.won { fill: #ffc72b; stroke: #a86a00; stroke-width: 1.2 }
+
+/* The kitchen's heading. The eve and the finale are at-kitchen too. */
 .at-kitchen hgroup { text-align: center }
 .at-kitchen h1 { margin-bottom: 0.5rem; font-size: 2.1rem; color: var(--primary-text) }
 .at-kitchen h1 small { font-size: 0.6em; font-style: italic; font-weight: 400; color: inherit }
 
-.recipes { display: grid; grid-template-columns: repeat(3, 1fr); gap: 0.4rem }
+/* A heading beside a face. A bake's longest name and night each fit on a line by its buttons. */
+.favorite { display: flex; align-items: center; gap: 0.4rem }
+.favorite hgroup { flex: 1; container-type: inline-size }
+.panel .favorite h1 { font-size: min(1.35rem, 11.8cqw) }
+.favorite p { font-size: min(0.85rem, 7.6cqw) }
 
-.recipes button {
+/* Buttons with a face on each, of which one is chosen. */
+.tiles { display: grid; gap: 0.4rem }
+
+.tiles button {
   display: grid;
   justify-items: center;
   gap: 0.15rem;
@@ -149,8 +186,40 @@ body { margin: 0; background: #1c0d08 }
   text-align: center;
 }
 
-.recipes button:hover { background: #fbeccb }
-.recipes button[aria-pressed="true"] { border-color: var(--gold); background: #fff }
+.tiles button:hover { background: #fbeccb }
+.tiles button[aria-pressed="true"] { border-color: var(--gold); background: #fff }
+
+/* All eight guests, in two rows. */
+.family { display: grid; grid-template-columns: repeat(4, 1fr); gap: 0.4rem 0; padding: 0 }
+
+/* Small faces in one row. */
+.line { display: flex; align-items: center; gap: 0.2rem }
+.line .face { display: block; width: 2.05rem; height: 2.05rem; border-radius: 50% }
+.line .chosen .face { margin-inline: 3px; box-shadow: 0 0 0 3px var(--gold) }
+
+/* Which slice is the favorite's, in the oven and after a loss. */
+.answer {
+  display: grid;
+  place-content: center;
+  justify-items: center;
+  min-height: 3.8rem;
+  text-align: center;
+}
+
+.answer strong { font: 700 1.15rem/1.3 var(--font-heading) }
+.answer small { color: var(--faded-ink); font-size: 0.85rem; text-wrap: balance }
+
+.standing { font: italic 1rem/1.2 var(--font-heading); text-align: center }
+.caution { color: var(--primary-text); font-weight: 600; text-align: center }
+
+/* The row of buttons that leads on from a screen. */
+.choices { display: flex; gap: 0.5rem }
+.choices button { flex: 1; min-height: 3rem }
+
+/* ===== The kitchen ===== */
+
+.recipes { grid-template-columns: repeat(3, 1fr) }
+.recipes .star { display: inline-block }
 
 .story {
   display: grid;
@@ -160,6 +229,25 @@ body { margin: 0; background: #1c0d08 }
   text-align: center;
   text-wrap: balance;
 }
+
+.panel .holiday {
+  display: grid;
+  grid-template-columns: auto 1fr;
+  align-items: center;
+  gap: 0 0.7rem;
+  padding: 0.4rem 0.8rem;
+  border: 2px solid var(--gold);
+  border-radius: var(--radius);
+  background: #1f4634;
+  color: var(--paper);
+  line-height: 1.2;
+}
+
+.panel .holiday:hover { background: #2c5c45 }
+.holiday svg { grid-row: span 2; width: 2.3rem }
+.holiday b { font: 700 1.1rem/1.2 var(--font-heading) }
+.holiday small { color: inherit; font-size: 0.8rem }
+.holiday .best { color: #ffd83a; white-space: nowrap }
 
 .how-to {
   display: grid;
@@ -197,12 +285,29 @@ body { margin: 0; background: #1c0d08 }
   background: radial-gradient(#ffeebb 35%, #c98438 42%);
 }
 
-/* The oven's panel. */
-/* The longest name and the longest night each fit on one line, beside the two buttons. */
-.favorite { display: flex; align-items: center; gap: 0.4rem }
-.favorite hgroup { flex: 1; container-type: inline-size }
-.panel .favorite h1 { font-size: min(1.35rem, 11.8cqw) }
-.favorite p { font-size: min(0.85rem, 7.6cqw) }
+/* ===== A night's eve ===== */
+
+.family button { align-content: start; padding-inline: 0; letter-spacing: -0.02em }
+.family button:disabled { background: none; color: var(--faded-ink); opacity: 1 }
+.family button:disabled .face > :not(.crown) { filter: saturate(0.35) brightness(1.1) }
+
+.fine-print { color: var(--faded-ink); font-size: 0.86rem; line-height: 1.35 }
+
+.skewer { display: flex; align-items: center; gap: 0.7rem; font-size: 0.86rem; line-height: 1.25 }
+
+.skewer::before {
+  content: "";
+  flex: none;
+  box-sizing: border-box;
+  width: 1.8rem;
+  height: 1.8rem;
+  border: 3px solid #c4161c;
+  border-radius: 50%;
+  background: #e0262659;
+}
+
+/* ===== The oven ===== */
+
 .timer { display: flex; align-items: center; gap: 0.7rem; font-variant-numeric: tabular-nums }
 .timer progress { flex: 1 }
 .timer span { min-width: 2.3rem; text-align: end }
@@ -238,26 +343,11 @@ body { margin: 0; background: #1c0d08 }
 .glimpses .seen { background: #fff; animation: glimpse 1.6s }
 @keyframes glimpse { from { background: #ffe07a } }
 
-.line { display: flex; align-items: center; gap: 0.2rem }
-.line .face { display: block; width: 2.05rem; height: 2.05rem; border-radius: 50% }
-.line .chosen .face { margin-inline: 3px; box-shadow: 0 0 0 3px var(--gold) }
-
 .dial { flex: none; width: 3.3rem }
 .dial circle { fill: #e8ab4e }
 .dial .cut { stroke: #fff; stroke-width: 1.2 }
 .dial .arrow { fill: none; stroke: var(--primary); stroke-width: 3; stroke-linecap: round }
 .dial .head { fill: var(--primary) }
-
-.answer {
-  display: grid;
-  place-content: center;
-  justify-items: center;
-  min-height: 3.8rem;
-  text-align: center;
-}
-
-.answer strong { font: 700 1.15rem/1.3 var(--font-heading) }
-.answer small { color: var(--faded-ink); font-size: 0.85rem; text-wrap: balance }
 
 /* Room is kept for a visitor above the panel, so that they cover nothing and move nothing. */
 .door { position: relative; z-index: 1; display: grid; flex: none; min-height: var(--door-height) }
@@ -288,13 +378,10 @@ body { margin: 0; background: #1c0d08 }
   box-shadow: 0 0.2rem 0.8rem #0007;
 }
 
-/* A bake has no room to spare, so word of a failed save uses the door between visitors. */
-.at-oven .unsaved { position: absolute; inset: calc(var(--door-height) / 2 - 0.5lh) 0 auto }
-.sidebar:has(.visitor) .unsaved { display: none }
-
 @keyframes visit { from { opacity: 0; scale: 0.8 } }
 
-/* The dining room's panel. */
+/* ===== The dining room ===== */
+
 .servings { display: grid; gap: 2px; padding: 0; list-style: none }
 
 .servings li {
@@ -314,10 +401,6 @@ body { margin: 0; background: #1c0d08 }
 .servings .find { width: 4.6rem; color: var(--faded-ink); font-weight: 400; text-align: end }
 .servings .lucky .find { color: #2c6a1c; font-weight: 700; white-space: nowrap }
 .emblem { width: 1.05rem; fill: currentColor }
-
-.star { width: 0.95rem; fill: #eadcbd; stroke-linejoin: round }
-.star.won { fill: #ffc72b; stroke: #a86a00; stroke-width: 1.2 }
-.recipes .star { display: inline-block }
 
 .stars {
   display: grid;
@@ -341,36 +424,11 @@ body { margin: 0; background: #1c0d08 }
 .stars .star.won { animation: shine 0.6s ease-out }
 @keyframes shine { from { scale: 0; rotate: -120deg } }
 
-.choices { display: flex; gap: 0.5rem }
-.choices button { flex: 1; min-height: 3rem }
+.at-table .line { justify-content: center; padding-top: 0.2rem }
+.at-table .waiting { filter: grayscale(1); opacity: 0.45 }
 
-/* The holiday. */
-.face { overflow: visible }
-.crown { fill: #ffcf33; stroke: #7a4a00; stroke-width: 3.5; stroke-linejoin: round }
+/* ===== The holiday's end ===== */
 
-.panel .holiday {
-  display: grid;
-  grid-template-columns: auto 1fr;
-  align-items: center;
-  gap: 0 0.7rem;
-  padding: 0.4rem 0.8rem;
-  border: 2px solid var(--gold);
-  border-radius: var(--radius);
-  background: #1f4634;
-  color: var(--paper);
-  line-height: 1.2;
-}
-
-.panel .holiday:hover { background: #2c5c45 }
-.holiday svg { grid-row: span 2; width: 2.3rem }
-.holiday b { font: 700 1.1rem/1.2 var(--font-heading) }
-.holiday small { color: inherit; font-size: 0.8rem }
-.holiday .best { color: #ffd83a; white-space: nowrap }
-
-.family { display: grid; grid-template-columns: repeat(4, 1fr); gap: 0.4rem 0; padding: 0 }
-.family button { align-content: start; padding-inline: 0; letter-spacing: -0.02em }
-.family button:disabled { background: none; color: var(--faded-ink); opacity: 1 }
-.family button:disabled .face > :not(.crown) { filter: saturate(0.35) brightness(1.1) }
 .at-finale hgroup { outline: none }
 
 .family li {
@@ -385,25 +443,6 @@ body { margin: 0; background: #1c0d08 }
 }
 
 .family small { color: var(--faded-ink); font-size: inherit }
-.standing { font: italic 1rem/1.2 var(--font-heading); text-align: center }
-.fine-print { color: var(--faded-ink); font-size: 0.86rem; line-height: 1.35 }
-
-.skewer { display: flex; align-items: center; gap: 0.7rem; font-size: 0.86rem; line-height: 1.25 }
-
-.skewer::before {
-  content: "";
-  flex: none;
-  box-sizing: border-box;
-  width: 1.8rem;
-  height: 1.8rem;
-  border: 3px solid #c4161c;
-  border-radius: 50%;
-  background: #e0262659;
-}
-
-.caution { color: var(--primary-text); font-weight: 600; text-align: center }
-.at-table .line { justify-content: center; padding-top: 0.2rem }
-.at-table .waiting { filter: grayscale(1); opacity: 0.45 }
 
 .total {
   display: flex;
@@ -415,7 +454,54 @@ body { margin: 0; background: #1c0d08 }
 
 .total .star { width: 1.4em }
 
-/* Where room is short, the panel closes up, so that every glimpse stays in sight of the cake. */
+/* ===== Smaller windows ===== */
+
+/*
+ * Two queries place the cake and the panel, and three close the panel up. The heights that they
+ * quote were measured with a Pandoro, a touch screen and a font size of 16px. If you move a limit,
+ * have src/support/measuring_windows.tests try a window just past it, where room is tightest.
+ */
+
+/* The margins give way where they'd leave the cake 380px across or less. */
+@media (max-width: 860px), (max-height: 400px) {
+  :root { --gutter: 0.25rem }
+}
+
+/* The panel goes under the cake. At 560px, the narrowest panel leaves the cake 236px beside it. */
+@media (orientation: portrait), (width < 560px) {
+  .game {
+    grid-template-columns: minmax(0, 40rem);
+    align-content: start;
+    gap: 0.3rem;
+    padding: 0.4rem;
+  }
+
+  .sidebar { max-height: none }
+
+  /* On a phone a bake's sidebar takes 20rem. A night's takes more, for the pause's warning. */
+  .stage {
+    --sidebar-height: 20rem;
+    width: min(100%, 50dvh, max(42dvh, 100dvh - var(--sidebar-height)));
+    margin: auto;
+  }
+
+  .on-holiday .stage { --sidebar-height: 21.75rem }
+  .at-kitchen .stage { width: min(100%, 36dvh) }
+
+  /* In the oven only the panel scrolls, so the cake and a visitor are always in sight. */
+  .game.at-oven {
+    grid-template-rows: auto minmax(0, 1fr);
+    align-items: stretch;
+    gap: 0;
+    height: 100dvh;
+    padding-block: 0.2rem;
+  }
+}
+
+/*
+ * Every screen closes up first. At full size a bake's sidebar is about 700px high, so it needs
+ * 740px with its margins, or 1400px under the cake. Up to 700px wide, the panel is too narrow.
+ */
 @media (orientation: portrait) and (max-height: 1400px), (max-width: 700px), (max-height: 740px) {
   :root { --door-height: 3.4rem }
   .panel { gap: 0.45rem; padding: 0.9rem 1rem; outline-offset: -0.3rem }
@@ -434,7 +520,10 @@ body { margin: 0; background: #1c0d08 }
   .servings { order: 1 }
 }
 
-/* On a phone, the oven's panel closes up further, since a finger that's steering can't scroll. */
+/*
+ * In some of those windows the oven closes up further, since a finger that's steering can't scroll.
+ * The step above leaves its sidebar about 520px high, which needs 568px, or 1000px under the cake.
+ */
 @media (orientation: portrait) and (max-height: 1000px), (max-height: 568px) {
   :root { --door-height: 2.25rem }
 
@@ -461,15 +550,18 @@ body { margin: 0; background: #1c0d08 }
   .at-oven .answer small { font-size: inherit; line-height: inherit }
 }
 
-/* In a short window, the kitchen closes up until its buttons are in sight. */
+/*
+ * And in some the kitchen does. The first step leaves it about 490px down to the holiday's button,
+ * which fits under the cake's 36dvh from 790px. Beside the cake, it closes up from 700px.
+ */
 @media (max-height: 700px), (orientation: portrait) and (max-height: 789px) {
   .at-kitchen .panel { gap: 0.2rem; padding-block: 0.5rem }
   .at-kitchen .panel h1 { font-size: 1.4rem }
   .at-kitchen hgroup p, .story { font-size: 0.86rem; line-height: 1.2 }
   .at-kitchen .panel button.big { min-height: 2.5rem }
-  .recipes { gap: 0 }
-  .recipes button { gap: 0; padding-block: 0.15rem; font-size: 0.8rem; line-height: 1.2 }
-  .recipes .face { width: 2rem; height: 2rem }
+  .tiles { gap: 0 }
+  .tiles button { gap: 0; padding-block: 0.15rem; font-size: 0.8rem; line-height: 1.2 }
+  .tiles .face { width: 2rem; height: 2rem }
   .how-to { padding-top: 0.5rem }
   .panel .holiday { column-gap: 0.5rem; padding: 0.1rem 0.5rem }
   .holiday svg { width: 1.7rem }
@@ -477,41 +569,9 @@ body { margin: 0; background: #1c0d08 }
   .holiday small { font-size: 0.75rem }
   .standing, .skewer { font-size: 0.82rem; line-height: 1.15 }
   .at-eve .choices button { min-height: 2.5rem }
-}
 
-/* In the shortest, word of a failed save takes its room from the cake's story. */
-@media (max-height: 400px) {
-  .unsaved ~ .panel .story { display: none }
-}
-
-@media (max-width: 860px), (max-height: 400px) {
-  :root { --gutter: 0.25rem }
-}
-
-@media (orientation: landscape) and (width >= 560px) {
-  .sidebar { max-height: calc(100dvh - 2 * var(--gutter)) }
-}
-
-/* Where there's no room beside the cake, the panel goes under it. */
-@media (orientation: portrait), (width < 560px) {
-  .game {
-    grid-template-columns: minmax(0, 40rem);
-    align-content: start;
-    gap: 0.3rem;
-    padding: 0.4rem;
-  }
-
-  .stage { width: min(100%, 50dvh, max(42dvh, 100dvh - 20rem)); margin: auto }
-  /* On a night of the holiday, the cake leaves room for the pause's warning. */
-  .at-oven.on-holiday .stage { width: min(100%, 50dvh, max(42dvh, 100dvh - 21.75rem)) }
-  .at-kitchen .stage { width: min(100%, 36dvh) }
-
-  /* In the oven only the panel scrolls, so the cake and a visitor are always in sight. */
-  .game.at-oven {
-    grid-template-rows: auto minmax(0, 1fr);
-    align-items: stretch;
-    gap: 0;
-    height: 100dvh;
-    padding-block: 0.2rem;
+  /* On a phone that's on its side, word of a failed save takes its room from the cake's story. */
+  @media (max-height: 400px) {
+    .unsaved ~ .panel .story { display: none }
   }
 }

@@ -13,7 +13,7 @@ pub view Eve(holiday: Holiday) {
     <h1>"Night {holiday.next_night()} " <small>"of {night_count}"</small></h1>
     <p>"{@recipe.title}, cut in {@recipe.cutting.count}. Who’s your favorite tonight?"</p>
   </hgroup>
-  <div class="recipes family" role="group" aria-label="Favorite">
+  <div class="tiles family" role="group" aria-label="Favorite">
     for guest in Guest.all {
       <Candidate guest={guest} is_crowned={holiday.is_crowned(guest)}/>
     }

@@ -23,7 +23,7 @@ pub view Kitchen() {
     <h1>"The Bean " <small>"in the"</small> " Batter"</h1>
     <p>"Whoever finds the bean wears the crown. You’re the bean, and you have a favorite."</p>
   </hgroup>
-  <div class="recipes" role="group" aria-label="Cakes">
+  <div class="tiles recipes" role="group" aria-label="Cakes">
     for recipe in Recipe.all {
       <Choice recipe={recipe} is_chosen={recipe == @chosen}/>
     }
