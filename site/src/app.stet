@@ -1,15 +1,13 @@
 // The Bean in the Batter: a game in which a bean swims through a baking cake to one guest's slice.
 import widgets/dialog
 import widgets/tooltips { Tooltips }
-import ./calendar
 import ./controls
 import ./game
 import ./nights
 import ./oven/bake { Bake }
-import ./progress
 import ./rules/cake { Cake }
 import ./rules/holiday { Holiday }
-import ./sound
+import ./saves
 import ./views/dining_room { DiningRoom, Ending, NightEnding }
 import ./views/eve { Eve }
 import ./views/finale { Finale }
@@ -39,11 +37,11 @@ claim never uses game.open_holiday except [
 claim never uses game.leave_night except [PauseBar, leave_with_the_page]
 
 // A crown comes only from a cake that's served.
-claim never uses Holiday.end_night except [nights.serve_night, calendar.leave_night]
+claim never uses Holiday.end_night except [nights.serve_night, saves.leave_night]
 claim never uses nights.serve_night except [game.serve]
 
 // An unfinished holiday is thrown away only if the player says so.
-claim before calendar.throw_away() { dialog.confirm returned true }
+claim before saves.throw_holiday_away() { dialog.confirm returned true }
 
 // This tells other tabs, and the next visit, that the night's cake will never be served.
 task leave_with_the_page {
@@ -74,8 +72,7 @@ view Page() {
     </div>
     <Soundtrack/>
     <div class="sidebar">
-      // A storage slot's own notice would lie over the cake or the panel.
-      if calendar.is_unsaved or progress.is_unsaved or sound.is_unsaved {
+      if saves.has_failed {
         <p class="unsaved" role="alert">"Your changes couldn't be saved on this device."</p>
       }
       if game.scene is :oven(_) | :paused(_) { <Visitor/> }

@@ -1,6 +1,5 @@
 // The state of the game, and what the player can do to it.
 import widgets/dialog
-import ./calendar
 import ./feast { Feast }
 import ./held
 import ./nights { pour_next_night }
@@ -9,10 +8,10 @@ import ./oven/bake { Bake }
 import ./oven/marbling { Marbling }
 import ./oven/recipes { Party, Recipe }
 import ./oven/skewer { skewer_stroke }
-import ./progress
 import ./rules/batter { patch_warning }
 import ./rules/family { Guest }
 import ./rules/holiday { Holiday, MovedOn }
+import ./saves
 import ./stars { stars_for }
 
 // Once the bean is baked in there's nothing left to do, so the rest goes by this much faster.
@@ -68,8 +67,8 @@ pub fn choose(recipe: Recipe) {
 // Pours the next night's cake, for the guest who's wished for unless they've been crowned. If there
 // is no next night, it shows how the holiday ended.
 pub fn open_holiday(wish: Guest) {
-  calendar.read_again()
-  latest = calendar.holiday
+  saves.read_holiday_again()
+  latest = saves.latest_holiday
   if latest.is_over() {
     @scene = :finale(latest, 0.0)
     return
@@ -81,9 +80,9 @@ pub fn open_holiday(wish: Guest) {
 }
 
 task follow_other_tabs {
-  restart on calendar.holiday
+  restart on saves.latest_holiday
 
-  if @scene is :eve(shown) | :finale(shown, _) and shown != calendar.holiday {
+  if @scene is :eve(shown) | :finale(shown, _) and shown != saves.latest_holiday {
     open_holiday(@bake.favorite)
   }
 }
@@ -97,21 +96,21 @@ pub fn start_single() { run_oven(:single) }
 
 pub fn start_night() {
   :eve(shown) = @scene else return
-  calendar.spend_night(shown, @bake.seed) catch MovedOn(_) { return open_holiday(@bake.favorite) }
+  saves.spend_night(shown, @bake.seed) catch MovedOn(_) { return open_holiday(@bake.favorite) }
   run_oven(:night(shown))
 }
 
 // Gives up a night's cake that's in the oven. That crowns nobody.
 pub fn leave_night() {
   :oven(:night(before)) | :paused(:night(before)) = @scene else return
-  calendar.leave_night(before.next_night(), @bake.seed) catch MovedOn(_) {}
+  saves.leave_night(before.next_night(), @bake.seed) catch MovedOn(_) {}
   open_holiday(@bake.favorite)
 }
 
 pub action start_over() {
   skip if running
 
-  if not calendar.start_over_if_finished() {
+  if not saves.start_over_if_finished() {
     is_sure = await dialog.confirm(
       "Start the holiday over?",
       detail: "This one isn’t finished. Its crowns and stars will be lost.",
@@ -121,7 +120,7 @@ pub action start_over() {
     )
 
     if not is_sure { return }
-    calendar.throw_away()
+    saves.throw_holiday_away()
   }
 
   open_holiday(@bake.favorite)
@@ -145,9 +144,9 @@ pub fn serve() {
   feast = Feast.of(@bake.cake) else return
   var counts = true
   match occasion {
-    :single => progress.record(@bake.recipe, stars_for(@bake).size)
+    :single => saves.record_stars(@bake.recipe, stars_for(@bake).size)
     :night(before) => {
-      calendar.serve_night(before.next_night(), @bake) catch MovedOn(_) { counts = false }
+      saves.serve_night(before.next_night(), @bake) catch MovedOn(_) { counts = false }
     }
   }
 

@@ -1,6 +1,6 @@
 // A music box, made of oscillators.
 import browser
-import storage
+import ./saves
 
 // The pitch is a MIDI number, so middle C is 60. A note rings on after its beats are up.
 data Note { pitch: Int, beats: Int = 1 }
@@ -51,21 +51,15 @@ table notes_for(cue: Cue) -> List<Note> {
   :triumph      => refrain + rise + refrain
 }
 
-live muted = storage.slot("bean-in-the-batter-muted", false, shows_notice: false)
-pub live is_on = not @muted.value
-pub live is_unsaved = @muted.has_failed
-
 // A browser allows sound only after a click or a key press, so this is made for the first note.
 var audio: AudioContext? = none
 
 // Every note goes through this, since a whole tune is handed to the browser as it begins.
 var speaker: GainNode? = none
 
-pub fn toggle() { @muted.set(@is_on) }
-
 // This follows the setting, which another tab can change too. Later notes get a new speaker.
 task unplug_speaker {
-  run while not @is_on
+  run while not saves.is_sound_on
 
   if @speaker.take() is some(old_speaker) { old_speaker.disconnect() }
 }
@@ -90,7 +84,7 @@ pub fn play_carol() {
 }
 
 fn ring(pitch: Int, delay: F64, loudness: F64) {
-  if not @is_on { return }
+  if not saves.is_sound_on { return }
   if @audio is none and window.supports("AudioContext") { @audio = AudioContext() }
   context = @audio else return
   start = context.current_time + delay

@@ -1,11 +1,11 @@
 // The panel beside the table, while the cake is served and afterward.
-import ../calendar
 import ../emblems { emblem_of }
 import ../feast { Feast }
 import ../game
 import ../outcome { Occasion, Outcome }
 import ../rules/cake { Serving }
 import ../rules/family { Guest }
+import ../saves
 import ../stars { Star, stars_for }
 import ../words { name_of, reasoning, standing }
 import ./pictures { EmblemPicture, Face, StarPicture }
@@ -96,7 +96,7 @@ pub view Ending(is_won: Bool) {
 }
 
 pub view NightEnding(outcome: Outcome) {
-  live holiday = calendar.holiday
+  live holiday = saves.latest_holiday
 
   match outcome {
     :favorite_crowned => <Stars/>

@@ -1,8 +1,8 @@
 // The panel before a night's cake goes into the oven, where the player picks a favorite.
-import ../calendar
 import ../game
 import ../rules/family { Guest }
 import ../rules/holiday { Holiday, night_count }
+import ../saves
 import ../words { name_of, standing }
 import ./pictures { Face }
 
@@ -19,7 +19,7 @@ pub view Eve(holiday: Holiday) {
     }
   </div>
   <p class="standing">{standing(holiday)}</p>
-  if calendar.is_unreadable {
+  if saves.is_holiday_unreadable {
     <p class="caution">"The saved holiday can’t be read, so this is a new one."</p>
   }
   if game.bake.cake.batter.patch is not none {

@@ -1,9 +1,8 @@
 // The first screen, where the player picks a cake or the holiday.
-import ../calendar
 import ../game
 import ../oven/recipes { Recipe }
 import ../portraits { crown_drawing }
-import ../progress
+import ../saves
 import ../stars { Star }
 import ./pictures { Face, StarPicture }
 
@@ -35,7 +34,7 @@ pub view Kitchen() {
 }
 
 view HolidayOffer() {
-  live holiday = calendar.holiday
+  live holiday = saves.latest_holiday
 
   <button
     class="plain holiday"
@@ -46,7 +45,7 @@ view HolidayOffer() {
     <svg viewBox="-33 -29 66 38" aria-hidden="true"><path class="crown" d={crown_drawing}/></svg>
     <b id="holiday-title">"The Twelve Nights"</b>
     <small id="holiday-news">
-      if calendar.is_unreadable {
+      if saves.is_holiday_unreadable {
         "The saved one can’t be read. Begin a new one."
       } else if @holiday.nights.is_empty() {
         "Crown the whole family."
@@ -55,7 +54,7 @@ view HolidayOffer() {
       } else {
         "Night {@holiday.next_night()} is next."
       }
-      if calendar.best_win is some(win) {
+      if saves.best_win is some(win) {
         " "
         <span class="best">
           "Best: {win.nights} nights, {win.stars.with_noun("star", "stars")}"
@@ -96,7 +95,7 @@ view HowToPlay() {
 }
 
 view Choice(recipe: Recipe, is_chosen: Bool) {
-  live stars = progress.best_stars(recipe)
+  live stars = saves.best_stars(recipe)
 
   <button
     class="plain"

@@ -2,6 +2,7 @@
 import icons { Icon }
 import ../game
 import ../oven/bake { Event }
+import ../saves
 import ../sound { Cue }
 import ./bake_button { BakeButton }
 
@@ -73,9 +74,9 @@ pub view Soundtrack() {
   <BakeButton
     class="icon sound"
     aria-label="Sound"
-    aria-pressed={sound.is_on}
-    on.press={sound.toggle()}
+    aria-pressed={saves.is_sound_on}
+    on.press={saves.toggle_sound()}
   >
-    <Icon name={if sound.is_on { icons.volume_2 } else { icons.volume_x }}/>
+    <Icon name={if saves.is_sound_on { icons.volume_2 } else { icons.volume_x }}/>
   </BakeButton>
 }
