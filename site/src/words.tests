@@ -71,6 +71,12 @@ test "the reasoning leads to the guest's slice" {
     == "The Moon ends up on top. Counting counterclockwise from there, the Tree is 3rd."
 }
 
+test "the example in README.md gets the answer that it shows" {
+  line: List<Guest> = [:nana, :pip, :grandpa, :mama]
+  expect reasoning(Plan { cutting: :quarters, line, direction: :clockwise, turns: [1] }, :pip)
+    == "The Bell ends up on top. Counting clockwise from there, the Star is 2nd."
+}
+
 test "the reasoning is right for every guest, however the cake is cut, turned and served" {
   (cutting, way) = (each(Cutting.all), each("clockwise", "counterclockwise"))
   direction = if way == "clockwise" { Direction.clockwise } else { :counterclockwise }
